@@ -1,0 +1,81 @@
+// The terms of a union agreement, and how they're read from JSON.
+import json { Json }
+
+pub type Name = Text where is_name(it), "must not be blank, or begin or end with a space"
+pub type Money = Decimal(3)
+pub type Rate = Money where it > 0, "must be above zero"
+pub type Count = Int where it >= 0, "must not be negative"
+pub type Days = Int where it >= 1, "must be at least 1"
+
+fn is_name(text: Str) -> Bool { not text.is_empty() and text.trim() == text }
+
+pub type SeniorityKind = plant | department
+
+pub data Job {
+  name: Name,
+  department: Name,
+  rate: Rate,
+  seniority: SeniorityKind,  // The list that governs this job's cuts, displacements and recalls.
+}
+
+// The earlier date or the lower lot wins.
+pub type TieBreaker = hire_date | birth_date | lot
+
+pub data TieTerms {
+  plant_seniority_first: Bool,  // Whether a tie in a department goes to plant seniority first.
+  by: List<TieBreaker>,
+}
+
+// How long seniority stays frozen in a department that a worker has left. None is for good.
+pub data TransferTerms { kept_months: Count? }
+
+// Each period runs from the day of the layoff.
+pub data LayoffTerms {
+  plant_grows_months: Count,
+  department_grows_months: Count,
+  recall_months: Count?,  // None means that recall rights never lapse.
+}
+
+// Where a displaced worker may look for a job.
+pub type Reach = department_only | department_first | plant_wide
+
+pub data DisplacementTerms {
+  reach: Reach,
+  upward: Bool,  // Whether a worker may take a job that pays more than their own.
+}
+
+pub data RefusalTerms {
+  may_decline_temporary: Bool,
+  temporary_up_to_days: Days?,  // None protects the refusal of temporary work of any length.
+  may_decline_lower_paid: Bool,
+  others_allowed: Count,  // The unprotected refusal after this many ends seniority.
+}
+
+pub data Agreement {
+  jobs: List<Job>,
+  ties: TieTerms,
+  transfer: TransferTerms,
+  layoff: LayoffTerms,
+  displacement: DisplacementTerms,
+  refusals: RefusalTerms,
+} where has_distinct_names(jobs), "two jobs have the same name"
+
+pub Agreement is Json
+
+fn has_distinct_names(jobs: [Job]) -> Bool { Set.of(jobs.map(job => job.name)).size == jobs.size }
+
+// Unknown fields are refused, since a misspelled term would silently change people's rights.
+pub fn Agreement.parse(source: [u8]) -> Agreement { json.decode_strict<Agreement>(source) }
+
+pub data UnknownJob { name: Text }
+
+pub UnknownJob is Shown {
+  fn text(self) -> Text { "the agreement has no job named {@name}" }
+}
+
+pub fn Agreement.job(self, name: Str) -> Job {
+  claim succeeds == @jobs.any(job => job.name == name)
+  claim if succeeds { result.name == name and @jobs.has(result) }
+
+  @jobs.first_where(job => job.name == name) else fail UnknownJob { name }
+}
