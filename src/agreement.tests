@@ -1,13 +1,13 @@
-const example: Str = embed "../example/agreement.json"
+import ./fixtures { example_agreement }
 
 // Returns why the example is refused once `from` is replaced.
 fn complaint(from: Str, to: Str) -> Text {
-  _ = Agreement.parse(example.replace(from, to)) catch e { return "{e}" }
+  _ = Agreement.parse(example_agreement.replace(from, to)) catch e { return "{e}" }
   "accepted"
 }
 
 test "the example agreement is read" {
-  terms = Agreement.parse(example)
+  terms = Agreement.parse(example_agreement)
   expect terms.job("packer")
     == Job { name: "packer", department: "shipping", rate: 22.25, seniority: :plant }
   expect terms.job("taster") fails UnknownJob { name: "taster" }
