@@ -1,0 +1,165 @@
+// One worker's record as it stands on a date, and what each event does to it.
+import time { Date }
+import ./agreement { Agreement, Count, Job, Name, TieBreaker }
+import ./seniority { Seniority, deadline, has_passed }
+
+pub type ClockNumber = Count
+
+pub data Person { number: ClockNumber, name: Name, born: Date? = none, lot: Count? = none }
+
+pub type EndReason = left | recall_rights_lapsed
+
+pub type Status = working | laid_off | ended(on: Date, reason: EndReason)
+
+// Why an event can't have happened to a worker.
+pub type Conflict =
+  | missing_tie_breaker(TieBreaker)
+  | not_qualified(job: Text)
+  | holds_job(job: Text)
+  | not_at_work
+  | seniority_ended(on: Date)
+
+pub Conflict is Shown {
+  fn text(self) -> Text {
+    match self {
+      :missing_tie_breaker(rule) => "has no {rule.name}, which the agreement breaks ties by"
+      :not_qualified(job) => "isn't qualified for {job}"
+      :holds_job(job) => "is working as {job}"
+      :not_at_work => "isn't at work in a regular job"
+      :seniority_ended(date) => "has had no seniority since {date}"
+    }
+  }
+}
+
+// Each method records an event on the date `as_of`, which `advance_to` moves forward.
+pub type Worker {
+  pub readonly number: ClockNumber,
+  pub readonly name: Name,
+  pub readonly hired: Date,
+  pub readonly tie_key: List<Int>,  // One value for each of the agreement's tie breakers.
+  pub readonly as_of: Date,
+  pub readonly status: Status = :working,
+  pub readonly job: Job,  // The regular job that they hold, or last held.
+  pub readonly qualifications: Set<Text>,
+  pub readonly plant: Seniority = Seniority {},  // When this ends, all seniority does.
+  pub readonly departments: Map<Text, Seniority>,
+}
+  // Nobody works in a job that they aren't qualified for.
+  claim if @status is :working { @qualifications.has(@job.name) }
+
+// Being hired into a job qualifies a worker for it.
+pub fn Worker.hire(terms: Agreement, person: Person, job: Job, date: Date) -> Worker {
+  Worker {
+    number: person.number,
+    name: person.name,
+    hired: date,
+    tie_key: terms.ties.by.map(rule => tie_value(rule, person, date)),
+    as_of: date,
+    job,
+    qualifications: Set.of([job.name]),
+    departments: Map.of_pairs([(job.department, Seniority {})]),
+  }
+}
+
+fn tie_value(rule: TieBreaker, person: Person, hired: Date) -> Int {
+  value: Int? = match rule {
+    :hire_date => hired.day_number()
+    :birth_date => person.born?.day_number()
+    :lot => person.lot
+  }
+
+  value else fail Conflict.missing_tie_breaker(rule)
+}
+
+pub fn Worker.has_seniority(self) -> Bool { @status is not :ended(_, _) }
+
+pub fn Worker.is_qualified_for(self, job: Job) -> Bool { @qualifications.has(job.name) }
+
+// Lets time pass, so that seniority grows, freezes and ends.
+pub fn Worker.advance_to(edit self, date: Date) {
+  require @as_of <= date
+
+  from = replace(edit @as_of, date)
+  if not @has_seniority() { return }
+  if @plant.ends_on is some(end) and end <= date { return @end(end, :recall_rights_lapsed) }
+
+  @plant.grow(from, date)
+  for _, edit count in @departments { count.grow(from, date) }
+  @drop_ended_departments()
+}
+
+pub fn Worker.qualify(edit self, job: Job) {
+  @check_has_seniority()
+  @qualifications.add(job.name)
+}
+
+pub fn Worker.disqualify(edit self, job: Job) {
+  @check_has_seniority()
+  @check_qualified_for(job)
+  if @status is :working and @job.name == job.name { fail Conflict.holds_job(job.name) }
+
+  _ = @qualifications.swap_remove(job.name)
+}
+
+pub fn Worker.transfer(edit self, terms: Agreement, job: Job) {
+  @check_has_seniority()
+  if @status is not :working { fail Conflict.not_at_work }
+  @check_qualified_for(job)
+
+  @take_regular_job(terms, job)
+}
+
+pub fn Worker.lay_off(edit self, terms: Agreement) {
+  @check_has_seniority()
+  if @status is :laid_off { fail Conflict.not_at_work }
+
+  @status = :laid_off
+  @plant.freezes_on = deadline(@as_of, terms.layoff.plant_grows_months)
+  @plant.ends_on = deadline(@as_of, terms.layoff.recall_months)
+  @departments[@job.department].freezes_on = deadline(@as_of, terms.layoff.department_grows_months)
+  if has_passed(@plant.ends_on, @as_of) { @end(@as_of, :recall_rights_lapsed) }
+}
+
+// Records a resignation, retirement or discharge. Seniority that has already ended keeps its date
+// and reason, since payroll often closes a file some time after recall rights lapse.
+pub fn Worker.leave(edit self) {
+  if @has_seniority() { @end(@as_of, :left) }
+}
+
+fn Worker.take_regular_job(edit self, terms: Agreement, job: Job) {
+  proved require @is_qualified_for(job)
+
+  if job.department != @job.department {
+    edit former = @departments[@job.department]
+    former.freezes_on = @as_of
+    former.ends_on = deadline(@as_of, terms.transfer.kept_months)
+    @drop_ended_departments()
+  }
+
+  @job = job
+  @status = :working
+  @resume_seniority()
+}
+
+fn Worker.resume_seniority(edit self) {
+  @plant.resume()
+  @departments.get_or_insert(@job.department, Seniority {}).resume()
+}
+
+fn Worker.drop_ended_departments(edit self) {
+  @departments.retain((_, count) => not has_passed(count.ends_on, @as_of))
+}
+
+fn Worker.end(edit self, date: Date, reason: EndReason) {
+  @status = :ended(date, reason)
+  @plant = Seniority {}
+  @departments.clear()
+}
+
+fn Worker.check_has_seniority(self) {
+  if @status is :ended(date, _) { fail Conflict.seniority_ended(date) }
+}
+
+fn Worker.check_qualified_for(self, job: Job) {
+  if not @is_qualified_for(job) { fail Conflict.not_qualified(job.name) }
+}

@@ -1,0 +1,70 @@
+import ./fixtures { day, example_terms }
+
+// Ana is hired as a bread mixer on the first day of 2020, and it's now a year later.
+fn ana(terms: Agreement) -> Worker {
+  person = Person { number: 1, name: "Ana", lot: 1 }
+  var worker = Worker.hire(terms, person, terms.job("bread-mixer"), day("2020-01-01"))
+  worker.qualify(terms.job("packer"))
+  worker.advance_to(day("2021-01-01"))
+  worker
+}
+
+test "a transfer freezes the old department's seniority, and a return resumes it" {
+  terms = example_terms()
+  var worker = ana(terms)
+  worker.transfer(terms, terms.job("packer"))
+  worker.advance_to(day("2022-01-01"))
+  worker.transfer(terms, terms.job("bread-mixer"))
+  worker.advance_to(day("2024-01-11"))
+  expect worker.plant.days == 366 + 365 + 740
+  expect worker.departments["bread"].days == 366 + 740
+  expect worker.departments["shipping"].days == 365
+}
+
+test "frozen department seniority ends when the agreement stops keeping it" {
+  terms = example_terms()
+  var worker = ana(terms)
+  worker.transfer(terms, terms.job("packer"))
+  worker.advance_to(day("2023-12-31"))
+  expect worker.departments["bread"].days == 366
+  worker.advance_to(day("2024-01-01"))
+  worker.transfer(terms, terms.job("bread-mixer"))
+  expect worker.departments["bread"].days == 0
+}
+
+test "a layoff freezes each count at its own time, and ends both when recall rights lapse" {
+  terms = example_terms()
+  var worker = ana(terms)
+  worker.lay_off(terms)
+  worker.advance_to(day("2022-12-31"))
+  expect worker.status is :laid_off
+  expect worker.plant.days == 366 + 181
+  expect worker.departments["bread"].days == 366
+
+  worker.advance_to(day(each("2023-01-01", "9999-12-31")))
+  worker.leave()
+  expect worker.status == :ended(day("2023-01-01"), :recall_rights_lapsed)
+  expect worker.plant.days == 0 and worker.departments.is_empty()
+}
+
+test "events that can't have happened are refused" {
+  terms = example_terms()
+  var worker = ana(terms)
+  expect worker.transfer(terms, terms.job("bun-oven")) fails :not_qualified("bun-oven")
+  expect worker.disqualify(terms.job("bread-mixer")) fails :holds_job("bread-mixer")
+  worker.disqualify(terms.job("packer"))
+  expect worker.transfer(terms, terms.job("packer")) fails :not_qualified("packer")
+
+  worker.lay_off(terms)
+  expect worker.lay_off(terms) fails :not_at_work
+  expect worker.transfer(terms, terms.job("bread-mixer")) fails :not_at_work
+  worker.leave()
+  expect worker.qualify(terms.job("packer")) fails :seniority_ended(_)
+
+  expect Worker.hire(
+    terms,
+    Person { number: 2, name: "Bo" },
+    worker.job,
+    worker.as_of,
+  ) fails :missing_tie_breaker(:lot)
+}
