@@ -51,6 +51,10 @@ pub data RefusalTerms {
   others_allowed: Count,  // The unprotected refusal after this many ends seniority.
 }
 
+pub fn RefusalTerms.protects_temporary(self, days: Days) -> Bool {
+  @may_decline_temporary and not (@temporary_up_to_days is some(longest) and days > longest)
+}
+
 pub data Agreement {
   jobs: List<Job>,
   ties: TieTerms,

@@ -1,15 +1,25 @@
 // One worker's record as it stands on a date, and what each event does to it.
 import time { Date }
-import ./agreement { Agreement, Count, Job, Name, TieBreaker }
+import ./agreement { Agreement, Count, Days, Job, Name, TieBreaker }
 import ./seniority { Seniority, deadline, has_passed }
 
 pub type ClockNumber = Count
 
 pub data Person { number: ClockNumber, name: Name, born: Date? = none, lot: Count? = none }
 
-pub type EndReason = left | recall_rights_lapsed
+pub type EndReason = left | recall_rights_lapsed | declined_recall
 
-pub type Status = working | laid_off | ended(on: Date, reason: EndReason)
+pub type Status =
+  | working
+  | laid_off
+  | on_temporary_recall(Job)  // At work for now, and still waiting for a regular job.
+  | ended(on: Date, reason: EndReason)
+
+// An offer of recall. It's temporary if it has a length, and otherwise for a regular job.
+pub data Offer { job: Job, days: Days? = none }
+
+pub type Protection = temporary | lower_paid | not_qualified
+pub type RefusalEffect = protected(Protection) | counted | ends_seniority
 
 // Why an event can't have happened to a worker.
 pub type Conflict =
@@ -17,6 +27,7 @@ pub type Conflict =
   | not_qualified(job: Text)
   | holds_job(job: Text)
   | not_at_work
+  | not_laid_off
   | seniority_ended(on: Date)
 
 pub Conflict is Shown {
@@ -26,6 +37,7 @@ pub Conflict is Shown {
       :not_qualified(job) => "isn't qualified for {job}"
       :holds_job(job) => "is working as {job}"
       :not_at_work => "isn't at work in a regular job"
+      :not_laid_off => "isn't laid off"
       :seniority_ended(date) => "has had no seniority since {date}"
     }
   }
@@ -43,9 +55,11 @@ pub type Worker {
   pub readonly qualifications: Set<Text>,
   pub readonly plant: Seniority = Seniority {},  // When this ends, all seniority does.
   pub readonly departments: Map<Text, Seniority>,
+  pub readonly refusals: Count = 0,  // Unprotected refusals since they last held a regular job.
 }
   // Nobody works in a job that they aren't qualified for.
   claim if @status is :working { @qualifications.has(@job.name) }
+  claim if @status is :on_temporary_recall(job) { @qualifications.has(job.name) }
 
 // Being hired into a job qualifies a worker for it.
 pub fn Worker.hire(terms: Agreement, person: Person, job: Job, date: Date) -> Worker {
@@ -73,11 +87,25 @@ fn tie_value(rule: TieBreaker, person: Person, hired: Date) -> Int {
 
 pub fn Worker.has_seniority(self) -> Bool { @status is not :ended(_, _) }
 
+pub fn Worker.awaits_recall(self) -> Bool { @status is :laid_off | :on_temporary_recall(_) }
+
+pub fn Worker.is_regular_in(self, job: Job) -> Bool {
+  @status is :working and @job.name == job.name
+}
+
+pub fn Worker.is_temporary_in(self, job: Job) -> Bool {
+  @status is :on_temporary_recall(held) and held.name == job.name
+}
+
 pub fn Worker.is_qualified_for(self, job: Job) -> Bool { @qualifications.has(job.name) }
 
 // Lets time pass, so that seniority grows, freezes and ends.
 pub fn Worker.advance_to(edit self, date: Date) {
   require @as_of <= date
+
+  // Time alone ends a worker's rights exactly when their recall period is over.
+  claim @has_seniority()
+    == ((old self).has_seniority() and not has_passed(old @plant.ends_on, date))
 
   from = replace(edit @as_of, date)
   if not @has_seniority() { return }
@@ -96,7 +124,7 @@ pub fn Worker.qualify(edit self, job: Job) {
 pub fn Worker.disqualify(edit self, job: Job) {
   @check_has_seniority()
   @check_qualified_for(job)
-  if @status is :working and @job.name == job.name { fail Conflict.holds_job(job.name) }
+  if @is_regular_in(job) or @is_temporary_in(job) { fail Conflict.holds_job(job.name) }
 
   _ = @qualifications.swap_remove(job.name)
 }
@@ -109,6 +137,7 @@ pub fn Worker.transfer(edit self, terms: Agreement, job: Job) {
   @take_regular_job(terms, job)
 }
 
+// Also ends a temporary recall, after which the agreement's periods start again.
 pub fn Worker.lay_off(edit self, terms: Agreement) {
   @check_has_seniority()
   if @status is :laid_off { fail Conflict.not_at_work }
@@ -118,6 +147,56 @@ pub fn Worker.lay_off(edit self, terms: Agreement) {
   @plant.ends_on = deadline(@as_of, terms.layoff.recall_months)
   @departments[@job.department].freezes_on = deadline(@as_of, terms.layoff.department_grows_months)
   if has_passed(@plant.ends_on, @as_of) { @end(@as_of, :recall_rights_lapsed) }
+}
+
+pub fn Worker.accept(edit self, terms: Agreement, offer: Offer) {
+  @check_awaits_recall()
+  @check_qualified_for(offer.job)
+
+  if offer.days is none {
+    @refusals = 0
+    @take_regular_job(terms, offer.job)
+  } else {
+    @status = :on_temporary_recall(offer.job)
+    @resume_seniority()
+  }
+}
+
+// Says what declining an offer would do, so that a worker can be told before they answer.
+pub fn Worker.effect_of_declining(self, terms: Agreement, offer: Offer) -> RefusalEffect {
+  if not @is_qualified_for(offer.job) {
+    :protected(:not_qualified)
+  } else if offer.days is some(days) and terms.refusals.protects_temporary(days) {
+    :protected(:temporary)
+  } else if terms.refusals.may_decline_lower_paid and offer.job.rate < @job.rate {
+    :protected(:lower_paid)
+  } else if @refusals < terms.refusals.others_allowed {
+    :counted
+  } else {
+    :ends_seniority
+  }
+}
+
+pub fn Worker.decline(edit self, terms: Agreement, offer: Offer) {
+  // A refusal that the agreement protects leaves no mark at all, so it can't cost anything later.
+  claim if terms.refusals.may_decline_temporary and offer.days is some(days) {
+    if days <= (terms.refusals.temporary_up_to_days else days) { identical(self, old self) }
+  }
+
+  claim if terms.refusals.may_decline_lower_paid and offer.job.rate < old @job.rate {
+    identical(self, old self)
+  }
+
+  // Nobody loses anything for turning down a job that they couldn't have taken.
+  claim if not (old @qualifications).has(offer.job.name) { identical(self, old self) }
+  claim succeeds == (old @status is :laid_off | :on_temporary_recall(_))
+
+  @check_awaits_recall()
+  match @effect_of_declining(terms, offer) {
+    :protected(_) => {}
+    :counted => @refusals += 1
+    :ends_seniority => @end(@as_of, :declined_recall)
+  }
 }
 
 // Records a resignation, retirement or discharge. Seniority that has already ended keeps its date
@@ -158,6 +237,11 @@ fn Worker.end(edit self, date: Date, reason: EndReason) {
 
 fn Worker.check_has_seniority(self) {
   if @status is :ended(date, _) { fail Conflict.seniority_ended(date) }
+}
+
+fn Worker.check_awaits_recall(self) {
+  @check_has_seniority()
+  if not @awaits_recall() { fail Conflict.not_laid_off }
 }
 
 fn Worker.check_qualified_for(self, job: Job) {

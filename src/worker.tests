@@ -68,3 +68,61 @@ test "events that can't have happened are refused" {
     worker.as_of,
   ) fails :missing_tie_breaker(:lot)
 }
+
+fn laid_off_ana(terms: Agreement) -> Worker {
+  var worker = ana(terms)
+  worker.lay_off(terms)
+  worker.advance_to(day("2022-01-01"))
+  worker
+}
+
+test "which refusals the agreement protects" {
+  var terms = example_terms()
+  worker = laid_off_ana(terms)
+  short = Offer { job: worker.job, days: 30 }
+  lower_paid = Offer { job: terms.job("packer") }
+  expect worker.effect_of_declining(terms, short) == :protected(:temporary)
+  expect worker.effect_of_declining(terms, lower_paid) == :protected(:lower_paid)
+  expect worker.effect_of_declining(terms, Offer { ..short, days: 31 }) == :ends_seniority
+  expect worker.effect_of_declining(terms, Offer { job: worker.job }) == :ends_seniority
+  expect worker.effect_of_declining(terms, Offer { job: terms.job("bun-mixer") })
+    == :protected(:not_qualified)
+
+  terms.refusals.may_decline_temporary = false
+  terms.refusals.may_decline_lower_paid = false
+  expect worker.effect_of_declining(terms, short) == :ends_seniority
+  expect worker.effect_of_declining(terms, lower_paid) == :ends_seniority
+}
+
+test "only unprotected refusals use up the allowance, and a regular job restores it" {
+  var terms = example_terms()
+  terms.refusals.others_allowed = 1
+  var worker = laid_off_ana(terms)
+  own_job = Offer { job: worker.job }
+  worker.decline(terms, own_job)
+  worker.accept(terms, own_job)
+  expect worker.decline(terms, own_job) fails :not_laid_off
+
+  worker.lay_off(terms)
+  for _ in 0..3 { worker.decline(terms, Offer { job: terms.job("packer") }) }
+  worker.decline(terms, own_job)
+  expect worker.status is :laid_off
+  worker.decline(terms, own_job)
+  expect worker.status == :ended(day("2022-01-01"), :declined_recall)
+}
+
+test "taking temporary low-paid work doesn't lower the pay that a worker may hold out for" {
+  terms = example_terms()
+  var worker = laid_off_ana(terms)
+  packer = terms.job("packer")
+  worker.accept(terms, Offer { job: packer, days: 10 })
+  expect worker.disqualify(packer) fails :holds_job("packer")
+  worker.advance_to(day("2022-01-11"))
+  worker.lay_off(terms)
+  worker.decline(terms, Offer { job: packer })
+
+  expect worker.status is :laid_off
+  expect worker.plant.ends_on == day("2024-01-11")
+  expect worker.departments.keys() == ["bread"]
+  expect worker.departments["bread"].days == 366 + 10
+}
