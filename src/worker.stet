@@ -5,7 +5,7 @@ import ./seniority { Seniority, deadline, has_passed }
 
 pub type ClockNumber = Count
 
-pub data Person { number: ClockNumber, name: Name, born: Date? = none, lot: Count? = none }
+pub data Person { name: Name, born: Date? = none, lot: Count? = none }
 
 pub type EndReason = left | recall_rights_lapsed | declined_recall
 
@@ -62,9 +62,15 @@ pub type Worker {
   claim if @status is :on_temporary_recall(job) { @qualifications.has(job.name) }
 
 // Being hired into a job qualifies a worker for it.
-pub fn Worker.hire(terms: Agreement, person: Person, job: Job, date: Date) -> Worker {
+pub fn Worker.hire(
+  terms: Agreement,
+  number: ClockNumber,
+  person: Person,
+  job: Job,
+  date: Date,
+) -> Worker {
   Worker {
-    number: person.number,
+    number,
     name: person.name,
     hired: date,
     tie_key: terms.ties.by.map(rule => tie_value(rule, person, date)),

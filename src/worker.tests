@@ -2,8 +2,8 @@ import ./fixtures { day, example_terms }
 
 // Ana is hired as a bread mixer on the first day of 2020, and it's now a year later.
 fn ana(terms: Agreement) -> Worker {
-  person = Person { number: 1, name: "Ana", lot: 1 }
-  var worker = Worker.hire(terms, person, terms.job("bread-mixer"), day("2020-01-01"))
+  person = Person { name: "Ana", lot: 1 }
+  var worker = Worker.hire(terms, 1, person, terms.job("bread-mixer"), day("2020-01-01"))
   worker.qualify(terms.job("packer"))
   worker.advance_to(day("2021-01-01"))
   worker
@@ -63,7 +63,8 @@ test "events that can't have happened are refused" {
 
   expect Worker.hire(
     terms,
-    Person { number: 2, name: "Bo" },
+    2,
+    Person { name: "Bo" },
     worker.job,
     worker.as_of,
   ) fails :missing_tie_breaker(:lot)

@@ -1,0 +1,48 @@
+import ./fixtures { day, example_terms }
+
+fn on(date: Str, action: Action) -> Event { Event { date: day(date), worker: 7, action } }
+fn hire_on(date: Str) -> Event { on(date, :hire("packer", Person { name: "Ana", lot: 1 })) }
+
+fn workers_on(date: Str, events: [Event]) -> List<Worker> {
+  replay(example_terms(), events, day(date)).workers
+}
+
+test "a roster takes in the events up to its date, in whatever order they're given" {
+  events = [on("2021-01-01", :layoff), hire_on("2020-01-01")]
+  expect workers_on("2019-12-31", events).is_empty()
+  expect workers_on("2020-12-31", events)[0].status is :working
+  expect workers_on("2021-01-01", events)[0].status is :laid_off
+  expect not workers_on("2023-01-01", events)[0].has_seniority()
+  expect workers_on("2023-01-01", []).is_empty()
+}
+
+test "a rehired worker starts from nothing" {
+  events = [
+    hire_on("2020-01-01"),
+    on("2020-01-01", :qualify("bun-oven")),
+    on("2021-01-01", each(Action.layoff, Action.leave)),
+    hire_on("2023-01-01"),
+  ]
+  [worker] = workers_on("2023-01-03", events) else panic("there's one worker")
+  expect worker.plant.days == 2
+  expect worker.qualifications.keys() == ["packer"]
+}
+
+// The roster's date is before every event, and they're checked all the same.
+fn problem_with(events: [Event]) -> Problem? {
+  _ = workers_on("2000-01-01", events) catch e { return e.problem }
+  none
+}
+
+test "a history that can't have happened is refused" {
+  hired = hire_on("2020-01-01")
+  laid_off = on("2021-01-01", :layoff)
+  expect problem_with([laid_off]) == :not_hired
+  expect problem_with([hired, laid_off, hire_on("2022-12-31")]) == :already_hired
+  expect problem_with([hired, on("2021-01-01", :qualify("taster"))]) is some(:unknown_job(_))
+  expect problem_with([hired, laid_off, on("2022-12-31", :accept("packer", none))]) is none
+  expect problem_with([hired, laid_off, on("2023-01-01", :accept("packer", none))])
+    == :conflict(:seniority_ended(day("2023-01-01")))
+  expect problem_with([hired, laid_off, on("2022-01-01", :accept("bun-oven", 5))])
+    == :conflict(:not_qualified("bun-oven"))
+}
