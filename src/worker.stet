@@ -60,6 +60,8 @@ pub type Worker {
   // Nobody works in a job that they aren't qualified for.
   claim if @status is :working { @qualifications.has(@job.name) }
   claim if @status is :on_temporary_recall(job) { @qualifications.has(job.name) }
+  // What breaks a tie is fixed when a worker is hired.
+  claim every method { @tie_key == old @tie_key and @number == old @number }
 
 // Being hired into a job qualifies a worker for it.
 pub fn Worker.hire(

@@ -1,0 +1,80 @@
+// Who is senior to whom. Lists, cuts and recalls all ask here, so they can't disagree.
+import ./agreement { Agreement, Count, Job }
+import ./roster { Roster }
+import ./worker { Worker }
+
+// The order of one seniority list.
+pub type Ranking = plant | department(name: Text, ties_go_to_plant: Bool)
+
+pub fn Ranking.of_department(terms: Agreement, name: Str) -> Ranking {
+  :department(name, terms.ties.plant_seniority_first)
+}
+
+pub fn Ranking.of_job(terms: Agreement, job: Job) -> Ranking {
+  match job.seniority {
+    :plant => :plant
+    :department => Ranking.of_department(terms, job.department)
+  }
+}
+
+// Returns none for a worker who has no seniority in the department.
+pub fn Ranking.days(self, worker: Worker) -> Count? {
+  match self {
+    :plant => worker.plant.days
+    :department(name, _) => worker.departments.get(name)?.days
+  }
+}
+
+// The smaller key is senior. Workers from outside a department come after those in it, by plant
+// seniority. The clock number settles any tie that the agreement leaves.
+fn Ranking.key(self, worker: Worker) -> (Int, Int, [Int], Int) {
+  days = @days(worker)
+  counts_plant = days is none or self is :department(_, true)
+  plant_days = if counts_plant { worker.plant.days } else { 0 }
+  (-(days else -1), -plant_days, worker.tie_key, worker.number)
+}
+
+pub fn Ranking.is_senior(self, a: Worker, b: Worker) -> Bool { @key(a) < @key(b) }
+
+pub spec fn Ranking.orders(self, workers: [Worker]) -> Bool {
+  every later in 0..workers.size {
+    every earlier in 0..later { not @is_senior(workers[later], workers[earlier]) }
+  }
+}
+
+// Puts the most senior worker first.
+pub fn Ranking.sorted(self, take workers: List<Worker>) -> List<Worker> {
+  claim is_permutation(result, old workers)
+  claim @orders(result)
+
+  workers.sort_with((a, b) => @is_senior(a, b))
+  workers
+}
+
+pub fn seniority_list(roster: Roster, ranking: Ranking) -> List<Worker> {
+  claim ranking.orders(result)
+
+  ranking.sorted(
+    roster.workers.filter(worker => worker.has_seniority() and ranking.days(worker) is not none)
+  )
+}
+
+pub proof fn exactly_one_of_two_is_senior(ranking: Ranking, a: Worker, b: Worker) {
+  require a.number != b.number
+
+  claim ranking.is_senior(a, b) != ranking.is_senior(b, a)
+}
+
+pub proof fn seniority_has_no_cycles(ranking: Ranking, a: Worker, b: Worker, c: Worker) {
+  require ranking.is_senior(a, b), ranking.is_senior(b, c)
+
+  claim ranking.is_senior(a, c)
+}
+
+// Neither value changes after a hire, so a tie breaks the same way on every list and every date.
+pub proof fn ties_break_by_what_was_fixed_at_hire(ranking: Ranking, a: Worker, b: Worker) {
+  require ranking.days(a) == ranking.days(b), a.plant.days == b.plant.days
+
+  claim ranking.is_senior(a, b)
+    == (a.tie_key < b.tie_key or (a.tie_key == b.tie_key and a.number < b.number))
+}
