@@ -83,3 +83,6 @@ pub fn Agreement.job(self, name: Str) -> Job {
 
   @jobs.first_where(job => job.name == name) else fail UnknownJob { name }
 }
+
+// In the order that the jobs first name them.
+pub fn Agreement.departments(self) -> List<Name> { Set.of(@jobs.map(job => job.department)).keys() }

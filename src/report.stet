@@ -1,0 +1,86 @@
+// Lays out the library's answers as text for a notice board.
+import unicode { Align }
+import ./ranking { Ranking, seniority_list }
+import ./roster { Roster }
+import ./seniority { has_passed }
+import ./worker { EndReason, Worker }
+
+// The plant's list, each department's, and those whose seniority has ended.
+pub fn lists(roster: Roster) -> Text {
+  var sections: List<Text> = [list_section(roster, :plant)]
+  for name in roster.terms.departments() {
+    sections.push(list_section(roster, Ranking.of_department(roster.terms, name)))
+  }
+
+  sections.push(ended_section(roster))
+  sections.join("\n")
+}
+
+fn list_section(roster: Roster, ranking: Ranking) -> Text {
+  var rows = List<List<Text>>()
+  for at, worker in seniority_list(roster, ranking) {
+    note = notes(worker, ranking)
+    rows.push(["{at + 1}", label(worker), days(worker, ranking), worker.job.name, note])
+  }
+
+  section("By {list_name(ranking)} on {roster.date}", [:place, :worker, :days, :job, :notes], rows)
+}
+
+fn notes(worker: Worker, ranking: Ranking) -> Text {
+  var parts = List<Text>()
+  if worker.status is :on_temporary_recall(job) { parts.push("on temporary recall as {job.name}") }
+  if worker.status is :laid_off { parts.push("laid off") }
+
+  count = if ranking is :department(name, _) { worker.departments[name] } else { worker.plant }
+  if has_passed(count.freezes_on, worker.as_of) { parts.push("frozen") }
+
+  // A department's seniority ends with the plant's, if that comes first.
+  ends = [count.ends_on, worker.plant.ends_on].filter_map(end => end)
+  if ends.min() is some(end) { parts.push("ends {end}") }
+  parts.join(", ")
+}
+
+fn ended_section(roster: Roster) -> Text {
+  var rows = List<List<Text>>()
+  for worker in roster.workers {
+    :ended(date, reason) = worker.status else continue
+    rows.push([label(worker), "{describe_end(reason)} on {date}"])
+  }
+
+  section("Seniority ended", [:worker, :notes], rows)
+}
+
+table describe_end(reason: EndReason) -> Str {
+  :left                 => "left"
+  :recall_rights_lapsed => "recall rights lapsed"
+  :declined_recall      => "declined recall"
+}
+
+fn list_name(ranking: Ranking) -> Text {
+  match ranking {
+    :plant => "plant seniority"
+    :department(name, _) => "seniority in {name}"
+  }
+}
+
+fn label(worker: Worker) -> Text { "{worker.name} ({worker.number})" }
+
+fn days(worker: Worker, ranking: Ranking) -> Text { ranking.days(worker)?.with_commas() else "-" }
+
+table Column | heading: Str | align: Align {
+  place      | "#"          | :right
+  worker     | "Worker"     | :left
+  days       | "Days"       | :right
+  job        | "Job"        | :left
+  notes      | "Notes"      | :left
+}
+
+fn section(title: Str, columns: [Column], take rows: List<List<Text>>) -> Text {
+  if rows.is_empty() { return line("{title}: nobody") }
+
+  rows.insert(0, columns.map(column => copy column.heading))
+  line(title) + unicode.format_table(rows, columns.map(column => column.align))
+}
+
+// Names come from files, so a line goes through the table's filter for control characters too.
+fn line(text: Str) -> Text { unicode.format_table([[text]], []) }
