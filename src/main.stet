@@ -4,10 +4,11 @@ import io
 import system
 import time { Date }
 import zone
-import ./agreement { Agreement }
+import ./agreement { Agreement, Days }
 import ./history
 import ./report
 import ./roster { Roster, replay }
+import ./worker { Offer }
 
 // Replays a workforce's history under its union agreement.
 data Options {
@@ -18,7 +19,14 @@ data Options {
 }
 
 type Command =
-  | lists  // print the plant and department seniority lists
+  | lists                              // print the plant and department seniority lists
+  | recall(jobs: List<Text>, Opening)  // print the order of recall to these jobs, or to every job
+
+data Opening {
+  days: Days?,  // the work is temporary, and lasts N days
+}
+
+Opening is cli.Cli
 
 Options is cli.Cli {
   agreement as "-a --agreement FILE",
@@ -61,11 +69,24 @@ fn load(options: Options) -> Roster {
 fn answer(roster: Roster, command: Command) -> Text {
   match command {
     :lists => report.lists(roster)
+    :recall(names, opening) => {
+      jobs = if names.is_empty() {
+        roster.terms.jobs
+      } else {
+        names.map(name => roster.terms.job(name))
+      }
+
+      jobs.map(job => report.recall_order(roster, Offer { job, days: opening.days })).join("\n")
+    }
   }
 }
 
 fn run(options: Options) {
-  output = answer(load(options), options.command)
+  roster = load(options)
+  output = answer(roster, options.command) catch e {
+    fail Failure { exit_code: invalid_input, message: "{e}" }
+  }
+
   io.with_stdout(print => print(output)) catch e {
     fail Failure { exit_code: output_lost, message: "the output is incomplete: {e}" }
   }

@@ -4,6 +4,7 @@ import ./fixtures { day, example_agreement }
 
 const example_history: Str = embed "../example/history.csv"
 const expected_lists: Str = embed "../test/lists.out"
+const expected_recall: Str = embed "../test/recall.out"
 
 fn with_example(scene: fn()) {
   files = [("terms", example_agreement.bytes), ("events", example_history.bytes)]
@@ -21,6 +22,14 @@ fn refusal(message: Str) -> CommandResult {
 test "the example's lists" with scenarios {
   with_example(() => {
     expect ask("lists") == CommandResult { stdout: expected_lists }
+  })
+}
+
+test "the example's order of recall" with scenarios {
+  with_example(() => {
+    expect ask("recall") == CommandResult { stdout: expected_recall }
+    expect ask("recall packer --days 10").stdout.count("keeps rights (temporary)") == 2
+    expect ask("recall taster") == refusal("the agreement has no job named taster")
   })
 }
 

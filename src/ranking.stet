@@ -1,6 +1,7 @@
 // Who is senior to whom. Lists, cuts and recalls all ask here, so they can't disagree.
 import ./agreement { Agreement, Count, Job }
 import ./roster { Roster }
+import ./seniority { Seniority }
 import ./worker { Worker }
 
 // The order of one seniority list.
@@ -18,12 +19,14 @@ pub fn Ranking.of_job(terms: Agreement, job: Job) -> Ranking {
 }
 
 // Returns none for a worker who has no seniority in the department.
-pub fn Ranking.days(self, worker: Worker) -> Count? {
+pub fn Ranking.seniority_of(self, worker: Worker) -> Seniority? {
   match self {
-    :plant => worker.plant.days
-    :department(name, _) => worker.departments.get(name)?.days
+    :plant => worker.plant
+    :department(name, _) => worker.departments.get(name)
   }
 }
+
+pub fn Ranking.days(self, worker: Worker) -> Count? { @seniority_of(worker)?.days }
 
 // The smaller key is senior. Workers from outside a department come after those in it, by plant
 // seniority. The clock number settles any tie that the agreement leaves.
@@ -57,6 +60,16 @@ pub fn seniority_list(roster: Roster, ranking: Ranking) -> List<Worker> {
   ranking.sorted(
     roster.workers.filter(worker => worker.has_seniority() and ranking.days(worker) is not none)
   )
+}
+
+// Whatever the tie breakers say, they never put a worker ahead of one with longer service.
+pub proof fn longer_service_wins(terms: Agreement, job: Job, a: Worker, b: Worker) {
+  require Ranking.of_job(terms, job).is_senior(a, b)
+
+  claim if job.seniority is :plant { a.plant.days >= b.plant.days }
+  claim if job.seniority is :department and b.departments.get(job.department) is some(theirs) {
+    a.departments.get(job.department) is some(own) and own.days >= theirs.days
+  }
 }
 
 pub proof fn exactly_one_of_two_is_senior(ranking: Ranking, a: Worker, b: Worker) {

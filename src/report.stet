@@ -1,9 +1,10 @@
 // Lays out the library's answers as text for a notice board.
 import unicode { Align }
 import ./ranking { Ranking, seniority_list }
+import ./recall
 import ./roster { Roster }
 import ./seniority { has_passed }
-import ./worker { EndReason, Worker }
+import ./worker { EndReason, Offer, RefusalEffect, Worker }
 
 // The plant's list, each department's, and those whose seniority has ended.
 pub fn lists(roster: Roster) -> Text {
@@ -31,11 +32,11 @@ fn notes(worker: Worker, ranking: Ranking) -> Text {
   if worker.status is :on_temporary_recall(job) { parts.push("on temporary recall as {job.name}") }
   if worker.status is :laid_off { parts.push("laid off") }
 
-  count = if ranking is :department(name, _) { worker.departments[name] } else { worker.plant }
-  if has_passed(count.freezes_on, worker.as_of) { parts.push("frozen") }
+  count = ranking.seniority_of(worker)
+  if has_passed(count?.freezes_on, worker.as_of) { parts.push("frozen") }
 
   // A department's seniority ends with the plant's, if that comes first.
-  ends = [count.ends_on, worker.plant.ends_on].filter_map(end => end)
+  ends = [count?.ends_on, worker.plant.ends_on].filter_map(end => end)
   if ends.min() is some(end) { parts.push("ends {end}") }
   parts.join(", ")
 }
@@ -56,6 +57,28 @@ table describe_end(reason: EndReason) -> Str {
   :declined_recall      => "declined recall"
 }
 
+// The order in which to make an offer, and what declining it would cost each worker.
+pub fn recall_order(roster: Roster, offer: Offer) -> Text {
+  ranking = Ranking.of_job(roster.terms, offer.job)
+  var rows = List<List<Text>>()
+  for at, worker in recall.order(roster, offer.job) {
+    effect = describe_refusal(worker.effect_of_declining(roster.terms, offer))
+    rows.push(["{at + 1}", label(worker), days(worker, ranking), effect, notes(worker, ranking)])
+  }
+
+  length = if offer.days is some(n) { " for {n.with_noun("day", "days")}" } else { "" }
+  title = "Recall to {offer.job.name}{length}, by {list_name(ranking)} on {roster.date}"
+  section(title, [:place, :worker, :days, :refusal, :notes], rows)
+}
+
+table describe_refusal(effect: RefusalEffect) -> Str {
+  :protected(:temporary)     => "keeps rights (temporary)"
+  :protected(:lower_paid)    => "keeps rights (lower-paid)"
+  :protected(:not_qualified) => "keeps rights (not qualified)"
+  :counted                   => "uses an allowed refusal"
+  :ends_seniority            => "loses seniority"
+}
+
 fn list_name(ranking: Ranking) -> Text {
   match ranking {
     :plant => "plant seniority"
@@ -67,12 +90,13 @@ fn label(worker: Worker) -> Text { "{worker.name} ({worker.number})" }
 
 fn days(worker: Worker, ranking: Ranking) -> Text { ranking.days(worker)?.with_commas() else "-" }
 
-table Column | heading: Str | align: Align {
-  place      | "#"          | :right
-  worker     | "Worker"     | :left
-  days       | "Days"       | :right
-  job        | "Job"        | :left
-  notes      | "Notes"      | :left
+table Column | heading: Str  | align: Align {
+  place      | "#"           | :right
+  worker     | "Worker"      | :left
+  days       | "Days"        | :right
+  job        | "Job"         | :left
+  refusal    | "If declined" | :left
+  notes      | "Notes"       | :left
 }
 
 fn section(title: Str, columns: [Column], take rows: List<List<Text>>) -> Text {
