@@ -1,0 +1,55 @@
+// The regular workers in one job, while a cut is being planned.
+import ./agreement { Job }
+import ./ranking { Ranking }
+import ./roster { Roster }
+import ./worker { Worker }
+
+pub type Crew {
+  pub readonly job: Job,
+  pub readonly ranking: Ranking,
+  pub readonly workers: List<Worker>,
+}
+  claim @ranking.orders(@workers)
+
+pub fn Crew.new(roster: Roster, job: Job) -> Crew {
+  claim result.job == job and result.ranking == Ranking.of_job(roster.terms, job)
+
+  ranking = Ranking.of_job(roster.terms, job)
+  workers = ranking.sorted(roster.workers.filter(worker => worker.is_regular_in(job)))
+  Crew { job, ranking, workers }
+}
+
+pub spec fn Crew.has_junior_to(self, worker: Worker) -> Bool {
+  any member in @workers { @ranking.is_senior(worker, member) }
+}
+
+// Whether the worker is senior to anyone in the crew.
+pub fn Crew.yields_to(self, worker: Worker) -> Bool {
+  claim result == @has_junior_to(worker)
+
+  @workers.last() is some(junior) and @ranking.is_senior(worker, junior)
+}
+
+pub fn Crew.remove_junior(edit self) -> Worker {
+  require not @workers.is_empty()
+
+  @workers.remove(@workers.size - 1)
+}
+
+// Gives the most junior member's place to the worker, and returns that member.
+pub fn Crew.displace_junior(edit self, worker: Worker) -> Worker {
+  proved require @has_junior_to(worker)
+
+  claim @job == old @job and @ranking == old @ranking and @workers.size == old @workers.size
+  claim @ranking.is_senior(worker, result)
+
+  // A crew only gets more senior, so a worker who couldn't get in before still can't.
+  claim every other: Worker {
+    if @has_junior_to(other) { (old self).has_junior_to(other) }
+  }
+
+  junior = @remove_junior()
+  place = @workers.partition_point(member => not @ranking.is_senior(worker, member))
+  @workers.insert(place, worker)
+  junior
+}
