@@ -1,0 +1,178 @@
+// Works out the chain of displacements that a proposed cut would start.
+import ./agreement { Agreement, Count, Job }
+import ./crew { Crew }
+import ./ranking { Ranking }
+import ./roster { Roster }
+import ./worker { Worker }
+
+// With no number of positions, the whole job is cut.
+pub data Cut { job: Text, positions: Count? = none }
+
+pub data TooFewPositions { job: Text, wanted: Int, available: Int }
+
+pub TooFewPositions is Shown {
+  fn text(self) -> Text {
+    "can't cut {@wanted} from {@job}, which has {@available} left"
+  }
+}
+
+// A worker who has lost a position, either to the cut itself or in an earlier step.
+pub data Loss { worker: Worker, job: Job, in_step: Size? = none }
+
+pub type Outcome = displaces(junior: Worker, job: Job) | laid_off
+pub data Step { loss: Loss, outcome: Outcome }
+
+pub data Plan {
+  released: List<Worker>,  // Those whose temporary recall ends because it's in a job that is cut.
+  steps: List<Step>,
+  crews: List<Crew>,  // Who holds each of the agreement's jobs afterward.
+}
+
+// The most junior workers in each job lose the positions that are cut. Then whoever has the most
+// plant seniority among those without a position moves next, until all are placed or laid off.
+pub fn plan(roster: Roster, cuts: [Cut]) -> Plan {
+  claim if succeeds { are_crews_of(roster.terms, result.crews) }
+  claim if succeeds {
+    every step in result.steps { is_fair(roster.terms, step, result.crews) }
+  }
+
+  var crews = roster.terms.jobs.map(job => Crew(roster, job))
+  var losses = List<Loss>()
+  for cut in cuts { losses.append(remove_positions(edit crews, cut)) }
+
+  cut_jobs = Set.of(losses.map(loss => loss.job.name))
+  released = roster.workers.filter(worker => {
+    worker.status is :on_temporary_recall(job) and cut_jobs.has(job.name)
+  })
+
+  steps = settle(roster.terms, edit crews, losses)
+  Plan { released, steps, crews }
+}
+
+// `crews` are those that remain after the last step.
+pub spec fn is_fair(terms: Agreement, step: Step, crews: [Crew]) -> Bool {
+  match step.outcome {
+    :displaces(junior, job) => may_displace(terms, step.loss.worker, junior, job)
+    :laid_off => has_nowhere_to_go(terms, step.loss.worker, crews)
+  }
+}
+
+// Nobody displaces a more senior worker, or takes a job that they aren't qualified for.
+pub spec fn may_displace(terms: Agreement, worker: Worker, junior: Worker, job: Job) -> Bool {
+  Ranking.of_job(terms, job).is_senior(worker, junior) and worker.qualifications.has(job.name)
+}
+
+// No junior worker holds a job that this worker could take.
+pub spec fn has_nowhere_to_go(terms: Agreement, worker: Worker, crews: [Crew]) -> Bool {
+  every crew in crews {
+    not (may_take(terms, worker, crew.job) and crew.has_junior_to(worker))
+  }
+}
+
+pub spec fn are_crews_of(terms: Agreement, crews: [Crew]) -> Bool {
+  crews.size == terms.jobs.size and every at, crew in crews {
+    crew.job == terms.jobs[at] and crew.ranking == Ranking.of_job(terms, crew.job)
+  }
+}
+
+fn remove_positions(edit crews: List<Crew>, cut: Cut) -> List<Loss> {
+  edit crew = crews.first_where(each => each.job.name == cut.job)
+    else fail agreement.UnknownJob { name: cut.job }
+  available = crew.workers.size
+  wanted = cut.positions else available
+  if wanted > available { fail TooFewPositions { job: cut.job, wanted, available } }
+
+  var losses = List<Loss>()
+  for _ in 0..wanted {
+    losses.push(Loss { worker: crew.remove_junior(), job: crew.job })
+  }
+
+  losses
+}
+
+fn settle(terms: Agreement, edit crews: List<Crew>, take losses: List<Loss>) -> List<Step> {
+  proved require are_crews_of(terms, crews)
+
+  claim are_crews_of(terms, crews)
+  claim every step in result { is_fair(terms, step, crews) }
+
+  // However long the chains are, there's one layoff for each position that was cut.
+  claim result.count(step => step.outcome is :laid_off) == old losses.size
+
+  var waiting = Heap<Loss>(), steps = List<Step>()
+  for loss in take losses { waiting.push(loss, moves_before) }
+
+  // This ends, since each displacement puts a more senior worker in one of the positions.
+  while waiting.size > 0 {
+    invariant are_crews_of(terms, crews)
+    invariant every step in steps { is_fair(terms, step, crews) }
+    invariant steps.count(step => step.outcome is :laid_off) + waiting.size == old losses.size
+
+    loss = waiting.pop(moves_before) else panic("someone is waiting")
+    outcome = place(terms, edit crews, loss.worker)
+    if outcome is :displaces(junior, job) {
+      waiting.push(Loss { worker: junior, job, in_step: steps.size }, moves_before)
+    }
+
+    steps.push(Step { loss, outcome })
+  }
+
+  steps
+}
+
+fn moves_before(a: Loss, b: Loss) -> Bool { Ranking.plant.is_senior(a.worker, b.worker) }
+
+// Moves the worker into the best job that their seniority can win, if there is one.
+fn place(terms: Agreement, edit crews: List<Crew>, worker: Worker) -> Outcome {
+  proved require are_crews_of(terms, crews)
+
+  claim are_crews_of(terms, crews)
+  claim match result {
+    :displaces(junior, job) => may_displace(terms, worker, junior, job)
+    :laid_off => has_nowhere_to_go(terms, worker, crews)
+  }
+
+  claim every other: Worker {
+    if has_nowhere_to_go(terms, other, old crews) { has_nowhere_to_go(terms, other, crews) }
+  }
+
+  at = best_crew(terms, crews, worker) else return :laid_off
+  :displaces(crews[at].displace_junior(worker), crews[at].job)
+}
+
+// Of equally good jobs, this picks the one that the agreement lists first.
+fn best_crew(terms: Agreement, crews: [Crew], worker: Worker) -> Size? {
+  claim if result is some(at) {
+    at < crews.size and may_take(terms, worker, crews[at].job) and crews[at].has_junior_to(worker)
+  } else {
+    has_nowhere_to_go(terms, worker, crews)
+  }
+
+  var best: Size? = none
+  for at, crew in crews {
+    if not (may_take(terms, worker, crew.job) and crew.yields_to(worker)) { continue }
+    if best is some(rival)
+        and preference(terms, worker, crews[rival].job) <= preference(terms, worker, crew.job) {
+      continue
+    }
+
+    best = at
+  }
+
+  best
+}
+
+// Whether the agreement lets the worker take the job from someone junior. Pay and department are
+// compared with the job that they held before the cut, however often they've been displaced since.
+pub fn may_take(terms: Agreement, worker: Worker, job: Job) -> Bool {
+  worker.is_qualified_for(job)
+    and (terms.displacement.upward or job.rate <= worker.job.rate)
+    and (terms.displacement.reach is not :department_only
+      or job.department == worker.job.department)
+}
+
+// The smaller key is preferred: the best pay, and at equal pay the worker's own department.
+fn preference(terms: Agreement, worker: Worker, job: Job) -> (Bool, Int, Bool) {
+  is_elsewhere = job.department != worker.job.department
+  (terms.displacement.reach is :department_first and is_elsewhere, -job.rate.units, is_elsewhere)
+}

@@ -1,0 +1,79 @@
+import ./fixtures { example_terms, names, roster_of }
+
+const bakery = """
+  2001-01-01,1,hire,bun-mixer,,Al,1,
+  2002-01-01,2,hire,bun-oven,,Bo,1,
+  2003-01-01,3,hire,bread-mixer,,Cy,1,
+  2004-01-01,4,hire,packer,,Di,2,
+  2004-01-01,5,hire,packer,,Ed,1,
+  2010-01-01,1,qualify,bun-oven,,,,
+  2010-01-01,1,qualify,bread-mixer,,,,
+  2010-01-01,2,qualify,bread-mixer,,,,
+  2010-01-01,2,qualify,packer,,,,
+  """
+
+fn chain(terms: Agreement, rows: Str, cuts: [Cut]) -> Text {
+  plan(roster_of(terms, rows), cuts).steps
+    .map(step => match step.outcome {
+      :displaces(junior, _) => "{step.loss.worker.name} > {junior.name}"
+      :laid_off => "{step.loss.worker.name} out"
+    })
+    .join(", ")
+}
+
+test "a chain runs down to the most junior worker, and a tie is broken by lot" {
+  // Al has more plant seniority than Cy, but none in bread, whose list governs Cy's job.
+  expect chain(example_terms(), bakery, [Cut { job: "bun-mixer" }]) == "Al > Bo, Bo > Di, Di out"
+}
+
+test "seniority doesn't win a job that a worker isn't qualified for" {
+  expect chain(example_terms(), bakery, [Cut { job: "bread-mixer" }]) == "Cy out"
+}
+
+test "the agreement says how far a worker may reach" {
+  var terms = example_terms()
+  for edit job in terms.jobs { job.seniority = :plant }
+  cuts = [Cut { job: "bun-mixer" }]
+  expect chain(terms, bakery, cuts) == "Al > Bo, Bo > Di, Di out"
+  terms.displacement.upward = true
+  expect chain(terms, bakery, cuts) == "Al > Bo, Bo > Cy, Cy out"
+  terms.displacement.reach = :plant_wide
+  expect chain(terms, bakery, cuts) == "Al > Cy, Cy out"
+  terms.displacement.reach = :department_only
+  expect chain(terms, bakery, cuts) == "Al > Bo, Bo out"
+}
+
+test "a worker who has moved can be displaced again, by longer frozen seniority" {
+  rows = """
+    2001-01-01,1,hire,bun-oven,,Al,1,
+    2002-01-01,2,hire,bread-oven,,Bo,1,
+    2020-01-01,1,qualify,bread-oven,,,,
+    2020-01-01,1,transfer,bread-oven,,,,
+    2025-01-01,1,transfer,bun-oven,,,,
+    2025-01-01,2,qualify,bun-oven,,,,
+    2025-01-01,2,transfer,bun-oven,,,,
+    2025-01-01,3,hire,bread-oven,,Cy,1,
+    """
+  expect chain(example_terms(), rows, [Cut { job: "bun-oven" }])
+    == "Al > Cy, Bo > Al, Al out, Cy out"
+}
+
+test "a temporary recall ends before a regular worker is cut" {
+  rows = "{bakery}\n2025-01-01,5,layoff,,,,,\n2025-12-30,5,accept,packer,5,,,"
+  roster = roster_of(example_terms(), rows)
+  result = plan(roster, [Cut { job: "packer", positions: 1 }])
+  expect names(result.released) == "Ed"
+  expect names(result.steps.map(step => step.loss.worker)) == "Di"
+  expect plan(roster, [Cut { job: "packer", positions: 0 }]).released.is_empty()
+}
+
+test "a cut may be empty, but can't take positions that aren't there" {
+  terms = example_terms()
+  expect chain(terms, "", [Cut { job: "packer" }]) == ""
+  expect chain(terms, bakery, []) == ""
+  expect chain(terms, bakery, [Cut { job: "taster" }]) fails agreement.UnknownJob { .. }
+  expect chain(terms, bakery, [
+    Cut { job: "packer", positions: 1 },
+    Cut { job: "packer", positions: 2 },
+  ]) fails TooFewPositions { wanted: 2, available: 1, .. }
+}
