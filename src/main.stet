@@ -5,6 +5,7 @@ import system
 import time { Date }
 import zone
 import ./agreement { Agreement, Days }
+import ./cuts { Cut }
 import ./history
 import ./report
 import ./roster { Roster, replay }
@@ -21,6 +22,10 @@ data Options {
 type Command =
   | lists                              // print the plant and department seniority lists
   | recall(jobs: List<Text>, Opening)  // print the order of recall to these jobs, or to every job
+  // print the displacements from cutting each JOB, or N positions of it with JOB=N
+  | cut(jobs: CutArguments)
+
+type CutArguments = List<Text> where it.size > 0
 
 data Opening {
   days: Days?,  // the work is temporary, and lasts N days
@@ -66,6 +71,15 @@ fn load(options: Options) -> Roster {
   }
 }
 
+// Reads JOB or JOB=N. Anything else is taken as a job's name, and refused if there's no such job.
+fn parse_cut(argument: Str) -> Cut {
+  if argument.cut_last('=') is (job, some(digits)) and digits.to_int() is some(n) and n >= 0 {
+    Cut { job, positions: n }
+  } else {
+    Cut { job: argument }
+  }
+}
+
 fn answer(roster: Roster, command: Command) -> Text {
   match command {
     :lists => report.lists(roster)
@@ -78,6 +92,7 @@ fn answer(roster: Roster, command: Command) -> Text {
 
       jobs.map(job => report.recall_order(roster, Offer { job, days: opening.days })).join("\n")
     }
+    :cut(arguments) => report.displacements(roster, cuts.plan(roster, arguments.map(parse_cut)))
   }
 }
 

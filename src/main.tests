@@ -5,6 +5,7 @@ import ./fixtures { day, example_agreement }
 const example_history: Str = embed "../example/history.csv"
 const expected_lists: Str = embed "../test/lists.out"
 const expected_recall: Str = embed "../test/recall.out"
+const expected_cut: Str = embed "../test/cut.out"
 
 fn with_example(scene: fn()) {
   files = [("terms", example_agreement.bytes), ("events", example_history.bytes)]
@@ -30,6 +31,18 @@ test "the example's order of recall" with scenarios {
     expect ask("recall") == CommandResult { stdout: expected_recall }
     expect ask("recall packer --days 10").stdout.count("keeps rights (temporary)") == 2
     expect ask("recall taster") == refusal("the agreement has no job named taster")
+  })
+}
+
+test "shutting the example's bun line" with scenarios {
+  with_example(() => {
+    expect ask("cut bun-mixer bun-oven") == CommandResult { stdout: expected_cut }
+    expect ask("cut bun-oven=1 bun-mixer=1") == CommandResult { stdout: expected_cut }
+    expect ask("cut packer=3") == refusal("can't cut 3 from packer, which has 2 left")
+    expect ask("cut packer=-1") == refusal("the agreement has no job named packer=-1")
+    expect ask("cut").exit_code == 2
+    expect run_command("-a terms -H events --on 2026-06-20 cut packer=1").stdout
+      .ends_with("Temporary recall ends for Ines Costa (109)\n")
   })
 }
 

@@ -1,5 +1,6 @@
 // Lays out the library's answers as text for a notice board.
 import unicode { Align }
+import ./cuts { Plan, Step }
 import ./ranking { Ranking, seniority_list }
 import ./recall
 import ./roster { Roster }
@@ -79,6 +80,40 @@ table describe_refusal(effect: RefusalEffect) -> Str {
   :ends_seniority            => "loses seniority"
 }
 
+pub fn displacements(roster: Roster, plan: Plan) -> Text {
+  var rows = List<List<Text>>(), laid_off = List<List<Text>>()
+  for at, step in plan.steps {
+    worker = step.loss.worker
+    cause = if step.loss.in_step is some(earlier) { "step {earlier + 1}" } else { "cut" }
+    lost = "{step.loss.job.name} ({cause})"
+    rows.push(["{at + 1}", label(worker), lost, describe_outcome(roster, step)])
+    if step.outcome is :laid_off { laid_off.push([label(worker), worker.job.name]) }
+  }
+
+  var sections: List<Text> = [
+    section("Displacements on {roster.date}", [:place, :worker, :loses, :outcome], rows),
+    section("Laid off", [:worker, :job], laid_off),
+  ]
+  if not plan.released.is_empty() {
+    sections.push(line("Temporary recall ends for {plan.released.map(label).join(", ")}"))
+  }
+
+  sections.join("\n")
+}
+
+fn describe_outcome(roster: Roster, step: Step) -> Text {
+  :displaces(junior, job) = step.outcome else return "laid off"
+  ranking = Ranking.of_job(roster.terms, job)
+  worker = step.loss.worker
+  margin = if ranking.days(worker) == ranking.days(junior) {
+    "wins a tie"
+  } else {
+    "{days(worker, ranking)} to {days(junior, ranking)}"
+  }
+
+  "displaces {label(junior)} as {job.name} ({list_name(ranking)}: {margin})"
+}
+
 fn list_name(ranking: Ranking) -> Text {
   match ranking {
     :plant => "plant seniority"
@@ -96,6 +131,8 @@ table Column | heading: Str  | align: Align {
   days       | "Days"        | :right
   job        | "Job"         | :left
   refusal    | "If declined" | :left
+  loses      | "Loses"       | :left
+  outcome    | "Outcome"     | :left
   notes      | "Notes"       | :left
 }
 

@@ -7,6 +7,8 @@ ask() { "$PROGRAM" -a "$here/../example/agreement.json" -H "$here/../example/his
 
 ask --on 2027-01-08 lists > out
 diff "$here/lists.out" out
+ask --on 2027-01-08 cut bun-mixer bun-oven > out
+diff "$here/cut.out" out
 
 # Without --on, the date is today's in the local zone. Midnight may pass while this runs.
 export TZ=EAST-14
