@@ -1,4 +1,6 @@
+import random
 import ./fixtures { day, example_terms }
+import ./model
 
 fn on(date: Str, action: Action) -> Event { Event { date: day(date), worker: 7, action } }
 fn hire_on(date: Str) -> Event { on(date, :hire("packer", Person { name: "Ana", lot: 1 })) }
@@ -45,4 +47,28 @@ test "a history that can't have happened is refused" {
     == :conflict(:seniority_ended(day("2023-01-01")))
   expect problem_with([hired, laid_off, on("2022-01-01", :accept("bun-oven", 5))])
     == :conflict(:not_qualified("bun-oven"))
+}
+
+test "a replay agrees with a model that lives through each day" (seed: u64) {
+  var rng = random.new(seed)
+  terms = model.random_terms(edit rng)
+  end = day("2024-01-01").plus_months(rng.below(30)) else panic("that's a date")
+  career = model.random_career(edit rng, terms, 7, end)
+  card = career.card
+
+  worker = replay(terms, career.events, end).workers[0]
+  expect worker.has_seniority() == not card.has_ended
+  if not card.has_ended {
+    expect worker.plant.days == card.plant_days
+    expect Map.of_pairs(worker.departments.map((name, count) => (name, Int(count.days))))
+      == card.department_days
+    expect worker.job == card.job
+    expect worker.awaits_recall() == card.is_waiting()
+    expect worker.qualifications == Set.of(card.skills)
+    expect worker.refusals == card.refusals
+  }
+
+  for (before, event) in career.impossible {
+    expect replay(terms, career.events[..before] + [event], end) fails InvalidEvent { .. }
+  }
 }

@@ -1,0 +1,197 @@
+// A slow model of README.md's rules for seniority. It lives through each day in turn, keeps no
+// deadlines, and calls none of the library's functions.
+import random { Rng }
+import time { Date }
+import ./agreement { Agreement, Job, Rate, Reach, TieBreaker }
+import ./fixtures { day, example_terms }
+import ./roster { Action, Event }
+import ./worker { Person }
+
+pub data Card {
+  number: Int,
+  person: Person,
+  hired: Date,
+  job: Job,
+  skills: List<Text>,
+  department_days: Map<Text, Int>,
+  plant_days: Int = 0,
+  left_department_on: Map<Text, Date> = Map(),
+  laid_off_on: Date? = none,
+  temporary_job: Text? = none,
+  refusals: Int = 0,
+  has_ended: Bool = false,
+}
+
+pub fn Card.is_waiting(self) -> Bool { @laid_off_on is not none or @temporary_job is not none }
+
+fn months_are_over(months: Int?, start: Date, today: Date) -> Bool {
+  limit = months else return false
+  is_complete = today.day >= start.day or today.day == time.days_in_month(today.year, today.month)
+  begun = (today.year - start.year) * 12 + today.month - start.month
+  begun > limit or (begun == limit and is_complete)
+}
+
+fn Card.expire(edit self, terms: Agreement, today: Date) {
+  if @laid_off_on is some(start) and months_are_over(terms.layoff.recall_months, start, today) {
+    @has_ended = true
+  }
+
+  for name, start in @left_department_on {
+    if name != @job.department and months_are_over(terms.transfer.kept_months, start, today) {
+      _ = @department_days.swap_remove(name)
+    }
+  }
+}
+
+fn Card.earn(edit self, terms: Agreement, today: Date) {
+  if not (@laid_off_on is some(start)
+      and months_are_over(terms.layoff.plant_grows_months, start, today)) {
+    @plant_days += 1
+  }
+
+  if not (@laid_off_on is some(start)
+      and months_are_over(terms.layoff.department_grows_months, start, today)) {
+    @department_days[@job.department] += 1
+  }
+}
+
+fn job_named(terms: Agreement, name: Str) -> Job { terms.jobs.filter(job => job.name == name)[0] }
+
+fn Card.move_to(edit self, job: Job, today: Date) {
+  @left_department_on[@job.department] = today
+  if not @department_days.has(job.department) { @department_days[job.department] = 0 }
+  @job = job
+  @temporary_job = none
+  @refusals = 0
+}
+
+fn Card.may_decline(self, terms: Agreement, job: Job, days: Int?) -> Bool {
+  rules = terms.refusals
+  is_short = days is some(length) and length <= (rules.temporary_up_to_days else length)
+  (is_short and rules.may_decline_temporary)
+    or (job.rate < @job.rate and rules.may_decline_lower_paid)
+    or not @skills.has(job.name)
+}
+
+fn Card.allows(self, action: Action) -> Bool {
+  if @has_ended { return action is :hire(_, _) | :leave }
+  match action {
+    :hire(_, _) => false
+    :qualify(_) | :leave => true
+    :disqualify(job) =>
+      @skills.has(job) and (@laid_off_on is not none or (@temporary_job else @job.name) != job)
+    :transfer(job) => @skills.has(job) and not @is_waiting()
+    :layoff => @laid_off_on is none
+    :accept(job, _) => @skills.has(job) and @is_waiting()
+    :decline(_, _) => @is_waiting()
+  }
+}
+
+fn Card.new(number: Int, person: Person, job: Job, hired: Date) -> Card {
+  department_days: Map<Text, Int> = Map.of_pairs([(job.department, 0)])
+  Card { number, person, hired, job, skills: [job.name], department_days }
+}
+
+fn Card.record(edit self, terms: Agreement, action: Action, today: Date) {
+  match action {
+    :hire(job, person) => self = Card(@number, person, job_named(terms, job), today)
+    :qualify(job) => @skills.push(job)
+    :disqualify(job) => @skills.retain(skill => skill != job)
+    :transfer(job) => @move_to(job_named(terms, job), today)
+    :layoff => {
+      @laid_off_on = today
+      @temporary_job = none
+    }
+    :accept(job, days) => {
+      @laid_off_on = none
+      if days is none { @move_to(job_named(terms, job), today) } else { @temporary_job = job }
+    }
+    :decline(job, days) => {
+      if not @may_decline(terms, job_named(terms, job), days) { @refusals += 1 }
+      @has_ended = @refusals > terms.refusals.others_allowed
+    }
+    :leave => @has_ended = true
+  }
+
+  @expire(terms, today)
+}
+
+fn pick<T: Copy>(edit rng: Rng, choices: [T]) -> T { choices[rng.below(choices.size)] }
+fn toss(edit rng: Rng) -> Bool { rng.below(2) == 0 }
+
+fn some_months(edit rng: Rng) -> Int? {
+  if rng.below(4) == 0 { none } else { rng.below(8) }
+}
+
+pub fn random_terms(edit rng: Rng) -> Agreement {
+  var terms = example_terms()
+  for edit job in terms.jobs {
+    job.rate = pick<Rate>(edit rng, [20, 25, 25.005])
+    job.seniority = if toss(edit rng) { :plant } else { :department }
+  }
+
+  terms.ties.by = List.filled_by(rng.below(4), _ => pick(edit rng, TieBreaker.all))
+  terms.ties.plant_seniority_first = toss(edit rng)
+  terms.transfer.kept_months = some_months(edit rng)
+  terms.layoff.plant_grows_months = rng.below(4)
+  terms.layoff.department_grows_months = rng.below(4)
+  terms.layoff.recall_months = some_months(edit rng)
+  terms.displacement.reach = pick(edit rng, Reach.all)
+  terms.displacement.upward = toss(edit rng)
+  terms.refusals.may_decline_temporary = toss(edit rng)
+  terms.refusals.temporary_up_to_days = if toss(edit rng) { 30 } else { none }
+  terms.refusals.may_decline_lower_paid = toss(edit rng)
+  terms.refusals.others_allowed = rng.below(3)
+  terms
+}
+
+fn random_person(edit rng: Rng) -> Person {
+  born = day(if toss(edit rng) { "1965-01-01" } else { "1990-01-01" })
+  Person { name: "Baker", born, lot: rng.below(3) }
+}
+
+fn random_action(edit rng: Rng, terms: Agreement) -> Action {
+  job = pick(edit rng, terms.jobs).name
+  days: Int? = if toss(edit rng) { 30 + rng.below(2) } else { none }
+  match rng.below(40) {
+    0 => :leave
+    1..=5 => :hire(job, random_person(edit rng))
+    6..=7 => :disqualify(job)
+    8..=16 => :qualify(job)
+    17..=21 => :transfer(job)
+    22..=24 => :layoff
+    25..=33 => :accept(job, days)
+    else => :decline(job, days)
+  }
+}
+
+// `impossible` has events that the model refused, each with the number of events before it.
+pub data Career { card: Card, events: List<Event>, impossible: List<(Size, Event)> = [] }
+
+// Things happen only around the turn of a month, so that they often tie or fall on a deadline.
+pub fn random_career(edit rng: Rng, terms: Agreement, number: Int, end: Date) -> Career {
+  var today = day(if toss(edit rng) { "2023-12-31" } else { "2024-01-01" })
+  person = random_person(edit rng)
+  job = pick(edit rng, terms.jobs)
+  var career = Career {
+    card: Card(number, person, job, today),
+    events: [Event { date: today, worker: number, action: :hire(job.name, person) }],
+  }
+
+  while today < end {
+    career.card.earn(terms, today)
+    today = today.plus_days(1) else panic("the end is a date")
+    career.card.expire(terms, today)
+    while (today.day == 1 or today.day >= 30) and rng.below(5) < 2 {
+      event = Event { date: today, worker: number, action: random_action(edit rng, terms) }
+      if career.card.allows(event.action) {
+        career.card.record(terms, event.action, today)
+        career.events.push(event)
+      } else {
+        career.impossible.push((career.events.size, event))
+      }
+    }
+  }
+
+  career
+}
