@@ -1,0 +1,175 @@
+// Compares lists, recalls and cuts with a slow model that looks at every worker for each decision.
+import random { Rng }
+import ./agreement { Agreement, Job }
+import ./cuts { Cut }
+import ./fixtures { day }
+import ./model { Card }
+import ./ranking { Ranking, seniority_list }
+import ./recall
+import ./roster { Roster, replay }
+import ./worker { Worker }
+
+// With no department, this compares plant seniority.
+fn beats(terms: Agreement, department: Str?, a: Card, b: Card) -> Bool {
+  var counts_plant = true
+  if department is some(name) {
+    a_days = a.department_days.get(name)
+    b_days = b.department_days.get(name)
+    if a_days != b_days {
+      return (a_days else return false) > (b_days else return true)
+    }
+
+    counts_plant = a_days is none or terms.ties.plant_seniority_first
+  }
+
+  if counts_plant and a.plant_days != b.plant_days { return a.plant_days > b.plant_days }
+  for rule in terms.ties.by {
+    (some(a_born), some(b_born), some(a_lot), some(b_lot)) = (
+      a.person.born,
+      b.person.born,
+      a.person.lot,
+      b.person.lot,
+    ) else panic("the model gives everyone both")
+    match rule {
+      :hire_date => if a.hired != b.hired { return a.hired < b.hired }
+      :birth_date => if a_born != b_born { return a_born < b_born }
+      :lot => if a_lot != b_lot { return a_lot < b_lot }
+    }
+  }
+
+  a.number < b.number
+}
+
+fn list_for(job: Job) -> Str? {
+  if job.seniority is :department { job.department } else { none }
+}
+
+fn in_order(terms: Agreement, department: Str?, cards: [Card]) -> List<Int> {
+  cards
+    .sorted_by(card => cards.count(other => beats(terms, department, other, card)))
+    .map(card => card.number)
+}
+
+data Post { card: Card, job: Job, lost_in_step: Int? = none }
+
+fn is_better_job(terms: Agreement, card: Card, a: Job, b: Job) -> Bool {
+  a_is_home = a.department == card.job.department
+  b_is_home = b.department == card.job.department
+  if a_is_home != b_is_home
+      and (terms.displacement.reach is :department_first or a.rate == b.rate) {
+    return a_is_home
+  }
+
+  if a.rate != b.rate { return a.rate > b.rate }
+  terms.jobs.filter(job => job == a or job == b)[0] == a
+}
+
+fn post_to_take(terms: Agreement, posts: [Post], card: Card) -> Int? {
+  var best: Int? = none
+  for at, post in posts {
+    job = post.job
+    if not card.skills.has(job.name) or not beats(terms, list_for(job), card, post.card) {
+      continue
+    }
+
+    if job.rate > card.job.rate and not terms.displacement.upward { continue }
+    if job.department != card.job.department and terms.displacement.reach is :department_only {
+      continue
+    }
+
+    rival = posts[best else at]
+    is_better = if rival.job == job {
+      beats(terms, list_for(job), rival.card, post.card)
+    } else {
+      is_better_job(terms, card, job, rival.job)
+    }
+
+    if best is none or is_better { best = at }
+  }
+
+  best
+}
+
+fn chain(terms: Agreement, cards: [Card], cut: Map<Text, Int>) -> List<Text> {
+  working = cards.filter(card => not card.is_waiting())
+  var posts = List<Post>(), waiting = List<Post>(), steps = List<Text>()
+  for card in working {
+    juniors = working.count(
+      other => other.job == card.job and beats(terms, list_for(card.job), card, other)
+    )
+    edit group = if juniors < cut[card.job.name] { waiting } else { posts }
+    group.push(Post { card, job: card.job })
+  }
+
+  while waiting.find_where(a => not waiting.any(b => beats(terms, none, b.card, a.card)))
+      is some(next) {
+    lost = waiting.remove(next)
+    var outcome = "out"
+    if post_to_take(terms, posts, lost.card) is some(at) {
+      outcome = "{posts[at].card.number} {posts[at].job.name}"
+      waiting.push(Post { ..posts[at], lost_in_step: steps.size })
+      posts[at].card = lost.card
+    }
+
+    steps.push("{lost.card.number} {lost.job.name} {lost.lost_in_step else -1} {outcome}")
+  }
+
+  steps
+}
+
+fn random_plant(edit rng: Rng) -> (Roster, List<Card>) {
+  terms = model.random_terms(edit rng)
+  end = day("2024-01-01").plus_months(rng.below(12)) else panic("that's a date")
+  var careers =
+    List.filled_by(rng.below(30), number => model.random_career(edit rng, terms, number, end))
+  rng.shuffle(edit careers)  // The order of the rows mustn't break any tie.
+
+  cards = careers.map(career => career.card).filter(card => not card.has_ended)
+  (replay(terms, careers.flat_map(career => career.events), end), cards)
+}
+
+fn numbers(workers: [Worker]) -> List<Int> { workers.map(worker => Int(worker.number)) }
+
+test "lists and orders of recall agree with the model" (seed: u64) {
+  var rng = random.new(seed)
+  (roster, cards) = random_plant(edit rng)
+  terms = roster.terms
+  expect numbers(seniority_list(roster, :plant)) == in_order(terms, none, cards)
+
+  for job in terms.jobs {
+    members = cards.filter(card => card.department_days.has(job.department))
+    expect numbers(seniority_list(roster, Ranking.of_department(terms, job.department)))
+      == in_order(terms, job.department, members)
+
+    waiting = cards.filter(card => card.is_waiting() and card.skills.has(job.name))
+    expect numbers(recall.order(roster, job)) == in_order(terms, list_for(job), waiting)
+  }
+}
+
+test "a cut agrees with the model, and leaves everyone in one job or laid off" (seed: u64) {
+  var rng = random.new(seed)
+  (roster, cards) = random_plant(edit rng)
+  working = cards.filter(card => not card.is_waiting())
+  var cut = Map<Text, Int>()
+  for job in roster.terms.jobs {
+    cut[job.name] = rng.below(working.count(card => card.job == job) + 1)
+  }
+
+  plan = cuts.plan(roster, cut.map((job, positions) => Cut { job, positions }))
+  steps = plan.steps.map(step => {
+    outcome = if step.outcome is :displaces(junior, job) {
+      "{junior.number} {job.name}"
+    } else {
+      "out"
+    }
+
+    "{step.loss.worker.number} {step.loss.job.name} {step.loss.in_step else -1} {outcome}"
+  })
+
+  expect steps == chain(roster.terms, cards, cut)
+
+  laid_off = plan.steps.filter(step => step.outcome is :laid_off).map(step => step.loss.worker)
+  expect laid_off.size == cut.values().sum()
+  expect numbers(plan.crews.flat_map(crew => crew.workers) + laid_off).sorted()
+    == working.map(card => card.number).sorted()
+}
