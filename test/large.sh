@@ -1,0 +1,28 @@
+#!/bin/sh
+# Runs each command of the built program, $PROGRAM, on far more workers than any bakery has.
+set -eu
+here=$(dirname "$0")
+
+# Each job hires 4,000 workers and lays off 1,000. Everyone is qualified for every job, so that the
+# chains are long, and hundreds share each hire date.
+awk 'BEGIN {
+  split("bread-mixer bread-oven bun-mixer bun-oven packer", jobs)
+  print "date,worker,event,job,days,name,lot"
+  for (n = 0; n < 20000; n++) {
+    printf "%d-01-01,%d,hire,%s,,Baker,%d\n", 1985 + n % 37, n, jobs[n % 5 + 1], n % 101
+    for (j = 1; j <= 5; j++) printf "2025-01-01,%d,qualify,%s,,,\n", n, jobs[j]
+    if (n % 4 == 0) printf "2026-01-01,%d,layoff,,,,\n", n
+  }
+}' > history.csv
+sed 's/"seniority": "department"/"seniority": "plant"/' "$here/../example/agreement.json" > terms.json
+
+ask() { "$PROGRAM" -a terms.json -H history.csv --on 2027-01-01 "$@" > out; }
+
+ask lists
+test "$(grep -c Baker out)" = 40000
+
+ask recall
+test "$(grep -c Baker out)" = 25000
+
+ask cut bun-mixer bun-oven=2000
+test "$(grep -c ' laid off$' out)" = 5000
