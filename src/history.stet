@@ -20,12 +20,13 @@ data Row {
 
 Row is csv.Csv
 
-pub type Mistake = no_job | no_name | days_without_offer
+pub type Mistake = no_header | no_job | no_name | days_without_offer
 pub data InvalidRow { line: Int, mistake: Mistake }
 
 pub InvalidRow is Shown {
   fn text(self) -> Text {
     reason = match @mistake {
+      :no_header => "expected a header with an event column"
       :no_job => "this event needs a job"
       :no_name => "a hire needs a name"
       :days_without_offer => "only an accept or a decline can have days"
@@ -41,6 +42,13 @@ pub fn parse(text: Str) -> List<Event> {
   options = csv.RecordOptions { allow_missing: ["lot", "birth_date"], trim_cells: true }
 
   var reader = csv.named_reader(text, ','), events = List<Event>()
+
+  // Columns are otherwise checked only as a row is read, so a file that was emptied by mistake
+  // would pass for a plant with no workers.
+  if not reader.names.any(name => name.trim() == "event") {
+    fail InvalidRow { line: 1, mistake: :no_header }
+  }
+
   while reader.next() {
     row = reader.decode<Row>(options)
     action = row.action() catch mistake { fail InvalidRow { line: reader.line, mistake } }

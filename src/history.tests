@@ -48,3 +48,8 @@ test "a misspelled days column doesn't turn temporary offers into regular ones" 
   text = "date,worker,event,job,dyas,name\n2020-01-01,7,decline,packer,5,"
   expect parse(text) fails csv.RecordError { column: "days", .. }
 }
+
+test "a history may have no rows, but needs its header" {
+  expect parse(header).is_empty()
+  expect parse(each("", "garbage")) fails InvalidRow { mistake: :no_header, .. }
+}
