@@ -43,6 +43,13 @@ test "the agreement says how far a worker may reach" {
   expect chain(terms, bakery, cuts) == "Al > Bo, Bo out"
 }
 
+test "at equal pay, a worker stays in their department, or else takes the job listed first" {
+  var terms = example_terms()
+  terms.displacement.reach = :plant_wide
+  for edit job in terms.jobs { job = Job { ..job, rate: 25, seniority: :plant } }
+  expect chain(terms, bakery, [Cut { job: "bun-mixer" }]) == "Al > Bo, Bo > Cy, Cy out"
+}
+
 test "a worker who has moved can be displaced again, by longer frozen seniority" {
   rows = """
     2001-01-01,1,hire,bun-oven,,Al,1,
