@@ -13,6 +13,9 @@ pub type Crew {
 
 pub fn Crew.new(roster: Roster, job: Job) -> Crew {
   claim result.job == job and result.ranking == Ranking.of_job(roster.terms, job)
+  claim is_permutation(result.workers, roster.workers.filter(worker => {
+    worker.status is :working and worker.job.name == job.name
+  }))
 
   ranking = Ranking.of_job(roster.terms, job)
   workers = ranking.sorted(roster.workers.filter(worker => worker.is_regular_in(job)))
@@ -33,6 +36,9 @@ pub fn Crew.yields_to(self, worker: Worker) -> Bool {
 pub fn Crew.remove_junior(edit self) -> Worker {
   require not @workers.is_empty()
 
+  // A cut never takes a position from someone who has a junior in the same job.
+  claim not @has_junior_to(result)
+
   @workers.remove(@workers.size - 1)
 }
 
@@ -49,6 +55,16 @@ pub fn Crew.displace_junior(edit self, worker: Worker) -> Worker {
   }
 
   junior = @remove_junior()
+
+  // Those who are junior to the worker come last, so a binary search finds the first of them.
+  prove every later in 0..@workers.size {
+    every earlier in 0..later {
+      if @ranking.is_senior(worker, @workers[earlier]) {
+        @ranking.is_senior(worker, @workers[later])
+      }
+    }
+  }
+
   place = @workers.partition_point(member => not @ranking.is_senior(worker, member))
   @workers.insert(place, worker)
   junior

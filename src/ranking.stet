@@ -55,6 +55,11 @@ pub fn Ranking.sorted(self, take workers: List<Worker>) -> List<Worker> {
 }
 
 pub fn seniority_list(roster: Roster, ranking: Ranking) -> List<Worker> {
+  claim is_permutation(result, roster.workers.filter(worker => {
+    worker.status is not :ended(_, _)
+      and (if ranking is :department(name, _) { worker.departments.has(name) } else { true })
+  }))
+
   claim ranking.orders(result)
 
   ranking.sorted(
