@@ -40,7 +40,7 @@ pub fn plan(roster: Roster, cuts: [Cut]) -> Plan {
   var losses = List<Loss>()
   for cut in cuts { losses.append(remove_positions(edit crews, cut)) }
 
-  cut_jobs = Set.of(losses.map(loss => loss.job.name))
+  cut_jobs = Set.of(cuts.filter(cut => cut.positions != 0).map(cut => cut.job))
   released = roster.workers.filter(worker => {
     worker.status is :on_temporary_recall(job) and cut_jobs.has(job.name)
   })

@@ -74,6 +74,14 @@ test "a temporary recall ends before a regular worker is cut" {
   expect plan(roster, [Cut { job: "packer", positions: 0 }]).released.is_empty()
 }
 
+test "cutting a whole job ends a temporary recall even if no regular worker is left in it" {
+  roster = roster_of(
+    example_terms(),
+    "{bakery}\n2025-01-01,2,layoff,,,,,\n2025-12-30,2,accept,bun-oven,5,,,",
+  )
+  expect names(plan(roster, [Cut { job: "bun-oven" }]).released) == "Bo"
+}
+
 test "a cut may be empty, but can't take positions that aren't there" {
   terms = example_terms()
   expect chain(terms, "", [Cut { job: "packer" }]) == ""
