@@ -15,3 +15,17 @@ SPEC.md gives no agreement, so its terms are a file that the user writes. These 
 5. A cut lays nobody off while a junior worker keeps a job that they could have taken.
 6. Nobody with a right to be recalled is left out, or called after a junior worker.
 7. Plant and department seniority are counted apart, and freeze or end only when the agreement says so.
+
+## Other rules
+- Seniority is counted in calendar days, and is 0 on the day of a hire. There's no probation.
+- A period is over on its anniversary: after a layoff on 2 March, 12 months of recall rights last through 1 March. If the month is too short, its last day is the anniversary.
+- A worker who returns to a department before their frozen seniority ends carries on from it. A rehired worker starts from nothing, qualifications included.
+- An offer and its answer are one event, dated when the worker returned or declined. An offer that hasn't been answered doesn't hold rights open.
+- Declining a job that one isn't qualified for costs nothing. The count of other refusals starts again on recall to a regular job.
+- A worker may be recalled to any job that they're qualified for, whatever its pay or department. On a department's list, outsiders are ordered by plant seniority.
+- On temporary recall, a worker earns seniority in the plant and in their regular job's department, and keeps their place in the order of recall. It lasts until the history records its end, and the layoff periods then start again.
+- A temporary recall isn't a position. It doesn't count toward a cut and nobody displaces into it, but it ends if its job is cut.
+- Within their reach, a displaced worker takes the best-paid job that they can win, from its most junior holder. At equal pay they stay in their department, or else take the job that the agreement lists first. A plan assumes that nobody prefers a layoff, and that there are no vacancies.
+- The displaced worker with the most plant seniority moves first. One who is displaced twice is still measured by the pay and department that they had before the cut.
+- Events after the date asked about have no effect, but a mistake in one is still refused.
+- A worker can't lose the qualification for the job that they're working in. Record the transfer or layoff first.
