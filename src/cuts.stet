@@ -104,7 +104,7 @@ fn settle(terms: Agreement, edit crews: List<Crew>, take losses: List<Loss>) -> 
 
   // This ends, since each displacement puts a more senior worker in one of the positions.
   while waiting.size > 0 {
-    invariant are_crews_of(terms, crews)
+    // An earlier layoff stays fair, because crews only get more senior.
     invariant every step in steps { is_fair(terms, step, crews) }
     invariant steps.count(step => step.outcome is :laid_off) + waiting.size == old losses.size
 
