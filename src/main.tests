@@ -34,6 +34,22 @@ test "the example's order of recall" with scenarios {
   })
 }
 
+test "an offer is shown as safe to decline only up to the agreement's 30 days" with scenarios {
+  with_example(() => {
+    expect ask("recall bun-oven --days 30").stdout.lines() == [
+      "Recall to bun-oven for 30 days, by seniority in buns on 2027-01-08",
+      "#  Worker              Days  If declined               Notes",
+      "1  Elena Rossi (105)  3,577  keeps rights (temporary)  laid off, frozen, ends 2028-03-02",
+    ]
+    expect ask("recall bun-oven --days 31").stdout.lines() == [
+      "Recall to bun-oven for 31 days, by seniority in buns on 2027-01-08",
+      "#  Worker              Days  If declined      Notes",
+      "1  Elena Rossi (105)  3,577  loses seniority  laid off, frozen, ends 2028-03-02",
+    ]
+    expect ask("recall bun-oven --days 0").exit_code == 2
+  })
+}
+
 test "shutting the example's bun line" with scenarios {
   with_example(() => {
     expect ask("cut bun-mixer bun-oven") == CommandResult { stdout: expected_cut }
@@ -56,6 +72,35 @@ test "a bad file is named, and nothing is printed" with scenarios {
     expect ask("lists") == refusal("agreement: two jobs have the same name")
     expect run_command("-a x -H events lists")
       == CommandResult { exit_code: 2, stderr: "seniority: \"x\": no such file or folder\n" }
+  })
+}
+
+test "an impossible row is refused with its reason" with scenarios {
+  (row, reason) = each(
+    ("110,hire,packer,,Jo,", "worker 110 has no lot, which the agreement breaks ties by"),
+    ("104,hire,packer,,Jo,1", "worker 104 is hired again but still has seniority"),
+    ("110,layoff,,,,", "worker 110 hasn't been hired"),
+    ("104,disqualify,packer,,,", "worker 104 is working as packer"),
+    ("105,transfer,packer,,,", "worker 105 isn't at work in a regular job"),
+    ("104,decline,packer,,,", "worker 104 isn't laid off"),
+    ("108,accept,packer,,,", "worker 108 has had no seniority since 2026-09-09"),
+  )
+  with_example(() => {
+    write_file("events", "{example_history}2026-10-01,{row}\n")
+    expect ask("lists") == refusal("history: line 24: on 2026-10-01, {reason}")
+  })
+}
+
+test "a row with a missing or wrong cell is refused with its reason" with scenarios {
+  (row, reason) = each(
+    ("104,qualify,taster,,,", "the agreement has no job named taster"),
+    ("104,qualify,,,,", "this event needs a job"),
+    ("110,hire,packer,,,1", "a hire needs a name"),
+    ("104,layoff,,5,,", "only an accept or a decline can have days"),
+  )
+  with_example(() => {
+    write_file("events", "{example_history}2026-10-01,{row}\n")
+    expect ask("lists") == refusal("history: line 24: {reason}")
   })
 }
 

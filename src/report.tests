@@ -1,0 +1,135 @@
+import ./cuts { Cut }
+import ./fixtures { example_terms, roster_of }
+
+test "a department's list gives the earlier of its own end and the plant's" {
+  // Bread seniority is kept for 36 months from the transfer, and recall rights last for 24.
+  roster = roster_of(example_terms(), """
+    2023-01-01,1,hire,bread-oven,,Al,1,
+    2023-02-01,1,qualify,packer,,,,
+    2023-02-01,1,transfer,packer,,,,
+    2025-01-01,2,hire,bread-oven,,Bo,1,
+    2025-01-11,2,qualify,packer,,,,
+    2025-01-11,2,transfer,packer,,,,
+    2025-12-01,1,layoff,,,,,
+    2025-12-01,2,layoff,,,,,
+    """)
+  expect list_section(roster, Ranking.of_department(roster.terms, "bread")).lines() == [
+    "By seniority in bread on 2026-01-01",
+    "#  Worker  Days  Job     Notes",
+    "1  Al (1)    31  packer  laid off, frozen, ends 2026-02-01",
+    "2  Bo (2)    10  packer  laid off, frozen, ends 2027-12-01",
+  ]
+}
+
+test "a list says who is laid off or recalled for now, and whose count has frozen" {
+  roster = roster_of(example_terms(), """
+    2025-01-01,1,hire,packer,,Al,1,
+    2025-01-02,2,hire,packer,,Bo,1,
+    2025-01-03,3,hire,bun-oven,,Cy,1,
+    2025-01-03,3,qualify,packer,,,,
+    2025-07-01,1,layoff,,,,,
+    2025-07-02,2,layoff,,,,,
+    2025-07-02,3,layoff,,,,,
+    2025-12-30,3,accept,packer,5,,,
+    """)
+  expect list_section(roster, :plant).lines() == [
+    "By plant seniority on 2026-01-01",
+    "#  Worker  Days  Job       Notes",
+    "1  Al (1)   365  packer    laid off, frozen, ends 2027-07-01",
+    "2  Bo (2)   364  packer    laid off, ends 2027-07-02",
+    "3  Cy (3)   363  bun-oven  on temporary recall as packer",
+  ]
+}
+
+test "a worker whose seniority has ended is told when and why" {
+  roster = roster_of(example_terms(), """
+    2020-01-01,3,hire,packer,,Cy,1,
+    2020-01-01,2,hire,packer,,Bo,1,
+    2020-01-01,1,hire,packer,,Al,1,
+    2020-01-01,4,hire,packer,,Di,1,
+    2021-01-01,1,leave,,,,,
+    2021-02-01,2,layoff,,,,,
+    2021-02-01,3,layoff,,,,,
+    2021-03-01,3,decline,packer,,,,
+    """)
+  expect ended_section(roster).lines() == [
+    "Seniority ended",
+    "Worker  Notes",
+    "Al (1)  left on 2021-01-01",
+    "Bo (2)  recall rights lapsed on 2023-02-01",
+    "Cy (3)  declined recall on 2021-03-01",
+  ]
+}
+
+test "an order of recall says what declining would cost each worker" {
+  var terms = example_terms()
+  terms.refusals.others_allowed = 1
+  terms.layoff.recall_months = none
+  roster = roster_of(terms, """
+    2025-01-01,1,hire,bun-oven,,Al,1,
+    2025-01-01,1,qualify,packer,,,,
+    2025-01-02,2,hire,packer,,Bo,1,
+    2025-01-03,3,hire,packer,,Cy,1,
+    2025-12-01,1,layoff,,,,,
+    2025-12-01,2,layoff,,,,,
+    2025-12-01,3,layoff,,,,,
+    2025-12-15,3,decline,packer,,,,
+    """)
+  expect recall_order(roster, Offer { job: terms.job("packer"), days: 31 }).lines() == [
+    "Recall to packer for 31 days, by plant seniority on 2026-01-01",
+    "#  Worker  Days  If declined                Notes",
+    "1  Al (1)   365  keeps rights (lower-paid)  laid off",
+    "2  Bo (2)   364  uses an allowed refusal    laid off",
+    "3  Cy (3)   363  loses seniority            laid off",
+  ]
+  expect recall_order(roster, Offer { job: terms.job("packer"), days: 1 }).lines() == [
+    "Recall to packer for 1 day, by plant seniority on 2026-01-01",
+    "#  Worker  Days  If declined               Notes",
+    "1  Al (1)   365  keeps rights (temporary)  laid off",
+    "2  Bo (2)   364  keeps rights (temporary)  laid off",
+    "3  Cy (3)   363  keeps rights (temporary)  laid off",
+  ]
+}
+
+test "a displacement on equal days is shown as a tie that was won" {
+  roster = roster_of(example_terms(), """
+    2025-01-01,1,hire,packer,,Al,2,
+    2025-01-01,2,hire,bun-oven,,Bo,1,
+    2025-01-01,2,qualify,packer,,,,
+    """)
+  expect displacements(roster, cuts.plan(roster, [Cut { job: "bun-oven" }])).lines() == [
+    "Displacements on 2026-01-01",
+    "#  Worker  Loses            Outcome",
+    "1  Bo (2)  bun-oven (cut)   displaces Al (1) as packer (plant seniority: wins a tie)",
+    "2  Al (1)  packer (step 1)  laid off",
+    "",
+    "Laid off",
+    "Worker  Job",
+    "Al (1)  packer",
+  ]
+}
+
+test "a worker who is displaced twice is laid off from the job that they had before the cut" {
+  roster = roster_of(example_terms(), """
+    2025-01-01,1,hire,bread-oven,,Al,1,
+    2025-01-02,2,hire,bread-oven,,Bo,1,
+    2025-01-11,1,qualify,bun-oven,,,,
+    2025-01-11,1,transfer,bun-oven,,,,
+    2025-01-22,2,qualify,bun-oven,,,,
+    2025-01-22,2,transfer,bun-oven,,,,
+    2025-12-31,3,hire,bread-oven,,Cy,1,
+    """)
+  expect displacements(roster, cuts.plan(roster, [Cut { job: "bun-oven" }])).lines() == [
+    "Displacements on 2026-01-01",
+    "#  Worker  Loses                Outcome",
+    "1  Al (1)  bun-oven (cut)       displaces Cy (3) as bread-oven (seniority in bread: 10 to 1)",
+    "2  Bo (2)  bun-oven (cut)       displaces Al (1) as bread-oven (seniority in bread: 20 to 10)",
+    "3  Al (1)  bread-oven (step 2)  laid off",
+    "4  Cy (3)  bread-oven (step 1)  laid off",
+    "",
+    "Laid off",
+    "Worker  Job",
+    "Al (1)  bun-oven",
+    "Cy (3)  bread-oven",
+  ]
+}
