@@ -123,6 +123,11 @@ fn some_months(edit rng: Rng) -> Int? {
   if rng.below(4) == 0 { none } else { rng.below(8) }
 }
 
+// The length of an offer, or the agreement's limit on it. They often meet, or miss by a day.
+pub fn some_days(edit rng: Rng) -> Int? {
+  if toss(edit rng) { pick(edit rng, [1, 7, 30, 365]) + rng.below(2) } else { none }
+}
+
 pub fn random_terms(edit rng: Rng) -> Agreement {
   var terms = example_terms()
   for edit job in terms.jobs {
@@ -139,7 +144,7 @@ pub fn random_terms(edit rng: Rng) -> Agreement {
   terms.displacement.reach = pick(edit rng, Reach.all)
   terms.displacement.upward = toss(edit rng)
   terms.refusals.may_decline_temporary = toss(edit rng)
-  terms.refusals.temporary_up_to_days = if toss(edit rng) { 30 } else { none }
+  terms.refusals.temporary_up_to_days = some_days(edit rng)
   terms.refusals.may_decline_lower_paid = toss(edit rng)
   terms.refusals.others_allowed = rng.below(3)
   terms
@@ -152,7 +157,7 @@ fn random_person(edit rng: Rng) -> Person {
 
 fn random_action(edit rng: Rng, terms: Agreement) -> Action {
   job = pick(edit rng, terms.jobs).name
-  days: Int? = if toss(edit rng) { 30 + rng.below(2) } else { none }
+  days = some_days(edit rng)
   match rng.below(40) {
     0 => :leave
     1..=5 => :hire(job, random_person(edit rng))

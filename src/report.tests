@@ -1,5 +1,8 @@
+import random
 import ./cuts { Cut }
-import ./fixtures { example_terms, roster_of }
+import ./fixtures { day, example_terms, roster_of }
+import ./model
+import ./roster { Event, replay }
 
 test "a department's list gives the earlier of its own end and the plant's" {
   // Bread seniority is kept for 36 months from the transfer, and recall rights last for 24.
@@ -132,4 +135,45 @@ test "a worker who is displaced twice is laid off from the job that they had bef
     "Al (1)  bun-oven",
     "Cy (3)  bread-oven",
   ]
+}
+
+test "what a worker is told that declining would cost is what it then costs" (seed: u64) {
+  var rng = random.new(seed)
+  terms = model.random_terms(edit rng)
+  date = day("2024-06-01")
+  for number in 0..10 {
+    events = model.random_career(edit rng, terms, number, date).events
+    roster = replay(terms, events, date)
+    for job in terms.jobs {
+      [before] = recall.order(roster, job) else continue
+      offer = Offer { job, days: model.some_days(edit rng) }
+      refusal = Event { date, worker: number, action: :decline(job.name, offer.days) }
+      after = replay(terms, events + [refusal], date).workers[0]
+
+      notice = recall_order(roster, offer)
+      expect notice.contains("keeps rights") == (after == before)
+      expect notice.contains("uses an allowed refusal") == (after.refusals > before.refusals)
+      expect notice.contains("loses seniority") == not after.has_seniority()
+    }
+  }
+}
+
+test "a worker drops off a list on the day that it gave, and never if it gave none" (seed: u64) {
+  var rng = random.new(seed)
+  terms = model.random_terms(edit rng)
+  date = day("2024-09-01")
+  rankings = [Ranking.plant] + terms.departments().map(name => Ranking.of_department(terms, name))
+  for number in 0..10 {
+    events = model.random_career(edit rng, terms, number, date).events
+    for ranking in rankings {
+      [worker] = seniority_list(replay(terms, events, date), ranking) else continue
+      var last_day = day("9999-12-31")
+      if notes(worker, ranking).cut_text("ends ") is (_, some(end)) {
+        expect seniority_list(replay(terms, events, day(end)), ranking).is_empty()
+        last_day = day(end).plus_days(-1) else panic("it's after the roster's date")
+      }
+
+      expect seniority_list(replay(terms, events, last_day), ranking).size == 1
+    }
+  }
 }

@@ -30,6 +30,17 @@ test "a rehired worker starts from nothing" {
   expect worker.qualifications.keys() == ["packer"]
 }
 
+test "a replayed refusal of temporary work is harmless up to the agreement's 30 days" {
+  days = each(1..=60)
+  events = [hire_on("2020-01-01"), on("2021-01-01", :layoff)]
+  workers = workers_on("2022-01-01", events + [on("2021-03-01", :decline("packer", days))])
+  if days <= 30 {
+    expect workers == workers_on("2022-01-01", events)
+  } else {
+    expect workers[0].status == :ended(day("2021-03-01"), :declined_recall)
+  }
+}
+
 // The roster's date is before every event, and they're checked all the same.
 fn problem_with(events: [Event]) -> Problem? {
   _ = workers_on("2000-01-01", events) catch e { return e.problem }
