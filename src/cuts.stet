@@ -57,15 +57,28 @@ pub spec fn is_fair(terms: Agreement, step: Step, crews: [Crew]) -> Bool {
   }
 }
 
-// Nobody displaces a more senior worker, or takes a job that they aren't qualified for.
+// Nobody displaces a more senior worker, or takes a job that they aren't qualified for or that the
+// agreement puts out of their reach.
 pub spec fn may_displace(terms: Agreement, worker: Worker, junior: Worker, job: Job) -> Bool {
-  Ranking.of_job(terms, job).is_senior(worker, junior) and worker.qualifications.has(job.name)
+  Ranking.of_job(terms, job).is_senior(worker, junior) and is_open_to(terms, worker, job)
 }
 
 // No junior worker holds a job that this worker could take.
 pub spec fn has_nowhere_to_go(terms: Agreement, worker: Worker, crews: [Crew]) -> Bool {
   every crew in crews {
-    not (may_take(terms, worker, crew.job) and crew.has_junior_to(worker))
+    not (is_open_to(terms, worker, crew.job) and crew.has_junior_to(worker))
+  }
+}
+
+// Only three things close a job to a displaced worker. This is what `may_take` is proved against,
+// so neither may call the other.
+pub spec fn is_open_to(terms: Agreement, worker: Worker, job: Job) -> Bool {
+  if not worker.qualifications.has(job.name) { return false }
+  if job.rate > worker.job.rate and not terms.displacement.upward { return false }
+
+  match terms.displacement.reach {
+    :department_only => job.department == worker.job.department
+    :department_first | :plant_wide => true
   }
 }
 
@@ -143,7 +156,7 @@ fn place(terms: Agreement, edit crews: List<Crew>, worker: Worker) -> Outcome {
 // Of equally good jobs, this picks the one that the agreement lists first.
 fn best_crew(terms: Agreement, crews: [Crew], worker: Worker) -> Size? {
   claim if result is some(at) {
-    at < crews.size and may_take(terms, worker, crews[at].job) and crews[at].has_junior_to(worker)
+    at < crews.size and is_open_to(terms, worker, crews[at].job) and crews[at].has_junior_to(worker)
   } else {
     has_nowhere_to_go(terms, worker, crews)
   }
@@ -165,6 +178,8 @@ fn best_crew(terms: Agreement, crews: [Crew], worker: Worker) -> Size? {
 // Whether the agreement lets the worker take the job from someone junior. Pay and department are
 // compared with the job that they held before the cut, however often they've been displaced since.
 pub fn may_take(terms: Agreement, worker: Worker, job: Job) -> Bool {
+  claim result == is_open_to(terms, worker, job)
+
   worker.is_qualified_for(job)
     and (terms.displacement.upward or job.rate <= worker.job.rate)
     and (terms.displacement.reach is not :department_only
