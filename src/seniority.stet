@@ -12,10 +12,34 @@ pub fn deadline(start: Date, months: Count?) -> Deadline {
 
 pub fn has_passed(end: Deadline, date: Date) -> Bool { end is some(day) and day <= date }
 
+// A period is over on its anniversary, or on the last day of a month that's too short for that.
+pub proof fn periods_end_on_their_anniversary(start: Date, months: Count, date: Date) {
+  spec months_begun = (date.year - start.year) * 12 + date.month - start.month
+  spec anniversary = min(start.day, time.days_in_month(date.year, date.month))
+
+  claim has_passed(deadline(start, months), date)
+    == (months_begun > months or (months_begun == months and date.day >= anniversary))
+  claim not has_passed(deadline(start, none), date)
+}
+
 pub data Seniority { days: Count = 0, freezes_on: Deadline = none, ends_on: Deadline = none }
+
+// The same days, growing with no end.
+pub spec fn Seniority.running(self) -> Seniority { Seniority { days: @days } }
+
+// Whether this is `before` with a day for each one from `from` up to `to` that it wasn't frozen on.
+pub spec fn Seniority.grew_from(self, before: Seniority, from: Date, to: Date) -> Bool {
+  days_passed = time.days_between(from, to)
+  days_until_frozen = time.days_between(from, before.freezes_on else to)
+
+  @days == before.days + max(0, min(days_passed, days_until_frozen))
+    and @freezes_on == before.freezes_on
+    and @ends_on == before.ends_on
+}
 
 // Credits the days from `from` up to `to`, apart from those on which the count is frozen.
 pub fn Seniority.grow(edit self, from: Date, to: Date) {
+  claim @grew_from(old self, from, to)
   claim if has_passed(@freezes_on, from) { self == old self }
   claim if @freezes_on is none and from <= to { @days == old @days + time.days_between(from, to) }
 
