@@ -60,6 +60,21 @@ pub type Worker {
   // Nobody works in a job that they aren't qualified for.
   claim if @status is :working { @qualifications.has(@job.name) }
   claim if @status is :on_temporary_recall(job) { @qualifications.has(job.name) }
+  // Nothing freezes or ends for a worker who is at work, in the plant or in their own department.
+  claim if @status is :working | :on_temporary_recall(_) {
+    @plant == @plant.running()
+      and @departments.get(@job.department) is some(own)
+      and own == own.running()
+  }
+  // Seniority in a worker's own department lasts as long as their plant seniority does.
+  claim if @status is not :ended(_, _) {
+    @departments.get(@job.department) is some(own) and own.ends_on is none
+  }
+  // In any other department it's frozen, and it isn't kept past its end.
+  claim every name, count in @departments {
+    name == @job.department
+      or (has_passed(count.freezes_on, @as_of) and not has_passed(count.ends_on, @as_of))
+  }
   // What breaks a tie is fixed when a worker is hired.
   claim every method { @tie_key == old @tie_key and @number == old @number }
 
@@ -115,13 +130,14 @@ pub fn Worker.advance_to(edit self, date: Date) {
   claim @has_seniority()
     == ((old self).has_seniority() and not has_passed(old @plant.ends_on, date))
 
-  from = replace(edit @as_of, date)
-  if not @has_seniority() { return }
-  if @plant.ends_on is some(end) and end <= date { return @end(end, :recall_rights_lapsed) }
+  if @has_seniority() and @plant.ends_on is some(end) and end <= date {
+    @end(end, :recall_rights_lapsed)
+  }
 
-  @plant.grow(from, date)
-  for _, edit count in @departments { count.grow(from, date) }
-  @drop_ended_departments()
+  if @has_seniority() { @plant.grow(@as_of, date) }
+  for _, edit count in @departments { count.grow(@as_of, date) }
+  drop_ended(edit @departments, date)
+  @as_of = date
 }
 
 pub fn Worker.qualify(edit self, job: Job) {
@@ -166,7 +182,7 @@ pub fn Worker.accept(edit self, terms: Agreement, offer: Offer) {
     @take_regular_job(terms, offer.job)
   } else {
     @status = :on_temporary_recall(offer.job)
-    @resume_seniority()
+    resume_seniority(edit @plant, edit @departments, @job)
   }
 }
 
@@ -220,21 +236,22 @@ fn Worker.take_regular_job(edit self, terms: Agreement, job: Job) {
     edit former = @departments[@job.department]
     former.freezes_on = @as_of
     former.ends_on = deadline(@as_of, terms.transfer.kept_months)
-    @drop_ended_departments()
+    drop_ended(edit @departments, @as_of)
   }
 
   @job = job
   @status = :working
-  @resume_seniority()
+  resume_seniority(edit @plant, edit @departments, job)
 }
 
-fn Worker.resume_seniority(edit self) {
-  @plant.resume()
-  @departments.get_or_insert(@job.department, Seniority {}).resume()
+// These two run partway through a change, when a Worker's claims don't hold, so they take fields.
+fn resume_seniority(edit plant: Seniority, edit departments: Map<Text, Seniority>, job: Job) {
+  plant.resume()
+  departments.get_or_insert(job.department, Seniority {}).resume()
 }
 
-fn Worker.drop_ended_departments(edit self) {
-  @departments.retain((_, count) => not has_passed(count.ends_on, @as_of))
+fn drop_ended(edit departments: Map<Text, Seniority>, date: Date) {
+  departments.retain((_, count) => not has_passed(count.ends_on, date))
 }
 
 fn Worker.end(edit self, date: Date, reason: EndReason) {
