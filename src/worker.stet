@@ -2,6 +2,10 @@
 import time { Date }
 import ./agreement { Agreement, Count, Days, Job, Name, TieBreaker }
 import ./seniority { Seniority, deadline, has_passed }
+import ./seniority_rules {
+  has_ended, is_layoff, is_move, is_new_hire, is_recall, is_time_passing, keeps_standing,
+  loses_no_days,
+}
 
 pub type ClockNumber = Count
 
@@ -75,6 +79,8 @@ pub type Worker {
     name == @job.department
       or (has_passed(count.freezes_on, @as_of) and not has_passed(count.ends_on, @as_of))
   }
+  claim if @status is :working { @refusals == 0 }
+  claim every method { loses_no_days(old self, self) }
   // What breaks a tie is fixed when a worker is hired.
   claim every method { @tie_key == old @tie_key and @number == old @number }
 
@@ -86,6 +92,8 @@ pub fn Worker.hire(
   job: Job,
   date: Date,
 ) -> Worker {
+  claim if succeeds { is_new_hire(result, job, date) }
+
   Worker {
     number,
     name: person.name,
@@ -126,6 +134,8 @@ pub fn Worker.is_qualified_for(self, job: Job) -> Bool { @qualifications.has(job
 pub fn Worker.advance_to(edit self, date: Date) {
   require @as_of <= date
 
+  claim is_time_passing(old self, date, self)
+
   // Time alone ends a worker's rights exactly when their recall period is over.
   claim @has_seniority()
     == ((old self).has_seniority() and not has_passed(old @plant.ends_on, date))
@@ -141,11 +151,15 @@ pub fn Worker.advance_to(edit self, date: Date) {
 }
 
 pub fn Worker.qualify(edit self, job: Job) {
+  claim keeps_standing(old self, self)
+
   @check_has_seniority()
   @qualifications.add(job.name)
 }
 
 pub fn Worker.disqualify(edit self, job: Job) {
+  claim keeps_standing(old self, self)
+
   @check_has_seniority()
   @check_qualified_for(job)
   if @is_regular_in(job) or @is_temporary_in(job) { fail Conflict.holds_job(job.name) }
@@ -154,6 +168,10 @@ pub fn Worker.disqualify(edit self, job: Job) {
 }
 
 pub fn Worker.transfer(edit self, terms: Agreement, job: Job) {
+  claim succeeds == (old @status is :working and (old @qualifications).has(job.name))
+  claim if succeeds { is_move(terms, old self, job, self) } else { identical(self, old self) }
+  claim @plant == old @plant
+
   @check_has_seniority()
   if @status is not :working { fail Conflict.not_at_work }
   @check_qualified_for(job)
@@ -163,6 +181,9 @@ pub fn Worker.transfer(edit self, terms: Agreement, job: Job) {
 
 // Also ends a temporary recall, after which the agreement's periods start again.
 pub fn Worker.lay_off(edit self, terms: Agreement) {
+  claim succeeds == (old @status is :working | :on_temporary_recall(_))
+  claim if succeeds { is_layoff(terms, old self, self) } else { identical(self, old self) }
+
   @check_has_seniority()
   if @status is :laid_off { fail Conflict.not_at_work }
 
@@ -174,11 +195,15 @@ pub fn Worker.lay_off(edit self, terms: Agreement) {
 }
 
 pub fn Worker.accept(edit self, terms: Agreement, offer: Offer) {
+  claim succeeds
+    == (old @status is :laid_off | :on_temporary_recall(_)
+      and (old @qualifications).has(offer.job.name))
+  claim if succeeds { is_recall(terms, old self, offer, self) } else { identical(self, old self) }
+
   @check_awaits_recall()
   @check_qualified_for(offer.job)
 
   if offer.days is none {
-    @refusals = 0
     @take_regular_job(terms, offer.job)
   } else {
     @status = :on_temporary_recall(offer.job)
@@ -226,6 +251,12 @@ pub fn Worker.decline(edit self, terms: Agreement, offer: Offer) {
 // Records a resignation, retirement or discharge. Seniority that has already ended keeps its date
 // and reason, since payroll often closes a file some time after recall rights lapse.
 pub fn Worker.leave(edit self) {
+  claim if old @status is :ended(_, _) {
+    identical(self, old self)
+  } else {
+    has_ended(self, @as_of, :left)
+  }
+
   if @has_seniority() { @end(@as_of, :left) }
 }
 
@@ -241,6 +272,7 @@ fn Worker.take_regular_job(edit self, terms: Agreement, job: Job) {
 
   @job = job
   @status = :working
+  @refusals = 0
   resume_seniority(edit @plant, edit @departments, job)
 }
 

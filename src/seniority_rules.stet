@@ -1,0 +1,133 @@
+// What time and each event do to plant and department seniority. Worker's methods are proved
+// against these rules, so the rules call none of them. Each compares a record before and after.
+import time { Date }
+import ./agreement { Agreement, Job }
+import ./seniority { Seniority, deadline, has_passed }
+import ./worker { EndReason, Offer, Worker }
+
+// A worker starts from nothing, in the plant and in one department.
+pub spec fn is_new_hire(worker: Worker, job: Job, date: Date) -> Bool {
+  worker.status is :working
+    and worker.job == job
+    and worker.as_of == date
+    and worker.refusals == 0
+    and worker.plant == Seniority {}
+    and every name: Text {
+      worker.departments.get(name) == if name == job.department { some(Seniority {}) } else { none }
+    }
+}
+
+// Each count grows until it freezes. Time ends one only when its period, or the plant's, is over.
+pub spec fn is_time_passing(before: Worker, date: Date, after: Worker) -> Bool {
+  if after.as_of != date or after.job != before.job or after.refusals != before.refusals {
+    return false
+  }
+
+  if before.status is :ended(_, _) { return after.status == before.status }
+  if before.plant.ends_on is some(end) and end <= date {
+    return has_ended(after, end, :recall_rights_lapsed)
+  }
+
+  after.status == before.status
+    and after.plant.grew_from(before.plant, before.as_of, date)
+    and every name: Text {
+      if before.departments.get(name) is some(count) and not has_passed(count.ends_on, date) {
+        after.departments.get(name) is some(grown) and grown.grew_from(count, before.as_of, date)
+      } else {
+        not after.departments.has(name)
+      }
+    }
+}
+
+// A transfer, or a recall to a regular job. Plant seniority goes with the worker. The new
+// department's count carries on from any days that were kept there, and the old one's freezes.
+pub spec fn is_move(terms: Agreement, before: Worker, job: Job, after: Worker) -> Bool {
+  today = before.as_of
+  kept_until = deadline(today, terms.transfer.kept_months)
+
+  after.status is :working
+    and after.job == job
+    and after.as_of == today
+    and after.refusals == 0
+    and after.plant == before.plant.running()
+    and every name: Text {
+      days = before.departments.get(name)?.days else 0
+      count = after.departments.get(name)
+      if name == job.department {
+        count == Seniority { days }
+      } else if name != before.job.department {
+        count == before.departments.get(name)
+      } else if has_passed(kept_until, today) {
+        count is none
+      } else {
+        count == Seniority { days, freezes_on: today, ends_on: kept_until }
+      }
+    }
+}
+
+// A layoff takes no days away, unless the agreement gives no recall rights. It starts the periods
+// after which each count freezes, and all of them end.
+pub spec fn is_layoff(terms: Agreement, before: Worker, after: Worker) -> Bool {
+  today = before.as_of
+  if after.as_of != today or after.job != before.job or after.refusals != before.refusals {
+    return false
+  }
+
+  lapses_on = deadline(today, terms.layoff.recall_months)
+  if has_passed(lapses_on, today) { return has_ended(after, today, :recall_rights_lapsed) }
+
+  own = before.departments.get(before.job.department) else return false
+  after.status is :laid_off
+    and after.plant == Seniority {
+      days: before.plant.days,
+      freezes_on: deadline(today, terms.layoff.plant_grows_months),
+      ends_on: lapses_on,
+    }
+    and sets_own_department(before, after, Seniority {
+      days: own.days,
+      freezes_on: deadline(today, terms.layoff.department_grows_months),
+    })
+}
+
+// On a temporary recall, the counts that resume are the plant's and the regular job's department's.
+pub spec fn is_recall(terms: Agreement, before: Worker, offer: Offer, after: Worker) -> Bool {
+  if offer.days is none { return is_move(terms, before, offer.job, after) }
+
+  own = before.departments.get(before.job.department) else return false
+  after.status == :on_temporary_recall(offer.job)
+    and after.job == before.job
+    and after.as_of == before.as_of
+    and after.refusals == before.refusals
+    and after.plant == before.plant.running()
+    and sets_own_department(before, after, own.running())
+}
+
+pub spec fn keeps_standing(before: Worker, after: Worker) -> Bool {
+  after.status == before.status
+    and after.job == before.job
+    and after.as_of == before.as_of
+    and after.refusals == before.refusals
+    and after.plant == before.plant
+    and identical(after.departments, before.departments)
+}
+
+// Whatever happens, a worker who still has seniority has lost no days in the plant or in their own
+// department, and hasn't gained more in the plant than the days that have passed.
+pub spec fn loses_no_days(before: Worker, after: Worker) -> Bool {
+  if after.status is :ended(_, _) { return true }
+
+  own = after.departments.get(after.job.department) else return false
+  own.days >= (before.departments.get(after.job.department)?.days else 0)
+    and 0 <= after.plant.days - before.plant.days <= time.days_between(before.as_of, after.as_of)
+}
+
+pub spec fn has_ended(worker: Worker, date: Date, reason: EndReason) -> Bool {
+  worker.status == :ended(date, reason) and worker.plant.days == 0 and worker.departments.size == 0
+}
+
+spec fn sets_own_department(before: Worker, after: Worker, count: Seniority) -> Bool {
+  every name: Text {
+    after.departments.get(name)
+      == if name == before.job.department { some(count) } else { before.departments.get(name) }
+  }
+}
