@@ -64,6 +64,9 @@ pub type Worker {
   // Nobody works in a job that they aren't qualified for.
   claim if @status is :working { @qualifications.has(@job.name) }
   claim if @status is :on_temporary_recall(job) { @qualifications.has(job.name) }
+  claim every method except [qualify, disqualify] {
+    identical(@qualifications, old @qualifications)
+  }
   // Nothing freezes or ends for a worker who is at work, in the plant or in their own department.
   claim if @status is :working | :on_temporary_recall(_) {
     @plant == @plant.running()
@@ -93,6 +96,9 @@ pub fn Worker.hire(
   date: Date,
 ) -> Worker {
   claim if succeeds { is_new_hire(result, job, date) }
+  claim if succeeds {
+    every name: Text { result.qualifications.has(name) == (name == job.name) }
+  }
 
   Worker {
     number,
@@ -151,7 +157,12 @@ pub fn Worker.advance_to(edit self, date: Date) {
 }
 
 pub fn Worker.qualify(edit self, job: Job) {
+  claim succeeds == (old @status is not :ended(_, _))
   claim keeps_standing(old self, self)
+  claim every name: Text {
+    @qualifications.has(name)
+      == ((old @qualifications).has(name) or (succeeds and name == job.name))
+  }
 
   @check_has_seniority()
   @qualifications.add(job.name)
@@ -159,6 +170,9 @@ pub fn Worker.qualify(edit self, job: Job) {
 
 pub fn Worker.disqualify(edit self, job: Job) {
   claim keeps_standing(old self, self)
+  claim every name: Text {
+    @qualifications.has(name) == ((old @qualifications).has(name) and (fails or name != job.name))
+  }
 
   @check_has_seniority()
   @check_qualified_for(job)
