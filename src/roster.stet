@@ -1,6 +1,7 @@
 // Replays a history of events into every worker's record on one date.
 import time { Date }
-import ./agreement { Agreement, Days, UnknownJob }
+import ./agreement { Agreement, Days, Job, UnknownJob }
+import ./seniority_rules as rules
 import ./worker { ClockNumber, Conflict, Offer, Person, Worker }
 
 pub type Action =
@@ -76,6 +77,20 @@ fn apply_all(edit records: Map<ClockNumber, Worker>, terms: Agreement, events: [
 }
 
 fn apply(edit records: Map<ClockNumber, Worker>, terms: Agreement, event: Event) {
+  // An event has the agreement's effect on its own worker's record, and none on anyone else's.
+  claim if succeeds { records.has(event.worker) }
+  claim if succeeds and records.get(event.worker) is some(after) {
+    if (old records).get(event.worker) is some(before) {
+      is_effect_of(terms, event, advanced(before, event.date), after)
+    } else {
+      is_hired_by(terms, event, after)
+    }
+  }
+
+  claim every other: ClockNumber {
+    other == event.worker or identical(records.get(other), (old records).get(other))
+  }
+
   if event.action is :hire(job, person) and not records.has(event.worker) {
     records[event.worker] = Worker.hire(terms, event.worker, person, terms.job(job), event.date)
     return
@@ -96,4 +111,39 @@ fn apply(edit records: Map<ClockNumber, Worker>, terms: Agreement, event: Event)
     :decline(job, days) => worker.decline(terms, Offer { job: terms.job(job), days })
     :leave => worker.leave()
   }
+}
+
+// `before` is the worker's record on the event's date.
+spec fn is_effect_of(terms: Agreement, event: Event, before: Worker, after: Worker) -> Bool {
+  match event.action {
+    :hire(_, _) => before.status is :ended(_, _) and is_hired_by(terms, event, after)
+    :qualify(name) =>
+      job_named(terms, name) is some(job) and rules.sets_qualification(before, job, true, after)
+    :disqualify(name) =>
+      job_named(terms, name) is some(job) and rules.sets_qualification(before, job, false, after)
+    :transfer(name) =>
+      job_named(terms, name) is some(job) and rules.is_move(terms, before, job, after)
+    :layoff => rules.is_layoff(terms, before, after)
+    :accept(name, days) => job_named(terms, name) is some(job)
+      and rules.is_recall(terms, before, Offer { job, days }, after)
+    :decline(name, days) => job_named(terms, name) is some(job)
+      and rules.is_refusal(terms, before, Offer { job, days }, after)
+    :leave => rules.is_leaving(before, after)
+  }
+}
+
+spec fn is_hired_by(terms: Agreement, event: Event, worker: Worker) -> Bool {
+  event.action is :hire(name, _)
+    and job_named(terms, name) is some(job)
+    and rules.is_new_hire(worker, job, event.date)
+}
+
+spec fn job_named(terms: Agreement, name: Str) -> Job? {
+  terms.jobs.first_where(job => job.name == name)
+}
+
+// A claim can't call a method that edits its value, so it calls this.
+fn advanced(take worker: Worker, date: Date) -> Worker {
+  worker.advance_to(date)
+  worker
 }

@@ -102,11 +102,48 @@ pub spec fn is_recall(terms: Agreement, before: Worker, offer: Offer, after: Wor
     and sets_own_department(before, after, own.running())
 }
 
-pub spec fn keeps_standing(before: Worker, after: Worker) -> Bool {
+// Whether the agreement lets someone whose last regular job was `regular_job` decline at no cost.
+pub spec fn is_protected(terms: Agreement, regular_job: Job, offer: Offer) -> Bool {
+  rules = terms.refusals
+  is_short = offer.days is some(days) and days <= (rules.temporary_up_to_days else days)
+
+  (is_short and rules.may_decline_temporary)
+    or (offer.job.rate < regular_job.rate and rules.may_decline_lower_paid)
+}
+
+// An unprotected refusal costs one of those allowed, or all seniority if there are none left.
+pub spec fn is_refusal(terms: Agreement, before: Worker, offer: Offer, after: Worker) -> Bool {
+  if is_protected(terms, before.job, offer) or not before.qualifications.has(offer.job.name) {
+    identical(after, before)
+  } else if before.refusals < terms.refusals.others_allowed {
+    after.refusals == before.refusals + 1 and keeps_seniority(before, after)
+  } else {
+    after.refusals == before.refusals
+      and after.job == before.job
+      and has_ended(after, before.as_of, :declined_recall)
+  }
+}
+
+pub spec fn is_leaving(before: Worker, after: Worker) -> Bool {
+  if before.status is :ended(_, _) { return identical(after, before) }
+
+  after.refusals == before.refusals
+    and after.job == before.job
+    and has_ended(after, before.as_of, :left)
+}
+
+// Gaining or losing a qualification changes nothing else.
+pub spec fn sets_qualification(before: Worker, job: Job, is_held: Bool, after: Worker) -> Bool {
+  after.refusals == before.refusals and keeps_seniority(before, after) and every name: Text {
+    after.qualifications.has(name)
+      == if name == job.name { is_held } else { before.qualifications.has(name) }
+  }
+}
+
+spec fn keeps_seniority(before: Worker, after: Worker) -> Bool {
   after.status == before.status
     and after.job == before.job
     and after.as_of == before.as_of
-    and after.refusals == before.refusals
     and after.plant == before.plant
     and identical(after.departments, before.departments)
 }

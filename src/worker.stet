@@ -3,8 +3,8 @@ import time { Date }
 import ./agreement { Agreement, Count, Days, Job, Name, TieBreaker }
 import ./seniority { Seniority, deadline, has_passed }
 import ./seniority_rules {
-  has_ended, is_layoff, is_move, is_new_hire, is_recall, is_time_passing, keeps_standing,
-  loses_no_days,
+  is_layoff, is_leaving, is_move, is_new_hire, is_protected, is_recall, is_refusal, is_time_passing,
+  loses_no_days, sets_qualification,
 }
 
 pub type ClockNumber = Count
@@ -158,10 +158,10 @@ pub fn Worker.advance_to(edit self, date: Date) {
 
 pub fn Worker.qualify(edit self, job: Job) {
   claim succeeds == (old @status is not :ended(_, _))
-  claim keeps_standing(old self, self)
-  claim every name: Text {
-    @qualifications.has(name)
-      == ((old @qualifications).has(name) or (succeeds and name == job.name))
+  claim if succeeds {
+    sets_qualification(old self, job, true, self)
+  } else {
+    identical(self, old self)
   }
 
   @check_has_seniority()
@@ -169,9 +169,10 @@ pub fn Worker.qualify(edit self, job: Job) {
 }
 
 pub fn Worker.disqualify(edit self, job: Job) {
-  claim keeps_standing(old self, self)
-  claim every name: Text {
-    @qualifications.has(name) == ((old @qualifications).has(name) and (fails or name != job.name))
+  claim if succeeds {
+    sets_qualification(old self, job, false, self)
+  } else {
+    identical(self, old self)
   }
 
   @check_has_seniority()
@@ -227,6 +228,14 @@ pub fn Worker.accept(edit self, terms: Agreement, offer: Offer) {
 
 // Says what declining an offer would do, so that a worker can be told before they answer.
 pub fn Worker.effect_of_declining(self, terms: Agreement, offer: Offer) -> RefusalEffect {
+  spec is_free = is_protected(terms, @job, offer) or not @qualifications.has(offer.job.name)
+
+  claim match result {
+    :protected(_) => is_free
+    :counted => not is_free and @refusals < terms.refusals.others_allowed
+    :ends_seniority => not is_free and @refusals >= terms.refusals.others_allowed
+  }
+
   if not @is_qualified_for(offer.job) {
     :protected(:not_qualified)
   } else if offer.days is some(days) and terms.refusals.protects_temporary(days) {
@@ -253,6 +262,7 @@ pub fn Worker.decline(edit self, terms: Agreement, offer: Offer) {
   // Nobody loses anything for turning down a job that they couldn't have taken.
   claim if not (old @qualifications).has(offer.job.name) { identical(self, old self) }
   claim succeeds == (old @status is :laid_off | :on_temporary_recall(_))
+  claim if succeeds { is_refusal(terms, old self, offer, self) } else { identical(self, old self) }
 
   @check_awaits_recall()
   match @effect_of_declining(terms, offer) {
@@ -265,11 +275,7 @@ pub fn Worker.decline(edit self, terms: Agreement, offer: Offer) {
 // Records a resignation, retirement or discharge. Seniority that has already ended keeps its date
 // and reason, since payroll often closes a file some time after recall rights lapse.
 pub fn Worker.leave(edit self) {
-  claim if old @status is :ended(_, _) {
-    identical(self, old self)
-  } else {
-    has_ended(self, @as_of, :left)
-  }
+  claim is_leaving(old self, self)
 
   if @has_seniority() { @end(@as_of, :left) }
 }
