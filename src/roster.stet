@@ -1,7 +1,9 @@
 // Replays a history of events into every worker's record on one date.
+part proofs/roster
+
 import time { Date }
-import ./agreement { Agreement, Days, Job, UnknownJob }
-import ./seniority_rules as rules
+import ./agreement { Agreement, Days, UnknownJob }
+import ./replay_rules { has_lost_only_for_cause, is_effect_of, is_hired_by }
 import ./worker { ClockNumber, Conflict, Offer, Person, Worker }
 
 pub type Action =
@@ -46,24 +48,67 @@ pub type Roster {
   pub readonly date: Date,
   pub readonly workers: List<Worker>,  // In order of clock number.
 }
+  claim @workers.all_distinct(worker => worker.number)
+  claim every worker in @workers { worker.as_of == @date and @terms.jobs.has(worker.job) }
 
 // Returns the roster once the events of `date` have happened. Events are taken in order of date,
 // and within a day in the order given. Later events are checked too, but have no effect.
 pub fn replay(terms: Agreement, events: [Event], date: Date) -> Roster {
+  spec so_far = events.filter(event => event.date <= date)
+
+  claim if succeeds { result.terms == terms and result.date == date }
+
+  // Nobody in the history is left out.
+  claim if succeeds {
+    every event in so_far {
+      any worker in result.workers { worker.number == event.worker }
+    }
+  }
+
+  claim if succeeds {
+    every worker in result.workers { has_lost_only_for_cause(terms, so_far, worker) }
+  }
+
   ordered = events.sorted_by(event => event.date)
   past = ordered.partition_point(event => event.date <= date)
+  prove ordered.is_partitioned(event => event.date <= date)
+  prove ordered[..past] == ordered.filter(event => event.date <= date)
+  prove is_permutation(ordered[..past], so_far)
 
   var records = Map<ClockNumber, Worker>()
   apply_all(edit records, terms, ordered[..past])
   var workers = records.values().sorted_by(worker => worker.number)
+  prove every event in so_far { records.has(event.worker) }
+  proof every_record_is_listed(records, workers)
+  prove every event in so_far {
+    any worker in workers { worker.number == event.worker }
+  }
+
+  prove every worker in workers { has_lost_only_for_cause(terms, ordered[..past], worker) }
+  prove every worker in workers { has_lost_only_for_cause(terms, so_far, worker) } by {
+    causes_ignore_order(terms, ordered[..past], so_far, worker)
+  }
+
   apply_all(edit records, terms, ordered[past..])
 
-  for edit worker in workers { worker.advance_to(date) }
+  spec earlier = workers
+  for edit worker in workers {
+    invariant workers.size == earlier.size
+      and every at in 0..workers.size { workers[at].number == earlier[at].number }
+    invariant every each in workers { has_lost_only_for_cause(terms, so_far, each) }
+
+    worker.advance_to(date)
+  }
+
   Roster { terms, date, workers }
 }
 
 fn apply_all(edit records: Map<ClockNumber, Worker>, terms: Agreement, events: [Event]) {
-  for event in events {
+  claim if succeeds and old records.size == 0 { are_records_of(terms, events, records) }
+
+  for at, event in events {
+    invariant if old records.size == 0 { are_records_of(terms, events[..at], records) }
+
     apply(edit records, terms, event) catch e {
       problem: Problem = match e {
         UnknownJob(unknown) => :unknown_job(unknown)
@@ -111,39 +156,4 @@ fn apply(edit records: Map<ClockNumber, Worker>, terms: Agreement, event: Event)
     :decline(job, days) => worker.decline(terms, Offer { job: terms.job(job), days })
     :leave => worker.leave()
   }
-}
-
-// `before` is the worker's record on the event's date.
-spec fn is_effect_of(terms: Agreement, event: Event, before: Worker, after: Worker) -> Bool {
-  match event.action {
-    :hire(_, _) => before.status is :ended(_, _) and is_hired_by(terms, event, after)
-    :qualify(name) =>
-      job_named(terms, name) is some(job) and rules.sets_qualification(before, job, true, after)
-    :disqualify(name) =>
-      job_named(terms, name) is some(job) and rules.sets_qualification(before, job, false, after)
-    :transfer(name) =>
-      job_named(terms, name) is some(job) and rules.is_move(terms, before, job, after)
-    :layoff => rules.is_layoff(terms, before, after)
-    :accept(name, days) => job_named(terms, name) is some(job)
-      and rules.is_recall(terms, before, Offer { job, days }, after)
-    :decline(name, days) => job_named(terms, name) is some(job)
-      and rules.is_refusal(terms, before, Offer { job, days }, after)
-    :leave => rules.is_leaving(before, after)
-  }
-}
-
-spec fn is_hired_by(terms: Agreement, event: Event, worker: Worker) -> Bool {
-  event.action is :hire(name, _)
-    and job_named(terms, name) is some(job)
-    and rules.is_new_hire(worker, job, event.date)
-}
-
-spec fn job_named(terms: Agreement, name: Str) -> Job? {
-  terms.jobs.first_where(job => job.name == name)
-}
-
-// A claim can't call a method that edits its value, so it calls this.
-fn advanced(take worker: Worker, date: Date) -> Worker {
-  worker.advance_to(date)
-  worker
 }

@@ -1,0 +1,82 @@
+// What a history means for a worker's record. The replay is proved against these rules.
+import time { Date }
+import ./agreement { Agreement, Job }
+import ./roster { Event }
+import ./seniority { deadline }
+import ./seniority_rules as rules
+import ./worker { ClockNumber, Offer, Worker }
+
+// `before` is the worker's record on the event's date.
+pub spec fn is_effect_of(terms: Agreement, event: Event, before: Worker, after: Worker) -> Bool {
+  match event.action {
+    :hire(_, _) => before.status is :ended(_, _) and is_hired_by(terms, event, after)
+    :qualify(name) =>
+      job_named(terms, name) is some(job) and rules.sets_qualification(before, job, true, after)
+    :disqualify(name) =>
+      job_named(terms, name) is some(job) and rules.sets_qualification(before, job, false, after)
+    :transfer(name) =>
+      job_named(terms, name) is some(job) and rules.is_move(terms, before, job, after)
+    :layoff => rules.is_layoff(terms, before, after)
+    :accept(name, days) => job_named(terms, name) is some(job)
+      and rules.is_recall(terms, before, Offer { job, days }, after)
+    :decline(name, days) => job_named(terms, name) is some(job)
+      and rules.is_refusal(terms, before, Offer { job, days }, after)
+    :leave => rules.is_leaving(before, after)
+  }
+}
+
+pub spec fn is_hired_by(terms: Agreement, event: Event, worker: Worker) -> Bool {
+  event.action is :hire(name, _)
+    and job_named(terms, name) is some(job)
+    and rules.is_new_hire(worker, job, event.date)
+}
+
+spec fn job_named(terms: Agreement, name: Str) -> Job? {
+  terms.jobs.first_where(job => job.name == name)
+}
+
+// Whatever a worker has lost, their own events account for it. A protected refusal never does.
+pub spec fn has_lost_only_for_cause(terms: Agreement, events: [Event], worker: Worker) -> Bool {
+  refusals = unprotected_refusals(terms, events, worker.number, worker.job)
+
+  worker.refusals <= refusals and match worker.status {
+    :ended(_, :declined_recall) => refusals > terms.refusals.others_allowed
+    :ended(end, :left) => any event in events {
+      event.worker == worker.number and event.action is :leave and event.date == end
+    }
+    :ended(end, :recall_rights_lapsed) =>
+      end <= worker.as_of and was_laid_off_until(terms, events, worker.number, end)
+    else => if worker.plant.ends_on is some(end) {
+      was_laid_off_until(terms, events, worker.number, end)
+    } else {
+      true
+    }
+  }
+}
+
+spec fn unprotected_refusals(
+  terms: Agreement,
+  events: [Event],
+  number: ClockNumber,
+  regular_job: Job,
+) -> Int {
+  events.count(event => {
+    event.worker == number
+      and event.action is :decline(name, days)
+      and job_named(terms, name) is some(job)
+      and not rules.is_protected(terms, regular_job, Offer { job, days })
+  })
+}
+
+spec fn was_laid_off_until(
+  terms: Agreement,
+  events: [Event],
+  number: ClockNumber,
+  end: Date,
+) -> Bool {
+  any event in events {
+    event.worker == number
+      and event.action is :layoff
+      and deadline(event.date, terms.layoff.recall_months) == end
+  }
+}
