@@ -1,6 +1,7 @@
 // What a history means for a worker's record. The replay is proved against these rules.
 import time { Date }
 import ./agreement { Agreement, Job }
+import ./ranking_rules { has_tie_values }
 import ./roster { Event }
 import ./seniority { deadline }
 import ./seniority_rules as rules
@@ -29,6 +30,19 @@ pub spec fn is_hired_by(terms: Agreement, event: Event, worker: Worker) -> Bool 
   event.action is :hire(name, _)
     and job_named(terms, name) is some(job)
     and rules.is_new_hire(worker, job, event.date)
+    and has_details_from(terms, event, worker)
+}
+
+pub spec fn was_hired_in(terms: Agreement, events: [Event], worker: Worker) -> Bool {
+  any hire in events { has_details_from(terms, hire, worker) }
+}
+
+spec fn has_details_from(terms: Agreement, hire: Event, worker: Worker) -> Bool {
+  hire.action is :hire(_, person)
+    and worker.number == hire.worker
+    and worker.name == person.name
+    and worker.hired == hire.date
+    and has_tie_values(terms, worker, person)
 }
 
 spec fn job_named(terms: Agreement, name: Str) -> Job? {

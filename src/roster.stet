@@ -3,7 +3,8 @@ part proofs/roster
 
 import time { Date }
 import ./agreement { Agreement, Days, UnknownJob }
-import ./replay_rules { has_lost_only_for_cause, is_effect_of, is_hired_by }
+import ./replay_rules { has_lost_only_for_cause, is_effect_of, is_hired_by, was_hired_in }
+import ./seniority_rules { is_time_passing }
 import ./worker { ClockNumber, Conflict, Offer, Person, Worker }
 
 pub type Action =
@@ -65,6 +66,11 @@ pub fn replay(terms: Agreement, events: [Event], date: Date) -> Roster {
     }
   }
 
+  // Everyone was hired, and their ties are broken by what that row said.
+  claim if succeeds {
+    every worker in result.workers { was_hired_in(terms, so_far, worker) }
+  }
+
   claim if succeeds {
     every worker in result.workers { has_lost_only_for_cause(terms, so_far, worker) }
   }
@@ -77,30 +83,43 @@ pub fn replay(terms: Agreement, events: [Event], date: Date) -> Roster {
 
   var records = Map<ClockNumber, Worker>()
   apply_all(edit records, terms, ordered[..past])
-  var workers = records.values().sorted_by(worker => worker.number)
-  prove every event in so_far { records.has(event.worker) }
-  proof every_record_is_listed(records, workers)
-  prove every event in so_far {
-    any worker in workers { worker.number == event.worker }
+  workers = workers_as_of(records, date)
+  prove every worker in workers {
+    has_lost_only_for_cause(terms, so_far, worker) and was_hired_in(terms, so_far, worker)
+  } by {
+    history_still_explains(terms, ordered[..past], so_far, records[worker.number], worker)
   }
 
-  prove every worker in workers { has_lost_only_for_cause(terms, ordered[..past], worker) }
-  prove every worker in workers { has_lost_only_for_cause(terms, so_far, worker) } by {
-    causes_ignore_order(terms, ordered[..past], so_far, worker)
-  }
+  prove every event in so_far { records.has(event.worker) }
 
   apply_all(edit records, terms, ordered[past..])
+  Roster { terms, date, workers }
+}
 
-  spec earlier = workers
-  for edit worker in workers {
-    invariant workers.size == earlier.size
-      and every at in 0..workers.size { workers[at].number == earlier[at].number }
-    invariant every each in workers { has_lost_only_for_cause(terms, so_far, each) }
+fn workers_as_of(records: Map<ClockNumber, Worker>, date: Date) -> List<Worker> {
+  proved require every number, worker in records { worker.number == number }
 
-    worker.advance_to(date)
+  claim result.all_distinct(worker => worker.number)
+  claim every number, _ in records {
+    any worker in result { worker.number == number }
   }
 
-  Roster { terms, date, workers }
+  claim every worker in result {
+    records.get(worker.number) is some(record) and is_time_passing(record, date, worker)
+  }
+
+  var workers = records.values().sorted_by(worker => worker.number)
+  proof every_record_is_listed(records, workers)
+  spec earlier = workers
+  for at in 0..workers.size {
+    invariant workers.size == earlier.size
+    invariant every i in 0..at { is_time_passing(earlier[i], date, workers[i]) }
+    invariant every i in at..workers.size { identical(earlier[i], workers[i]) }
+
+    workers[at].advance_to(date)
+  }
+
+  workers
 }
 
 fn apply_all(edit records: Map<ClockNumber, Worker>, terms: Agreement, events: [Event]) {

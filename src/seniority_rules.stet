@@ -9,6 +9,7 @@ import ./worker { EndReason, Offer, Worker }
 pub spec fn is_new_hire(worker: Worker, job: Job, date: Date) -> Bool {
   worker.status is :working
     and worker.job == job
+    and worker.hired == date
     and worker.as_of == date
     and worker.refusals == 0
     and worker.plant == Seniority {}
@@ -22,6 +23,8 @@ pub spec fn is_time_passing(before: Worker, date: Date, after: Worker) -> Bool {
   if after.as_of != date or after.job != before.job or after.refusals != before.refusals {
     return false
   }
+
+  if date < before.as_of or not is_same_person(before, after) { return false }
 
   if before.status is :ended(_, _) { return after.status == before.status }
   if before.plant.ends_on is some(end) and end <= date {
@@ -158,7 +161,14 @@ pub spec fn loses_no_days(before: Worker, after: Worker) -> Bool {
     and 0 <= after.plant.days - before.plant.days <= time.days_between(before.as_of, after.as_of)
 }
 
-pub spec fn has_ended(worker: Worker, date: Date, reason: EndReason) -> Bool {
+pub spec fn is_same_person(before: Worker, after: Worker) -> Bool {
+  after.number == before.number
+    and after.name == before.name
+    and after.hired == before.hired
+    and after.tie_key == before.tie_key
+}
+
+spec fn has_ended(worker: Worker, date: Date, reason: EndReason) -> Bool {
   worker.status == :ended(date, reason) and worker.plant.days == 0 and worker.departments.size == 0
 }
 

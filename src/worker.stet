@@ -1,10 +1,11 @@
 // One worker's record as it stands on a date, and what each event does to it.
 import time { Date }
 import ./agreement { Agreement, Count, Days, Job, Name, TieBreaker }
+import ./ranking_rules { has_tie_values }
 import ./seniority { Seniority, deadline, has_passed }
 import ./seniority_rules {
-  is_layoff, is_leaving, is_move, is_new_hire, is_protected, is_recall, is_refusal, is_time_passing,
-  loses_no_days, sets_qualification,
+  is_layoff, is_leaving, is_move, is_new_hire, is_protected, is_recall, is_refusal, is_same_person,
+  is_time_passing, loses_no_days, sets_qualification,
 }
 
 pub type ClockNumber = Count
@@ -85,7 +86,7 @@ pub type Worker {
   claim if @status is :working { @refusals == 0 }
   claim every method { loses_no_days(old self, self) }
   // What breaks a tie is fixed when a worker is hired.
-  claim every method { @tie_key == old @tie_key and @number == old @number }
+  claim every method { is_same_person(old self, self) }
 
 // Being hired into a job qualifies a worker for it.
 pub fn Worker.hire(
@@ -95,7 +96,10 @@ pub fn Worker.hire(
   job: Job,
   date: Date,
 ) -> Worker {
-  claim if succeeds { is_new_hire(result, job, date) }
+  claim if succeeds {
+    is_new_hire(result, job, date) and has_tie_values(terms, result, person)
+  }
+
   claim if succeeds {
     every name: Text { result.qualifications.has(name) == (name == job.name) }
   }

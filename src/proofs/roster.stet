@@ -9,6 +9,7 @@ spec fn are_records_of(
   events.all(event => records.has(event.worker)) and every number, worker in records {
     worker.number == number
       and terms.jobs.has(worker.job)
+      and was_hired_in(terms, events, worker)
       and has_lost_only_for_cause(terms, events, worker)
   }
 }
@@ -19,12 +20,19 @@ fn advanced(take worker: Worker, date: Date) -> Worker {
   worker
 }
 
-proof fn causes_ignore_order(terms: Agreement, a: [Event], b: [Event], worker: Worker) {
-  require is_permutation(a, b), has_lost_only_for_cause(terms, a, worker)
+proof fn history_still_explains(
+  terms: Agreement,
+  ordered: [Event],
+  events: [Event],
+  record: Worker,
+  later: Worker,
+) {
+  require is_permutation(ordered, events), is_time_passing(record, later.as_of, later)
+  require has_lost_only_for_cause(terms, ordered, record), was_hired_in(terms, ordered, record)
 
-  claim has_lost_only_for_cause(terms, b, worker)
+  claim has_lost_only_for_cause(terms, events, later) and was_hired_in(terms, events, later)
 
-  permutation_has_same_items(a, b)
+  permutation_has_same_items(ordered, events)
 }
 
 proof fn every_record_is_listed(records: Map<ClockNumber, Worker>, workers: [Worker]) {
