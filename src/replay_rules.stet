@@ -7,8 +7,42 @@ import ./seniority { deadline }
 import ./seniority_rules as rules
 import ./worker { ClockNumber, Offer, Worker }
 
-// `before` is the worker's record on the event's date.
+// The record is what the worker's own events make it, taken in this order, and the time since.
+pub spec fn is_record_on(terms: Agreement, events: [Event], date: Date, worker: Worker) -> Bool {
+  any latest: Worker {
+    is_record_after(terms, events, latest) and rules.is_time_passing(latest, date, worker)
+  }
+}
+
+pub spec fn is_record_after(terms: Agreement, events: [Event], worker: Worker) -> Bool {
+  last = events.last() else return false
+  earlier = events[..events.size - 1]
+  if last.worker != worker.number { return is_record_after(terms, earlier, worker) }
+  if not earlier.any(event => event.worker == worker.number) {
+    return is_hired_by(terms, last, worker)
+  }
+
+  any before: Worker {
+    before.number == worker.number
+      and is_record_after(terms, earlier, before)
+      and is_next_record(terms, before, last, worker)
+  }
+}
+
+// Time passes until the event's date, and then it happens.
+pub spec fn is_next_record(terms: Agreement, before: Worker, event: Event, after: Worker) -> Bool {
+  any today: Worker {
+    rules.is_time_passing(before, event.date, today) and is_effect_of(terms, event, today, after)
+  }
+}
+
 pub spec fn is_effect_of(terms: Agreement, event: Event, before: Worker, after: Worker) -> Bool {
+  if event.action is not :hire(_, _) and not rules.is_same_person(before, after) { return false }
+  if event.action is not :hire(_, _) | :qualify(_) | :disqualify(_)
+      and not identical(after.qualifications, before.qualifications) {
+    return false
+  }
+
   match event.action {
     :hire(_, _) => before.status is :ended(_, _) and is_hired_by(terms, event, after)
     :qualify(name) =>

@@ -3,7 +3,10 @@ part proofs/roster
 
 import time { Date }
 import ./agreement { Agreement, Days, UnknownJob }
-import ./replay_rules { has_lost_only_for_cause, is_effect_of, is_hired_by, was_hired_in }
+import ./replay_rules {
+  has_lost_only_for_cause, is_effect_of, is_hired_by, is_next_record, is_record_after, is_record_on,
+  was_hired_in,
+}
 import ./seniority_rules { is_time_passing }
 import ./worker { ClockNumber, Conflict, Offer, Person, Worker }
 
@@ -56,8 +59,13 @@ pub type Roster {
 // and within a day in the order given. Later events are checked too, but have no effect.
 pub fn replay(terms: Agreement, events: [Event], date: Date) -> Roster {
   spec so_far = events.filter(event => event.date <= date)
+  spec in_order = by_date(events).filter(event => event.date <= date)
 
   claim if succeeds { result.terms == terms and result.date == date }
+
+  claim if succeeds {
+    every worker in result.workers { is_record_on(terms, in_order, date, worker) }
+  }
 
   // Nobody in the history is left out.
   claim if succeeds {
@@ -75,10 +83,11 @@ pub fn replay(terms: Agreement, events: [Event], date: Date) -> Roster {
     every worker in result.workers { has_lost_only_for_cause(terms, so_far, worker) }
   }
 
-  ordered = events.sorted_by(event => event.date)
+  ordered = by_date(events)
   past = ordered.partition_point(event => event.date <= date)
   prove ordered.is_partitioned(event => event.date <= date)
   prove ordered[..past] == ordered.filter(event => event.date <= date)
+  prove ordered[..past] == in_order
   prove is_permutation(ordered[..past], so_far)
 
   var records = Map<ClockNumber, Worker>()
@@ -91,9 +100,25 @@ pub fn replay(terms: Agreement, events: [Event], date: Date) -> Roster {
   }
 
   prove every event in so_far { records.has(event.worker) }
+  prove every worker in workers {
+    is_record_after(terms, ordered[..past], records[worker.number])
+  }
+
+  prove every worker in workers { is_record_on(terms, ordered[..past], date, worker) }
 
   apply_all(edit records, terms, ordered[past..])
   Roster { terms, date, workers }
+}
+
+fn by_date(events: [Event]) -> List<Event> {
+  claim is_permutation(result, events)
+  claim every later in 0..result.size {
+    every earlier in 0..later { result[earlier].date <= result[later].date }
+  }
+
+  claim keeps_ties(result, events, (a, b) => a.date < b.date)
+
+  events.sorted_by(event => event.date)
 }
 
 fn workers_as_of(records: Map<ClockNumber, Worker>, date: Date) -> List<Worker> {
@@ -123,10 +148,13 @@ fn workers_as_of(records: Map<ClockNumber, Worker>, date: Date) -> List<Worker> 
 }
 
 fn apply_all(edit records: Map<ClockNumber, Worker>, terms: Agreement, events: [Event]) {
-  claim if succeeds and old records.size == 0 { are_records_of(terms, events, records) }
+  claim if succeeds and old records.size == 0 {
+    are_records_of(terms, events, records) and are_explained_by(terms, events, records)
+  }
 
   for at, event in events {
     invariant if old records.size == 0 { are_records_of(terms, events[..at], records) }
+    invariant if old records.size == 0 { are_explained_by(terms, events[..at], records) }
 
     apply(edit records, terms, event) catch e {
       problem: Problem = match e {
@@ -145,7 +173,7 @@ fn apply(edit records: Map<ClockNumber, Worker>, terms: Agreement, event: Event)
   claim if succeeds { records.has(event.worker) }
   claim if succeeds and records.get(event.worker) is some(after) {
     if (old records).get(event.worker) is some(before) {
-      is_effect_of(terms, event, advanced(before, event.date), after)
+      is_next_record(terms, before, event, after)
     } else {
       is_hired_by(terms, event, after)
     }
@@ -162,6 +190,7 @@ fn apply(edit records: Map<ClockNumber, Worker>, terms: Agreement, event: Event)
 
   edit worker = records.get(event.worker) else fail Problem.not_hired
   worker.advance_to(event.date)
+  spec today = worker
   match event.action {
     :hire(job, person) => {
       if worker.has_seniority() { fail Problem.already_hired }
@@ -175,4 +204,6 @@ fn apply(edit records: Map<ClockNumber, Worker>, terms: Agreement, event: Event)
     :decline(job, days) => worker.decline(terms, Offer { job: terms.job(job), days })
     :leave => worker.leave()
   }
+
+  prove is_effect_of(terms, event, today, worker)
 }

@@ -5,7 +5,7 @@ import ./agreement { Agreement, Job }
 import ./seniority { Seniority, deadline, has_passed }
 import ./worker { EndReason, Offer, Worker }
 
-// A worker starts from nothing, in the plant and in one department.
+// A worker starts from nothing, in the plant and in one department, and qualified for one job.
 pub spec fn is_new_hire(worker: Worker, job: Job, date: Date) -> Bool {
   worker.status is :working
     and worker.job == job
@@ -13,6 +13,7 @@ pub spec fn is_new_hire(worker: Worker, job: Job, date: Date) -> Bool {
     and worker.as_of == date
     and worker.refusals == 0
     and worker.plant == Seniority {}
+    and (every name: Text { worker.qualifications.has(name) == (name == job.name) })
     and every name: Text {
       worker.departments.get(name) == if name == job.department { some(Seniority {}) } else { none }
     }
@@ -25,6 +26,7 @@ pub spec fn is_time_passing(before: Worker, date: Date, after: Worker) -> Bool {
   }
 
   if date < before.as_of or not is_same_person(before, after) { return false }
+  if not identical(after.qualifications, before.qualifications) { return false }
 
   if before.status is :ended(_, _) { return after.status == before.status }
   if before.plant.ends_on is some(end) and end <= date {

@@ -100,10 +100,6 @@ pub fn Worker.hire(
     is_new_hire(result, job, date) and has_tie_values(terms, result, person)
   }
 
-  claim if succeeds {
-    every name: Text { result.qualifications.has(name) == (name == job.name) }
-  }
-
   Worker {
     number,
     name: person.name,

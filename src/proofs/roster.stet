@@ -7,17 +7,20 @@ spec fn are_records_of(
   records: Map<ClockNumber, Worker>,
 ) -> Bool {
   events.all(event => records.has(event.worker)) and every number, worker in records {
-    worker.number == number
-      and terms.jobs.has(worker.job)
-      and was_hired_in(terms, events, worker)
-      and has_lost_only_for_cause(terms, events, worker)
+    worker.number == number and is_record_after(terms, events, worker)
   }
 }
 
-// A claim can't call a method that edits its value, so it calls this.
-fn advanced(take worker: Worker, date: Date) -> Worker {
-  worker.advance_to(date)
-  worker
+spec fn are_explained_by(
+  terms: Agreement,
+  events: [Event],
+  records: Map<ClockNumber, Worker>,
+) -> Bool {
+  every _, worker in records {
+    terms.jobs.has(worker.job)
+      and was_hired_in(terms, events, worker)
+      and has_lost_only_for_cause(terms, events, worker)
+  }
 }
 
 proof fn history_still_explains(
