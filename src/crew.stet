@@ -38,6 +38,7 @@ pub fn Crew.remove_junior(edit self) -> Worker {
 
   // A cut never takes a position from someone who has a junior in the same job.
   claim not @has_junior_to(result)
+  claim identical(@workers + [result], old @workers)
 
   @workers.remove(@workers.size - 1)
 }

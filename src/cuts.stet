@@ -1,6 +1,10 @@
 // Works out the chain of displacements that a proposed cut would start.
 import ./agreement { Agreement, Count, Job }
 import ./crew { Crew }
+import ./cut_rules {
+  are_crews_of, are_possible, has_nowhere_to_go, is_fair, is_open_to, loses_temporary_work,
+  may_displace, positions_left, regulars,
+}
 import ./ranking { Ranking }
 import ./roster { Roster }
 import ./worker { Worker }
@@ -31,61 +35,47 @@ pub data Plan {
 // The most junior workers in each job lose the positions that are cut. Then whoever has the most
 // plant seniority among those without a position moves next, until all are placed or laid off.
 pub fn plan(roster: Roster, cuts: [Cut]) -> Plan {
+  claim succeeds == are_possible(roster, cuts)
   claim if succeeds { are_crews_of(roster.terms, result.crews) }
+  claim if succeeds {
+    every crew in result.crews { crew.workers.size == positions_left(roster, cuts, crew.job) }
+  }
+
+  claim if succeeds {
+    identical(result.released, roster.workers.filter(worker => loses_temporary_work(worker, cuts)))
+  }
+
   claim if succeeds {
     every step in result.steps { is_fair(roster.terms, step, result.crews) }
   }
 
   var crews = roster.terms.jobs.map(job => Crew(roster, job))
   var losses = List<Loss>()
-  for cut in cuts { losses.append(remove_positions(edit crews, cut)) }
+  for at, cut in cuts {
+    invariant are_crews_of(roster.terms, crews) and are_possible(roster, cuts[..at])
+    invariant every crew in crews {
+      crew.workers.size == positions_left(roster, cuts[..at], crew.job)
+    }
 
-  cut_jobs = Set.of(cuts.filter(cut => cut.positions != 0).map(cut => cut.job))
-  released = roster.workers.filter(worker => {
-    worker.status is :on_temporary_recall(job) and cut_jobs.has(job.name)
-  })
+    losses.append(remove_positions(edit crews, cut))
+  }
 
   steps = settle(roster.terms, edit crews, losses)
-  Plan { released, steps, crews }
+  Plan { released: released_by(roster, cuts), steps, crews }
 }
 
-// `crews` are those that remain after the last step.
-pub spec fn is_fair(terms: Agreement, step: Step, crews: [Crew]) -> Bool {
-  match step.outcome {
-    :displaces(junior, job) => may_displace(terms, step.loss.worker, junior, job)
-    :laid_off => has_nowhere_to_go(terms, step.loss.worker, crews)
+fn released_by(roster: Roster, cuts: [Cut]) -> List<Worker> {
+  claim identical(result, roster.workers.filter(worker => loses_temporary_work(worker, cuts)))
+
+  cut_jobs = Set.of(cuts.filter(cut => cut.positions != 0).map(cut => cut.job))
+  prove every cut in cuts { cut.positions == 0 or cut_jobs.has(cut.job) }
+  prove every name: Text {
+    cut_jobs.has(name) == cuts.any(cut => cut.job == name and cut.positions != 0)
   }
-}
 
-// Nobody displaces a more senior worker, or takes a job that they aren't qualified for or that the
-// agreement puts out of their reach.
-pub spec fn may_displace(terms: Agreement, worker: Worker, junior: Worker, job: Job) -> Bool {
-  Ranking.of_job(terms, job).is_senior(worker, junior) and is_open_to(terms, worker, job)
-}
-
-// No junior worker holds a job that this worker could take.
-pub spec fn has_nowhere_to_go(terms: Agreement, worker: Worker, crews: [Crew]) -> Bool {
-  every crew in crews {
-    not (is_open_to(terms, worker, crew.job) and crew.has_junior_to(worker))
-  }
-}
-
-// Only three things close a job to a displaced worker. This is what `may_take` is proved against,
-// so neither may call the other.
-pub spec fn is_open_to(terms: Agreement, worker: Worker, job: Job) -> Bool {
-  if not worker.qualifications.has(job.name) { return false }
-  if job.rate > worker.job.rate and not terms.displacement.upward { return false }
-
-  match terms.displacement.reach {
-    :department_only => job.department == worker.job.department
-    :department_first | :plant_wide => true
-  }
-}
-
-pub spec fn are_crews_of(terms: Agreement, crews: [Crew]) -> Bool {
-  crews.size == terms.jobs.size and every at, crew in crews {
-    crew.job == terms.jobs[at] and crew.ranking == Ranking.of_job(terms, crew.job)
-  }
+  roster.workers.filter(worker => {
+    worker.status is :on_temporary_recall(job) and cut_jobs.has(job.name)
+  })
 }
 
 fn remove_positions(edit crews: List<Crew>, cut: Cut) -> List<Loss> {
@@ -95,8 +85,17 @@ fn remove_positions(edit crews: List<Crew>, cut: Cut) -> List<Loss> {
   wanted = cut.positions else available
   if wanted > available { fail TooFewPositions { job: cut.job, wanted, available } }
 
+  vacate(edit crew, wanted)
+}
+
+fn vacate(edit crew: Crew, positions: Count) -> List<Loss> {
+  claim crew.job == old crew.job and crew.ranking == old crew.ranking
+  claim crew.workers.size == old crew.workers.size - positions
+
   var losses = List<Loss>()
-  for _ in 0..wanted {
+  for done in 0..positions {
+    invariant crew.workers.size == old crew.workers.size - done
+
     losses.push(Loss { worker: crew.remove_junior(), job: crew.job })
   }
 
@@ -107,6 +106,7 @@ fn settle(terms: Agreement, edit crews: List<Crew>, take losses: List<Loss>) -> 
   proved require are_crews_of(terms, crews)
 
   claim are_crews_of(terms, crews)
+  claim every at, crew in crews { crew.workers.size == (old crews)[at].workers.size }
   claim every step in result { is_fair(terms, step, crews) }
 
   // However long the chains are, there's one layoff for each position that was cut.
@@ -140,6 +140,7 @@ fn place(terms: Agreement, edit crews: List<Crew>, worker: Worker) -> Outcome {
   proved require are_crews_of(terms, crews)
 
   claim are_crews_of(terms, crews)
+  claim every at, crew in crews { crew.workers.size == (old crews)[at].workers.size }
   claim match result {
     :displaces(junior, job) => may_displace(terms, worker, junior, job)
     :laid_off => has_nowhere_to_go(terms, worker, crews)

@@ -1,0 +1,70 @@
+// What makes the plan for a cut right. `cuts.plan` is proved against these rules.
+import ./agreement { Agreement, Job }
+import ./crew { Crew }
+import ./cuts { Cut, Step }
+import ./ranking { Ranking }
+import ./roster { Roster }
+import ./worker { Worker }
+
+pub spec fn regulars(roster: Roster, job: Job) -> [Worker] {
+  roster.workers.filter(worker => worker.status is :working and worker.job.name == job.name)
+}
+
+pub spec fn positions_left(roster: Roster, cuts: [Cut], job: Job) -> Int {
+  last = cuts.last() else return regulars(roster, job).size
+  before = positions_left(roster, cuts[..cuts.size - 1], job)
+  if last.job == job.name { before - (last.positions else before) } else { before }
+}
+
+// Each cut names a job, and asks for no more positions than the cuts before it have left there.
+pub spec fn are_possible(roster: Roster, cuts: [Cut]) -> Bool {
+  every at, cut in cuts {
+    any job in roster.terms.jobs {
+      job.name == cut.job and (cut.positions else 0) <= positions_left(roster, cuts[..at], job)
+    }
+  }
+}
+
+pub spec fn loses_temporary_work(worker: Worker, cuts: [Cut]) -> Bool {
+  worker.status is :on_temporary_recall(job)
+    and cuts.any(cut => cut.job == job.name and cut.positions != 0)
+}
+
+// `crews` are those that remain after the last step.
+pub spec fn is_fair(terms: Agreement, step: Step, crews: [Crew]) -> Bool {
+  match step.outcome {
+    :displaces(junior, job) => may_displace(terms, step.loss.worker, junior, job)
+    :laid_off => has_nowhere_to_go(terms, step.loss.worker, crews)
+  }
+}
+
+// Nobody displaces a more senior worker, or takes a job that they aren't qualified for or that the
+// agreement puts out of their reach.
+pub spec fn may_displace(terms: Agreement, worker: Worker, junior: Worker, job: Job) -> Bool {
+  Ranking.of_job(terms, job).is_senior(worker, junior) and is_open_to(terms, worker, job)
+}
+
+// No junior worker holds a job that this worker could take.
+pub spec fn has_nowhere_to_go(terms: Agreement, worker: Worker, crews: [Crew]) -> Bool {
+  every crew in crews {
+    not (is_open_to(terms, worker, crew.job) and crew.has_junior_to(worker))
+  }
+}
+
+// Only three things close a job to a displaced worker. This is what `may_take` is proved against,
+// so neither may call the other.
+pub spec fn is_open_to(terms: Agreement, worker: Worker, job: Job) -> Bool {
+  if not worker.qualifications.has(job.name) { return false }
+  if job.rate > worker.job.rate and not terms.displacement.upward { return false }
+
+  match terms.displacement.reach {
+    :department_only => job.department == worker.job.department
+    :department_first | :plant_wide => true
+  }
+}
+
+pub spec fn are_crews_of(terms: Agreement, crews: [Crew]) -> Bool {
+  crews.size == terms.jobs.size and every at, crew in crews {
+    crew.job == terms.jobs[at] and crew.ranking == Ranking.of_job(terms, crew.job)
+  }
+}
