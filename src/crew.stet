@@ -49,6 +49,8 @@ pub fn Crew.displace_junior(edit self, worker: Worker) -> Worker {
 
   claim @job == old @job and @ranking == old @ranking and @workers.size == old @workers.size
   claim @ranking.is_senior(worker, result)
+  claim identical(some(result), (old @workers).last())
+  claim is_permutation(@workers + [result], old @workers + [worker])
 
   // A crew only gets more senior, so a worker who couldn't get in before still can't.
   claim every other: Worker {

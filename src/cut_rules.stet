@@ -1,7 +1,7 @@
 // What makes the plan for a cut right. `cuts.plan` is proved against these rules.
 import ./agreement { Agreement, Job }
 import ./crew { Crew }
-import ./cuts { Cut, Step }
+import ./cuts { Cut, Loss, Step }
 import ./ranking { Ranking }
 import ./roster { Roster }
 import ./worker { Worker }
@@ -28,6 +28,45 @@ pub spec fn are_possible(roster: Roster, cuts: [Cut]) -> Bool {
 pub spec fn loses_temporary_work(worker: Worker, cuts: [Cut]) -> Bool {
   worker.status is :on_temporary_recall(job)
     and cuts.any(cut => cut.job == job.name and cut.positions != 0)
+}
+
+// The losses that the cut itself caused. They all happen before the first step.
+pub spec fn cut_losses(steps: [Step]) -> [Loss] {
+  steps.map(step => step.loss).filter(loss => loss.in_step is none)
+}
+
+pub spec fn times_lost(losses: [Loss], worker: Worker, job: Job) -> Int {
+  losses.count(loss => identical(loss.worker, worker) and loss.job == job)
+}
+
+// How often the worker moves into the job, less how often they're displaced from it.
+pub spec fn net_moves(steps: [Step], worker: Worker, job: Job) -> Int {
+  steps.sum(step => match step.outcome {
+    :displaces(junior, taken) if taken == job =>
+      Int(identical(step.loss.worker, worker)) - Int(identical(junior, worker))
+    else => 0
+  })
+}
+
+// How many of the job's positions the worker holds, after the cut's losses and these steps.
+pub spec fn positions_held(
+  roster: Roster,
+  losses: [Loss],
+  steps: [Step],
+  worker: Worker,
+  job: Job,
+) -> Int {
+  regulars(roster, job).count_of(worker)
+    - times_lost(losses, worker, job)
+    + net_moves(steps, worker, job)
+}
+
+pub spec fn are_crews_after(roster: Roster, losses: [Loss], steps: [Step], crews: [Crew]) -> Bool {
+  every crew in crews {
+    every worker: Worker {
+      crew.workers.count_of(worker) == positions_held(roster, losses, steps, worker, crew.job)
+    }
+  }
 }
 
 // `crews` are those that remain after the last step.

@@ -1,9 +1,11 @@
 // Works out the chain of displacements that a proposed cut would start.
+part proofs/cuts
+
 import ./agreement { Agreement, Count, Job }
 import ./crew { Crew }
 import ./cut_rules {
-  are_crews_of, are_possible, has_nowhere_to_go, is_fair, is_open_to, loses_temporary_work,
-  may_displace, positions_left, regulars,
+  are_crews_after, are_crews_of, cut_losses, net_moves, times_lost, are_possible, has_nowhere_to_go,
+  is_fair, is_open_to, loses_temporary_work, may_displace, positions_left, regulars,
 }
 import ./ranking { Ranking }
 import ./roster { Roster }
@@ -38,6 +40,10 @@ pub fn plan(roster: Roster, cuts: [Cut]) -> Plan {
   claim succeeds == are_possible(roster, cuts)
   claim if succeeds { are_crews_of(roster.terms, result.crews) }
   claim if succeeds {
+    are_crews_after(roster, cut_losses(result.steps), result.steps, result.crews)
+  }
+
+  claim if succeeds {
     every crew in result.crews { crew.workers.size == positions_left(roster, cuts, crew.job) }
   }
 
@@ -50,18 +56,26 @@ pub fn plan(roster: Roster, cuts: [Cut]) -> Plan {
   }
 
   var crews = roster.terms.jobs.map(job => Crew(roster, job))
+  losses = make_cuts(roster, edit crews, cuts)
+  steps = settle(roster, edit crews, losses)
+  Plan { released: released_by(roster, cuts), steps, crews }
+}
+
+fn make_cuts(roster: Roster, edit crews: List<Crew>, cuts: [Cut]) -> List<Loss> {
+  proved require are_crews_of(roster.terms, crews)
+  proved require every crew in crews { is_permutation(crew.workers, regulars(roster, crew.job)) }
+
+  claim succeeds == are_possible(roster, cuts)
+  claim if succeeds { is_cut(roster, cuts, result, crews) }
+
   var losses = List<Loss>()
   for at, cut in cuts {
-    invariant are_crews_of(roster.terms, crews) and are_possible(roster, cuts[..at])
-    invariant every crew in crews {
-      crew.workers.size == positions_left(roster, cuts[..at], crew.job)
-    }
+    invariant are_possible(roster, cuts[..at]) and is_cut(roster, cuts[..at], losses, crews)
 
     losses.append(remove_positions(edit crews, cut))
   }
 
-  steps = settle(roster.terms, edit crews, losses)
-  Plan { released: released_by(roster, cuts), steps, crews }
+  losses
 }
 
 fn released_by(roster: Roster, cuts: [Cut]) -> List<Worker> {
@@ -91,10 +105,19 @@ fn remove_positions(edit crews: List<Crew>, cut: Cut) -> List<Loss> {
 fn vacate(edit crew: Crew, positions: Count) -> List<Loss> {
   claim crew.job == old crew.job and crew.ranking == old crew.ranking
   claim crew.workers.size == old crew.workers.size - positions
+  claim every loss in result { loss.job == crew.job and loss.in_step is none }
+  claim every worker: Worker {
+    crew.workers.count_of(worker)
+      == (old crew.workers).count_of(worker) - times_lost(result, worker, crew.job)
+  }
 
   var losses = List<Loss>()
   for done in 0..positions {
     invariant crew.workers.size == old crew.workers.size - done
+    invariant every worker: Worker {
+      crew.workers.count_of(worker)
+        == (old crew.workers).count_of(worker) - times_lost(losses, worker, crew.job)
+    }
 
     losses.push(Loss { worker: crew.remove_junior(), job: crew.job })
   }
@@ -102,27 +125,38 @@ fn vacate(edit crew: Crew, positions: Count) -> List<Loss> {
   losses
 }
 
-fn settle(terms: Agreement, edit crews: List<Crew>, take losses: List<Loss>) -> List<Step> {
-  proved require are_crews_of(terms, crews)
+fn settle(roster: Roster, edit crews: List<Crew>, take losses: List<Loss>) -> List<Step> {
+  proved require are_crews_of(roster.terms, crews) and are_crews_after(roster, losses, [], crews)
+  proved require every loss in losses { loss.in_step is none }
 
-  claim are_crews_of(terms, crews)
+  claim are_crews_of(roster.terms, crews) and are_crews_after(roster, old losses, result, crews)
+  claim is_permutation(cut_losses(result), old losses)
   claim every at, crew in crews { crew.workers.size == (old crews)[at].workers.size }
-  claim every step in result { is_fair(terms, step, crews) }
+  claim every step in result { is_fair(roster.terms, step, crews) }
 
   // However long the chains are, there's one layoff for each position that was cut.
   claim result.count(step => step.outcome is :laid_off) == old losses.size
 
   var waiting = Heap<Loss>(), steps = List<Step>()
-  for loss in take losses { waiting.push(loss, moves_before) }
+  for at, loss in take losses {
+    invariant is_permutation(waiting.items(), (old losses)[..at])
+
+    waiting.push(loss, moves_before)
+  }
 
   // This ends, since each displacement puts a more senior worker in one of the positions.
   while waiting.size > 0 {
     // An earlier layoff stays fair, because crews only get more senior.
-    invariant every step in steps { is_fair(terms, step, crews) }
+    invariant every step in steps { is_fair(roster.terms, step, crews) }
+    invariant are_crews_after(roster, old losses, steps, crews)
+    invariant is_permutation(
+      cut_losses(steps) + waiting.items().filter(loss => loss.in_step is none),
+      old losses,
+    )
     invariant steps.count(step => step.outcome is :laid_off) + waiting.size == old losses.size
 
     loss = waiting.pop(moves_before) else panic("someone is waiting")
-    outcome = place(terms, edit crews, loss.worker)
+    outcome = place(roster.terms, edit crews, loss.worker)
     if outcome is :displaces(junior, job) {
       waiting.push(Loss { worker: junior, job, in_step: steps.size }, moves_before)
     }
@@ -141,6 +175,14 @@ fn place(terms: Agreement, edit crews: List<Crew>, worker: Worker) -> Outcome {
 
   claim are_crews_of(terms, crews)
   claim every at, crew in crews { crew.workers.size == (old crews)[at].workers.size }
+  claim every at, crew in crews {
+    if result is :displaces(junior, job) and job == crew.job {
+      is_permutation(crew.workers + [junior], (old crews)[at].workers + [worker])
+    } else {
+      identical(crew, (old crews)[at])
+    }
+  }
+
   claim match result {
     :displaces(junior, job) => may_displace(terms, worker, junior, job)
     :laid_off => has_nowhere_to_go(terms, worker, crews)
