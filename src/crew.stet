@@ -49,7 +49,7 @@ pub fn Crew.displace_junior(edit self, worker: Worker) -> Worker {
 
   claim @job == old @job and @ranking == old @ranking and @workers.size == old @workers.size
   claim @ranking.is_senior(worker, result)
-  claim identical(some(result), (old @workers).last())
+  claim (old @workers).count_of(result) > 0 and not (old self).has_junior_to(result)
   claim is_permutation(@workers + [result], old @workers + [worker])
 
   // A crew only gets more senior, so a worker who couldn't get in before still can't.

@@ -69,6 +69,46 @@ pub spec fn are_crews_after(roster: Roster, losses: [Loss], steps: [Step], crews
   }
 }
 
+// A cut takes a position from someone who held it, and only if it takes their juniors' too.
+pub spec fn are_most_junior(roster: Roster, losses: [Loss]) -> Bool {
+  every loss in losses {
+    regulars(roster, loss.job).count_of(loss.worker) > 0
+      and has_no_junior_in(roster, losses, [], loss.worker, loss.job)
+  }
+}
+
+// Whoever is displaced held that job just before, and was the most junior who did.
+pub spec fn displace_real_holders(roster: Roster, losses: [Loss], steps: [Step]) -> Bool {
+  every at, step in steps {
+    if step.outcome is :displaces(junior, job) {
+      positions_held(roster, losses, steps[..at], junior, job) > 0
+        and has_no_junior_in(roster, losses, steps[..at], junior, job)
+    }
+  }
+}
+
+pub spec fn has_no_junior_in(
+  roster: Roster,
+  losses: [Loss],
+  steps: [Step],
+  worker: Worker,
+  job: Job,
+) -> Bool {
+  every other: Worker {
+    if positions_held(roster, losses, steps, other, job) > 0 {
+      not Ranking.of_job(roster.terms, job).is_senior(worker, other)
+    }
+  }
+}
+
+// A loss that names a step is the displacement in that step.
+pub spec fn follows_from(loss: Loss, steps: [Step]) -> Bool {
+  at = loss.in_step else return true
+  steps.get(at)?.outcome is some(:displaces(junior, job))
+    and identical(junior, loss.worker)
+    and job == loss.job
+}
+
 // `crews` are those that remain after the last step.
 pub spec fn is_fair(terms: Agreement, step: Step, crews: [Crew]) -> Bool {
   match step.outcome {

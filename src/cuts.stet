@@ -4,8 +4,9 @@ part proofs/cuts
 import ./agreement { Agreement, Count, Job }
 import ./crew { Crew }
 import ./cut_rules {
-  are_crews_after, are_crews_of, cut_losses, net_moves, times_lost, are_possible, has_nowhere_to_go,
-  is_fair, is_open_to, loses_temporary_work, may_displace, positions_left, regulars,
+  are_crews_after, are_crews_of, are_most_junior, displace_real_holders, follows_from, cut_losses,
+  net_moves, times_lost, are_possible, has_nowhere_to_go, is_fair, is_open_to, loses_temporary_work,
+  may_displace, positions_left, regulars,
 }
 import ./ranking { Ranking }
 import ./roster { Roster }
@@ -38,6 +39,15 @@ pub data Plan {
 // plant seniority among those without a position moves next, until all are placed or laid off.
 pub fn plan(roster: Roster, cuts: [Cut]) -> Plan {
   claim succeeds == are_possible(roster, cuts)
+  claim if succeeds { are_most_junior(roster, cut_losses(result.steps)) }
+  claim if succeeds {
+    displace_real_holders(roster, cut_losses(result.steps), result.steps)
+  }
+
+  claim if succeeds {
+    every at, step in result.steps { follows_from(step.loss, result.steps[..at]) }
+  }
+
   claim if succeeds { are_crews_of(roster.terms, result.crews) }
   claim if succeeds {
     are_crews_after(roster, cut_losses(result.steps), result.steps, result.crews)
@@ -57,7 +67,10 @@ pub fn plan(roster: Roster, cuts: [Cut]) -> Plan {
 
   var crews = roster.terms.jobs.map(job => Crew(roster, job))
   losses = make_cuts(roster, edit crews, cuts)
+  proof cuts_take_the_most_junior(roster, cuts, losses, crews)
+  spec as_cut = losses
   steps = settle(roster, edit crews, losses)
+  proof order_of_losses_is_ignored(roster, as_cut, cut_losses(steps), steps, crews)
   Plan { released: released_by(roster, cuts), steps, crews }
 }
 
@@ -105,7 +118,14 @@ fn remove_positions(edit crews: List<Crew>, cut: Cut) -> List<Loss> {
 fn vacate(edit crew: Crew, positions: Count) -> List<Loss> {
   claim crew.job == old crew.job and crew.ranking == old crew.ranking
   claim crew.workers.size == old crew.workers.size - positions
-  claim every loss in result { loss.job == crew.job and loss.in_step is none }
+  claim every loss in result {
+    loss.job == crew.job and loss.in_step is none and not crew.has_junior_to(loss.worker)
+  }
+
+  claim every worker: Worker {
+    if crew.has_junior_to(worker) { (old crew).has_junior_to(worker) }
+  }
+
   claim every worker: Worker {
     crew.workers.count_of(worker)
       == (old crew.workers).count_of(worker) - times_lost(result, worker, crew.job)
@@ -131,6 +151,8 @@ fn settle(roster: Roster, edit crews: List<Crew>, take losses: List<Loss>) -> Li
 
   claim are_crews_of(roster.terms, crews) and are_crews_after(roster, old losses, result, crews)
   claim is_permutation(cut_losses(result), old losses)
+  claim displace_real_holders(roster, old losses, result)
+  claim every at, step in result { follows_from(step.loss, result[..at]) }
   claim every at, crew in crews { crew.workers.size == (old crews)[at].workers.size }
   claim every step in result { is_fair(roster.terms, step, crews) }
 
@@ -149,6 +171,9 @@ fn settle(roster: Roster, edit crews: List<Crew>, take losses: List<Loss>) -> Li
     // An earlier layoff stays fair, because crews only get more senior.
     invariant every step in steps { is_fair(roster.terms, step, crews) }
     invariant are_crews_after(roster, old losses, steps, crews)
+    invariant displace_real_holders(roster, old losses, steps)
+    invariant every at, step in steps { follows_from(step.loss, steps[..at]) }
+    invariant every loss in waiting.items() { follows_from(loss, steps) }
     invariant is_permutation(
       cut_losses(steps) + waiting.items().filter(loss => loss.in_step is none),
       old losses,
@@ -156,8 +181,10 @@ fn settle(roster: Roster, edit crews: List<Crew>, take losses: List<Loss>) -> Li
     invariant steps.count(step => step.outcome is :laid_off) + waiting.size == old losses.size
 
     loss = waiting.pop(moves_before) else panic("someone is waiting")
+    spec before = crews
     outcome = place(roster.terms, edit crews, loss.worker)
     if outcome is :displaces(junior, job) {
+      proof last_member_is_most_junior(roster, old losses, steps, before, junior, job)
       waiting.push(Loss { worker: junior, job, in_step: steps.size }, moves_before)
     }
 
@@ -182,6 +209,8 @@ fn place(terms: Agreement, edit crews: List<Crew>, worker: Worker) -> Outcome {
       identical(crew, (old crews)[at])
     }
   }
+
+  claim if result is :displaces(junior, job) { is_last_member(old crews, junior, job) }
 
   claim match result {
     :displaces(junior, job) => may_displace(terms, worker, junior, job)

@@ -1,10 +1,86 @@
 // What the proofs of a plan need, and its callers don't.
 part of cuts
 
+import ../cut_rules { has_no_junior_in, positions_held }
+
 // The cuts have been made, and nobody has moved yet.
 spec fn is_cut(roster: Roster, cuts: [Cut], losses: [Loss], crews: [Crew]) -> Bool {
   are_crews_of(roster.terms, crews)
     and are_crews_after(roster, losses, [], crews)
     and crews.all(crew => crew.workers.size == positions_left(roster, cuts, crew.job))
     and losses.all(loss => loss.in_step is none)
+    and are_taken_from_the_end(roster, losses, crews)
+}
+
+spec fn are_taken_from_the_end(roster: Roster, losses: [Loss], crews: [Crew]) -> Bool {
+  every loss in losses {
+    roster.terms.jobs.has(loss.job) and every crew in crews {
+      if crew.job == loss.job { not crew.has_junior_to(loss.worker) }
+    }
+  }
+}
+
+proof fn cuts_take_the_most_junior(roster: Roster, cuts: [Cut], losses: [Loss], crews: [Crew]) {
+  require is_cut(roster, cuts, losses, crews)
+
+  claim are_most_junior(roster, losses)
+
+  prove every loss in losses { times_lost(losses, loss.worker, loss.job) > 0 }
+  prove every loss in losses {
+    every crew in crews {
+      if crew.job == loss.job {
+        has_no_junior_in(roster, losses, [], loss.worker, loss.job)
+          and regulars(roster, loss.job).count_of(loss.worker) > 0
+      }
+    }
+  }
+}
+
+proof fn order_of_losses_is_ignored(
+  roster: Roster,
+  a: [Loss],
+  b: [Loss],
+  steps: [Step],
+  crews: [Crew],
+) {
+  require is_permutation(b, a)
+
+  claim if are_most_junior(roster, a) { are_most_junior(roster, b) }
+  claim if displace_real_holders(roster, a, steps) { displace_real_holders(roster, b, steps) }
+  claim if are_crews_after(roster, a, steps, crews) { are_crews_after(roster, b, steps, crews) }
+
+  prove every worker: Worker {
+    every job: Job { times_lost(a, worker, job) == times_lost(b, worker, job) }
+  }
+}
+
+spec fn is_last_member(crews: [Crew], worker: Worker, job: Job) -> Bool {
+  any crew in crews {
+    crew.job == job and crew.workers.count_of(worker) > 0 and not crew.has_junior_to(worker)
+  }
+}
+
+proof fn last_member_is_most_junior(
+  roster: Roster,
+  losses: [Loss],
+  steps: [Step],
+  crews: [Crew],
+  worker: Worker,
+  job: Job,
+) {
+  require are_crews_of(roster.terms, crews), are_crews_after(roster, losses, steps, crews)
+  require is_last_member(crews, worker, job)
+
+  claim positions_held(roster, losses, steps, worker, job) > 0
+  claim has_no_junior_in(roster, losses, steps, worker, job)
+
+  prove every crew in crews {
+    every other: Worker {
+      if crew.workers.count_of(other) > 0 and crew.ranking.is_senior(worker, other) {
+        crew.has_junior_to(worker)
+      }
+    }
+  } by {
+    count_of_identical(crew.workers, other)
+  }
 }
