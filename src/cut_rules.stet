@@ -109,6 +109,22 @@ pub spec fn follows_from(loss: Loss, steps: [Step]) -> Bool {
     and job == loss.job
 }
 
+// Everyone who had a regular job ends in one job or is laid off once, and nobody else does either.
+pub spec fn account_for_everyone(roster: Roster, steps: [Step], crews: [Crew]) -> Bool {
+  every worker: Worker {
+    had_job = roster.workers.count_of(worker) > 0 and worker.status is :working
+    jobs_held(crews, worker) + times_laid_off(steps, worker) == Int(had_job)
+  }
+}
+
+pub spec fn jobs_held(crews: [Crew], worker: Worker) -> Int {
+  crews.sum(crew => crew.workers.count_of(worker))
+}
+
+pub spec fn times_laid_off(steps: [Step], worker: Worker) -> Int {
+  steps.count(step => step.outcome is :laid_off and identical(step.loss.worker, worker))
+}
+
 // `crews` are those that remain after the last step.
 pub spec fn is_fair(terms: Agreement, step: Step, crews: [Crew]) -> Bool {
   match step.outcome {

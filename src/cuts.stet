@@ -4,9 +4,10 @@ part proofs/cuts
 import ./agreement { Agreement, Count, Job }
 import ./crew { Crew }
 import ./cut_rules {
-  are_crews_after, are_crews_of, are_most_junior, displace_real_holders, follows_from, cut_losses,
-  net_moves, times_lost, are_possible, has_nowhere_to_go, is_fair, is_open_to, loses_temporary_work,
-  may_displace, positions_left, regulars,
+  account_for_everyone, are_crews_after, are_crews_of, jobs_held, times_laid_off, are_most_junior,
+  displace_real_holders, follows_from, cut_losses, net_moves, times_lost, are_possible,
+  has_nowhere_to_go, is_fair, is_open_to, loses_temporary_work, may_displace, positions_left,
+  regulars,
 }
 import ./ranking { Ranking }
 import ./roster { Roster }
@@ -48,6 +49,7 @@ pub fn plan(roster: Roster, cuts: [Cut]) -> Plan {
     every at, step in result.steps { follows_from(step.loss, result.steps[..at]) }
   }
 
+  claim if succeeds { account_for_everyone(roster, result.steps, result.crews) }
   claim if succeeds { are_crews_of(roster.terms, result.crews) }
   claim if succeeds {
     are_crews_after(roster, cut_losses(result.steps), result.steps, result.crews)
@@ -66,6 +68,13 @@ pub fn plan(roster: Roster, cuts: [Cut]) -> Plan {
   }
 
   var crews = roster.terms.jobs.map(job => Crew(roster, job))
+  prove every worker: Worker {
+    jobs_held(crews, worker)
+      == Int(roster.workers.count_of(worker) > 0 and worker.status is :working)
+  } by {
+    everyone_starts_in_one_crew(roster, crews, worker)
+  }
+
   losses = make_cuts(roster, edit crews, cuts)
   proof cuts_take_the_most_junior(roster, cuts, losses, crews)
   spec as_cut = losses
@@ -80,10 +89,18 @@ fn make_cuts(roster: Roster, edit crews: List<Crew>, cuts: [Cut]) -> List<Loss> 
 
   claim succeeds == are_possible(roster, cuts)
   claim if succeeds { is_cut(roster, cuts, result, crews) }
+  claim if succeeds {
+    every worker: Worker {
+      jobs_held(crews, worker) + losses_of(result, worker) == jobs_held(old crews, worker)
+    }
+  }
 
   var losses = List<Loss>()
   for at, cut in cuts {
     invariant are_possible(roster, cuts[..at]) and is_cut(roster, cuts[..at], losses, crews)
+    invariant every worker: Worker {
+      jobs_held(crews, worker) + losses_of(losses, worker) == jobs_held(old crews, worker)
+    }
 
     losses.append(remove_positions(edit crews, cut))
   }
@@ -106,6 +123,12 @@ fn released_by(roster: Roster, cuts: [Cut]) -> List<Worker> {
 }
 
 fn remove_positions(edit crews: List<Crew>, cut: Cut) -> List<Loss> {
+  claim if succeeds {
+    every worker: Worker {
+      jobs_held(crews, worker) + losses_of(result, worker) == jobs_held(old crews, worker)
+    }
+  }
+
   edit crew = crews.first_where(each => each.job.name == cut.job)
     else fail agreement.UnknownJob { name: cut.job }
   available = crew.workers.size
@@ -118,6 +141,10 @@ fn remove_positions(edit crews: List<Crew>, cut: Cut) -> List<Loss> {
 fn vacate(edit crew: Crew, positions: Count) -> List<Loss> {
   claim crew.job == old crew.job and crew.ranking == old crew.ranking
   claim crew.workers.size == old crew.workers.size - positions
+  claim every worker: Worker {
+    times_lost(result, worker, crew.job) == losses_of(result, worker)
+  }
+
   claim every loss in result {
     loss.job == crew.job and loss.in_step is none and not crew.has_junior_to(loss.worker)
   }
@@ -152,6 +179,11 @@ fn settle(roster: Roster, edit crews: List<Crew>, take losses: List<Loss>) -> Li
   claim are_crews_of(roster.terms, crews) and are_crews_after(roster, old losses, result, crews)
   claim is_permutation(cut_losses(result), old losses)
   claim displace_real_holders(roster, old losses, result)
+  claim every worker: Worker {
+    jobs_held(crews, worker) + times_laid_off(result, worker)
+      == jobs_held(old crews, worker) + losses_of(old losses, worker)
+  }
+
   claim every at, step in result { follows_from(step.loss, result[..at]) }
   claim every at, crew in crews { crew.workers.size == (old crews)[at].workers.size }
   claim every step in result { is_fair(roster.terms, step, crews) }
@@ -172,6 +204,11 @@ fn settle(roster: Roster, edit crews: List<Crew>, take losses: List<Loss>) -> Li
     invariant every step in steps { is_fair(roster.terms, step, crews) }
     invariant are_crews_after(roster, old losses, steps, crews)
     invariant displace_real_holders(roster, old losses, steps)
+    invariant every worker: Worker {
+      jobs_held(crews, worker) + times_laid_off(steps, worker) + losses_of(waiting.items(), worker)
+        == jobs_held(old crews, worker) + losses_of(old losses, worker)
+    }
+
     invariant every at, step in steps { follows_from(step.loss, steps[..at]) }
     invariant every loss in waiting.items() { follows_from(loss, steps) }
     invariant is_permutation(
@@ -211,6 +248,13 @@ fn place(terms: Agreement, edit crews: List<Crew>, worker: Worker) -> Outcome {
   }
 
   claim if result is :displaces(junior, job) { is_last_member(old crews, junior, job) }
+
+  claim every other: Worker {
+    jobs_held(crews, other) - jobs_held(old crews, other) == match result {
+      :displaces(junior, _) => Int(identical(worker, other)) - Int(identical(junior, other))
+      :laid_off => 0
+    }
+  }
 
   claim match result {
     :displaces(junior, job) => may_displace(terms, worker, junior, job)

@@ -3,6 +3,10 @@ part of cuts
 
 import ../cut_rules { has_no_junior_in, positions_held }
 
+spec fn losses_of(losses: [Loss], worker: Worker) -> Int {
+  losses.count(loss => identical(loss.worker, worker))
+}
+
 // The cuts have been made, and nobody has moved yet.
 spec fn is_cut(roster: Roster, cuts: [Cut], losses: [Loss], crews: [Crew]) -> Bool {
   are_crews_of(roster.terms, crews)
@@ -82,5 +86,41 @@ proof fn last_member_is_most_junior(
     }
   } by {
     count_of_identical(crew.workers, other)
+  }
+}
+
+proof fn everyone_starts_in_one_crew(roster: Roster, crews: [Crew], worker: Worker) {
+  require are_crews_of(roster.terms, crews)
+  require every crew in crews { is_permutation(crew.workers, regulars(roster, crew.job)) }
+
+  claim jobs_held(crews, worker)
+    == Int(roster.workers.count_of(worker) > 0 and worker.status is :working)
+
+  spec had_job = roster.workers.count_of(worker) > 0 and worker.status is :working
+  count_of_identical(roster.workers, worker)
+  nobody_is_listed_twice(roster.workers, worker)
+  prove every crew in crews {
+    crew.workers.count_of(worker) == Int(had_job and crew.job.name == worker.job.name)
+  } by {
+    permutation_count_of(crew.workers, regulars(roster, crew.job), worker)
+  }
+
+  if had_job {
+    prove roster.terms.jobs.has(worker.job)
+    if roster.terms.jobs.find_where(job => job == worker.job) is some(at) {
+      prove every i, crew in crews { i == at or crew.job.name != worker.job.name }
+      sum_differs_at(crews, at, crew => crew.workers.count_of(worker), _ => 0)
+    }
+  }
+}
+
+proof fn nobody_is_listed_twice(workers: [Worker], worker: Worker) {
+  require workers.all_distinct(each => each.number)
+
+  claim workers.count_of(worker) <= 1
+
+  if workers.size > 0 {
+    nobody_is_listed_twice(workers[..workers.size - 1], worker)
+    count_of_identical(workers[..workers.size - 1], worker)
   }
 }
