@@ -40,7 +40,7 @@ pub spec fn times_lost(losses: [Loss], worker: Worker, job: Job) -> Int {
 }
 
 // How often the worker moves into the job, less how often they're displaced from it.
-pub spec fn net_moves(steps: [Step], worker: Worker, job: Job) -> Int {
+spec fn net_moves(steps: [Step], worker: Worker, job: Job) -> Int {
   steps.sum(step => match step.outcome {
     :displaces(junior, taken) if taken == job =>
       Int(identical(step.loss.worker, worker)) - Int(identical(junior, worker))
@@ -112,9 +112,12 @@ pub spec fn follows_from(loss: Loss, steps: [Step]) -> Bool {
 // Everyone who had a regular job ends in one job or is laid off once, and nobody else does either.
 pub spec fn account_for_everyone(roster: Roster, steps: [Step], crews: [Crew]) -> Bool {
   every worker: Worker {
-    had_job = roster.workers.count_of(worker) > 0 and worker.status is :working
-    jobs_held(crews, worker) + times_laid_off(steps, worker) == Int(had_job)
+    jobs_held(crews, worker) + times_laid_off(steps, worker) == Int(had_job(roster, worker))
   }
+}
+
+pub spec fn had_job(roster: Roster, worker: Worker) -> Bool {
+  roster.workers.count_of(worker) > 0 and worker.status is :working
 }
 
 pub spec fn jobs_held(crews: [Crew], worker: Worker) -> Int {

@@ -4,10 +4,9 @@ part proofs/cuts
 import ./agreement { Agreement, Count, Job }
 import ./crew { Crew }
 import ./cut_rules {
-  account_for_everyone, are_crews_after, are_crews_of, jobs_held, times_laid_off, are_most_junior,
-  displace_real_holders, follows_from, cut_losses, net_moves, times_lost, are_possible,
-  has_nowhere_to_go, is_fair, is_open_to, loses_temporary_work, may_displace, positions_left,
-  regulars,
+  account_for_everyone, are_crews_after, are_crews_of, are_most_junior, are_possible, cut_losses,
+  displace_real_holders, follows_from, has_nowhere_to_go, is_fair, is_open_to, loses_temporary_work,
+  may_displace, positions_left,
 }
 import ./ranking { Ranking }
 import ./roster { Roster }
@@ -40,72 +39,54 @@ pub data Plan {
 // plant seniority among those without a position moves next, until all are placed or laid off.
 pub fn plan(roster: Roster, cuts: [Cut]) -> Plan {
   claim succeeds == are_possible(roster, cuts)
-  claim if succeeds { are_most_junior(roster, cut_losses(result.steps)) }
-  claim if succeeds {
-    displace_real_holders(roster, cut_losses(result.steps), result.steps)
-  }
 
-  claim if succeeds {
-    every at, step in result.steps { follows_from(step.loss, result.steps[..at]) }
-  }
-
-  claim if succeeds { account_for_everyone(roster, result.steps, result.crews) }
-  claim if succeeds { are_crews_of(roster.terms, result.crews) }
-  claim if succeeds {
-    are_crews_after(roster, cut_losses(result.steps), result.steps, result.crews)
-  }
-
+  // Each job loses just the positions that were asked for.
   claim if succeeds {
     every crew in result.crews { crew.workers.size == positions_left(roster, cuts, crew.job) }
   }
 
+  claim if succeeds { are_most_junior(roster, cut_losses(result.steps)) }
   claim if succeeds {
     identical(result.released, roster.workers.filter(worker => loses_temporary_work(worker, cuts)))
   }
 
+  // Each step is fair, and can really be taken after the ones before it.
   claim if succeeds {
-    every step in result.steps { is_fair(roster.terms, step, result.crews) }
+    every at, step in result.steps {
+      is_fair(roster.terms, step, result.crews) and follows_from(step.loss, result.steps[..at])
+    }
   }
+
+  claim if succeeds {
+    displace_real_holders(roster, cut_losses(result.steps), result.steps)
+  }
+
+  // The crews are the ones that those steps lead to from the roster.
+  claim if succeeds {
+    are_crews_of(roster.terms, result.crews)
+      and are_crews_after(roster, cut_losses(result.steps), result.steps, result.crews)
+  }
+
+  claim if succeeds { account_for_everyone(roster, result.steps, result.crews) }
 
   var crews = roster.terms.jobs.map(job => Crew(roster, job))
-  prove every worker: Worker {
-    jobs_held(crews, worker)
-      == Int(roster.workers.count_of(worker) > 0 and worker.status is :working)
-  } by {
-    everyone_starts_in_one_crew(roster, crews, worker)
+  proof new_crews_are_uncut(roster, crews)
+  var losses = List<Loss>()
+  for at, cut in cuts {
+    invariant are_possible(roster, cuts[..at]) and is_cut(roster, cuts[..at], losses, crews)
+
+    spec before = crews
+    lost = remove_positions(edit crews, cut)
+    proof one_more_cut(roster, cuts[..at], cut, losses, lost, before, crews)
+    prove cuts[..at] + [cut] == cuts[..at + 1]
+    losses.append(lost)
   }
 
-  losses = make_cuts(roster, edit crews, cuts)
   proof cuts_take_the_most_junior(roster, cuts, losses, crews)
   spec as_cut = losses
   steps = settle(roster, edit crews, losses)
   proof order_of_losses_is_ignored(roster, as_cut, cut_losses(steps), steps, crews)
   Plan { released: released_by(roster, cuts), steps, crews }
-}
-
-fn make_cuts(roster: Roster, edit crews: List<Crew>, cuts: [Cut]) -> List<Loss> {
-  proved require are_crews_of(roster.terms, crews)
-  proved require every crew in crews { is_permutation(crew.workers, regulars(roster, crew.job)) }
-
-  claim succeeds == are_possible(roster, cuts)
-  claim if succeeds { is_cut(roster, cuts, result, crews) }
-  claim if succeeds {
-    every worker: Worker {
-      jobs_held(crews, worker) + losses_of(result, worker) == jobs_held(old crews, worker)
-    }
-  }
-
-  var losses = List<Loss>()
-  for at, cut in cuts {
-    invariant are_possible(roster, cuts[..at]) and is_cut(roster, cuts[..at], losses, crews)
-    invariant every worker: Worker {
-      jobs_held(crews, worker) + losses_of(losses, worker) == jobs_held(old crews, worker)
-    }
-
-    losses.append(remove_positions(edit crews, cut))
-  }
-
-  losses
 }
 
 fn released_by(roster: Roster, cuts: [Cut]) -> List<Worker> {
@@ -123,10 +104,16 @@ fn released_by(roster: Roster, cuts: [Cut]) -> List<Worker> {
 }
 
 fn remove_positions(edit crews: List<Crew>, cut: Cut) -> List<Loss> {
-  claim if succeeds {
-    every worker: Worker {
-      jobs_held(crews, worker) + losses_of(result, worker) == jobs_held(old crews, worker)
+  claim if (old crews).find_where(each => each.job.name == cut.job) is some(at) {
+    before = (old crews)[at]
+    asked = cut.positions else before.workers.size
+    if asked > before.workers.size {
+      fails
+    } else {
+      succeeds and result.size == asked and is_vacated_at(old crews, at, result, crews)
     }
+  } else {
+    fails
   }
 
   edit crew = crews.first_where(each => each.job.name == cut.job)
@@ -139,32 +126,11 @@ fn remove_positions(edit crews: List<Crew>, cut: Cut) -> List<Loss> {
 }
 
 fn vacate(edit crew: Crew, positions: Count) -> List<Loss> {
-  claim crew.job == old crew.job and crew.ranking == old crew.ranking
-  claim crew.workers.size == old crew.workers.size - positions
-  claim every worker: Worker {
-    times_lost(result, worker, crew.job) == losses_of(result, worker)
-  }
-
-  claim every loss in result {
-    loss.job == crew.job and loss.in_step is none and not crew.has_junior_to(loss.worker)
-  }
-
-  claim every worker: Worker {
-    if crew.has_junior_to(worker) { (old crew).has_junior_to(worker) }
-  }
-
-  claim every worker: Worker {
-    crew.workers.count_of(worker)
-      == (old crew.workers).count_of(worker) - times_lost(result, worker, crew.job)
-  }
+  claim result.size == positions and is_vacated(old crew, result, crew)
 
   var losses = List<Loss>()
   for done in 0..positions {
-    invariant crew.workers.size == old crew.workers.size - done
-    invariant every worker: Worker {
-      crew.workers.count_of(worker)
-        == (old crew.workers).count_of(worker) - times_lost(losses, worker, crew.job)
-    }
+    invariant losses.size == done and is_vacated(old crew, losses, crew)
 
     losses.push(Loss { worker: crew.remove_junior(), job: crew.job })
   }
@@ -173,18 +139,9 @@ fn vacate(edit crew: Crew, positions: Count) -> List<Loss> {
 }
 
 fn settle(roster: Roster, edit crews: List<Crew>, take losses: List<Loss>) -> List<Step> {
-  proved require are_crews_of(roster.terms, crews) and are_crews_after(roster, losses, [], crews)
-  proved require every loss in losses { loss.in_step is none }
+  proved require is_unsettled(roster, losses, crews)
 
-  claim are_crews_of(roster.terms, crews) and are_crews_after(roster, old losses, result, crews)
-  claim is_permutation(cut_losses(result), old losses)
-  claim displace_real_holders(roster, old losses, result)
-  claim every worker: Worker {
-    jobs_held(crews, worker) + times_laid_off(result, worker)
-      == jobs_held(old crews, worker) + losses_of(old losses, worker)
-  }
-
-  claim every at, step in result { follows_from(step.loss, result[..at]) }
+  claim is_chain(roster, old losses, result, [], crews)
   claim every at, crew in crews { crew.workers.size == (old crews)[at].workers.size }
   claim every step in result { is_fair(roster.terms, step, crews) }
 
@@ -202,30 +159,20 @@ fn settle(roster: Roster, edit crews: List<Crew>, take losses: List<Loss>) -> Li
   while waiting.size > 0 {
     // An earlier layoff stays fair, because crews only get more senior.
     invariant every step in steps { is_fair(roster.terms, step, crews) }
-    invariant are_crews_after(roster, old losses, steps, crews)
-    invariant displace_real_holders(roster, old losses, steps)
-    invariant every worker: Worker {
-      jobs_held(crews, worker) + times_laid_off(steps, worker) + losses_of(waiting.items(), worker)
-        == jobs_held(old crews, worker) + losses_of(old losses, worker)
-    }
-
-    invariant every at, step in steps { follows_from(step.loss, steps[..at]) }
-    invariant every loss in waiting.items() { follows_from(loss, steps) }
-    invariant is_permutation(
-      cut_losses(steps) + waiting.items().filter(loss => loss.in_step is none),
-      old losses,
-    )
+    invariant is_chain(roster, old losses, steps, waiting.items(), crews)
     invariant steps.count(step => step.outcome is :laid_off) + waiting.size == old losses.size
 
-    loss = waiting.pop(moves_before) else panic("someone is waiting")
+    spec waited = waiting.items()
     spec before = crews
+    loss = waiting.pop(moves_before) else panic("someone is waiting")
     outcome = place(roster.terms, edit crews, loss.worker)
     if outcome is :displaces(junior, job) {
-      proof last_member_is_most_junior(roster, old losses, steps, before, junior, job)
       waiting.push(Loss { worker: junior, job, in_step: steps.size }, moves_before)
     }
 
-    steps.push(Step { loss, outcome })
+    step = Step { loss, outcome }
+    proof one_more_step(roster, old losses, steps, step, waited, waiting.items(), before, crews)
+    steps.push(step)
   }
 
   steps
@@ -238,24 +185,7 @@ fn place(terms: Agreement, edit crews: List<Crew>, worker: Worker) -> Outcome {
   proved require are_crews_of(terms, crews)
 
   claim are_crews_of(terms, crews)
-  claim every at, crew in crews { crew.workers.size == (old crews)[at].workers.size }
-  claim every at, crew in crews {
-    if result is :displaces(junior, job) and job == crew.job {
-      is_permutation(crew.workers + [junior], (old crews)[at].workers + [worker])
-    } else {
-      identical(crew, (old crews)[at])
-    }
-  }
-
-  claim if result is :displaces(junior, job) { is_last_member(old crews, junior, job) }
-
-  claim every other: Worker {
-    jobs_held(crews, other) - jobs_held(old crews, other) == match result {
-      :displaces(junior, _) => Int(identical(worker, other)) - Int(identical(junior, other))
-      :laid_off => 0
-    }
-  }
-
+  claim is_placement(old crews, worker, result, crews)
   claim match result {
     :displaces(junior, job) => may_displace(terms, worker, junior, job)
     :laid_off => has_nowhere_to_go(terms, worker, crews)

@@ -1,19 +1,105 @@
 // What the proofs of a plan need, and its callers don't.
 part of cuts
 
-import ../cut_rules { has_no_junior_in, positions_held }
+import ../cut_rules {
+  had_job, has_no_junior_in, jobs_held, positions_held, regulars, times_laid_off, times_lost,
+}
 
 spec fn losses_of(losses: [Loss], worker: Worker) -> Int {
   losses.count(loss => identical(loss.worker, worker))
 }
 
-// The cuts have been made, and nobody has moved yet.
-spec fn is_cut(roster: Roster, cuts: [Cut], losses: [Loss], crews: [Crew]) -> Bool {
+spec fn is_vacated(before: Crew, losses: [Loss], after: Crew) -> Bool {
+  after.job == before.job
+    and after.ranking == before.ranking
+    and after.workers.size == before.workers.size - losses.size
+    and losses.all(loss => loss.job == after.job and loss.in_step is none)
+    and losses.all(loss => not after.has_junior_to(loss.worker))
+    and every worker: Worker {
+      after.workers.count_of(worker) == before.workers.count_of(worker) - losses_of(losses, worker)
+        and times_lost(losses, worker, after.job) == losses_of(losses, worker)
+        and (before.has_junior_to(worker) or not after.has_junior_to(worker))
+    }
+}
+
+spec fn is_vacated_at(before: [Crew], at: Int, losses: [Loss], after: [Crew]) -> Bool {
+  0 <= at < before.size
+    and after.size == before.size
+    and is_vacated(before[at], losses, after[at])
+    and identical(after, before.with_item_at(at, after[at]))
+}
+
+// The losses have left the crews, and nobody has moved yet.
+spec fn is_unsettled(roster: Roster, losses: [Loss], crews: [Crew]) -> Bool {
   are_crews_of(roster.terms, crews)
     and are_crews_after(roster, losses, [], crews)
-    and crews.all(crew => crew.workers.size == positions_left(roster, cuts, crew.job))
     and losses.all(loss => loss.in_step is none)
+    and is_everyone_somewhere(roster, [], losses, crews)
+}
+
+spec fn is_cut(roster: Roster, cuts: [Cut], losses: [Loss], crews: [Crew]) -> Bool {
+  is_unsettled(roster, losses, crews)
+    and crews.all(crew => crew.workers.size == positions_left(roster, cuts, crew.job))
     and are_taken_from_the_end(roster, losses, crews)
+}
+
+// The steps so far lead from the cut's losses to these crews, and leave `waiting` still to move.
+spec fn is_chain(
+  roster: Roster,
+  losses: [Loss],
+  steps: [Step],
+  waiting: [Loss],
+  crews: [Crew],
+) -> Bool {
+  are_crews_of(roster.terms, crews)
+    and are_crews_after(roster, losses, steps, crews)
+    and displace_real_holders(roster, losses, steps)
+    and is_everyone_somewhere(roster, steps, waiting, crews)
+    and is_permutation(cut_losses(steps) + waiting.filter(loss => loss.in_step is none), losses)
+    and waiting.all(loss => follows_from(loss, steps))
+    and every at, step in steps { follows_from(step.loss, steps[..at]) }
+}
+
+spec fn is_everyone_somewhere(
+  roster: Roster,
+  steps: [Step],
+  waiting: [Loss],
+  crews: [Crew],
+) -> Bool {
+  every worker: Worker {
+    jobs_held(crews, worker) + times_laid_off(steps, worker) + losses_of(waiting, worker)
+      == Int(had_job(roster, worker))
+  }
+}
+
+spec fn is_placement(before: [Crew], worker: Worker, outcome: Outcome, after: [Crew]) -> Bool {
+  match outcome {
+    :displaces(junior, job) => is_replacement(before, worker, junior, job, after)
+    :laid_off => identical(after, before)
+  }
+}
+
+spec fn is_replacement(
+  before: [Crew],
+  worker: Worker,
+  junior: Worker,
+  job: Job,
+  after: [Crew],
+) -> Bool {
+  is_last_member(before, junior, job)
+    and after.size == before.size
+    and (every at, crew in after {
+      crew.workers.size == before[at].workers.size
+        and if crew.job == job {
+          is_permutation(crew.workers + [junior], before[at].workers + [worker])
+        } else {
+          identical(crew, before[at])
+        }
+    })
+    and every other: Worker {
+      jobs_held(after, other) - jobs_held(before, other)
+        == Int(identical(worker, other)) - Int(identical(junior, other))
+    }
 }
 
 spec fn are_taken_from_the_end(roster: Roster, losses: [Loss], crews: [Crew]) -> Bool {
@@ -89,23 +175,33 @@ proof fn last_member_is_most_junior(
   }
 }
 
+proof fn new_crews_are_uncut(roster: Roster, crews: [Crew]) {
+  require are_crews_of(roster.terms, crews)
+  require every crew in crews { is_permutation(crew.workers, regulars(roster, crew.job)) }
+
+  claim is_cut(roster, [], [], crews)
+
+  prove every worker: Worker { jobs_held(crews, worker) == Int(had_job(roster, worker)) } by {
+    everyone_starts_in_one_crew(roster, crews, worker)
+  }
+}
+
 proof fn everyone_starts_in_one_crew(roster: Roster, crews: [Crew], worker: Worker) {
   require are_crews_of(roster.terms, crews)
   require every crew in crews { is_permutation(crew.workers, regulars(roster, crew.job)) }
 
-  claim jobs_held(crews, worker)
-    == Int(roster.workers.count_of(worker) > 0 and worker.status is :working)
+  claim jobs_held(crews, worker) == Int(had_job(roster, worker))
 
-  spec had_job = roster.workers.count_of(worker) > 0 and worker.status is :working
   count_of_identical(roster.workers, worker)
   nobody_is_listed_twice(roster.workers, worker)
   prove every crew in crews {
-    crew.workers.count_of(worker) == Int(had_job and crew.job.name == worker.job.name)
+    crew.workers.count_of(worker)
+      == Int(had_job(roster, worker) and crew.job.name == worker.job.name)
   } by {
     permutation_count_of(crew.workers, regulars(roster, crew.job), worker)
   }
 
-  if had_job {
+  if had_job(roster, worker) {
     prove roster.terms.jobs.has(worker.job)
     if roster.terms.jobs.find_where(job => job == worker.job) is some(at) {
       prove every i, crew in crews { i == at or crew.job.name != worker.job.name }
@@ -122,5 +218,94 @@ proof fn nobody_is_listed_twice(workers: [Worker], worker: Worker) {
   if workers.size > 0 {
     nobody_is_listed_twice(workers[..workers.size - 1], worker)
     count_of_identical(workers[..workers.size - 1], worker)
+  }
+}
+
+proof fn one_more_cut(
+  roster: Roster,
+  cuts: [Cut],
+  cut: Cut,
+  losses: [Loss],
+  lost: [Loss],
+  before: [Crew],
+  after: [Crew],
+) {
+  require is_cut(roster, cuts, losses, before)
+  require before.find_where(each => each.job.name == cut.job) is some(found)
+    and lost.size == (cut.positions else before[found].workers.size)
+    and is_vacated_at(before, found, lost, after)
+
+  claim is_cut(roster, cuts + [cut], losses + lost, after)
+
+  if before.find_where(each => each.job.name == cut.job) is some(at) {
+    prove every i, crew in before { i == at or crew.job.name != cut.job }
+    prove are_crews_of(roster.terms, after)
+    prove every i, crew in after {
+      every worker: Worker { i == at or times_lost(lost, worker, crew.job) == 0 }
+    }
+
+    prove are_crews_after(roster, losses + lost, [], after)
+    prove every worker: Worker {
+      jobs_held(after, worker) + losses_of(lost, worker) == jobs_held(before, worker)
+    }
+
+    prove is_everyone_somewhere(roster, [], losses + lost, after)
+    prove every crew in after {
+      crew.workers.size == positions_left(roster, cuts + [cut], crew.job)
+    }
+
+    prove are_taken_from_the_end(roster, losses, after)
+    prove are_taken_from_the_end(roster, lost, after)
+  }
+}
+
+proof fn one_more_step(
+  roster: Roster,
+  losses: [Loss],
+  steps: [Step],
+  step: Step,
+  waited: [Loss],
+  waiting: [Loss],
+  before: [Crew],
+  after: [Crew],
+) {
+  require is_chain(roster, losses, steps, waited, before), steps.size <= 1 << 48
+  require are_crews_of(roster.terms, after),
+    is_placement(before, step.loss.worker, step.outcome, after)
+  require is_permutation(waiting + [step.loss], waited + losses_from(step, steps.size))
+  require follows_from(step.loss, steps)
+
+  claim is_chain(roster, losses, steps + [step], waiting, after)
+
+  if step.outcome is :displaces(junior, job) {
+    last_member_is_most_junior(roster, losses, steps, before, junior, job)
+  }
+
+  prove are_crews_after(roster, losses, steps + [step], after)
+  prove every at in 0..=steps.size { identical((steps + [step])[..at], steps[..at]) }
+  prove displace_real_holders(roster, losses, steps + [step])
+  prove is_everyone_somewhere(roster, steps + [step], waiting, after)
+  permutation_filter(
+    waiting + [step.loss],
+    waited + losses_from(step, steps.size),
+    loss => loss.in_step is none,
+  )
+  prove is_permutation(
+    cut_losses(steps + [step]) + waiting.filter(loss => loss.in_step is none),
+    losses,
+  )
+  permutation_all(
+    waiting + [step.loss],
+    waited + losses_from(step, steps.size),
+    loss => follows_from(loss, steps + [step]),
+  )
+  prove waiting.all(loss => follows_from(loss, steps + [step]))
+}
+
+spec fn losses_from(step: Step, at: Size) -> [Loss] {
+  if step.outcome is :displaces(junior, job) {
+    [Loss { worker: junior, job, in_step: at }]
+  } else {
+    []
   }
 }
