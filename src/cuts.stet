@@ -39,6 +39,8 @@ pub data Plan {
 // plant seniority among those without a position moves next, until all are placed or laid off.
 pub fn plan(roster: Roster, cuts: [Cut]) -> Plan {
   claim succeeds == are_possible(roster, cuts)
+  claim terminates
+  claim never panics
 
   // Each job loses just the positions that were asked for.
   claim if succeeds {
@@ -157,6 +159,8 @@ fn settle(roster: Roster, edit crews: List<Crew>, take losses: List<Loss>) -> Li
 
   // This ends, since each displacement puts a more senior worker in one of the positions.
   while waiting.size > 0 {
+    decreases (waiting.size, total_rank(roster, crews))
+
     // An earlier layoff stays fair, because crews only get more senior.
     invariant every step in steps { is_fair(roster.terms, step, crews) }
     invariant is_chain(roster, old losses, steps, waiting.items(), crews)
@@ -172,6 +176,7 @@ fn settle(roster: Roster, edit crews: List<Crew>, take losses: List<Loss>) -> Li
 
     step = Step { loss, outcome }
     proof one_more_step(roster, old losses, steps, step, waited, waiting.items(), before, crews)
+    proof displacing_lowers_total_rank(roster, steps, step, waited, before, crews)
     steps.push(step)
   }
 

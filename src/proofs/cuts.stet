@@ -309,3 +309,67 @@ spec fn losses_from(step: Step, at: Size) -> [Loss] {
     []
   }
 }
+
+// How many of the roster's workers are senior to this one.
+spec fn rank(roster: Roster, ranking: Ranking, worker: Worker) -> Int {
+  claim result >= 0
+
+  roster.workers.count(other => ranking.is_senior(other, worker))
+}
+
+spec fn crew_rank(roster: Roster, crew: Crew) -> Int {
+  claim result >= 0
+
+  crew.workers.sum(worker => rank(roster, crew.ranking, worker))
+}
+
+spec fn total_rank(roster: Roster, crews: [Crew]) -> Int {
+  claim result >= 0
+
+  crews.sum(crew => crew_rank(roster, crew))
+}
+
+proof fn senior_has_lower_rank(roster: Roster, ranking: Ranking, senior: Worker, junior: Worker) {
+  require roster.workers.count_of(senior) > 0, ranking.is_senior(senior, junior)
+
+  claim rank(roster, ranking, senior) < rank(roster, ranking, junior)
+
+  prove every other in roster.workers {
+    Int(ranking.is_senior(other, senior)) + Int(identical(other, senior))
+      <= Int(ranking.is_senior(other, junior))
+  }
+}
+
+proof fn displacing_lowers_total_rank(
+  roster: Roster,
+  steps: [Step],
+  step: Step,
+  waited: [Loss],
+  before: [Crew],
+  after: [Crew],
+) {
+  require are_crews_of(roster.terms, before), are_crews_of(roster.terms, after)
+  require is_everyone_somewhere(roster, steps, waited, before),
+    losses_of(waited, step.loss.worker) > 0
+  require is_placement(before, step.loss.worker, step.outcome, after),
+    is_fair(roster.terms, step, after)
+
+  claim step.outcome is :laid_off or total_rank(roster, after) < total_rank(roster, before)
+
+  worker = step.loss.worker
+  :displaces(junior, job) = step.outcome else return
+  ranking = Ranking.of_job(roster.terms, job)
+  prove jobs_held(before, worker) >= 0
+  senior_has_lower_rank(roster, ranking, worker, junior)
+  if before.find_where(crew => crew.job == job) is some(at) {
+    prove every i, crew in after { i == at or identical(crew, before[i]) }
+    prove identical(after, before.with_item_at(at, after[at]))
+    permutation_sum(
+      after[at].workers + [junior],
+      before[at].workers + [worker],
+      each => rank(roster, ranking, each),
+    )
+    prove crew_rank(roster, after[at]) < crew_rank(roster, before[at])
+    sum_with(before, at, after[at], crew => crew_rank(roster, crew))
+  }
+}
