@@ -70,5 +70,12 @@ pub fn Crew.displace_junior(edit self, worker: Worker) -> Worker {
 
   place = @workers.partition_point(member => not @ranking.is_senior(worker, member))
   @workers.insert(place, worker)
+
+  // Anyone who is senior to a member was therefore senior to the one who left.
+  prove every member in @workers { not @ranking.is_senior(junior, member) }
+  prove every other: Worker {
+    if @has_junior_to(other) { @ranking.is_senior(other, junior) }
+  }
+
   junior
 }

@@ -80,7 +80,6 @@ pub fn plan(roster: Roster, cuts: [Cut]) -> Plan {
     spec before = crews
     lost = remove_positions(edit crews, cut)
     proof one_more_cut(roster, cuts[..at], cut, losses, lost, before, crews)
-    prove cuts[..at] + [cut] == cuts[..at + 1]
     losses.append(lost)
   }
 

@@ -75,9 +75,5 @@ proof fn keys_compare_as_tie_breakers(terms: Agreement, a: Hire, b: Hire, from: 
   claim wins_tie(terms.ties.by[from..], a, b)
     == (own < theirs or (own == theirs and a.worker.number < b.worker.number))
 
-  if terms.ties.by.get(from) is some(rule) {
-    keys_compare_as_tie_breakers(terms, a, b, from + 1)
-    prove wins_by(rule, a, b) == (own[0] < theirs[0])
-    prove wins_by(rule, b, a) == (theirs[0] < own[0])
-  }
+  if from < terms.ties.by.size { keys_compare_as_tie_breakers(terms, a, b, from + 1) }
 }

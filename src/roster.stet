@@ -137,9 +137,7 @@ fn workers_as_of(records: Map<ClockNumber, Worker>, date: Date) -> List<Worker> 
   proof every_record_is_listed(records, workers)
   spec earlier = workers
   for at in 0..workers.size {
-    invariant workers.size == earlier.size
     invariant every i in 0..at { is_time_passing(earlier[i], date, workers[i]) }
-    invariant every i in at..workers.size { identical(earlier[i], workers[i]) }
 
     workers[at].advance_to(date)
   }

@@ -170,8 +170,6 @@ proof fn last_member_is_most_junior(
         crew.has_junior_to(worker)
       }
     }
-  } by {
-    count_of_identical(crew.workers, other)
   }
 }
 
@@ -215,10 +213,7 @@ proof fn nobody_is_listed_twice(workers: [Worker], worker: Worker) {
 
   claim workers.count_of(worker) <= 1
 
-  if workers.size > 0 {
-    nobody_is_listed_twice(workers[..workers.size - 1], worker)
-    count_of_identical(workers[..workers.size - 1], worker)
-  }
+  if workers.size > 0 { nobody_is_listed_twice(workers[..workers.size - 1], worker) }
 }
 
 proof fn one_more_cut(

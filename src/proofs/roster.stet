@@ -45,8 +45,4 @@ proof fn every_record_is_listed(records: Map<ClockNumber, Worker>, workers: [Wor
   claim every number, _ in records {
     any worker in workers { worker.number == number }
   }
-
-  spec values = records.entry_list().map(entry => entry.value)
-  permutation_has_same_items(workers, values)
-  prove every at, entry in records.entry_list() { values[at].number == entry.key }
 }
