@@ -96,6 +96,9 @@ pub fn Worker.hire(
   job: Job,
   date: Date,
 ) -> Worker {
+  claim fails
+    == ((terms.ties.by.has(:birth_date) and person.born is none)
+      or (terms.ties.by.has(:lot) and person.lot is none))
   claim if succeeds {
     is_new_hire(result, job, date) and has_tie_values(terms, result, person)
   }
@@ -169,6 +172,14 @@ pub fn Worker.qualify(edit self, job: Job) {
 }
 
 pub fn Worker.disqualify(edit self, job: Job) {
+  claim succeeds
+    == ((old @qualifications).has(job.name) and match old @status {
+      :working => old @job.name != job.name
+      :on_temporary_recall(held) => held.name != job.name
+      :laid_off => true
+      :ended(_, _) => false
+    })
+
   claim if succeeds {
     sets_qualification(old self, job, false, self)
   } else {
