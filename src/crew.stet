@@ -59,6 +59,9 @@ pub fn Crew.displace_junior(edit self, worker: Worker) -> Worker {
 
   junior = @remove_junior()
 
+  // The member who leaves is junior to the newcomer, since the crew is in order.
+  prove @ranking.is_senior(worker, junior) and not @ranking.is_senior(junior, worker)
+
   // Those who are junior to the worker come last, so a binary search finds the first of them.
   prove every later in 0..@workers.size {
     every earlier in 0..later {
@@ -71,7 +74,7 @@ pub fn Crew.displace_junior(edit self, worker: Worker) -> Worker {
   place = @workers.partition_point(member => not @ranking.is_senior(worker, member))
   @workers.insert(place, worker)
 
-  // Anyone who is senior to a member was therefore senior to the one who left.
+  // Anyone who is senior to a member is also senior to the one who left.
   prove every member in @workers { not @ranking.is_senior(junior, member) }
   prove every other: Worker {
     if @has_junior_to(other) { @ranking.is_senior(other, junior) }
