@@ -15,6 +15,8 @@ SPEC.md gives no agreement, so its terms are a file that the user writes. These 
 5. A cut lays nobody off while a junior worker keeps a job that they could have taken.
 6. Nobody with a right to be recalled is left out, or called after a junior worker.
 7. Plant and department seniority are counted apart, and freeze or end only when the agreement says so.
+8. A cut takes just the positions asked for, from their most junior holders, and leaves everyone who had a regular job in one job or laid off.
+9. What a worker is told about the cost of declining, or the day that their seniority ends, is what then happens.
 
 ## Other rules
 - Seniority is counted in calendar days, and is 0 on the day of a hire. There's no probation.

@@ -89,22 +89,59 @@ pub fn summary(agreement_json: Str, history_csv: Str, date: Date) -> Text {
 
 ## What's proved, and what's tested
 
-Proved, for every agreement and whatever the workers' records hold:
-- In a planned cut, a worker displaces only someone junior on the list that governs the job, and
-  only in a job that they're qualified for. Nobody is senior to a worker with more days on that list.
-- Nobody that a plan lays off is senior to someone that it leaves in a job they may take. Which jobs
-  `reach` and `upward` let them take is only tested.
-- No record shows someone at work in a job that they aren't qualified for.
-- Of two workers, exactly one is senior on a list, and the order has no cycles. When their days on
-  that list and in the plant are equal, values that never change after their hire decide. That those
-  values are the agreement's tie breakers is only tested.
+The rules are written out in src/*_rules.stet, apart from the code that is proved to follow them.
+The proofs cover the library, from an agreement and events that have been read, up to the answers
+that go into a report.
+
+### Proved, for every agreement and history
+
+**Seniority**
+- If a history is accepted, everyone hired by the date is on the roster once. Their record is what
+  their own events up to that date make it, taken by date and then in the order given.
+- Plant and department seniority each gain a day for every day that they aren't frozen. A transfer
+  keeps plant seniority, freezes the old department's and resumes any kept in the new one. A layoff
+  starts each of the agreement's periods, and a recall resumes both counts with no days lost. A
+  period is over on its anniversary.
+- All of a worker's seniority ends only if they leave, their recall period runs out, or they make
+  more unprotected refusals than are allowed.
 - Declining a temporary or lower-paid offer that the agreement protects changes nothing in the
-  worker's record.
+  worker's record on that day, in a replay too.
+- No record shows someone at work in a job that they aren't qualified for, and a qualification comes
+  only from being hired into that job or qualifying for it.
+
+**Lists and recalls**
+- More days on a list come first. A tie in a department goes to plant seniority if the agreement says
+  so. Then its tie breakers decide, in its order and by the values in each worker's hire, and last the
+  clock number. Of two workers exactly one is senior, and the order has no cycles.
 - An order of recall has exactly the qualified workers who await recall, and a seniority list
   exactly those with that seniority, with nobody ahead of a more senior worker.
+- What the library says that declining would cost (nothing, an allowed refusal, or all seniority) is
+  what it does cost.
 
-Only tested, against slow models on random agreements and histories: the days that a replay arrives
-at, when they freeze and end, which job a displaced worker picks, and that a cut ends with everyone
-in one job or laid off. Reading the files and printing the reports are tested by examples, and each
-command is run on 20,000 workers. Each event is checked against the earlier ones on every run, and
-an impossible one is refused with its line.
+**Cuts**
+- A cut is refused only if it names an unknown job or more positions than are left. Any other gets a
+  plan: the chain always ends, and never panics.
+- Each job loses just the positions asked for, from its most junior holders on the roster. Temporary
+  recalls end in just the jobs that are cut.
+- A worker displaces only someone junior on the list that governs the job, who held it at that step
+  and was its most junior holder. They're qualified for it, and `reach` and `upward` allow it.
+- Nobody is laid off while a junior keeps a regular job that their qualifications, `reach` and
+  `upward` would let them take. A junior on temporary recall in a job that isn't cut stays at work.
+- The crews that are left are the roster's, changed only by the cut and the plan's steps. Everyone who
+  had a regular job ends in exactly one, or is laid off once.
+
+### Only tested
+
+- Against slow models, on random agreements and histories: that a possible history is accepted and an
+  impossible one refused, which displaced worker moves first, and which of the jobs open to them
+  they pick. The models also check the days, the lists and the chains a second way.
+- Against the replay, on the same kind of histories: that the printed cost of declining, and the end
+  date printed on a list, come true.
+- By examples: reading the files and the options, and the words of the reports and of the errors,
+  including the reason given for why a refusal is protected.
+- Each command is run on 20,000 workers.
+
+### Checked on every run
+
+An agreement's values must be in range and its jobs' names distinct. Each event is checked against
+the earlier ones, and an impossible one is refused with its line.
