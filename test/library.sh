@@ -1,0 +1,24 @@
+#!/bin/sh
+# Uses the library from another project, as README.md says to.
+set -eu
+top=$(cd "$(dirname "$0")/.." && pwd)
+
+stet new user tool empty > /dev/null
+cd user
+stet add "$top/src" bakery/seniority
+
+# README.md's sample gives the example's answers.
+cp "$top/example/agreement.json" "$top/example/history.csv" src
+sed -n '/^```stet$/,/^```$/p' "$top/README.md" | grep -v '^```' > src/main.stet
+cat >> src/main.stet <<'END'
+
+const example_agreement: Str = embed "agreement.json"
+const example_history: Str = embed "history.csv"
+
+fn main() {
+  date = Date.parse("2027-01-08") else panic("that's a date")
+  Console.print(summary(example_agreement, example_history, date))
+}
+END
+stet run src/main.stet > out
+echo "8 workers, 3 steps, 2 to call" | diff - out
