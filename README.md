@@ -65,16 +65,17 @@ agreement breaks ties by them. Rows are replayed by date, and within a day in th
 
 ## The library
 
-Every module in src/ but main.stet is the library, which reads no files and no clock.
+Every module in src/ but main.stet is the library, which reads no files and no clock. To use it in
+another project, run `stet add DIR/src bakery/seniority` there, where DIR is this folder.
 
 ```stet
 import time { Date }
-import ./agreement { Agreement }
-import ./cuts { Cut }
-import ./history
-import ./ranking { seniority_list }
-import ./recall
-import ./roster { replay }
+import bakery/seniority/agreement { Agreement }
+import bakery/seniority/cuts { Cut }
+import bakery/seniority/history
+import bakery/seniority/ranking { seniority_list }
+import bakery/seniority/recall
+import bakery/seniority/roster { replay }
 
 pub fn summary(agreement_json: Str, history_csv: Str, date: Date) -> Text {
   terms = Agreement.parse(agreement_json)

@@ -1,4 +1,6 @@
 // The terms of a union agreement, and how they're read from JSON.
+pub module
+
 import json { Json }
 
 pub type Name = Text where is_name(it), "must not be blank, or begin or end with a space"
@@ -69,7 +71,9 @@ pub Agreement is Json
 fn has_distinct_names(jobs: [Job]) -> Bool { Set.of(jobs.map(job => job.name)).size == jobs.size }
 
 // Unknown fields are refused, since a misspelled term would silently change people's rights.
-pub fn Agreement.parse(source: [u8]) -> Agreement { json.decode_strict<Agreement>(source) }
+pub fn Agreement.parse(source: [u8]) -> Agreement fails json.Error {
+  json.decode_strict<Agreement>(source)
+}
 
 pub data UnknownJob { name: Text }
 
@@ -77,7 +81,7 @@ pub UnknownJob is Shown {
   fn text(self) -> Text { "the agreement has no job named {@name}" }
 }
 
-pub fn Agreement.job(self, name: Str) -> Job {
+pub fn Agreement.job(self, name: Str) -> Job fails UnknownJob {
   claim succeeds == @jobs.any(job => job.name == name)
   claim if succeeds { result.name == name and @jobs.has(result) }
 

@@ -1,9 +1,12 @@
 // The regular workers in one job, while a cut is being planned.
+pub module
+
 import ./agreement { Job }
 import ./ranking { Ranking }
 import ./roster { Roster }
 import ./worker { Worker }
 
+// Other projects can only read a crew, since it's `cuts.plan` that checks who may join one.
 pub type Crew {
   pub readonly job: Job,
   pub readonly ranking: Ranking,
@@ -11,7 +14,7 @@ pub type Crew {
 }
   claim @ranking.orders(@workers)
 
-pub fn Crew.new(roster: Roster, job: Job) -> Crew {
+internal fn Crew.new(roster: Roster, job: Job) -> Crew {
   claim result.job == job and result.ranking == Ranking.of_job(roster.terms, job)
   claim is_permutation(result.workers, roster.workers.filter(worker => {
     worker.status is :working and worker.job.name == job.name
@@ -33,7 +36,7 @@ pub fn Crew.yields_to(self, worker: Worker) -> Bool {
   @workers.last() is some(junior) and @ranking.is_senior(worker, junior)
 }
 
-pub fn Crew.remove_junior(edit self) -> Worker {
+internal fn Crew.remove_junior(edit self) -> Worker {
   require not @workers.is_empty()
 
   // A cut never takes a position from someone who has a junior in the same job.
@@ -44,7 +47,7 @@ pub fn Crew.remove_junior(edit self) -> Worker {
 }
 
 // Gives the most junior member's place to the worker, and returns that member.
-pub fn Crew.displace_junior(edit self, worker: Worker) -> Worker {
+internal fn Crew.displace_junior(edit self, worker: Worker) -> Worker {
   proved require @has_junior_to(worker)
 
   claim @job == old @job and @ranking == old @ranking and @workers.size == old @workers.size

@@ -1,4 +1,6 @@
 // Works out the chain of displacements that a proposed cut would start.
+pub module
+
 part proofs/cuts
 
 import ./agreement { Agreement, Count, Job }
@@ -37,7 +39,7 @@ pub data Plan {
 
 // The most junior workers in each job lose the positions that are cut. Then whoever has the most
 // plant seniority among those without a position moves next, until all are placed or laid off.
-pub fn plan(roster: Roster, cuts: [Cut]) -> Plan {
+pub fn plan(roster: Roster, cuts: [Cut]) -> Plan fails TooFewPositions | agreement.UnknownJob {
   claim succeeds == are_possible(roster, cuts)
   claim terminates
   claim never panics

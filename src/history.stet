@@ -1,4 +1,6 @@
 // Reads a history from CSV, with one event in each row.
+pub module
+
 import csv
 import time { Date }
 import ./agreement { Count, Days, Name }
@@ -36,7 +38,7 @@ pub InvalidRow is Shown {
   }
 }
 
-pub fn parse(text: Str) -> List<Event> {
+pub fn parse(text: Str) -> List<Event> fails InvalidRow | csv.ParseError | csv.RecordError {
   // The days column is required. If a misspelled one were skipped, every temporary offer would be
   // read as a regular one, and declining it could end someone's seniority.
   options = csv.RecordOptions { allow_missing: ["lot", "birth_date"], trim_cells: true }

@@ -1,4 +1,6 @@
 // Who is senior to whom. Lists, cuts and recalls all ask here, so they can't disagree.
+pub module
+
 import ./agreement { Agreement, Count, Job }
 import ./roster { Roster }
 import ./seniority { Seniority }

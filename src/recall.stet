@@ -1,4 +1,6 @@
 // Who must be called back first.
+pub module
+
 import ./agreement { Job }
 import ./ranking { Ranking }
 import ./roster { Roster }

@@ -1,4 +1,6 @@
 // Lays out the library's answers as text for a notice board.
+pub module
+
 import unicode { Align }
 import ./cuts { Plan, Step }
 import ./ranking { Ranking, seniority_list }

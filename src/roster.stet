@@ -1,4 +1,6 @@
 // Replays a history of events into every worker's record on one date.
+pub module
+
 part proofs/roster
 
 import time { Date }
@@ -57,7 +59,7 @@ pub type Roster {
 
 // Returns the roster once the events of `date` have happened. Events are taken in order of date,
 // and within a day in the order given. Later events are checked too, but have no effect.
-pub fn replay(terms: Agreement, events: [Event], date: Date) -> Roster {
+pub fn replay(terms: Agreement, events: [Event], date: Date) -> Roster fails InvalidEvent {
   spec so_far = events.filter(event => event.date <= date)
   spec in_order = by_date(events).filter(event => event.date <= date)
 

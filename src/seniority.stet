@@ -1,4 +1,6 @@
 // One count of seniority, in calendar days, with the dates on which it freezes and ends.
+pub module
+
 import time { Date }
 import ./agreement { Count }
 

@@ -1,4 +1,6 @@
 // One worker's record as it stands on a date, and what each event does to it.
+pub module
+
 import time { Date }
 import ./agreement { Agreement, Count, Days, Job, Name, TieBreaker }
 import ./ranking_rules { has_tie_values }
@@ -95,7 +97,7 @@ pub fn Worker.hire(
   person: Person,
   job: Job,
   date: Date,
-) -> Worker {
+) -> Worker fails Conflict {
   claim fails
     == ((terms.ties.by.has(:birth_date) and person.born is none)
       or (terms.ties.by.has(:lot) and person.lot is none))
@@ -159,7 +161,7 @@ pub fn Worker.advance_to(edit self, date: Date) {
   @as_of = date
 }
 
-pub fn Worker.qualify(edit self, job: Job) {
+pub fn Worker.qualify(edit self, job: Job) fails Conflict {
   claim succeeds == (old @status is not :ended(_, _))
   claim if succeeds {
     sets_qualification(old self, job, true, self)
@@ -171,7 +173,7 @@ pub fn Worker.qualify(edit self, job: Job) {
   @qualifications.add(job.name)
 }
 
-pub fn Worker.disqualify(edit self, job: Job) {
+pub fn Worker.disqualify(edit self, job: Job) fails Conflict {
   claim succeeds
     == ((old @qualifications).has(job.name) and match old @status {
       :working => old @job.name != job.name
@@ -193,7 +195,7 @@ pub fn Worker.disqualify(edit self, job: Job) {
   _ = @qualifications.swap_remove(job.name)
 }
 
-pub fn Worker.transfer(edit self, terms: Agreement, job: Job) {
+pub fn Worker.transfer(edit self, terms: Agreement, job: Job) fails Conflict {
   claim succeeds == (old @status is :working and (old @qualifications).has(job.name))
   claim if succeeds { is_move(terms, old self, job, self) } else { identical(self, old self) }
   claim @plant == old @plant
@@ -206,7 +208,7 @@ pub fn Worker.transfer(edit self, terms: Agreement, job: Job) {
 }
 
 // Also ends a temporary recall, after which the agreement's periods start again.
-pub fn Worker.lay_off(edit self, terms: Agreement) {
+pub fn Worker.lay_off(edit self, terms: Agreement) fails Conflict {
   claim succeeds == (old @status is :working | :on_temporary_recall(_))
   claim if succeeds { is_layoff(terms, old self, self) } else { identical(self, old self) }
 
@@ -220,7 +222,7 @@ pub fn Worker.lay_off(edit self, terms: Agreement) {
   if has_passed(@plant.ends_on, @as_of) { @end(@as_of, :recall_rights_lapsed) }
 }
 
-pub fn Worker.accept(edit self, terms: Agreement, offer: Offer) {
+pub fn Worker.accept(edit self, terms: Agreement, offer: Offer) fails Conflict {
   claim succeeds
     == (old @status is :laid_off | :on_temporary_recall(_)
       and (old @qualifications).has(offer.job.name))
@@ -260,7 +262,7 @@ pub fn Worker.effect_of_declining(self, terms: Agreement, offer: Offer) -> Refus
   }
 }
 
-pub fn Worker.decline(edit self, terms: Agreement, offer: Offer) {
+pub fn Worker.decline(edit self, terms: Agreement, offer: Offer) fails Conflict {
   // A refusal that the agreement protects leaves no mark at all, so it can't cost anything later.
   claim if terms.refusals.may_decline_temporary and offer.days is some(days) {
     if days <= (terms.refusals.temporary_up_to_days else days) { identical(self, old self) }
