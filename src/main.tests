@@ -62,6 +62,15 @@ test "shutting the example's bun line" with scenarios {
   })
 }
 
+test "a job whose name looks like JOB=N is cut by its name" with scenarios {
+  name = each("line=2", "packer=1")
+  with_example(() => {
+    write_file("terms", example_agreement.replace("bun-mixer", name))
+    write_file("events", example_history.replace("bun-mixer", name))
+    expect ask("cut {name}").stdout.ends_with("Job\nBen Okafor (102)  {name}\n")
+  })
+}
+
 test "a bad file is named, and nothing is printed" with scenarios {
   with_example(() => {
     write_file("events", "{example_history}2026-10-01,104,transfer,bun-oven,,,\n")
