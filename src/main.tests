@@ -1,6 +1,7 @@
 // These tests run the real main on a simulated machine.
 import server/scenarios { CommandResult, run_command, write_file }
-import ./fixtures { day, example_agreement }
+import ./agreement { Job }
+import ./fixtures { day, example_agreement, example_terms, roster_of }
 
 const example_history: Str = embed "../example/history.csv"
 const expected_lists: Str = embed "../test/lists.out"
@@ -69,6 +70,30 @@ test "a job whose name looks like JOB=N is cut by its name" with scenarios {
     write_file("events", example_history.replace("bun-mixer", name))
     expect ask("cut {name}").stdout.ends_with("Job\nBen Okafor (102)  {name}\n")
   })
+}
+
+table NamePart | spelling: Str {
+  word         | "oven"
+  equals       | "="
+  zero         | "0"
+  one          | "1"
+  minus        | "-"
+}
+
+test "any job can be shut by its name, whatever else the agreement names" (parts: List<NamePart>) {
+  // Each name extends the one before it, so a name that's cut short finds another job.
+  var terms = example_terms(), name = "line", rows = ""
+  for number, part in parts {
+    name.add(part.spelling)
+    terms.jobs.push(Job { name, department: "cakes", rate: 20, seniority: :plant })
+    rows.add("2020-01-01,{number},hire,{name},,Baker,1,\n")
+  }
+
+  roster = roster_of(terms, rows)
+  for job in terms.jobs {
+    expect answer(roster, :cut([job.name]))
+      == report.displacements(roster, cuts.plan(roster, [Cut { job: job.name }]))
+  }
 }
 
 test "a bad file is named, and nothing is printed" with scenarios {
