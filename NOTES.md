@@ -31,3 +31,4 @@ SPEC.md gives no agreement, so its terms are a file that the user writes. These 
 - The displaced worker with the most plant seniority moves first. One who is displaced twice is still measured by the pay and department that they had before the cut.
 - Events after the date asked about have no effect, but a mistake in one is still refused.
 - A worker can't lose the qualification for the job that they're working in. Record the transfer or layoff first.
+- If `cut`'s argument is a job's whole name, it shuts that job, even if it looks like `JOB=N`.

@@ -72,7 +72,10 @@ fn load(options: Options) -> Roster {
 }
 
 // Reads JOB or JOB=N. Anything else is taken as a job's name, and refused if there's no such job.
-fn parse_cut(argument: Str) -> Cut {
+fn parse_cut(terms: Agreement, argument: Str) -> Cut {
+  // A job's own name may look like JOB=N.
+  if terms.jobs.any(job => job.name == argument) { return Cut { job: argument } }
+
   if argument.cut_last('=') is (job, some(digits)) and digits.to_int() is some(n) and n >= 0 {
     Cut { job, positions: n }
   } else {
@@ -92,7 +95,10 @@ fn answer(roster: Roster, command: Command) -> Text {
 
       jobs.map(job => report.recall_order(roster, Offer { job, days: opening.days })).join("\n")
     }
-    :cut(arguments) => report.displacements(roster, cuts.plan(roster, arguments.map(parse_cut)))
+    :cut(arguments) => {
+      proposed = arguments.map(argument => parse_cut(roster.terms, argument))
+      report.displacements(roster, cuts.plan(roster, proposed))
+    }
   }
 }
 
