@@ -94,6 +94,26 @@ test "an order of recall says what declining would cost each worker" {
   ]
 }
 
+test "an order of recall says when the right to be recalled ends, even if a count ends sooner" {
+  // Al's bread seniority is kept until February. After that he's still called, as an outsider.
+  roster = roster_of(example_terms(), """
+    2023-01-01,1,hire,bread-oven,,Al,1,
+    2023-02-01,1,qualify,packer,,,,
+    2023-02-01,1,transfer,packer,,,,
+    2023-03-01,2,hire,packer,,Bo,1,
+    2023-03-01,2,qualify,bread-oven,,,,
+    2025-12-01,1,layoff,,,,,
+    2025-12-01,2,layoff,,,,,
+    """)
+  expect recall_order(roster, Offer { job: roster.terms.job("bread-oven") }).lines() == [
+    "Recall to bread-oven, by seniority in bread on 2026-01-01",
+    "#  Worker  Days  If declined      Notes",
+    "1  Al (1)    31  loses seniority  laid off, frozen, ends 2027-12-01, "
+      + "seniority in bread lapses 2026-02-01",
+    "2  Bo (2)     -  loses seniority  laid off, ends 2027-12-01",
+  ]
+}
+
 test "a displacement on equal days is shown as a tie that was won" {
   roster = roster_of(example_terms(), """
     2025-01-01,1,hire,packer,,Al,2,
