@@ -197,3 +197,25 @@ test "a worker drops off a list on the day that it gave, and never if it gave no
     }
   }
 }
+
+test "a worker drops off an order of recall on the day that it gave, or never" (seed: u64) {
+  var rng = random.new(seed)
+  terms = model.random_terms(edit rng)
+  date = day("2024-09-01")
+  for number in 0..10 {
+    events = model.random_career(edit rng, terms, number, date).events
+    roster = replay(terms, events, date)
+    for job in terms.jobs {
+      if recall.order(roster, job).is_empty() { continue }
+
+      var last_day = day("9999-12-31")
+      if recall_order(roster, Offer { job }).cut_text("ends ") is (_, some(rest)) {
+        end = day(rest.first_bytes("YYYY-MM-DD".size))
+        expect recall.order(replay(terms, events, end), job).is_empty()
+        last_day = end.plus_days(-1) else panic("it's after the roster's date")
+      }
+
+      expect recall.order(replay(terms, events, last_day), job).size == 1
+    }
+  }
+}
