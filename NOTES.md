@@ -32,3 +32,4 @@ SPEC.md gives no agreement, so its terms are a file that the user writes. These 
 - Events after the date asked about have no effect, but a mistake in one is still refused.
 - A worker can't lose the qualification for the job that they're working in. Record the transfer or layoff first.
 - If `cut`'s argument is a job's whole name, it shuts that job, even if it looks like `JOB=N`.
+- On a list or an order of recall, "ends" gives the day on which a worker drops off it. If their seniority in the job's department lapses sooner, an order of recall gives that day too.

@@ -137,7 +137,7 @@ that go into a report.
   impossible one refused, which displaced worker moves first, and which of the jobs open to them
   they pick. The models also check the days, the lists and the chains a second way.
 - Against the replay, on the same kind of histories: that the printed cost of declining, and the end
-  date printed on a list, come true.
+  date printed on a list or an order of recall, come true.
 - By examples: reading the files and the options, and the words of the reports and of the errors,
   including the reason given for why a refusal is protected.
 - Each command is run on 20,000 workers.

@@ -23,25 +23,41 @@ pub fn lists(roster: Roster) -> Text {
 fn list_section(roster: Roster, ranking: Ranking) -> Text {
   var rows = List<List<Text>>()
   for at, worker in seniority_list(roster, ranking) {
-    note = notes(worker, ranking)
+    note = list_notes(worker, ranking)
     rows.push(["{at + 1}", label(worker), days(worker, ranking), worker.job.name, note])
   }
 
   section("By {list_name(ranking)} on {roster.date}", [:place, :worker, :days, :job, :notes], rows)
 }
 
-fn notes(worker: Worker, ranking: Ranking) -> Text {
+// On any notice, "ends" gives the day on which the worker drops off it.
+fn list_notes(worker: Worker, ranking: Ranking) -> Text {
+  var parts = status_notes(worker, ranking)
+
+  // A department's seniority ends with the plant's, if that comes first.
+  ends = [ranking.seniority_of(worker)?.ends_on, worker.plant.ends_on].filter_map(end => end)
+  if ends.min() is some(end) { parts.push("ends {end}") }
+  parts.join(", ")
+}
+
+// A worker whose seniority in the job's department lapses is still recalled to it, as an outsider.
+fn recall_notes(worker: Worker, ranking: Ranking) -> Text {
+  var parts = status_notes(worker, ranking)
+  if worker.plant.ends_on is some(end) { parts.push("ends {end}") }
+  if ranking.seniority_of(worker)?.ends_on is some(lapse)
+      and not has_passed(worker.plant.ends_on, lapse) {
+    parts.push("{list_name(ranking)} lapses {lapse}")
+  }
+
+  parts.join(", ")
+}
+
+fn status_notes(worker: Worker, ranking: Ranking) -> List<Text> {
   var parts = List<Text>()
   if worker.status is :on_temporary_recall(job) { parts.push("on temporary recall as {job.name}") }
   if worker.status is :laid_off { parts.push("laid off") }
-
-  count = ranking.seniority_of(worker)
-  if has_passed(count?.freezes_on, worker.as_of) { parts.push("frozen") }
-
-  // A department's seniority ends with the plant's, if that comes first.
-  ends = [count?.ends_on, worker.plant.ends_on].filter_map(end => end)
-  if ends.min() is some(end) { parts.push("ends {end}") }
-  parts.join(", ")
+  if has_passed(ranking.seniority_of(worker)?.freezes_on, worker.as_of) { parts.push("frozen") }
+  parts
 }
 
 fn ended_section(roster: Roster) -> Text {
@@ -66,7 +82,8 @@ pub fn recall_order(roster: Roster, offer: Offer) -> Text {
   var rows = List<List<Text>>()
   for at, worker in recall.order(roster, offer.job) {
     effect = describe_refusal(worker.effect_of_declining(roster.terms, offer))
-    rows.push(["{at + 1}", label(worker), days(worker, ranking), effect, notes(worker, ranking)])
+    note = recall_notes(worker, ranking)
+    rows.push(["{at + 1}", label(worker), days(worker, ranking), effect, note])
   }
 
   length = if offer.days is some(n) { " for {n.with_noun("day", "days")}" } else { "" }

@@ -188,7 +188,7 @@ test "a worker drops off a list on the day that it gave, and never if it gave no
     for ranking in rankings {
       [worker] = seniority_list(replay(terms, events, date), ranking) else continue
       var last_day = day("9999-12-31")
-      if notes(worker, ranking).cut_text("ends ") is (_, some(end)) {
+      if list_notes(worker, ranking).cut_text("ends ") is (_, some(end)) {
         expect seniority_list(replay(terms, events, day(end)), ranking).is_empty()
         last_day = day(end).plus_days(-1) else panic("it's after the roster's date")
       }
