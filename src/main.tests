@@ -31,6 +31,8 @@ test "the example's order of recall" with scenarios {
   with_example(() => {
     expect ask("recall") == CommandResult { stdout: expected_recall }
     expect ask("recall packer --days 10").stdout.count("keeps rights (temporary)") == 2
+    expect ask("recall packer bun-oven").stdout
+      == ask("recall packer").stdout + "\n" + ask("recall bun-oven").stdout
     expect ask("recall taster") == refusal("the agreement has no job named taster")
   })
 }
@@ -55,6 +57,7 @@ test "shutting the example's bun line" with scenarios {
   with_example(() => {
     expect ask("cut bun-mixer bun-oven") == CommandResult { stdout: expected_cut }
     expect ask("cut bun-oven=1 bun-mixer=1") == CommandResult { stdout: expected_cut }
+    expect ask("cut bun-mixer bun-oven packer=0") == CommandResult { stdout: expected_cut }
     expect ask("cut packer=3") == refusal("can't cut 3 from packer, which has 2 left")
     expect ask("cut packer=-1") == refusal("the agreement has no job named packer=-1")
     expect ask("cut").exit_code == 2

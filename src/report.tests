@@ -3,6 +3,7 @@ import ./cuts { Cut }
 import ./fixtures { day, example_terms, roster_of }
 import ./model
 import ./roster { Event, replay }
+import ./agreement
 
 test "a department's list gives the earlier of its own end and the plant's" {
   // Bread seniority is kept for 36 months from the transfer, and recall rights last for 24.
@@ -22,6 +23,27 @@ test "a department's list gives the earlier of its own end and the plant's" {
     "1  Al (1)    31  packer  laid off, frozen, ends 2026-02-01",
     "2  Bo (2)    10  packer  laid off, frozen, ends 2027-12-01",
   ]
+}
+
+test "a department's printed list breaks a tie as the agreement says" (plant_first: Bool) {
+  var terms = example_terms()
+  terms.ties = agreement.TieTerms { plant_seniority_first: plant_first, by: [:lot] }
+  roster = roster_of(terms, """
+    2010-01-01,2,hire,packer,,Bo,2,
+    2020-01-01,1,hire,bun-oven,,Al,1,
+    2020-01-01,2,qualify,bun-oven,,,,
+    2020-01-01,2,transfer,bun-oven,,,,
+    """)
+  first = if plant_first { "Bo (2)" } else { "Al (1)" }
+  expect lists(roster)
+    .contains("in buns on 2026-01-01\n#  Worker   Days  Job       Notes\n1  {first}")
+}
+
+test "a name from a file can't add a line to a notice, or control the terminal" {
+  var terms = example_terms()
+  terms.jobs[4].department = "ship\nping"
+  notice = lists(roster_of(terms, "2025-01-01,1,hire,packer,,\"A\rl\",1,"))
+  expect notice.contains("in ship\u{FFFD}ping on") and notice.contains("A\u{FFFD}l (1)")
 }
 
 test "a list says who is laid off or recalled for now, and whose count has frozen" {
@@ -96,12 +118,17 @@ test "an order of recall says what declining would cost each worker" {
 
 test "an order of recall says when the right to be recalled ends, even if a count ends sooner" {
   // Al's bread seniority is kept until February. After that he's still called, as an outsider.
+  // Cy's would outlast her recall rights.
   roster = roster_of(example_terms(), """
     2023-01-01,1,hire,bread-oven,,Al,1,
     2023-02-01,1,qualify,packer,,,,
     2023-02-01,1,transfer,packer,,,,
     2023-03-01,2,hire,packer,,Bo,1,
     2023-03-01,2,qualify,bread-oven,,,,
+    2025-01-01,3,hire,bread-oven,,Cy,1,
+    2025-01-11,3,qualify,packer,,,,
+    2025-01-11,3,transfer,packer,,,,
+    2025-12-01,3,layoff,,,,,
     2025-12-01,1,layoff,,,,,
     2025-12-01,2,layoff,,,,,
     """)
@@ -110,7 +137,8 @@ test "an order of recall says when the right to be recalled ends, even if a coun
     "#  Worker  Days  If declined      Notes",
     "1  Al (1)    31  loses seniority  laid off, frozen, ends 2027-12-01, "
       + "seniority in bread lapses 2026-02-01",
-    "2  Bo (2)     -  loses seniority  laid off, ends 2027-12-01",
+    "2  Cy (3)    10  loses seniority  laid off, frozen, ends 2027-12-01",
+    "3  Bo (2)     -  loses seniority  laid off, ends 2027-12-01",
   ]
 }
 
@@ -130,6 +158,31 @@ test "a displacement on equal days is shown as a tie that was won" {
     "Worker  Job",
     "Al (1)  packer",
   ]
+}
+
+test "a tie in a department is shown as one, whatever the plant's days" {
+  roster = roster_of(example_terms(), """
+    2020-01-01,1,hire,packer,,Al,1,
+    2025-01-01,2,hire,bun-oven,,Bo,1,
+    2025-01-01,1,qualify,bun-oven,,,,
+    2025-01-01,1,qualify,bun-mixer,,,,
+    2025-01-01,1,transfer,bun-mixer,,,,
+    """)
+  expect displacements(roster, cuts.plan(roster, [Cut { job: "bun-mixer" }]))
+    .contains("displaces Bo (2) as bun-oven (seniority in buns: wins a tie)")
+}
+
+test "a plan names everyone whose temporary recall ends" {
+  roster = roster_of(example_terms(), """
+    2025-01-01,1,hire,packer,,Al,1,
+    2025-01-01,2,hire,packer,,Bo,2,
+    2025-06-01,1,layoff,,,,,
+    2025-06-01,2,layoff,,,,,
+    2025-12-30,1,accept,packer,5,,,
+    2025-12-30,2,accept,packer,5,,,
+    """)
+  expect displacements(roster, cuts.plan(roster, [Cut { job: "packer" }]))
+    .ends_with("\nTemporary recall ends for Al (1), Bo (2)\n")
 }
 
 test "a worker who is displaced twice is laid off from the job that they had before the cut" {
