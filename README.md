@@ -23,9 +23,13 @@ The last one prints:
     1  Elena Rossi (105)  3,761  keeps rights (lower-paid)  laid off, frozen, ends 2028-03-02
     2  Ines Costa (109)   1,804  loses seniority            laid off, frozen, ends 2028-06-26
 
-Without `--on`, the date is today. The command changes no file, so once a cut is made, add its
-transfers and layoffs to the history. It exits with 1 for a mistake in the agreement, the history
-or the jobs asked for, 2 for a bad option or an unreadable file, and 3 if output was lost.
+Without `--on`, the date is today. The command exits with 1 for a mistake in the agreement, the
+history or the jobs asked for, 2 for a bad option or an unreadable file, and 3 if output was lost.
+A closed pipe, as with `| head`, ends it quietly with 141.
+
+It changes no file. Once a cut is made, add each worker's **last** step to the history, as a transfer
+or a layoff, and a layoff for each temporary recall that ends. Don't add the earlier step of someone
+who is displaced again: that job would become the one that a lower-paid offer is measured against.
 
 ## The agreement
 
@@ -137,10 +141,11 @@ that go into a report.
   impossible one refused, which displaced worker moves first, and which of the jobs open to them
   they pick. The models also check the days, the lists and the chains a second way.
 - Against the replay, on the same kind of histories: that the printed cost of declining, and the end
-  date printed on a list or an order of recall, come true.
+  date printed on a list or an order of recall, come true, and so does a plan that's added to the
+  history.
 - By examples: reading the files and the options, and the words of the reports and of the errors,
   including the reason given for why a refusal is protected.
-- Each command is run on 20,000 workers.
+- Each command is run on 20,000 workers, and the sample above is run from another project.
 
 ### Checked on every run
 

@@ -1,4 +1,8 @@
-import ./fixtures { example_terms, names, roster_of }
+import random
+import ./fixtures { day, example_terms, names, roster_of }
+import ./model
+import ./roster { Action, Event, replay }
+import ./worker { ClockNumber }
 
 const bakery = """
   2001-01-01,1,hire,bun-mixer,,Al,1,
@@ -91,4 +95,38 @@ test "a cut may be empty, but can't take positions that aren't there" {
     Cut { job: "packer", positions: 1 },
     Cut { job: "packer", positions: 2 },
   ]) fails TooFewPositions { wanted: 2, available: 1, .. }
+}
+
+test "a plan comes true once each worker's last step is added to the history" (seed: u64) {
+  var rng = random.new(seed)
+  terms = model.random_terms(edit rng)
+  date = day("2024-12-01")
+  var events = List<Event>()
+  for number in 0..30 {
+    events.append(model.random_career(edit rng, terms, number, date).events)
+  }
+
+  before = replay(terms, events, date)
+  result = plan(before, [Cut { job: terms.jobs[rng.below(terms.jobs.size)].name }])
+
+  var last_steps = Map<ClockNumber, Action>()
+  for worker in result.released { last_steps[worker.number] = :layoff }
+  for step in result.steps {
+    last_steps[step.loss.worker.number] = match step.outcome {
+      :displaces(_, job) => :transfer(job.name)
+      :laid_off => :layoff
+    }
+  }
+
+  for number, action in last_steps { events.push(Event { date, worker: number, action }) }
+  after = replay(terms, events, date)
+  for crew in result.crews {
+    expect Set.of(Crew(after, crew.job).workers.map(worker => worker.number))
+      == Set.of(crew.workers.map(worker => worker.number))
+  }
+
+  // Those who are laid off keep the pay that they may hold out for.
+  for at, worker in after.workers {
+    if worker.awaits_recall() { expect worker.job == before.workers[at].job }
+  }
 }
