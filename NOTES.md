@@ -6,13 +6,18 @@ SPEC.md gives no agreement, so its terms are a file that the user writes. These 
 - **Lower-paid than what?** Than the worker's last regular job. A temporary recall doesn't change that job, but a transfer does, even one that a displacement forced.
 - **Has someone who took a lower-paid regular job a right to return to the old one?** Not here: they leave the order of recall.
 - **Should a past layoff or offer that skipped a senior worker be refused?** It's replayed as a fact.
+- **Must temporary recalls end before a senior worker is laid off?** Here only those in a job that is cut do. If a bun baker displaces a packer, the packer is laid off while a junior on temporary recall goes on packing. The alternative is that the packer takes that work.
+- **Should a day of temporary work start the layoff periods again?** Here it does. Under the example's terms, a junior who works one day gains six more months of plant seniority and two fresh years of recall rights, and can pass a senior who was told "keeps rights" and declined. The alternative is to credit just the days worked.
+- **Should a temporary recall end by itself after its `days`?** Here it doesn't, so if its `layoff` row is forgotten, seniority grows and never lapses, with no warning. The alternative is to end it then, or to refuse the history.
+- **Does a worker who loses seniority by a refusal during temporary work finish that work?** Here their employment ends that day, so a later `layoff` row for them is refused and has to be left out. The alternative is to accept it, as a late `leave` is.
+- **Should a row be refused if its `name` or `job` doesn't fit the worker?** Here a cell that the event doesn't need is ignored, apart from `days`. So a `layoff` with a mistyped clock number lays off someone else, even with the right name beside it.
 
 ## Rules that must always hold
 1. Nobody displaces a more senior worker.
 2. Nobody takes a job that they aren't qualified for, by displacement, transfer or recall.
 3. Ties always break the same way under the agreement.
 4. Declining a temporary or lower-paid recall never ends rights that the agreement preserves.
-5. A cut lays nobody off while a junior worker keeps a job that they could have taken.
+5. A cut lays nobody off while a worker who is junior on a job's list keeps a regular position in it that they could have taken.
 6. Nobody with a right to be recalled is left out, or called after a junior worker.
 7. Plant and department seniority are counted apart, and freeze or end only when the agreement says so.
 8. A cut takes just the positions asked for, from their most junior holders, and leaves everyone who had a regular job in one job or laid off.
@@ -22,6 +27,7 @@ SPEC.md gives no agreement, so its terms are a file that the user writes. These 
 - Seniority is counted in calendar days, and is 0 on the day of a hire. There's no probation.
 - A period is over on its anniversary: after a layoff on 2 March, 12 months of recall rights last through 1 March. If the month is too short, its last day is the anniversary.
 - A worker who returns to a department before their frozen seniority ends carries on from it. A rehired worker starts from nothing, qualifications included.
+- A laid-off worker leaves their department only when they're recalled to a regular job in another, so `kept_months` runs from that day.
 - An offer and its answer are one event, dated when the worker returned or declined. An offer that hasn't been answered doesn't hold rights open.
 - Declining a job that one isn't qualified for costs nothing. The count of other refusals starts again on recall to a regular job.
 - A worker may be recalled to any job that they're qualified for, whatever its pay or department. On a department's list, outsiders are ordered by plant seniority.

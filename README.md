@@ -96,7 +96,8 @@ pub fn summary(agreement_json: Str, history_csv: Str, date: Date) -> Text {
 
 The rules are written out in src/*_rules.stet, apart from the code that is proved to follow them.
 The proofs cover the library, from an agreement and events that have been read, up to the answers
-that go into a report.
+that go into a report. They take a caller's `Job` or `Ranking` as given, so get one from the roster's
+own terms, by `terms.job` or `Ranking.of_department`.
 
 ### Proved, for every agreement and history
 
@@ -130,8 +131,9 @@ that go into a report.
   recalls end in just the jobs that are cut.
 - A worker displaces only someone junior on the list that governs the job, who held it at that step
   and was its most junior holder. They're qualified for it, and `reach` and `upward` allow it.
-- Nobody is laid off while a junior keeps a regular job that their qualifications, `reach` and
-  `upward` would let them take. A junior on temporary recall in a job that isn't cut stays at work.
+- Nobody is laid off while someone junior on a job's list keeps a regular position in it that their
+  qualifications, `reach` and `upward` would let them take. A junior on temporary recall in a job
+  that isn't cut stays at work.
 - The crews that are left are the roster's, changed only by the cut and the plan's steps. Everyone who
   had a regular job ends in exactly one, or is laid off once.
 
