@@ -13,6 +13,8 @@ fn with_example(scene: fn()) {
   scenarios.run(main, autostart: false, files: files, scene)
 }
 
+fn add_to_history(rows: Str) { write_file("events", "{example_history}{rows}\n") }
+
 fn ask(command: Str) -> CommandResult {
   run_command("-a terms -H events --on 2027-01-08 {command}")
 }
@@ -63,6 +65,32 @@ test "shutting the example's bun line" with scenarios {
     expect ask("cut").exit_code == 2
     expect run_command("-a terms -H events --on 2026-06-20 cut packer=1").stdout
       .ends_with("Temporary recall ends for Ines Costa (109)\n")
+  })
+}
+
+test "a junior's temporary recall ends when a senior is laid off" with scenarios {
+  with_example(() => {
+    add_to_history("2026-01-05,102,qualify,packer,,,\n2027-01-04,109,accept,packer,10,,")
+    expect ask("cut bun-mixer").stdout.lines() == [
+      "Displacements on 2027-01-08",
+      "#  Worker            Loses            Outcome",
+      "1  Ben Okafor (102)  bun-mixer (cut)  "
+        + "displaces Grace Lin (107) as packer (plant seniority: 5,597 to 2,867)",
+      "2  Grace Lin (107)   packer (step 1)  laid off",
+      "",
+      "Laid off",
+      "Worker           Job",
+      "Grace Lin (107)  packer",
+      "",
+      "Temporary recall ends for Ines Costa (109)",
+    ]
+  })
+}
+
+test "a temporary recall goes on if only juniors and the unqualified are laid off" with scenarios {
+  with_example(() => {
+    add_to_history("2027-01-04,105,accept,packer,10,,")
+    expect ask("cut bun-mixer bun-oven") == CommandResult { stdout: expected_cut }
   })
 }
 
