@@ -149,6 +149,20 @@ pub spec fn has_nowhere_to_go(terms: Agreement, worker: Worker, crews: [Crew]) -
   }
 }
 
+// Nobody is laid off while a junior keeps temporary work that they're qualified for.
+pub spec fn leave_no_junior_on_recall(roster: Roster, steps: [Step], released: [Worker]) -> Bool {
+  every step in steps {
+    every other in roster.workers {
+      if step.outcome is :laid_off
+          and other.status is :on_temporary_recall(job)
+          and step.loss.worker.qualifications.has(job.name)
+          and Ranking.of_job(roster.terms, job).is_senior(step.loss.worker, other) {
+        released.any(worker => worker.number == other.number)
+      }
+    }
+  }
+}
+
 // Only three things close a job to a displaced worker. This is what `may_take` is proved against,
 // so neither may call the other.
 pub spec fn is_open_to(terms: Agreement, worker: Worker, job: Job) -> Bool {

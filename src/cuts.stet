@@ -7,8 +7,8 @@ import ./agreement { Agreement, Count, Job }
 import ./crew { Crew }
 import ./cut_rules {
   account_for_everyone, are_crews_after, are_crews_of, are_most_junior, are_possible, cut_losses,
-  displace_real_holders, follows_from, has_nowhere_to_go, is_fair, is_open_to, loses_temporary_work,
-  may_displace, positions_left,
+  displace_real_holders, follows_from, has_nowhere_to_go, is_fair, is_open_to,
+  leave_no_junior_on_recall, loses_temporary_work, may_displace, positions_left,
 }
 import ./ranking { Ranking }
 import ./roster { Roster }
@@ -52,6 +52,10 @@ pub fn plan(roster: Roster, cuts: [Cut]) -> Plan fails TooFewPositions | agreeme
   claim if succeeds { are_most_junior(roster, cut_losses(result.steps)) }
   claim if succeeds {
     identical(result.released, roster.workers.filter(worker => loses_temporary_work(worker, cuts)))
+  }
+
+  claim if succeeds {
+    leave_no_junior_on_recall(roster, result.steps, result.released)
   }
 
   // Each step is fair, and can really be taken after the ones before it.

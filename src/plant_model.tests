@@ -173,3 +173,23 @@ test "a cut agrees with the model, and leaves everyone in one job or laid off" (
   expect numbers(plan.crews.flat_map(crew => crew.workers) + laid_off).sorted()
     == working.map(card => card.number).sorted()
 }
+
+test "a temporary recall ends just if its job is cut or a senior could do the work" (seed: u64) {
+  var rng = random.new(seed)
+  (roster, cards) = random_plant(edit rng)
+  for shut in roster.terms.jobs {
+    plan = cuts.plan(roster, [Cut { job: shut.name }])
+    laid_off = cards.filter(card => {
+      plan.steps.any(step => step.outcome is :laid_off and step.loss.worker.number == card.number)
+    })
+
+    released = cards.filter(card => roster.terms.jobs.any(job => {
+      card.temporary_job == job.name
+        and (job == shut or laid_off.any(other => {
+          other.skills.has(job.name) and beats(roster.terms, list_for(job), other, card)
+        }))
+    }))
+
+    expect numbers(plan.released) == released.map(card => card.number).sorted()
+  }
+}
