@@ -31,6 +31,10 @@ It changes no file. Once a cut is made, add each worker's **last** step to the h
 or a layoff, and a layoff for each temporary recall that ends. Don't add the earlier step of someone
 who is displaced again: that job would become the one that a lower-paid offer is measured against.
 
+A plan ends the temporary recalls in the jobs that are cut, and any whose holder is junior, on that
+job's list, to a qualified worker whom the plan lays off. Offer the rest of that work by the order of
+recall, once the cut is in the history.
+
 ## The agreement
 
 The agreement is JSON, as in [example/agreement.json](example/agreement.json). A term marked † may
@@ -127,13 +131,14 @@ own terms, by `terms.job` or `Ranking.of_department`.
 **Cuts**
 - A cut is refused only if it names an unknown job or more positions than are left. Any other gets a
   plan: the chain always ends, and never panics.
-- Each job loses just the positions asked for, from its most junior holders on the roster. Temporary
-  recalls end in just the jobs that are cut.
+- Each job loses just the positions asked for, from its most junior holders on the roster.
+- A temporary recall ends just if its job is cut, or the plan lays off someone who is qualified for
+  that job and senior on its list.
 - A worker displaces only someone junior on the list that governs the job, who held it at that step
   and was its most junior holder. They're qualified for it, and `reach` and `upward` allow it.
 - Nobody is laid off while someone junior on a job's list keeps a regular position in it that their
-  qualifications, `reach` and `upward` would let them take. A junior on temporary recall in a job
-  that isn't cut stays at work.
+  qualifications, `reach` and `upward` would let them take, or temporary work in it that they're
+  qualified for.
 - The crews that are left are the roster's, changed only by the cut and the plan's steps. Everyone who
   had a regular job ends in exactly one, or is laid off once.
 

@@ -25,9 +25,24 @@ pub spec fn are_possible(roster: Roster, cuts: [Cut]) -> Bool {
   }
 }
 
-pub spec fn loses_temporary_work(worker: Worker, cuts: [Cut]) -> Bool {
-  worker.status is :on_temporary_recall(job)
-    and cuts.any(cut => cut.job == job.name and cut.positions != 0)
+pub spec fn loses_temporary_work(
+  terms: Agreement,
+  worker: Worker,
+  cuts: [Cut],
+  steps: [Step],
+) -> Bool {
+  :on_temporary_recall(job) = worker.status else return false
+  cuts.any(cut => cut.job == job.name and cut.positions != 0)
+    or lay_off_a_senior(terms, steps, worker, job)
+}
+
+// Someone is laid off who is qualified for the job, and ahead of this worker on its list.
+pub spec fn lay_off_a_senior(terms: Agreement, steps: [Step], worker: Worker, job: Job) -> Bool {
+  any step in steps {
+    step.outcome is :laid_off
+      and step.loss.worker.qualifications.has(job.name)
+      and Ranking.of_job(terms, job).is_senior(step.loss.worker, worker)
+  }
 }
 
 // The losses that the cut itself caused. They all happen before the first step.

@@ -7,7 +7,7 @@ import ./agreement { Agreement, Count, Job }
 import ./crew { Crew }
 import ./cut_rules {
   account_for_everyone, are_crews_after, are_crews_of, are_most_junior, are_possible, cut_losses,
-  displace_real_holders, follows_from, has_nowhere_to_go, is_fair, is_open_to,
+  displace_real_holders, follows_from, has_nowhere_to_go, is_fair, is_open_to, lay_off_a_senior,
   leave_no_junior_on_recall, loses_temporary_work, may_displace, positions_left,
 }
 import ./ranking { Ranking }
@@ -32,7 +32,8 @@ pub type Outcome = displaces(junior: Worker, job: Job) | laid_off
 pub data Step { loss: Loss, outcome: Outcome }
 
 pub data Plan {
-  released: List<Worker>,  // Those whose temporary recall ends because it's in a job that is cut.
+  // Those whose temporary recall ends, since its job is cut or a senior who can do it is laid off.
+  released: List<Worker>,
   steps: List<Step>,
   crews: List<Crew>,  // Who holds each of the agreement's jobs afterward.
 }
@@ -51,7 +52,9 @@ pub fn plan(roster: Roster, cuts: [Cut]) -> Plan fails TooFewPositions | agreeme
 
   claim if succeeds { are_most_junior(roster, cut_losses(result.steps)) }
   claim if succeeds {
-    identical(result.released, roster.workers.filter(worker => loses_temporary_work(worker, cuts)))
+    identical(result.released, roster.workers.filter(worker => {
+      loses_temporary_work(roster.terms, worker, cuts, result.steps)
+    }))
   }
 
   claim if succeeds {
@@ -93,11 +96,13 @@ pub fn plan(roster: Roster, cuts: [Cut]) -> Plan fails TooFewPositions | agreeme
   spec as_cut = losses
   steps = settle(roster, edit crews, losses)
   proof order_of_losses_is_ignored(roster, as_cut, cut_losses(steps), steps, crews)
-  Plan { released: released_by(roster, cuts), steps, crews }
+  Plan { released: released_by(roster, cuts, steps), steps, crews }
 }
 
-fn released_by(roster: Roster, cuts: [Cut]) -> List<Worker> {
-  claim identical(result, roster.workers.filter(worker => loses_temporary_work(worker, cuts)))
+fn released_by(roster: Roster, cuts: [Cut], steps: [Step]) -> List<Worker> {
+  claim identical(result, roster.workers.filter(worker => {
+    loses_temporary_work(roster.terms, worker, cuts, steps)
+  }))
 
   cut_jobs = Set.of(cuts.filter(cut => cut.positions != 0).map(cut => cut.job))
   prove every cut in cuts { cut.positions == 0 or cut_jobs.has(cut.job) }
@@ -105,9 +110,37 @@ fn released_by(roster: Roster, cuts: [Cut]) -> List<Worker> {
     cut_jobs.has(name) == cuts.any(cut => cut.job == name and cut.positions != 0)
   }
 
+  rivals = Map.of(roster.terms.jobs, job => (job, most_senior_laid_off(roster.terms, job, steps)))
   roster.workers.filter(worker => {
-    worker.status is :on_temporary_recall(job) and cut_jobs.has(job.name)
+    :on_temporary_recall(job) = worker.status else return false
+    cut_jobs.has(job.name)
+      or (rivals[job] is some(rival) and Ranking.of_job(roster.terms, job).is_senior(rival, worker))
   })
+}
+
+// Of those who are qualified for the job. As in any recall, `reach` and `upward` don't matter.
+fn most_senior_laid_off(terms: Agreement, job: Job, steps: [Step]) -> Worker? {
+  claim every worker: Worker {
+    (result is some(rival) and Ranking.of_job(terms, job).is_senior(rival, worker))
+      == lay_off_a_senior(terms, steps, worker, job)
+  }
+
+  ranking = Ranking.of_job(terms, job)
+  var best: Worker? = none
+  for at, step in steps {
+    invariant every worker: Worker {
+      (best is some(rival) and ranking.is_senior(rival, worker))
+        == lay_off_a_senior(terms, steps[..at], worker, job)
+    }
+
+    candidate = step.loss.worker
+    if step.outcome is not :laid_off or not candidate.is_qualified_for(job) { continue }
+    if best is some(rival) and not ranking.is_senior(candidate, rival) { continue }
+
+    best = candidate
+  }
+
+  best
 }
 
 fn remove_positions(edit crews: List<Crew>, cut: Cut) -> List<Loss> {

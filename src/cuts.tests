@@ -86,6 +86,27 @@ test "cutting a whole job ends a temporary recall even if no regular worker is l
   expect names(plan(roster, [Cut { job: "bun-oven" }]).released) == "Bo"
 }
 
+test "a laid-off senior ends a junior's temporary recall, even in a job that's out of reach" {
+  var terms = example_terms()
+  terms.displacement.reach = :department_only
+  roster = roster_of(terms, """
+    2001-01-01,1,hire,bread-mixer,,Al,1,
+    2002-01-01,2,hire,packer,,Bo,1,
+    2002-01-01,2,qualify,bun-mixer,,,,
+    2003-01-01,3,hire,bread-oven,,Cy,1,
+    2003-01-01,3,qualify,bun-mixer,,,,
+    2004-01-01,4,hire,bun-mixer,,Di,1,
+    2025-06-01,3,layoff,,,,,
+    2025-06-01,4,layoff,,,,,
+    2025-12-30,3,accept,bun-mixer,5,,,
+    2025-12-30,4,accept,bun-mixer,5,,,
+    """)
+
+  // Di has less plant seniority than Bo, but is ahead of him on the list for buns.
+  expect names(plan(roster, [Cut { job: "packer" }]).released) == "Cy"
+  expect plan(roster, [Cut { job: "bread-mixer" }]).released.is_empty()
+}
+
 test "a cut may be empty, but can't take positions that aren't there" {
   terms = example_terms()
   expect chain(terms, "", [Cut { job: "packer" }]) == ""

@@ -56,6 +56,9 @@ pub type Roster {
 }
   claim @workers.all_distinct(worker => worker.number)
   claim every worker in @workers { worker.as_of == @date and @terms.jobs.has(worker.job) }
+  claim every worker in @workers {
+    if worker.status is :on_temporary_recall(job) { @terms.jobs.has(job) }
+  }
 
 // Returns the roster once the events of `date` have happened. Events are taken in order of date,
 // and within a day in the order given. Later events are checked too, but have no effect.
