@@ -39,6 +39,17 @@ test "the example's order of recall" with scenarios {
   })
 }
 
+test "ten days of temporary work earn ten days of seniority and of recall rights" with scenarios {
+  with_example(() => {
+    expect ask("recall packer").stdout.lines() == [
+      "Recall to packer, by plant seniority on 2027-01-08",
+      "#  Worker              Days  If declined                Notes",
+      "1  Elena Rossi (105)  3,761  keeps rights (lower-paid)  laid off, frozen, ends 2028-03-02",
+      "2  Ines Costa (109)   1,699  loses seniority            laid off, frozen, ends 2028-03-12",
+    ]
+  })
+}
+
 test "an offer is shown as safe to decline only up to the agreement's 30 days" with scenarios {
   with_example(() => {
     expect ask("recall bun-oven --days 30").stdout.lines() == [
