@@ -83,3 +83,39 @@ test "a replay agrees with a model that lives through each day" (seed: u64) {
     expect replay(terms, career.events[..before] + [event], end) fails InvalidEvent { .. }
   }
 }
+
+fn days_after(date: Date, days: Int) -> Date { date.plus_days(days) else panic("that's a date") }
+
+test "temporary work gains just its days of seniority and of recall rights" (seed: u64) {
+  var rng = random.new(seed)
+  terms = model.random_terms(edit rng)
+  idle: List<Event> = [
+    on("2020-01-01", :hire("packer", Person { name: "Ana", born: day("1990-01-01"), lot: 1 })),
+    on("2024-01-31", :layoff),
+  ]
+
+  // She takes a few spells of work while her rights last, and some end early.
+  var busy = copy idle, today = day("2024-01-31"), worked = 0
+  for _ in 0..3 {
+    today = days_after(today, rng.below(60))
+    if not replay(terms, busy, today).workers[0].has_seniority() { break }
+
+    offered = 1 + rng.below(40)
+    lasted = min(offered, rng.below(60))
+    busy.push(Event { date: today, worker: 7, action: :accept("packer", offered) })
+    today = days_after(today, lasted)
+    busy.push(Event { date: today, worker: 7, action: :layoff })
+    worked += lasted
+  }
+
+  // From then on, she's where she'd have been that many days earlier, with those days added.
+  later = days_after(today, rng.below(200))
+  with_work = replay(terms, busy, later).workers[0]
+  without = replay(terms, idle, days_after(later, -worked)).workers[0]
+  if without.status is :ended(end, reason) {
+    expect with_work.status == :ended(days_after(end, worked), reason)
+  } else {
+    expect with_work.plant.days == without.plant.days + worked
+    expect with_work.departments["shipping"].days == without.departments["shipping"].days + worked
+  }
+}

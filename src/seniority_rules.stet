@@ -2,7 +2,7 @@
 // against these rules, so the rules call none of them. Each compares a record before and after.
 import time { Date }
 import ./agreement { Agreement, Job }
-import ./seniority { Seniority, deadline, has_passed }
+import ./seniority { Deadline, Seniority, deadline, has_passed }
 import ./worker { EndReason, Offer, Worker }
 
 // A worker starts from nothing, in the plant and in one department, and qualified for one job.
@@ -161,6 +161,47 @@ pub spec fn loses_no_days(before: Worker, after: Worker) -> Bool {
   own = after.departments.get(after.job.department) else return false
   own.days >= (before.departments.get(after.job.department)?.days else 0)
     and 0 <= after.plant.days - before.plant.days <= time.days_between(before.as_of, after.as_of)
+}
+
+// For as long as a worker awaits recall, the most that each count can reach, and the day that their
+// rights end, move on by just the days of temporary work that they do.
+pub spec fn gains_just_days_worked(before: Worker, after: Worker) -> Bool {
+  if before.status is :working | :ended(_, _) or after.status is :working | :ended(_, _) {
+    return true
+  }
+
+  worked = if before.status is :on_temporary_recall(_) {
+    time.days_between(before.as_of, after.as_of)
+  } else {
+    0
+  }
+
+  own = before.departments.get(before.job.department) else return false
+  own_after = after.departments.get(before.job.department) else return false
+  is_later_by(before.plant.ends_on, worked, after.plant.ends_on)
+    and ceiling_rises_by(before.plant, before.as_of, worked, after.plant, after.as_of)
+    and ceiling_rises_by(own, before.as_of, worked, own_after, after.as_of)
+}
+
+// A count's ceiling is the days that it has, and those that it will gain before it freezes.
+spec fn ceiling_rises_by(
+  before: Seniority,
+  from: Date,
+  days: Int,
+  after: Seniority,
+  to: Date,
+) -> Bool {
+  freeze = after.freezes_on else return is_later_by(before.freezes_on, days, none)
+  before.freezes_on is some(earlier)
+    and after.days + max(0, time.days_between(to, freeze))
+      == before.days + max(0, time.days_between(from, earlier)) + days
+}
+
+// A deadline that moves past the calendar's last day is never reached.
+spec fn is_later_by(before: Deadline, days: Int, after: Deadline) -> Bool {
+  start = before else return after is none
+  end = after else return time.days_between(start, Date { year: 9999, month: 12, day: 31 }) < days
+  time.days_between(start, end) == days
 }
 
 pub spec fn is_same_person(before: Worker, after: Worker) -> Bool {

@@ -6,8 +6,8 @@ import ./agreement { Agreement, Count, Days, Job, Name, TieBreaker }
 import ./ranking_rules { has_tie_values }
 import ./seniority { Seniority, deadline, has_passed }
 import ./seniority_rules {
-  is_layoff, is_leaving, is_move, is_new_hire, is_protected, is_recall, is_refusal, is_same_person,
-  is_time_passing, loses_no_days, sets_qualification,
+  gains_just_days_worked, is_layoff, is_leaving, is_move, is_new_hire, is_protected, is_recall,
+  is_refusal, is_same_person, is_time_passing, loses_no_days, sets_qualification,
 }
 
 pub type ClockNumber = Count
@@ -87,6 +87,7 @@ pub type Worker {
   }
   claim if @status is :working { @refusals == 0 }
   claim every method { loses_no_days(old self, self) }
+  claim every method { gains_just_days_worked(old self, self) }
   // What breaks a tie is fixed when a worker is hired.
   claim every method { is_same_person(old self, self) }
 
