@@ -21,7 +21,7 @@ The last one prints:
     Recall to packer, by plant seniority on 2027-01-08
     #  Worker              Days  If declined                Notes
     1  Elena Rossi (105)  3,761  keeps rights (lower-paid)  laid off, frozen, ends 2028-03-02
-    2  Ines Costa (109)   1,804  loses seniority            laid off, frozen, ends 2028-06-26
+    2  Ines Costa (109)   1,699  loses seniority            laid off, frozen, ends 2028-03-12
 
 Without `--on`, the date is today. The command exits with 1 for a mistake in the agreement, the
 history or the jobs asked for, 2 for a bad option or an unreadable file, and 3 if output was lost.
@@ -110,8 +110,10 @@ own terms, by `terms.job` or `Ranking.of_department`.
   their own events up to that date make it, taken by date and then in the order given.
 - Plant and department seniority each gain a day for every day that they aren't frozen. A transfer
   keeps plant seniority, freezes the old department's and resumes any kept in the new one. A layoff
-  starts each of the agreement's periods, and a recall resumes both counts with no days lost. A
-  period is over on its anniversary.
+  from a regular job starts each of the agreement's periods, and a recall to one resumes both counts
+  with no days lost. A period is over on its anniversary.
+- Temporary work earns its days in the plant and in the regular job's department, and puts off the
+  layoff's periods by as many. It gains no more than that, in seniority or in recall rights.
 - All of a worker's seniority ends only if they leave, their recall period runs out, or they make
   more unprotected refusals than are allowed.
 - Declining a temporary or lower-paid offer that the agreement protects changes nothing in the

@@ -31,7 +31,7 @@ pub data TieTerms {
 // How long seniority stays frozen in a department that a worker has left. None is for good.
 pub data TransferTerms { kept_months: Count? }
 
-// Each period runs from the day of the layoff.
+// Each period runs from the day of a layoff from a regular job, and pauses during temporary work.
 pub data LayoffTerms {
   plant_grows_months: Count,
   department_grows_months: Count,

@@ -16,13 +16,14 @@ pub data Card {
   department_days: Map<Text, Int>,
   plant_days: Int = 0,
   left_department_on: Map<Text, Date> = Map(),
-  laid_off_on: Date? = none,
+  laid_off_on: Date? = none,  // From a regular job.
+  days_worked_since: Int = 0,
   temporary_job: Text? = none,
   refusals: Int = 0,
   has_ended: Bool = false,
 }
 
-pub fn Card.is_waiting(self) -> Bool { @laid_off_on is not none or @temporary_job is not none }
+pub fn Card.is_waiting(self) -> Bool { @laid_off_on is not none }
 
 fn months_are_over(months: Int?, start: Date, today: Date) -> Bool {
   limit = months else return false
@@ -31,10 +32,14 @@ fn months_are_over(months: Int?, start: Date, today: Date) -> Bool {
   begun > limit or (begun == limit and is_complete)
 }
 
+// A layoff's periods go by a calendar that stands still on each day of temporary work.
+fn Card.layoff_has_lasted(self, months: Int?, today: Date) -> Bool {
+  start = @laid_off_on else return false
+  months_are_over(months, start, today.plus_days(-@days_worked_since) else panic("that's a date"))
+}
+
 fn Card.expire(edit self, terms: Agreement, today: Date) {
-  if @laid_off_on is some(start) and months_are_over(terms.layoff.recall_months, start, today) {
-    @has_ended = true
-  }
+  if @layoff_has_lasted(terms.layoff.recall_months, today) { @has_ended = true }
 
   for name, start in @left_department_on {
     if name != @job.department and months_are_over(terms.transfer.kept_months, start, today) {
@@ -44,15 +49,16 @@ fn Card.expire(edit self, terms: Agreement, today: Date) {
 }
 
 fn Card.earn(edit self, terms: Agreement, today: Date) {
-  if not (@laid_off_on is some(start)
-      and months_are_over(terms.layoff.plant_grows_months, start, today)) {
+  is_temporary = @temporary_job is not none
+  if is_temporary or not @layoff_has_lasted(terms.layoff.plant_grows_months, today) {
     @plant_days += 1
   }
 
-  if not (@laid_off_on is some(start)
-      and months_are_over(terms.layoff.department_grows_months, start, today)) {
+  if is_temporary or not @layoff_has_lasted(terms.layoff.department_grows_months, today) {
     @department_days[@job.department] += 1
   }
+
+  if is_temporary { @days_worked_since += 1 }
 }
 
 fn job_named(terms: Agreement, name: Str) -> Job { terms.jobs.filter(job => job.name == name)[0] }
@@ -61,6 +67,7 @@ fn Card.move_to(edit self, job: Job, today: Date) {
   @left_department_on[@job.department] = today
   if not @department_days.has(job.department) { @department_days[job.department] = 0 }
   @job = job
+  @laid_off_on = none
   @temporary_job = none
   @refusals = 0
 }
@@ -73,15 +80,19 @@ fn Card.may_decline(self, terms: Agreement, job: Job, days: Int?) -> Bool {
     or not @skills.has(job.name)
 }
 
+// The job that they're at work in, if any.
+fn Card.job_today(self) -> Text? {
+  if @is_waiting() { @temporary_job } else { @job.name }
+}
+
 fn Card.allows(self, action: Action) -> Bool {
   if @has_ended { return action is :hire(_, _) | :leave }
   match action {
     :hire(_, _) => false
     :qualify(_) | :leave => true
-    :disqualify(job) =>
-      @skills.has(job) and (@laid_off_on is not none or (@temporary_job else @job.name) != job)
+    :disqualify(job) => @skills.has(job) and @job_today() != job
     :transfer(job) => @skills.has(job) and not @is_waiting()
-    :layoff => @laid_off_on is none
+    :layoff => @job_today() is not none
     :accept(job, _) => @skills.has(job) and @is_waiting()
     :decline(_, _) => @is_waiting()
   }
@@ -99,11 +110,14 @@ fn Card.record(edit self, terms: Agreement, action: Action, today: Date) {
     :disqualify(job) => @skills.retain(skill => skill != job)
     :transfer(job) => @move_to(job_named(terms, job), today)
     :layoff => {
-      @laid_off_on = today
+      if not @is_waiting() {
+        @laid_off_on = today
+        @days_worked_since = 0
+      }
+
       @temporary_job = none
     }
     :accept(job, days) => {
-      @laid_off_on = none
       if days is none { @move_to(job_named(terms, job), today) } else { @temporary_job = job }
     }
     :decline(job, days) => {

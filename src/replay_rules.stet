@@ -87,6 +87,10 @@ spec fn job_named(terms: Agreement, name: Str) -> Job? {
 pub spec fn has_lost_only_for_cause(terms: Agreement, events: [Event], worker: Worker) -> Bool {
   refusals = unprotected_refusals(terms, events, worker.number, worker.job)
 
+  if worker.status is :on_temporary_recall(_) and not took_temporary_work(events, worker.number) {
+    return false
+  }
+
   worker.refusals <= refusals and match worker.status {
     :ended(_, :declined_recall) => refusals > terms.refusals.others_allowed
     :ended(end, :left) => any event in events {
@@ -116,6 +120,8 @@ spec fn unprotected_refusals(
   })
 }
 
+// The day is the end of a layoff's recall period. It's later only for someone who took temporary
+// work, and never sooner.
 spec fn was_laid_off_until(
   terms: Agreement,
   events: [Event],
@@ -125,6 +131,13 @@ spec fn was_laid_off_until(
   any event in events {
     event.worker == number
       and event.action is :layoff
-      and deadline(event.date, terms.layoff.recall_months) == end
+      and deadline(event.date, terms.layoff.recall_months) is some(due)
+      and (due == end or (due < end and took_temporary_work(events, number)))
+  }
+}
+
+spec fn took_temporary_work(events: [Event], number: ClockNumber) -> Bool {
+  any event in events {
+    event.worker == number and event.action is :accept(_, some(_))
   }
 }

@@ -6,7 +6,7 @@ import ./cuts { Plan, Step }
 import ./ranking { Ranking, seniority_list }
 import ./recall
 import ./roster { Roster }
-import ./seniority { has_passed }
+import ./seniority { Deadline, has_passed }
 import ./worker { EndReason, Offer, RefusalEffect, Worker }
 
 // The plant's list, each department's, and those whose seniority has ended.
@@ -35,7 +35,7 @@ fn list_notes(worker: Worker, ranking: Ranking) -> Text {
   var parts = status_notes(worker, ranking)
 
   // A department's seniority ends with the plant's, if that comes first.
-  ends = [ranking.seniority_of(worker)?.ends_on, worker.plant.ends_on].filter_map(end => end)
+  ends = [department_ends_on(worker, ranking), worker.rights_end_on()].filter_map(end => end)
   if ends.min() is some(end) { parts.push("ends {end}") }
   parts.join(", ")
 }
@@ -43,21 +43,32 @@ fn list_notes(worker: Worker, ranking: Ranking) -> Text {
 // A worker whose seniority in the job's department lapses is still recalled to it, as an outsider.
 fn recall_notes(worker: Worker, ranking: Ranking) -> Text {
   var parts = status_notes(worker, ranking)
-  if worker.plant.ends_on is some(end) { parts.push("ends {end}") }
-  if ranking.seniority_of(worker)?.ends_on is some(lapse)
-      and not has_passed(worker.plant.ends_on, lapse) {
+  if worker.rights_end_on() is some(end) { parts.push("ends {end}") }
+  if department_ends_on(worker, ranking) is some(lapse)
+      and not has_passed(worker.rights_end_on(), lapse) {
     parts.push("{list_name(ranking)} lapses {lapse}")
   }
 
   parts.join(", ")
 }
 
+fn department_ends_on(worker: Worker, ranking: Ranking) -> Deadline {
+  if ranking is :plant { none } else { ranking.seniority_of(worker)?.ends_on }
+}
+
 fn status_notes(worker: Worker, ranking: Ranking) -> List<Text> {
   var parts = List<Text>()
   if worker.status is :on_temporary_recall(job) { parts.push("on temporary recall as {job.name}") }
   if worker.status is :laid_off { parts.push("laid off") }
-  if has_passed(ranking.seniority_of(worker)?.freezes_on, worker.as_of) { parts.push("frozen") }
+  if is_frozen(worker, ranking) { parts.push("frozen") }
   parts
+}
+
+// Temporary work counts everywhere but in a former department.
+fn is_frozen(worker: Worker, ranking: Ranking) -> Bool {
+  is_former = ranking is :department(name, _) and name != worker.job.department
+  has_passed(ranking.seniority_of(worker)?.freezes_on, worker.as_of)
+    and (is_former or worker.status is not :on_temporary_recall(_))
 }
 
 fn ended_section(roster: Roster) -> Text {

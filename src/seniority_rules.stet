@@ -2,8 +2,8 @@
 // against these rules, so the rules call none of them. Each compares a record before and after.
 import time { Date }
 import ./agreement { Agreement, Job }
-import ./seniority { Deadline, Seniority, deadline, has_passed }
-import ./worker { EndReason, Offer, Worker }
+import ./seniority { Seniority, deadline, has_passed, is_later_by }
+import ./worker { EndReason, Offer, Status, Worker }
 
 // A worker starts from nothing, in the plant and in one department, and qualified for one job.
 pub spec fn is_new_hire(worker: Worker, job: Job, date: Date) -> Bool {
@@ -19,7 +19,13 @@ pub spec fn is_new_hire(worker: Worker, job: Job, date: Date) -> Bool {
     }
 }
 
+// The days of temporary work from the record's date up to this one.
+spec fn days_worked(worker: Worker, date: Date) -> Int {
+  if worker.status is :on_temporary_recall(_) { time.days_between(worker.as_of, date) } else { 0 }
+}
+
 // Each count grows until it freezes. Time ends one only when its period, or the plant's, is over.
+// Temporary work counts in the plant and in the regular job's department, and pauses their periods.
 pub spec fn is_time_passing(before: Worker, date: Date, after: Worker) -> Bool {
   if after.as_of != date or after.job != before.job or after.refusals != before.refusals {
     return false
@@ -29,15 +35,21 @@ pub spec fn is_time_passing(before: Worker, date: Date, after: Worker) -> Bool {
   if not identical(after.qualifications, before.qualifications) { return false }
 
   if before.status is :ended(_, _) { return after.status == before.status }
-  if before.plant.ends_on is some(end) and end <= date {
-    return has_ended(after, end, :recall_rights_lapsed)
+
+  worked = days_worked(before, date)
+  if before.plant.ends_on is some(end) and time.days_between(end, date) >= worked {
+    return after.status is :ended(lapsed, _)
+      and time.days_between(end, lapsed) == worked
+      and has_ended(after, lapsed, :recall_rights_lapsed)
   }
 
   after.status == before.status
-    and after.plant.grew_from(before.plant, before.as_of, date)
+    and after.plant.grew_from(before.plant, before.as_of, date, worked)
     and every name: Text {
+      worked_here = if name == before.job.department { worked } else { 0 }
       if before.departments.get(name) is some(count) and not has_passed(count.ends_on, date) {
-        after.departments.get(name) is some(grown) and grown.grew_from(count, before.as_of, date)
+        after.departments.get(name) is some(grown)
+          and grown.grew_from(count, before.as_of, date, worked_here)
       } else {
         not after.departments.has(name)
       }
@@ -71,8 +83,10 @@ pub spec fn is_move(terms: Agreement, before: Worker, job: Job, after: Worker) -
 }
 
 // A layoff takes no days away, unless the agreement gives no recall rights. It starts the periods
-// after which each count freezes, and all of them end.
+// after which each count freezes, and all of them end, but only if it's from a regular job.
 pub spec fn is_layoff(terms: Agreement, before: Worker, after: Worker) -> Bool {
+  if before.status is not :working { return changes_only_status(before, :laid_off, after) }
+
   today = before.as_of
   if after.as_of != today or after.job != before.job or after.refusals != before.refusals {
     return false
@@ -94,17 +108,11 @@ pub spec fn is_layoff(terms: Agreement, before: Worker, after: Worker) -> Bool {
     })
 }
 
-// On a temporary recall, the counts that resume are the plant's and the regular job's department's.
+// Temporary work earns nothing until time passes.
 pub spec fn is_recall(terms: Agreement, before: Worker, offer: Offer, after: Worker) -> Bool {
   if offer.days is none { return is_move(terms, before, offer.job, after) }
 
-  own = before.departments.get(before.job.department) else return false
-  after.status == :on_temporary_recall(offer.job)
-    and after.job == before.job
-    and after.as_of == before.as_of
-    and after.refusals == before.refusals
-    and after.plant == before.plant.running()
-    and sets_own_department(before, after, own.running())
+  changes_only_status(before, :on_temporary_recall(offer.job), after)
 }
 
 // Whether the agreement lets someone whose last regular job was `regular_job` decline at no cost.
@@ -121,7 +129,9 @@ pub spec fn is_refusal(terms: Agreement, before: Worker, offer: Offer, after: Wo
   if is_protected(terms, before.job, offer) or not before.qualifications.has(offer.job.name) {
     identical(after, before)
   } else if before.refusals < terms.refusals.others_allowed {
-    after.refusals == before.refusals + 1 and keeps_seniority(before, after)
+    after.status == before.status
+      and after.refusals == before.refusals + 1
+      and keeps_seniority(before, after)
   } else {
     after.refusals == before.refusals
       and after.job == before.job
@@ -139,15 +149,18 @@ pub spec fn is_leaving(before: Worker, after: Worker) -> Bool {
 
 // Gaining or losing a qualification changes nothing else.
 pub spec fn sets_qualification(before: Worker, job: Job, is_held: Bool, after: Worker) -> Bool {
-  after.refusals == before.refusals and keeps_seniority(before, after) and every name: Text {
+  changes_only_status(before, before.status, after) and every name: Text {
     after.qualifications.has(name)
       == if name == job.name { is_held } else { before.qualifications.has(name) }
   }
 }
 
+spec fn changes_only_status(before: Worker, status: Status, after: Worker) -> Bool {
+  after.status == status and after.refusals == before.refusals and keeps_seniority(before, after)
+}
+
 spec fn keeps_seniority(before: Worker, after: Worker) -> Bool {
-  after.status == before.status
-    and after.job == before.job
+  after.job == before.job
     and after.as_of == before.as_of
     and after.plant == before.plant
     and identical(after.departments, before.departments)
@@ -170,12 +183,7 @@ pub spec fn gains_just_days_worked(before: Worker, after: Worker) -> Bool {
     return true
   }
 
-  worked = if before.status is :on_temporary_recall(_) {
-    time.days_between(before.as_of, after.as_of)
-  } else {
-    0
-  }
-
+  worked = days_worked(before, after.as_of)
   own = before.departments.get(before.job.department) else return false
   own_after = after.departments.get(before.job.department) else return false
   is_later_by(before.plant.ends_on, worked, after.plant.ends_on)
@@ -195,13 +203,6 @@ spec fn ceiling_rises_by(
   before.freezes_on is some(earlier)
     and after.days + max(0, time.days_between(to, freeze))
       == before.days + max(0, time.days_between(from, earlier)) + days
-}
-
-// A deadline that moves past the calendar's last day is never reached.
-spec fn is_later_by(before: Deadline, days: Int, after: Deadline) -> Bool {
-  start = before else return after is none
-  end = after else return time.days_between(start, Date { year: 9999, month: 12, day: 31 }) < days
-  time.days_between(start, end) == days
 }
 
 pub spec fn is_same_person(before: Worker, after: Worker) -> Bool {

@@ -4,7 +4,7 @@ pub module
 import time { Date }
 import ./agreement { Agreement, Count, Days, Job, Name, TieBreaker }
 import ./ranking_rules { has_tie_values }
-import ./seniority { Seniority, deadline, has_passed }
+import ./seniority { Deadline, Seniority, deadline, has_passed }
 import ./seniority_rules {
   gains_just_days_worked, is_layoff, is_leaving, is_move, is_new_hire, is_protected, is_recall,
   is_refusal, is_same_person, is_time_passing, loses_no_days, sets_qualification,
@@ -50,7 +50,8 @@ pub Conflict is Shown {
   }
 }
 
-// Each method records an event on the date `as_of`, which `advance_to` moves forward.
+// Each method records an event on the date `as_of`, which `advance_to` moves forward. During a
+// temporary recall, the counts' deadlines are those that would hold if the work ended on that date.
 pub type Worker {
   pub readonly number: ClockNumber,
   pub readonly name: Name,
@@ -70,12 +71,13 @@ pub type Worker {
   claim every method except [qualify, disqualify] {
     identical(@qualifications, old @qualifications)
   }
-  // Nothing freezes or ends for a worker who is at work, in the plant or in their own department.
-  claim if @status is :working | :on_temporary_recall(_) {
+  // Nothing freezes or ends for a worker in a regular job, in the plant or in their own department.
+  claim if @status is :working {
     @plant == @plant.running()
       and @departments.get(@job.department) is some(own)
       and own == own.running()
   }
+  claim not has_passed(@plant.ends_on, @as_of)
   // Seniority in a worker's own department lasts as long as their plant seniority does.
   claim if @status is not :ended(_, _) {
     @departments.get(@job.department) is some(own) and own.ends_on is none
@@ -142,6 +144,11 @@ pub fn Worker.is_temporary_in(self, job: Job) -> Bool {
 
 pub fn Worker.is_qualified_for(self, job: Job) -> Bool { @qualifications.has(job.name) }
 
+// The day on which all seniority ends, if nothing more is recorded.
+pub fn Worker.rights_end_on(self) -> Deadline {
+  if @status is :on_temporary_recall(_) { none } else { @plant.ends_on }
+}
+
 // Lets time pass, so that seniority grows, freezes and ends.
 pub fn Worker.advance_to(edit self, date: Date) {
   require @as_of <= date
@@ -150,14 +157,25 @@ pub fn Worker.advance_to(edit self, date: Date) {
 
   // Time alone ends a worker's rights exactly when their recall period is over.
   claim @has_seniority()
-    == ((old self).has_seniority() and not has_passed(old @plant.ends_on, date))
+    == ((old self).has_seniority() and not has_passed((old self).rights_end_on(), date))
 
+  if @status is :on_temporary_recall(_) { @work_until(date) }
   if @has_seniority() and @plant.ends_on is some(end) and end <= date {
     @end(end, :recall_rights_lapsed)
   }
 
   if @has_seniority() { @plant.grow(@as_of, date) }
   for _, edit count in @departments { count.grow(@as_of, date) }
+  drop_ended(edit @departments, date)
+  @as_of = date
+}
+
+fn Worker.work_until(edit self, date: Date) {
+  proved require @status is :on_temporary_recall(_) and @as_of <= date
+
+  days = time.days_between(@as_of, date)
+  @plant.add_temporary_work(days)
+  @departments[@job.department].add_temporary_work(days)
   drop_ended(edit @departments, date)
   @as_of = date
 }
@@ -208,7 +226,7 @@ pub fn Worker.transfer(edit self, terms: Agreement, job: Job) fails Conflict {
   @take_regular_job(terms, job)
 }
 
-// Also ends a temporary recall, after which the agreement's periods start again.
+// Also ends a temporary recall, after which the earlier layoff's periods run on.
 pub fn Worker.lay_off(edit self, terms: Agreement) fails Conflict {
   claim succeeds == (old @status is :working | :on_temporary_recall(_))
   claim if succeeds { is_layoff(terms, old self, self) } else { identical(self, old self) }
@@ -216,11 +234,22 @@ pub fn Worker.lay_off(edit self, terms: Agreement) fails Conflict {
   @check_has_seniority()
   if @status is :laid_off { fail Conflict.not_at_work }
 
+  if @status is :working { @start_layoff(terms) } else { @status = :laid_off }
+}
+
+fn Worker.start_layoff(edit self, terms: Agreement) {
+  proved require @status is :working
+
+  lapses_on = deadline(@as_of, terms.layoff.recall_months)
+  if has_passed(lapses_on, @as_of) {
+    @end(@as_of, :recall_rights_lapsed)
+    return
+  }
+
   @status = :laid_off
   @plant.freezes_on = deadline(@as_of, terms.layoff.plant_grows_months)
-  @plant.ends_on = deadline(@as_of, terms.layoff.recall_months)
+  @plant.ends_on = lapses_on
   @departments[@job.department].freezes_on = deadline(@as_of, terms.layoff.department_grows_months)
-  if has_passed(@plant.ends_on, @as_of) { @end(@as_of, :recall_rights_lapsed) }
 }
 
 pub fn Worker.accept(edit self, terms: Agreement, offer: Offer) fails Conflict {
@@ -236,7 +265,6 @@ pub fn Worker.accept(edit self, terms: Agreement, offer: Offer) fails Conflict {
     @take_regular_job(terms, offer.job)
   } else {
     @status = :on_temporary_recall(offer.job)
-    resume_seniority(edit @plant, edit @departments, @job)
   }
 }
 
@@ -307,15 +335,11 @@ fn Worker.take_regular_job(edit self, terms: Agreement, job: Job) {
   @job = job
   @status = :working
   @refusals = 0
-  resume_seniority(edit @plant, edit @departments, job)
+  @plant.resume()
+  @departments.get_or_insert(job.department, Seniority {}).resume()
 }
 
-// These two run partway through a change, when a Worker's claims don't hold, so they take fields.
-fn resume_seniority(edit plant: Seniority, edit departments: Map<Text, Seniority>, job: Job) {
-  plant.resume()
-  departments.get_or_insert(job.department, Seniority {}).resume()
-}
-
+// This runs partway through a change, when a Worker's claims don't hold, so it takes the field.
 fn drop_ended(edit departments: Map<Text, Seniority>, date: Date) {
   departments.retain((_, count) => not has_passed(count.ends_on, date))
 }

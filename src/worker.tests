@@ -47,6 +47,24 @@ test "a layoff freezes each count at its own time, and ends both when recall rig
   expect worker.plant.days == 0 and worker.departments.is_empty()
 }
 
+test "temporary work puts off a freeze that's still to come, but not a former department's end" {
+  terms = example_terms()
+  var worker = ana(terms)
+  worker.transfer(terms, terms.job("packer"))
+  worker.lay_off(terms)
+  worker.advance_to(day("2021-02-01"))
+  worker.accept(terms, Offer { job: terms.job("bread-mixer"), days: 30 })
+  worker.advance_to(day("2021-02-11"))
+  worker.lay_off(terms)
+  worker.advance_to(day("2022-01-01"))
+
+  expect worker.plant
+    == Seniority { days: 366 + 181 + 10, freezes_on: day("2021-07-11"), ends_on: day("2023-01-11") }
+  expect worker.departments["shipping"].days == 10
+  expect worker.departments["bread"].days == 366
+  expect worker.departments["bread"].ends_on == day("2024-01-01")
+}
+
 test "events that can't have happened are refused" {
   terms = example_terms()
   var worker = ana(terms)
@@ -123,7 +141,7 @@ test "taking temporary low-paid work doesn't lower the pay that a worker may hol
   worker.decline(terms, Offer { job: packer })
 
   expect worker.status is :laid_off
-  expect worker.plant.ends_on == day("2024-01-11")
+  expect worker.plant.ends_on == day("2023-01-11")
   expect worker.departments.keys() == ["bread"]
   expect worker.departments["bread"].days == 366 + 10
 }

@@ -7,7 +7,7 @@ By plant seniority on 2027-01-08
 5  Elena Rossi (105)   3,761  bun-oven     laid off, frozen, ends 2028-03-02
 6  Femi Adeyemi (106)  3,063  bread-oven
 7  Grace Lin (107)     2,867  packer
-8  Ines Costa (109)    1,804  packer       laid off, frozen, ends 2028-06-26
+8  Ines Costa (109)    1,699  packer       laid off, frozen, ends 2028-03-12
 
 By seniority in bread on 2027-01-08
 #  Worker               Days  Job          Notes
@@ -25,7 +25,7 @@ By seniority in shipping on 2027-01-08
 #  Worker             Days  Job     Notes
 1  Dev Patel (104)   4,722  packer
 2  Grace Lin (107)   2,867  packer
-3  Ines Costa (109)  1,515  packer  laid off, frozen, ends 2028-06-26
+3  Ines Costa (109)  1,515  packer  laid off, frozen, ends 2028-03-12
 
 Seniority ended
 Worker            Notes

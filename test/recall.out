@@ -11,4 +11,4 @@ Recall to bun-oven, by seniority in buns on 2027-01-08
 Recall to packer, by plant seniority on 2027-01-08
 #  Worker              Days  If declined                Notes
 1  Elena Rossi (105)  3,761  keeps rights (lower-paid)  laid off, frozen, ends 2028-03-02
-2  Ines Costa (109)   1,804  loses seniority            laid off, frozen, ends 2028-06-26
+2  Ines Costa (109)   1,699  loses seniority            laid off, frozen, ends 2028-03-12
