@@ -50,6 +50,47 @@ test "ten days of temporary work earn ten days of seniority and of recall rights
   })
 }
 
+test "a temporary recall that no row ends runs out, and recall rights then lapse" with scenarios {
+  with_example(() => {
+    add_to_history("2027-01-04,109,accept,packer,5,,")
+    notice = run_command("-a terms -H events --on 2030-01-08 lists").stdout
+    expect notice.count("Ines Costa") == 1
+    expect notice.ends_with("Ines Costa (109)   recall rights lapsed on 2028-03-17\n")
+  })
+}
+
+test "a notice says when temporary work ends, once it's extended or ended early" with scenarios {
+  with_example(() => {
+    add_to_history("""
+      2027-01-04,105,accept,packer,10,Elena Rossi,
+      2027-01-04,109,accept,packer,3,,
+      2027-01-06,109,accept,packer,5,,
+      2027-01-07,105,layoff,packer,,Elena Rossi,
+      """)
+    expect ask("recall packer").stdout.lines() == [
+      "Recall to packer, by plant seniority on 2027-01-08",
+      "#  Worker              Days  If declined                Notes",
+      "1  Elena Rossi (105)  3,764  keeps rights (lower-paid)  laid off, frozen, ends 2028-03-05",
+      "2  Ines Costa (109)   1,703  loses seniority            "
+        + "on temporary recall as packer until 2027-01-11, ends 2028-03-19",
+    ]
+  })
+}
+
+test "a layoff row may record the day that temporary work ran out, but no later" with scenarios {
+  recalled = "2027-01-04,109,accept,packer,3,,"
+  with_example(() => {
+    add_to_history(recalled)
+    without_row = ask("lists")
+    add_to_history("{recalled}\n2027-01-07,109,layoff,,,,")
+    expect ask("lists") == without_row
+
+    add_to_history("{recalled}\n2027-01-08,109,layoff,,,,")
+    expect ask("lists")
+      == refusal("history: line 25: on 2027-01-08, worker 109 isn't at work in a regular job")
+  })
+}
+
 test "an offer is shown as safe to decline only up to the agreement's 30 days" with scenarios {
   with_example(() => {
     expect ask("recall bun-oven --days 30").stdout.lines() == [
