@@ -19,6 +19,8 @@ pub data Card {
   laid_off_on: Date? = none,  // From a regular job.
   days_worked_since: Int = 0,
   temporary_job: Text? = none,
+  temporary_days_left: Int = 0,
+  ran_out_today: Text? = none,  // A temporary job whose end a layoff may still record.
   refusals: Int = 0,
   has_ended: Bool = false,
 }
@@ -58,7 +60,12 @@ fn Card.earn(edit self, terms: Agreement, today: Date) {
     @department_days[@job.department] += 1
   }
 
-  if is_temporary { @days_worked_since += 1 }
+  @ran_out_today = none
+  if is_temporary {
+    @days_worked_since += 1
+    @temporary_days_left -= 1
+    if @temporary_days_left == 0 { @ran_out_today = @temporary_job.take() }
+  }
 }
 
 fn job_named(terms: Agreement, name: Str) -> Job { terms.jobs.filter(job => job.name == name)[0] }
@@ -92,7 +99,7 @@ fn Card.allows(self, action: Action) -> Bool {
     :qualify(_) | :leave => true
     :disqualify(job) => @skills.has(job) and @job_today() != job
     :transfer(job) => @skills.has(job) and not @is_waiting()
-    :layoff => @job_today() is not none
+    :layoff => (@job_today() else @ran_out_today) is not none
     :accept(job, _) => @skills.has(job) and @is_waiting()
     :decline(_, _) => @is_waiting()
   }
@@ -118,7 +125,13 @@ fn Card.record(edit self, terms: Agreement, action: Action, today: Date) {
       @temporary_job = none
     }
     :accept(job, days) => {
-      if days is none { @move_to(job_named(terms, job), today) } else { @temporary_job = job }
+      @ran_out_today = none
+      if days is some(length) {
+        @temporary_job = job
+        @temporary_days_left = length
+      } else {
+        @move_to(job_named(terms, job), today)
+      }
     }
     :decline(job, days) => {
       if not @may_decline(terms, job_named(terms, job), days) { @refusals += 1 }

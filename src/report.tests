@@ -272,3 +272,22 @@ test "a worker drops off an order of recall on the day that it gave, or never" (
     }
   }
 }
+
+test "temporary work ends on the day that each notice gave" (seed: u64, on_list: Bool) {
+  var rng = random.new(seed)
+  terms = model.random_terms(edit rng)
+  date = day("2024-09-01")
+  for number in 0..10 {
+    events = model.random_career(edit rng, terms, number, date).events
+    roster = replay(terms, events, date)
+    job = terms.jobs.first_where(each => roster.workers[0].is_temporary_in(each)) else continue
+
+    notice = if on_list { lists(roster) } else { recall_order(roster, Offer { job }) }
+    told = "on temporary recall as {job.name} until "
+    expect notice.contains(told)
+    end = day((notice.cut_text(told).1 else "").first_bytes("YYYY-MM-DD".size))
+    last_day = end.plus_days(-1) else panic("it's after the roster's date")
+    expect replay(terms, events, last_day).workers[0].is_temporary_in(job)
+    expect lists(replay(terms, events, end)).contains("laid off")
+  }
+}

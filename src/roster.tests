@@ -75,6 +75,7 @@ test "a replay agrees with a model that lives through each day" (seed: u64) {
       == card.department_days
     expect worker.job == card.job
     expect worker.awaits_recall() == card.is_waiting()
+    expect terms.jobs.first_where(job => worker.is_temporary_in(job))?.name == card.temporary_job
     expect worker.qualifications == Set.of(card.skills)
     expect worker.refusals == card.refusals
   }
