@@ -6,7 +6,6 @@ SPEC.md gives no agreement, so its terms are a file that the user writes. These 
 - **Lower-paid than what?** Than the worker's last regular job. A temporary recall doesn't change that job, but a transfer does, even one that a displacement forced.
 - **Has someone who took a lower-paid regular job a right to return to the old one?** Not here: they leave the order of recall.
 - **Should a past layoff or offer that skipped a senior worker be refused?** It's replayed as a fact.
-- **Should a temporary recall end by itself after its `days`?** Here it doesn't, so if its `layoff` row is forgotten, seniority grows and never lapses, with no warning. The alternative is to end it then, or to refuse the history.
 - **Does a worker who loses seniority by a refusal during temporary work finish that work?** Here their employment ends that day, so a later `layoff` row for them is refused and has to be left out. The alternative is to accept it, as a late `leave` is.
 - **Should a row be refused if its `name` or `job` doesn't fit the worker?** Here a cell that the event doesn't need is ignored, apart from `days`. So a `layoff` with a mistyped clock number lays off someone else, even with the right name beside it.
 
@@ -19,7 +18,7 @@ SPEC.md gives no agreement, so its terms are a file that the user writes. These 
 6. Nobody with a right to be recalled is left out, or called after a junior worker.
 7. Plant and department seniority are counted apart, and freeze or end only when the agreement says so.
 8. A cut takes just the positions asked for, from their most junior holders, and leaves everyone who had a regular job in one job or laid off.
-9. What a worker is told about the cost of declining, or the day that their seniority ends, is what then happens.
+9. What a worker is told about the cost of declining, or the day that their temporary work, their rights or their seniority will end, is what then happens if nothing more is recorded.
 10. Temporary work never gains anyone more days of seniority, or of recall rights, than the days that it lasted.
 
 ## Other rules
@@ -30,7 +29,7 @@ SPEC.md gives no agreement, so its terms are a file that the user writes. These 
 - An offer and its answer are one event, dated when the worker returned or declined. An offer that hasn't been answered doesn't hold rights open.
 - Declining a job that one isn't qualified for costs nothing. The count of other refusals starts again on recall to a regular job.
 - A worker may be recalled to any job that they're qualified for, whatever its pay or department. On a department's list, outsiders are ordered by plant seniority.
-- On temporary recall, a worker earns just the days worked, in the plant and in their regular job's department, and keeps their place in the order of recall. It lasts until the history records its end.
+- On temporary recall, a worker earns just the days worked, in the plant and in their regular job's department, and keeps their place in the order of recall.
 - Temporary work pauses the layoff's three periods: each one still running ends that many days later, and a count that had frozen freezes again when the work ends. `kept_months` isn't paused. Only a layoff from a regular job starts the periods afresh.
 - A temporary recall isn't a position. It doesn't count toward a cut and nobody displaces into it, but it ends if its job is cut, or if the plan lays off from a regular job someone who is qualified for it and senior on its list. As in any recall, `reach` and `upward` don't matter there.
 - Within their reach, a displaced worker takes the best-paid job that they can win, from its most junior holder. At equal pay they stay in their department, or else take the job that the agreement lists first. A plan assumes that nobody prefers a layoff, and that there are no vacancies.
@@ -38,4 +37,4 @@ SPEC.md gives no agreement, so its terms are a file that the user writes. These 
 - Events after the date asked about have no effect, but a mistake in one is still refused.
 - A worker can't lose the qualification for the job that they're working in. Record the transfer or layoff first.
 - If `cut`'s argument is a job's whole name, it shuts that job, even if it looks like `JOB=N`.
-- On a list or an order of recall, "ends" gives the day on which a worker drops off it. If their seniority in the job's department lapses sooner, an order of recall gives that day too.
+- On a list or an order of recall, "ends" gives the day on which a worker drops off it. If their seniority in the job's department lapses sooner, an order of recall gives that day too. During temporary work, "ends" supposes that the work runs its length. A day after the year 9999 is never reached, and isn't printed.

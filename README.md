@@ -69,6 +69,11 @@ agreement breaks ties by them. Rows are replayed by date, and within a day in th
 | `accept`, `decline` | `job`, and `days` if it's temporary | Answers an offer of recall. |
 | `leave` | | Resigns, retires or is discharged, which ends all seniority. |
 
+A temporary recall ends by itself after its `days`, in calendar days: five days from 4 January last
+"until" 9 January, when the worker is laid off again. A `layoff` before that day ends it early, one on
+that day changes nothing, and a later one is refused. Another `accept` during the work replaces it
+from that date, which is how to extend it.
+
 [NOTES.md](NOTES.md) has the finer rules, and the questions that the specification left open.
 
 ## The library
@@ -114,6 +119,8 @@ own terms, by `terms.job` or `Ranking.of_department`.
   with no days lost. A period is over on its anniversary.
 - Temporary work earns its days in the plant and in the regular job's department, and puts off the
   layoff's periods by as many. It gains no more than that, in seniority or in recall rights.
+- If nothing more is recorded, temporary work ends after just its days, and recall rights on just the
+  day that the library gives for them.
 - All of a worker's seniority ends only if they leave, their recall period runs out, or they make
   more unprotected refusals than are allowed.
 - Declining a temporary or lower-paid offer that the agreement protects changes nothing in the
@@ -149,9 +156,9 @@ own terms, by `terms.job` or `Ranking.of_department`.
 - Against slow models, on random agreements and histories: that a possible history is accepted and an
   impossible one refused, which displaced worker moves first, and which of the jobs open to them
   they pick. The models also check the days, the lists and the chains a second way.
-- Against the replay, on the same kind of histories: that the printed cost of declining, and the end
-  date printed on a list or an order of recall, come true, and so does a plan that's added to the
-  history.
+- Against the replay, on the same kind of histories: that the printed cost of declining, and the
+  "until" and "ends" dates printed on a list or an order of recall, come true, and so does a plan
+  that's added to the history.
 - By examples: reading the files and the options, and the words of the reports and of the errors,
   including the reason given for why a refusal is protected.
 - Each command is run on 20,000 workers, and the sample above is run from another project.

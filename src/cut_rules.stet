@@ -31,9 +31,9 @@ pub spec fn loses_temporary_work(
   cuts: [Cut],
   steps: [Step],
 ) -> Bool {
-  :on_temporary_recall(job) = worker.status else return false
-  cuts.any(cut => cut.job == job.name and cut.positions != 0)
-    or lay_off_a_senior(terms, steps, worker, job)
+  :on_temporary_recall(work) = worker.status else return false
+  cuts.any(cut => cut.job == work.job.name and cut.positions != 0)
+    or lay_off_a_senior(terms, steps, worker, work.job)
 }
 
 // Someone is laid off who is qualified for the job, and ahead of this worker on its list.
@@ -169,9 +169,9 @@ pub spec fn leave_no_junior_on_recall(roster: Roster, steps: [Step], released: [
   every step in steps {
     every other in roster.workers {
       if step.outcome is :laid_off
-          and other.status is :on_temporary_recall(job)
-          and step.loss.worker.qualifications.has(job.name)
-          and Ranking.of_job(roster.terms, job).is_senior(step.loss.worker, other) {
+          and other.status is :on_temporary_recall(work)
+          and step.loss.worker.qualifications.has(work.job.name)
+          and Ranking.of_job(roster.terms, work.job).is_senior(step.loss.worker, other) {
         released.any(worker => worker.number == other.number)
       }
     }

@@ -112,7 +112,8 @@ fn released_by(roster: Roster, cuts: [Cut], steps: [Step]) -> List<Worker> {
 
   rivals = Map.of(roster.terms.jobs, job => (job, most_senior_laid_off(roster.terms, job, steps)))
   roster.workers.filter(worker => {
-    :on_temporary_recall(job) = worker.status else return false
+    :on_temporary_recall(work) = worker.status else return false
+    job = work.job
     cut_jobs.has(job.name)
       or (rivals[job] is some(rival) and Ranking.of_job(roster.terms, job).is_senior(rival, worker))
   })

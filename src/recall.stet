@@ -10,7 +10,7 @@ import ./worker { Worker }
 pub fn order(roster: Roster, job: Job) -> List<Worker> {
   // Everyone who is waiting and qualified is called, and nobody else.
   claim is_permutation(result, roster.workers.filter(worker => {
-    worker.status is :laid_off | :on_temporary_recall(_) and worker.qualifications.has(job.name)
+    worker.status is :laid_off(_) | :on_temporary_recall(_) and worker.qualifications.has(job.name)
   }))
 
   claim Ranking.of_job(roster.terms, job).orders(result)

@@ -58,8 +58,12 @@ fn department_ends_on(worker: Worker, ranking: Ranking) -> Deadline {
 
 fn status_notes(worker: Worker, ranking: Ranking) -> List<Text> {
   var parts = List<Text>()
-  if worker.status is :on_temporary_recall(job) { parts.push("on temporary recall as {job.name}") }
-  if worker.status is :laid_off { parts.push("laid off") }
+  if worker.status is :on_temporary_recall(work) {
+    until = if work.until is some(end) { " until {end}" } else { "" }
+    parts.push("on temporary recall as {work.job.name}{until}")
+  }
+
+  if worker.status is :laid_off(_) { parts.push("laid off") }
   if is_frozen(worker, ranking) { parts.push("frozen") }
   parts
 }

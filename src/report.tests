@@ -62,8 +62,39 @@ test "a list says who is laid off or recalled for now, and whose count has froze
     "#  Worker  Days  Job       Notes",
     "1  Al (1)   365  packer    laid off, frozen, ends 2027-07-01",
     "2  Bo (2)   364  packer    laid off, ends 2027-07-02",
-    "3  Cy (3)   363  bun-oven  on temporary recall as packer",
+    "3  Cy (3)   363  bun-oven  on temporary recall as packer until 2026-01-04, ends 2027-07-07",
   ]
+}
+
+test "during temporary work, only a former department's count is shown as frozen" {
+  roster = roster_of(example_terms(), """
+    2023-01-01,1,hire,bread-oven,,Al,1,
+    2023-02-01,1,qualify,packer,,,,
+    2023-02-01,1,transfer,packer,,,,
+    2024-01-02,1,layoff,,,,,
+    2025-12-01,1,accept,bread-oven,40,,,
+    """)
+  worker = roster.workers[0]
+  bread = Ranking.of_department(roster.terms, "bread")
+  work = "on temporary recall as bread-oven until 2026-01-10"
+  expect list_notes(worker, each(Ranking.plant, Ranking.of_department(roster.terms, "shipping")))
+    == "{work}, ends 2026-02-11"
+  expect list_notes(worker, bread) == "{work}, frozen, ends 2026-02-01"
+  expect recall_notes(worker, bread)
+    == "{work}, frozen, ends 2026-02-11, seniority in bread lapses 2026-02-01"
+}
+
+test "temporary work that would outlast the calendar has no end, until a row gives it one" {
+  rows = """
+    2025-01-01,1,hire,packer,,Al,1,
+    2025-06-01,1,layoff,,,,,
+    2025-12-01,1,accept,packer,{each(3_000_000, Int.max_value())},,,
+    """
+  expect list_notes(roster_of(example_terms(), rows).workers[0], :plant)
+    == "on temporary recall as packer"
+
+  ended_early = roster_of(example_terms(), "{rows}\n2025-12-11,1,layoff,,,,,")
+  expect list_notes(ended_early.workers[0], :plant) == "laid off, frozen, ends 2027-06-11"
 }
 
 test "a worker whose seniority has ended is told when and why" {

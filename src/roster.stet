@@ -57,7 +57,7 @@ pub type Roster {
   claim @workers.all_distinct(worker => worker.number)
   claim every worker in @workers { worker.as_of == @date and @terms.jobs.has(worker.job) }
   claim every worker in @workers {
-    if worker.status is :on_temporary_recall(job) { @terms.jobs.has(job) }
+    if worker.status is :on_temporary_recall(work) { @terms.jobs.has(work.job) }
   }
 
 // Returns the roster once the events of `date` have happened. Events are taken in order of date,

@@ -13,7 +13,7 @@ test "a roster takes in the events up to its date, in whatever order they're giv
   events = [on("2021-01-01", :layoff), hire_on("2020-01-01")]
   expect workers_on("2019-12-31", events).is_empty()
   expect workers_on("2020-12-31", events)[0].status is :working
-  expect workers_on("2021-01-01", events)[0].status is :laid_off
+  expect workers_on("2021-01-01", events)[0].status is :laid_off(_)
   expect not workers_on("2023-01-01", events)[0].has_seniority()
   expect workers_on("2023-01-01", []).is_empty()
 }

@@ -21,7 +21,15 @@ pub spec fn is_new_hire(worker: Worker, job: Job, date: Date) -> Bool {
 
 // The days of temporary work from the record's date up to this one.
 spec fn days_worked(worker: Worker, date: Date) -> Int {
-  if worker.status is :on_temporary_recall(_) { time.days_between(worker.as_of, date) } else { 0 }
+  :on_temporary_recall(work) = worker.status else return 0
+  min(time.days_between(worker.as_of, date), time.days_between(worker.as_of, work.until else date))
+}
+
+spec fn status_on(worker: Worker, date: Date) -> Status {
+  match worker.status {
+    :on_temporary_recall(work) if has_passed(work.until, date) => :laid_off(work)
+    else => worker.status
+  }
 }
 
 // Each count grows until it freezes. Time ends one only when its period, or the plant's, is over.
@@ -43,7 +51,7 @@ pub spec fn is_time_passing(before: Worker, date: Date, after: Worker) -> Bool {
       and has_ended(after, lapsed, :recall_rights_lapsed)
   }
 
-  after.status == before.status
+  after.status == status_on(before, date)
     and after.plant.grew_from(before.plant, before.as_of, date, worked)
     and every name: Text {
       worked_here = if name == before.job.department { worked } else { 0 }
@@ -85,7 +93,11 @@ pub spec fn is_move(terms: Agreement, before: Worker, job: Job, after: Worker) -
 // A layoff takes no days away, unless the agreement gives no recall rights. It starts the periods
 // after which each count freezes, and all of them end, but only if it's from a regular job.
 pub spec fn is_layoff(terms: Agreement, before: Worker, after: Worker) -> Bool {
-  if before.status is not :working { return changes_only_status(before, :laid_off, after) }
+  if before.status is :laid_off(ran_out) {
+    return ran_out?.until == before.as_of and identical(after, before)
+  }
+
+  if before.status is not :working { return changes_only_status(before, :laid_off(none), after) }
 
   today = before.as_of
   if after.as_of != today or after.job != before.job or after.refusals != before.refusals {
@@ -96,7 +108,7 @@ pub spec fn is_layoff(terms: Agreement, before: Worker, after: Worker) -> Bool {
   if has_passed(lapses_on, today) { return has_ended(after, today, :recall_rights_lapsed) }
 
   own = before.departments.get(before.job.department) else return false
-  after.status is :laid_off
+  after.status is :laid_off(none)
     and after.plant == Seniority {
       days: before.plant.days,
       freezes_on: deadline(today, terms.layoff.plant_grows_months),
@@ -108,11 +120,14 @@ pub spec fn is_layoff(terms: Agreement, before: Worker, after: Worker) -> Bool {
     })
 }
 
-// Temporary work earns nothing until time passes.
+// Temporary work lasts its days from this date, and earns nothing until they pass.
 pub spec fn is_recall(terms: Agreement, before: Worker, offer: Offer, after: Worker) -> Bool {
-  if offer.days is none { return is_move(terms, before, offer.job, after) }
+  days = offer.days else return is_move(terms, before, offer.job, after)
 
-  changes_only_status(before, :on_temporary_recall(offer.job), after)
+  after.status is :on_temporary_recall(work)
+    and work.job == offer.job
+    and is_later_by(before.as_of, days, work.until)
+    and changes_only_status(before, after.status, after)
 }
 
 // Whether the agreement lets someone whose last regular job was `regular_job` decline at no cost.

@@ -4,7 +4,7 @@ pub module
 import time { Date }
 import ./agreement { Agreement, Count, Days, Job, Name, TieBreaker }
 import ./ranking_rules { has_tie_values }
-import ./seniority { Deadline, Seniority, deadline, has_passed }
+import ./seniority { Deadline, Seniority, deadline, has_passed, postponed }
 import ./seniority_rules {
   gains_just_days_worked, is_layoff, is_leaving, is_move, is_new_hire, is_protected, is_recall,
   is_refusal, is_same_person, is_time_passing, loses_no_days, sets_qualification,
@@ -16,10 +16,13 @@ pub data Person { name: Name, born: Date? = none, lot: Count? = none }
 
 pub type EndReason = left | recall_rights_lapsed | declined_recall
 
+// `until` is the day on which the worker is laid off again, unless the work is ended or replaced.
+pub data TemporaryWork { job: Job, until: Deadline }
+
 pub type Status =
   | working
-  | laid_off
-  | on_temporary_recall(Job)  // At work for now, and still waiting for a regular job.
+  | laid_off(ran_out: TemporaryWork?)   // It has their last work, if that ended by itself.
+  | on_temporary_recall(TemporaryWork)  // At work for now, and still waiting for a regular job.
   | ended(on: Date, reason: EndReason)
 
 // An offer of recall. It's temporary if it has a length, and otherwise for a regular job.
@@ -67,7 +70,9 @@ pub type Worker {
 }
   // Nobody works in a job that they aren't qualified for.
   claim if @status is :working { @qualifications.has(@job.name) }
-  claim if @status is :on_temporary_recall(job) { @qualifications.has(job.name) }
+  claim if @status is :on_temporary_recall(work) { @qualifications.has(work.job.name) }
+  // Nobody is on temporary recall past its end.
+  claim if @status is :on_temporary_recall(work) { not has_passed(work.until, @as_of) }
   claim every method except [qualify, disqualify] {
     identical(@qualifications, old @qualifications)
   }
@@ -132,21 +137,22 @@ fn tie_value(rule: TieBreaker, person: Person, hired: Date) -> Int {
 
 pub fn Worker.has_seniority(self) -> Bool { @status is not :ended(_, _) }
 
-pub fn Worker.awaits_recall(self) -> Bool { @status is :laid_off | :on_temporary_recall(_) }
+pub fn Worker.awaits_recall(self) -> Bool { @status is :laid_off(_) | :on_temporary_recall(_) }
 
 pub fn Worker.is_regular_in(self, job: Job) -> Bool {
   @status is :working and @job.name == job.name
 }
 
 pub fn Worker.is_temporary_in(self, job: Job) -> Bool {
-  @status is :on_temporary_recall(held) and held.name == job.name
+  @status is :on_temporary_recall(work) and work.job.name == job.name
 }
 
 pub fn Worker.is_qualified_for(self, job: Job) -> Bool { @qualifications.has(job.name) }
 
 // The day on which all seniority ends, if nothing more is recorded.
 pub fn Worker.rights_end_on(self) -> Deadline {
-  if @status is :on_temporary_recall(_) { none } else { @plant.ends_on }
+  :on_temporary_recall(work) = @status else return @plant.ends_on
+  postponed(@plant.ends_on, time.days_between(@as_of, try work.until))
 }
 
 // Lets time pass, so that seniority grows, freezes and ends.
@@ -155,11 +161,15 @@ pub fn Worker.advance_to(edit self, date: Date) {
 
   claim is_time_passing(old self, date, self)
 
-  // Time alone ends a worker's rights exactly when their recall period is over.
+  // Time alone ends a worker's rights, and their temporary work, on just the day that they're told.
   claim @has_seniority()
     == ((old self).has_seniority() and not has_passed((old self).rights_end_on(), date))
+  claim if @has_seniority() { @rights_end_on() == (old self).rights_end_on() }
+  claim if old @status is :on_temporary_recall(work) {
+    (@status == old @status) == not has_passed(work.until, date)
+  }
 
-  if @status is :on_temporary_recall(_) { @work_until(date) }
+  if @status is :on_temporary_recall(work) { @work_up_to(work, date) }
   if @has_seniority() and @plant.ends_on is some(end) and end <= date {
     @end(end, :recall_rights_lapsed)
   }
@@ -170,14 +180,17 @@ pub fn Worker.advance_to(edit self, date: Date) {
   @as_of = date
 }
 
-fn Worker.work_until(edit self, date: Date) {
-  proved require @status is :on_temporary_recall(_) and @as_of <= date
+// Stops short of the date if the work runs out first.
+fn Worker.work_up_to(edit self, work: TemporaryWork, date: Date) {
+  proved require @status == :on_temporary_recall(work) and @as_of <= date
 
-  days = time.days_between(@as_of, date)
+  stop = min(date, work.until else date)
+  days = time.days_between(@as_of, stop)
   @plant.add_temporary_work(days)
   @departments[@job.department].add_temporary_work(days)
-  drop_ended(edit @departments, date)
-  @as_of = date
+  drop_ended(edit @departments, stop)
+  @as_of = stop
+  if stop == work.until { @status = :laid_off(work) }
 }
 
 pub fn Worker.qualify(edit self, job: Job) fails Conflict {
@@ -196,8 +209,8 @@ pub fn Worker.disqualify(edit self, job: Job) fails Conflict {
   claim succeeds
     == ((old @qualifications).has(job.name) and match old @status {
       :working => old @job.name != job.name
-      :on_temporary_recall(held) => held.name != job.name
-      :laid_off => true
+      :on_temporary_recall(work) => work.job.name != job.name
+      :laid_off(_) => true
       :ended(_, _) => false
     })
 
@@ -226,15 +239,19 @@ pub fn Worker.transfer(edit self, terms: Agreement, job: Job) fails Conflict {
   @take_regular_job(terms, job)
 }
 
-// Also ends a temporary recall, after which the earlier layoff's periods run on.
+// Also ends a temporary recall early, or records that one ran out today, which changes nothing.
 pub fn Worker.lay_off(edit self, terms: Agreement) fails Conflict {
-  claim succeeds == (old @status is :working | :on_temporary_recall(_))
+  claim succeeds
+    == (old @status is :working | :on_temporary_recall(_)
+      or (old @status is :laid_off(some(work)) and work.until == @as_of))
   claim if succeeds { is_layoff(terms, old self, self) } else { identical(self, old self) }
 
-  @check_has_seniority()
-  if @status is :laid_off { fail Conflict.not_at_work }
-
-  if @status is :working { @start_layoff(terms) } else { @status = :laid_off }
+  match @status {
+    :working => @start_layoff(terms)
+    :on_temporary_recall(_) => @status = :laid_off(none)
+    :laid_off(ran_out) => if ran_out?.until != @as_of { fail Conflict.not_at_work }
+    :ended(date, _) => fail Conflict.seniority_ended(date)
+  }
 }
 
 fn Worker.start_layoff(edit self, terms: Agreement) {
@@ -246,25 +263,26 @@ fn Worker.start_layoff(edit self, terms: Agreement) {
     return
   }
 
-  @status = :laid_off
+  @status = :laid_off(none)
   @plant.freezes_on = deadline(@as_of, terms.layoff.plant_grows_months)
   @plant.ends_on = lapses_on
   @departments[@job.department].freezes_on = deadline(@as_of, terms.layoff.department_grows_months)
 }
 
+// During a temporary recall, this replaces it.
 pub fn Worker.accept(edit self, terms: Agreement, offer: Offer) fails Conflict {
   claim succeeds
-    == (old @status is :laid_off | :on_temporary_recall(_)
+    == (old @status is :laid_off(_) | :on_temporary_recall(_)
       and (old @qualifications).has(offer.job.name))
   claim if succeeds { is_recall(terms, old self, offer, self) } else { identical(self, old self) }
 
   @check_awaits_recall()
   @check_qualified_for(offer.job)
 
-  if offer.days is none {
-    @take_regular_job(terms, offer.job)
+  if offer.days is some(days) {
+    @status = :on_temporary_recall(TemporaryWork { job: offer.job, until: @as_of.plus_days(days) })
   } else {
-    @status = :on_temporary_recall(offer.job)
+    @take_regular_job(terms, offer.job)
   }
 }
 
@@ -303,7 +321,7 @@ pub fn Worker.decline(edit self, terms: Agreement, offer: Offer) fails Conflict 
 
   // Nobody loses anything for turning down a job that they couldn't have taken.
   claim if not (old @qualifications).has(offer.job.name) { identical(self, old self) }
-  claim succeeds == (old @status is :laid_off | :on_temporary_recall(_))
+  claim succeeds == (old @status is :laid_off(_) | :on_temporary_recall(_))
   claim if succeeds { is_refusal(terms, old self, offer, self) } else { identical(self, old self) }
 
   @check_awaits_recall()

@@ -37,7 +37,7 @@ test "a layoff freezes each count at its own time, and ends both when recall rig
   var worker = ana(terms)
   worker.lay_off(terms)
   worker.advance_to(day("2022-12-31"))
-  expect worker.status is :laid_off
+  expect worker.status is :laid_off(_)
   expect worker.plant.days == 366 + 181
   expect worker.departments["bread"].days == 366
 
@@ -125,9 +125,24 @@ test "only unprotected refusals use up the allowance, and a regular job restores
   worker.lay_off(terms)
   for _ in 0..3 { worker.decline(terms, Offer { job: terms.job("packer") }) }
   worker.decline(terms, own_job)
-  expect worker.status is :laid_off
+  expect worker.status is :laid_off(_)
   worker.decline(terms, own_job)
   expect worker.status == :ended(day("2022-01-01"), :declined_recall)
+}
+
+test "a layoff is refused on the day that temporary work would have run out, had it not ended" {
+  terms = example_terms()
+  var worker = laid_off_ana(terms)
+  worker.accept(terms, Offer { job: worker.job, days: 10 })
+  worker.advance_to(day("2022-01-05"))
+  if each(true, false) {
+    worker.lay_off(terms)
+  } else {
+    worker.accept(terms, Offer { job: worker.job, days: 1 })
+  }
+
+  worker.advance_to(day("2022-01-11"))
+  expect worker.lay_off(terms) fails :not_at_work
 }
 
 test "taking temporary low-paid work doesn't lower the pay that a worker may hold out for" {
@@ -140,7 +155,7 @@ test "taking temporary low-paid work doesn't lower the pay that a worker may hol
   worker.lay_off(terms)
   worker.decline(terms, Offer { job: packer })
 
-  expect worker.status is :laid_off
+  expect worker.status is :laid_off(_)
   expect worker.plant.ends_on == day("2023-01-11")
   expect worker.departments.keys() == ["bread"]
   expect worker.departments["bread"].days == 366 + 10

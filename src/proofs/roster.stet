@@ -18,7 +18,11 @@ spec fn are_explained_by(
 ) -> Bool {
   every _, worker in records {
     terms.jobs.has(worker.job)
-      and (if worker.status is :on_temporary_recall(job) { terms.jobs.has(job) } else { true })
+      and (if worker.status is :on_temporary_recall(work) {
+        terms.jobs.has(work.job)
+      } else {
+        true
+      })
       and was_hired_in(terms, events, worker)
       and has_lost_only_for_cause(terms, events, worker)
   }
