@@ -208,6 +208,17 @@ test "an impossible row is refused with its reason" with scenarios {
   })
 }
 
+test "a row whose name or job doesn't fit its worker is refused" with scenarios {
+  (row, reason) = each(
+    ("104,layoff,,,Grace Lin,", "worker 104 is Dev Patel, not Grace Lin"),
+    ("104,layoff,bun-oven,,,", "worker 104 is laid off from packer, not bun-oven"),
+  )
+  with_example(() => {
+    add_to_history("2027-01-04,{row}")
+    expect ask("lists") == refusal("history: line 24: on 2027-01-04, {reason}")
+  })
+}
+
 test "a row with a missing or wrong cell is refused with its reason" with scenarios {
   (row, reason) = each(
     ("104,qualify,taster,,,", "the agreement has no job named taster"),
