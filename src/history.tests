@@ -1,4 +1,8 @@
+import random
+import ./agreement { Agreement }
 import ./fixtures { day }
+import ./model
+import ./roster { replay }
 
 const header = "date,worker,event,job,days,name"
 
@@ -52,4 +56,57 @@ test "a misspelled days column doesn't turn temporary offers into regular ones" 
 test "a history may have no rows, but needs its header" {
   expect parse(header).is_empty()
   expect parse(each("", "garbage")) fails InvalidRow { mistake: :no_header, .. }
+}
+
+// Writes a row, with `name` and `job` in whichever of those cells the event doesn't need.
+fn row_for(event: Event, name: Str = "", job: Str = "") -> Text {
+  cells = match event.action {
+    :hire(into, person) => "hire,{into},,{person.name},{cell(person.lot)},{cell(person.born)}"
+    :qualify(needed) => "qualify,{needed},,{name},,"
+    :disqualify(needed) => "disqualify,{needed},,{name},,"
+    :transfer(needed) => "transfer,{needed},,{name},,"
+    :layoff => "layoff,{job},,{name},,"
+    :accept(needed, days) => "accept,{needed},{cell(days)},{name},,"
+    :decline(needed, days) => "decline,{needed},{cell(days)},{name},,"
+    :leave => "leave,{job},,{name},,"
+  }
+
+  "{event.date},{event.worker},{cells}"
+}
+
+fn cell<T: Shown>(value: T?) -> Text {
+  if value is some(given) { "{given}" } else { "" }
+}
+
+fn refused_line(terms: Agreement, events: [Event], date: Date) -> Int? {
+  _ = replay(terms, events, date) catch e { return e.event.line }
+  none
+}
+
+test "a name or a job that's filled in changes nothing if it fits, or else is refused" (seed: u64) {
+  var rng = random.new(seed)
+  terms = model.random_terms(edit rng)
+  end = day("2025-01-01")
+  career = model.random_career(edit rng, terms, 7, end)
+  names: List<Text> = model.names + [""]
+  jobs: List<Text> = terms.jobs.map(job => "{job.name}") + ["taster", ""]
+
+  // Rows after the date that's asked about are checked too.
+  date = day("2024-07-01")
+  for before, card in career.cards_before {
+    event = career.events[before + 1]
+    name = names[rng.below(names.size)]
+    job = jobs[rng.below(jobs.size)]
+    var rows = career.events.map(each => row_for(each))
+    rows[before + 1] = row_for(event, name, job)
+    events = parse("{header},lot,birth_date\n{rows.join("\n")}")
+
+    name_fits = event.action is :hire(_, _) or name == "" or name == card.person.name
+    job_fits = event.action is not :layoff or job == "" or job == card.job_that_a_layoff_ends()
+    if name_fits and job_fits {
+      expect replay(terms, events, date).workers == replay(terms, career.events, date).workers
+    } else {
+      expect refused_line(terms, events, date) == before + 3
+    }
+  }
 }

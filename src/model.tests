@@ -92,6 +92,8 @@ fn Card.job_today(self) -> Text? {
   if @is_waiting() { @temporary_job } else { @job.name }
 }
 
+pub fn Card.job_that_a_layoff_ends(self) -> Text? { @job_today() else @ran_out_today }
+
 fn Card.allows(self, action: Action) -> Bool {
   if @has_ended { return action is :hire(_, _) | :leave }
   match action {
@@ -99,7 +101,7 @@ fn Card.allows(self, action: Action) -> Bool {
     :qualify(_) | :leave => true
     :disqualify(job) => @skills.has(job) and @job_today() != job
     :transfer(job) => @skills.has(job) and not @is_waiting()
-    :layoff => (@job_today() else @ran_out_today) is not none
+    :layoff => @job_that_a_layoff_ends() is not none
     :accept(job, _) => @skills.has(job) and @is_waiting()
     :decline(_, _) => @is_waiting()
   }
@@ -177,9 +179,11 @@ pub fn random_terms(edit rng: Rng) -> Agreement {
   terms
 }
 
+pub const names: List<Text> = ["Al Baker", "Al baker", "Al", "Bo Miller"]
+
 fn random_person(edit rng: Rng) -> Person {
   born = day(if toss(edit rng) { "1965-01-01" } else { "1990-01-01" })
-  Person { name: "Baker", born, lot: rng.below(3) }
+  Person { name: pick(edit rng, names), born, lot: rng.below(3) }
 }
 
 fn random_action(edit rng: Rng, terms: Agreement) -> Action {
@@ -198,7 +202,12 @@ fn random_action(edit rng: Rng, terms: Agreement) -> Action {
 }
 
 // `impossible` has events that the model refused, each with the number of events before it.
-pub data Career { card: Card, events: List<Event>, impossible: List<(Size, Event)> = [] }
+pub data Career {
+  card: Card,
+  events: List<Event>,
+  cards_before: List<Card> = [],  // One for each event after the first hire.
+  impossible: List<(Size, Event)> = [],
+}
 
 // Things happen only around the turn of a month, so that they often tie or fall on a deadline.
 pub fn random_career(edit rng: Rng, terms: Agreement, number: Int, end: Date) -> Career {
@@ -217,6 +226,7 @@ pub fn random_career(edit rng: Rng, terms: Agreement, number: Int, end: Date) ->
     while (today.day == 1 or today.day >= 30) and rng.below(5) < 2 {
       event = Event { date: today, worker: number, action: random_action(edit rng, terms) }
       if career.card.allows(event.action) {
+        career.cards_before.push(career.card)
         career.card.record(terms, event.action, today)
         career.events.push(event)
       } else {
