@@ -7,7 +7,6 @@ SPEC.md gives no agreement, so its terms are a file that the user writes. These 
 - **Has someone who took a lower-paid regular job a right to return to the old one?** Not here: they leave the order of recall.
 - **Should a past layoff or offer that skipped a senior worker be refused?** It's replayed as a fact.
 - **Does a worker who loses seniority by a refusal during temporary work finish that work?** Here their employment ends that day, so a later `layoff` row for them is refused and has to be left out. The alternative is to accept it, as a late `leave` is.
-- **Should a row be refused if its `name` or `job` doesn't fit the worker?** Here a cell that the event doesn't need is ignored, apart from `days`. So a `layoff` with a mistyped clock number lays off someone else, even with the right name beside it.
 
 ## Rules that must always hold
 1. Nobody displaces a more senior worker.
@@ -35,6 +34,7 @@ SPEC.md gives no agreement, so its terms are a file that the user writes. These 
 - Within their reach, a displaced worker takes the best-paid job that they can win, from its most junior holder. At equal pay they stay in their department, or else take the job that the agreement lists first. A plan assumes that nobody prefers a layoff, and that there are no vacancies.
 - The displaced worker with the most plant seniority moves first. One who is displaced twice is still measured by the pay and department that they had before the cut.
 - Events after the date asked about have no effect, but a mistake in one is still refused.
+- A row's `name` is checked against the worker's latest hire before that row, so a rehire under a new name leaves earlier rows right. Other cells that an event doesn't need are ignored, apart from `days` and a layoff's `job`.
 - A worker can't lose the qualification for the job that they're working in. Record the transfer or layoff first.
 - If `cut`'s argument is a job's whole name, it shuts that job, even if it looks like `JOB=N`.
 - On a list or an order of recall, "ends" gives the day on which a worker drops off it. If their seniority in the job's department lapses sooner, an order of recall gives that day too. During temporary work, "ends" supposes that the work runs its length. A day after the year 9999 is never reached, and isn't printed.

@@ -69,6 +69,10 @@ agreement breaks ties by them. Rows are replayed by date, and within a day in th
 | `accept`, `decline` | `job`, and `days` if it's temporary | Answers an offer of recall. |
 | `leave` | | Resigns, retires or is discharged, which ends all seniority. |
 
+To catch a mistyped clock number, fill in `name`: on any row but a hire, it must then be exactly the
+one in that worker's latest hire. On a `layoff`, a `job` that's filled in must be the one that the row
+ends, which for a temporary recall is the temporary job. Either may be blank.
+
 A temporary recall ends by itself after its `days`, in calendar days: five days from 4 January last
 "until" 9 January, when the worker is laid off again. A `layoff` before that day ends it early, one on
 that day changes nothing, and a later one is refused. Another `accept` during the work replaces it
@@ -113,6 +117,8 @@ own terms, by `terms.job` or `Ranking.of_department`.
 **Seniority**
 - If a history is accepted, everyone hired by the date is on the roster once. Their record is what
   their own events up to that date make it, taken by date and then in the order given.
+- In an accepted history, an event up to the date that gives a name gives its worker's, and a layoff
+  that names a job names the one that it ends.
 - Plant and department seniority each gain a day for every day that they aren't frozen. A transfer
   keeps plant seniority, freezes the old department's and resumes any kept in the new one. A layoff
   from a regular job starts each of the agreement's periods, and a recall to one resumes both counts
@@ -154,8 +160,9 @@ own terms, by `terms.job` or `Ranking.of_department`.
 ### Only tested
 
 - Against slow models, on random agreements and histories: that a possible history is accepted and an
-  impossible one refused, which displaced worker moves first, and which of the jobs open to them
-  they pick. The models also check the days, the lists and the chains a second way.
+  impossible one refused (as is a CSV row of any date whose name or job doesn't fit), which
+  displaced worker moves first, and which of the jobs open to them they pick. The models also check
+  the days, the lists, the chains and whose temporary recall ends a second way.
 - Against the replay, on the same kind of histories: that the printed cost of declining, and the
   "until" and "ends" dates printed on a list or an order of recall, come true, and so does a plan
   that's added to the history.

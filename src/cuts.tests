@@ -131,11 +131,11 @@ test "a plan comes true once each worker's last step is added to the history" (s
   result = plan(before, [Cut { job: terms.jobs[rng.below(terms.jobs.size)].name }])
 
   var last_steps = Map<ClockNumber, Action>()
-  for worker in result.released { last_steps[worker.number] = :layoff }
+  for worker in result.released { last_steps[worker.number] = :layoff(none) }
   for step in result.steps {
     last_steps[step.loss.worker.number] = match step.outcome {
       :displaces(_, job) => :transfer(job.name)
-      :laid_off => :layoff
+      :laid_off => :layoff(step.loss.worker.job.name)
     }
   }
 

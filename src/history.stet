@@ -54,7 +54,13 @@ pub fn parse(text: Str) -> List<Event> fails InvalidRow | csv.ParseError | csv.R
   while reader.next() {
     row = reader.decode<Row>(options)
     action = row.action() catch mistake { fail InvalidRow { line: reader.line, mistake } }
-    events.push(Event { date: row.date, worker: row.worker, action, line: reader.line })
+    events.push(Event {
+      date: row.date,
+      worker: row.worker,
+      action,
+      name: row.name,
+      line: reader.line,
+    })
   }
 
   events
@@ -72,7 +78,7 @@ fn Row.action(self) -> Action {
     :qualify => :qualify(@required_job())
     :disqualify => :disqualify(@required_job())
     :transfer => :transfer(@required_job())
-    :layoff => :layoff
+    :layoff => :layoff(@job)
     :accept => :accept(@required_job(), @days)
     :decline => :decline(@required_job(), @days)
     :leave => :leave

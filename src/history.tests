@@ -24,7 +24,7 @@ test "each kind of event is read" {
     :qualify("bun-oven"),
     :transfer("bun-oven"),
     :disqualify("packer"),
-    :layoff,
+    :layoff(none),
     :decline("bun-oven", 5),
     :accept("bun-oven", none),
     :leave,
@@ -65,7 +65,7 @@ fn row_for(event: Event, name: Str = "", job: Str = "") -> Text {
     :qualify(needed) => "qualify,{needed},,{name},,"
     :disqualify(needed) => "disqualify,{needed},,{name},,"
     :transfer(needed) => "transfer,{needed},,{name},,"
-    :layoff => "layoff,{job},,{name},,"
+    :layoff(_) => "layoff,{job},,{name},,"
     :accept(needed, days) => "accept,{needed},{cell(days)},{name},,"
     :decline(needed, days) => "decline,{needed},{cell(days)},{name},,"
     :leave => "leave,{job},,{name},,"
@@ -102,7 +102,7 @@ test "a name or a job that's filled in changes nothing if it fits, or else is re
     events = parse("{header},lot,birth_date\n{rows.join("\n")}")
 
     name_fits = event.action is :hire(_, _) or name == "" or name == card.person.name
-    job_fits = event.action is not :layoff or job == "" or job == card.job_that_a_layoff_ends()
+    job_fits = event.action is not :layoff(_) or job == "" or job == card.job_that_a_layoff_ends()
     if name_fits and job_fits {
       expect replay(terms, events, date).workers == replay(terms, career.events, date).workers
     } else {

@@ -219,6 +219,19 @@ test "a row whose name or job doesn't fit its worker is refused" with scenarios 
   })
 }
 
+test "the layoff that ends a temporary recall can name only the temporary job" with scenarios {
+  date = each("2027-01-06", "2027-01-07")  // The work ends early, or has just run out.
+  recalled = "2027-01-04,105,accept,packer,3,,"
+  with_example(() => {
+    add_to_history("{recalled}\n{date},105,layoff,packer,,Elena Rossi,")
+    expect ask("lists").exit_code == 0
+
+    add_to_history("{recalled}\n{date},105,layoff,bun-oven,,Elena Rossi,")
+    expect ask("lists")
+      == refusal("history: line 25: on {date}, worker 105 is laid off from packer, not bun-oven")
+  })
+}
+
 test "a row with a missing or wrong cell is refused with its reason" with scenarios {
   (row, reason) = each(
     ("104,qualify,taster,,,", "the agreement has no job named taster"),

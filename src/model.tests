@@ -101,7 +101,7 @@ fn Card.allows(self, action: Action) -> Bool {
     :qualify(_) | :leave => true
     :disqualify(job) => @skills.has(job) and @job_today() != job
     :transfer(job) => @skills.has(job) and not @is_waiting()
-    :layoff => @job_that_a_layoff_ends() is not none
+    :layoff(_) => @job_that_a_layoff_ends() is not none
     :accept(job, _) => @skills.has(job) and @is_waiting()
     :decline(_, _) => @is_waiting()
   }
@@ -118,7 +118,7 @@ fn Card.record(edit self, terms: Agreement, action: Action, today: Date) {
     :qualify(job) => @skills.push(job)
     :disqualify(job) => @skills.retain(skill => skill != job)
     :transfer(job) => @move_to(job_named(terms, job), today)
-    :layoff => {
+    :layoff(_) => {
       if not @is_waiting() {
         @laid_off_on = today
         @days_worked_since = 0
@@ -195,7 +195,7 @@ fn random_action(edit rng: Rng, terms: Agreement) -> Action {
     6..=7 => :disqualify(job)
     8..=16 => :qualify(job)
     17..=21 => :transfer(job)
-    22..=24 => :layoff
+    22..=24 => :layoff(none)
     25..=33 => :accept(job, days)
     else => :decline(job, days)
   }

@@ -38,6 +38,10 @@ pub spec fn is_next_record(terms: Agreement, before: Worker, event: Event, after
 
 pub spec fn is_effect_of(terms: Agreement, event: Event, before: Worker, after: Worker) -> Bool {
   if event.action is not :hire(_, _) and not rules.is_same_person(before, after) { return false }
+  if event.action is not :hire(_, _) and event.name is some(name) and name != before.name {
+    return false
+  }
+
   if event.action is not :hire(_, _) | :qualify(_) | :disqualify(_)
       and not identical(after.qualifications, before.qualifications) {
     return false
@@ -51,7 +55,7 @@ pub spec fn is_effect_of(terms: Agreement, event: Event, before: Worker, after: 
       job_named(terms, name) is some(job) and rules.sets_qualification(before, job, false, after)
     :transfer(name) =>
       job_named(terms, name) is some(job) and rules.is_move(terms, before, job, after)
-    :layoff => rules.is_layoff(terms, before, after)
+    :layoff(from) => rules.may_be_laid_off(before, from) and rules.is_layoff(terms, before, after)
     :accept(name, days) => job_named(terms, name) is some(job)
       and rules.is_recall(terms, before, Offer { job, days }, after)
     :decline(name, days) => job_named(terms, name) is some(job)
@@ -130,7 +134,7 @@ spec fn was_laid_off_until(
 ) -> Bool {
   any event in events {
     event.worker == number
-      and event.action is :layoff
+      and event.action is :layoff(_)
       and deadline(event.date, terms.layoff.recall_months) is some(due)
       and (due == end or (due < end and took_temporary_work(events, number)))
   }

@@ -4,7 +4,7 @@ pub module
 part proofs/roster
 
 import time { Date }
-import ./agreement { Agreement, Days, UnknownJob }
+import ./agreement { Agreement, Days, Name, UnknownJob }
 import ./replay_rules {
   has_lost_only_for_cause, is_effect_of, is_hired_by, is_next_record, is_record_after, is_record_on,
   was_hired_in,
@@ -17,7 +17,7 @@ pub type Action =
   | qualify(job: Text)
   | disqualify(job: Text)
   | transfer(job: Text)
-  | layoff
+  | layoff(job: Text?)
   | accept(job: Text, days: Days?)
   | decline(job: Text, days: Days?)
   | leave
@@ -26,10 +26,16 @@ pub data Event {
   date: Date,
   worker: ClockNumber,
   action: Action,
-  line: Int = 0,  // Where the event was read from. It's only used to report a mistake.
+  name: Name? = none,  // If it's given, on any event but a hire, it has to be the worker's.
+  line: Int = 0,       // Where the event was read from. It's only used to report a mistake.
 }
 
-pub type Problem = unknown_job(UnknownJob) | conflict(Conflict) | not_hired | already_hired
+pub type Problem =
+  | unknown_job(UnknownJob)
+  | conflict(Conflict)
+  | not_hired
+  | already_hired
+  | wrong_name(hired_as: Text, named: Text)
 
 // An event that the agreement or the earlier events rule out.
 pub data InvalidEvent { event: Event, problem: Problem }
@@ -42,6 +48,7 @@ pub InvalidEvent is Shown {
       :conflict(conflict) => "{who} {conflict}"
       :not_hired => "{who} hasn't been hired"
       :already_hired => "{who} is hired again but still has seniority"
+      :wrong_name(hired_as, named) => "{who} is {hired_as}, not {named}"
     }
 
     "line {@event.line}: {reason}"
@@ -192,6 +199,10 @@ fn apply(edit records: Map<ClockNumber, Worker>, terms: Agreement, event: Event)
   }
 
   edit worker = records.get(event.worker) else fail Problem.not_hired
+  if event.action is not :hire(_, _) and event.name is some(name) and name != worker.name {
+    fail Problem.wrong_name(worker.name, name)
+  }
+
   worker.advance_to(event.date)
   spec today = worker
   match event.action {
@@ -202,7 +213,7 @@ fn apply(edit records: Map<ClockNumber, Worker>, terms: Agreement, event: Event)
     :qualify(job) => worker.qualify(terms.job(job))
     :disqualify(job) => worker.disqualify(terms.job(job))
     :transfer(job) => worker.transfer(terms, terms.job(job))
-    :layoff => worker.lay_off(terms)
+    :layoff(job) => worker.lay_off(terms, job)
     :accept(job, days) => worker.accept(terms, Offer { job: terms.job(job), days })
     :decline(job, days) => worker.decline(terms, Offer { job: terms.job(job), days })
     :leave => worker.leave()

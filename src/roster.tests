@@ -10,7 +10,7 @@ fn workers_on(date: Str, events: [Event]) -> List<Worker> {
 }
 
 test "a roster takes in the events up to its date, in whatever order they're given" {
-  events = [on("2021-01-01", :layoff), hire_on("2020-01-01")]
+  events = [on("2021-01-01", :layoff(none)), hire_on("2020-01-01")]
   expect workers_on("2019-12-31", events).is_empty()
   expect workers_on("2020-12-31", events)[0].status is :working
   expect workers_on("2021-01-01", events)[0].status is :laid_off(_)
@@ -22,7 +22,7 @@ test "a rehired worker starts from nothing" {
   events = [
     hire_on("2020-01-01"),
     on("2020-01-01", :qualify("bun-oven")),
-    on("2021-01-01", each(Action.layoff, Action.leave)),
+    on("2021-01-01", each(Action.layoff(none), Action.leave)),
     hire_on("2023-01-01"),
   ]
   [worker] = workers_on("2023-01-03", events) else panic("there's one worker")
@@ -32,7 +32,7 @@ test "a rehired worker starts from nothing" {
 
 test "a replayed refusal of temporary work is harmless up to the agreement's 30 days" {
   days = each(1..=60)
-  events = [hire_on("2020-01-01"), on("2021-01-01", :layoff)]
+  events = [hire_on("2020-01-01"), on("2021-01-01", :layoff(none))]
   workers = workers_on("2022-01-01", events + [on("2021-03-01", :decline("packer", days))])
   if days <= 30 {
     expect workers == workers_on("2022-01-01", events)
@@ -49,7 +49,7 @@ fn problem_with(events: [Event]) -> Problem? {
 
 test "a history that can't have happened is refused" {
   hired = hire_on("2020-01-01")
-  laid_off = on("2021-01-01", :layoff)
+  laid_off = on("2021-01-01", :layoff(none))
   expect problem_with([laid_off]) == :not_hired
   expect problem_with([hired, laid_off, hire_on("2022-12-31")]) == :already_hired
   expect problem_with([hired, on("2021-01-01", :qualify("taster"))]) is some(:unknown_job(_))
@@ -92,7 +92,7 @@ test "temporary work gains just its days of seniority and of recall rights" (see
   terms = model.random_terms(edit rng)
   idle: List<Event> = [
     on("2020-01-01", :hire("packer", Person { name: "Ana", born: day("1990-01-01"), lot: 1 })),
-    on("2024-01-31", :layoff),
+    on("2024-01-31", :layoff(none)),
   ]
 
   // She takes a few spells of work while her rights last, and some end early.
@@ -105,7 +105,7 @@ test "temporary work gains just its days of seniority and of recall rights" (see
     lasted = min(offered, rng.below(60))
     busy.push(Event { date: today, worker: 7, action: :accept("packer", offered) })
     today = days_after(today, lasted)
-    busy.push(Event { date: today, worker: 7, action: :layoff })
+    busy.push(Event { date: today, worker: 7, action: :layoff(none) })
     worked += lasted
   }
 

@@ -90,13 +90,21 @@ pub spec fn is_move(terms: Agreement, before: Worker, job: Job, after: Worker) -
     }
 }
 
+// A layoff ends the job that a worker is in, or records temporary work that ran out that day. If it
+// names a job, it's that one.
+pub spec fn may_be_laid_off(worker: Worker, from: Str?) -> Bool {
+  match worker.status {
+    :working => from is none or from == worker.job.name
+    :on_temporary_recall(work) => from is none or from == work.job.name
+    :laid_off(some(work)) => work.until == worker.as_of and (from is none or from == work.job.name)
+    :laid_off(none) | :ended(_, _) => false
+  }
+}
+
 // A layoff takes no days away, unless the agreement gives no recall rights. It starts the periods
 // after which each count freezes, and all of them end, but only if it's from a regular job.
 pub spec fn is_layoff(terms: Agreement, before: Worker, after: Worker) -> Bool {
-  if before.status is :laid_off(ran_out) {
-    return ran_out?.until == before.as_of and identical(after, before)
-  }
-
+  if before.status is :laid_off(_) { return identical(after, before) }
   if before.status is not :working { return changes_only_status(before, :laid_off(none), after) }
 
   today = before.as_of

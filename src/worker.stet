@@ -7,7 +7,7 @@ import ./ranking_rules { has_tie_values }
 import ./seniority { Deadline, Seniority, deadline, has_passed, postponed }
 import ./seniority_rules {
   gains_just_days_worked, is_layoff, is_leaving, is_move, is_new_hire, is_protected, is_recall,
-  is_refusal, is_same_person, is_time_passing, loses_no_days, sets_qualification,
+  is_refusal, is_same_person, is_time_passing, loses_no_days, may_be_laid_off, sets_qualification,
 }
 
 pub type ClockNumber = Count
@@ -37,6 +37,7 @@ pub type Conflict =
   | not_qualified(job: Text)
   | holds_job(job: Text)
   | not_at_work
+  | laid_off_from_other(job: Text, named: Text)
   | not_laid_off
   | seniority_ended(on: Date)
 
@@ -47,6 +48,7 @@ pub Conflict is Shown {
       :not_qualified(job) => "isn't qualified for {job}"
       :holds_job(job) => "is working as {job}"
       :not_at_work => "isn't at work in a regular job"
+      :laid_off_from_other(job, named) => "is laid off from {job}, not {named}"
       :not_laid_off => "isn't laid off"
       :seniority_ended(date) => "has had no seniority since {date}"
     }
@@ -240,18 +242,25 @@ pub fn Worker.transfer(edit self, terms: Agreement, job: Job) fails Conflict {
 }
 
 // Also ends a temporary recall early, or records that one ran out today, which changes nothing.
-pub fn Worker.lay_off(edit self, terms: Agreement) fails Conflict {
-  claim succeeds
-    == (old @status is :working | :on_temporary_recall(_)
-      or (old @status is :laid_off(some(work)) and work.until == @as_of))
+// If a job is named, it has to be the one that ends.
+pub fn Worker.lay_off(edit self, terms: Agreement, from: Str? = none) fails Conflict {
+  claim succeeds == may_be_laid_off(old self, from)
   claim if succeeds { is_layoff(terms, old self, self) } else { identical(self, old self) }
 
-  match @status {
-    :working => @start_layoff(terms)
-    :on_temporary_recall(_) => @status = :laid_off(none)
-    :laid_off(ran_out) => if ran_out?.until != @as_of { fail Conflict.not_at_work }
+  job = match @status {
+    :working => @job
+    :on_temporary_recall(work) => work.job
+    :laid_off(some(work)) if work.until == @as_of => work.job
+    :laid_off(_) => fail Conflict.not_at_work
     :ended(date, _) => fail Conflict.seniority_ended(date)
   }
+
+  if from is some(named) and named != job.name {
+    fail Conflict.laid_off_from_other(job.name, named)
+  }
+
+  if @status is :on_temporary_recall(_) { @status = :laid_off(none) }
+  if @status is :working { @start_layoff(terms) }
 }
 
 fn Worker.start_layoff(edit self, terms: Agreement) {
