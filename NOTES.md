@@ -1,12 +1,7 @@
 # Notes
 
 ## Open questions
-SPEC.md gives no agreement, so its terms are a file that the user writes. These choices aren't settings.
-- **Who is "more senior" when the plant and department lists disagree?** Each job names the one list that governs its cuts, displacements and recalls. On a department's list, someone with no seniority there comes after everyone who has some.
-- **Lower-paid than what?** Than the worker's last regular job. A temporary recall doesn't change that job, but a transfer does, even one that a displacement forced.
-- **Has someone who took a lower-paid regular job a right to return to the old one?** Not here: they leave the order of recall.
-- **Should a past layoff or offer that skipped a senior worker be refused?** It's replayed as a fact.
-- **Does a worker who loses seniority by a refusal during temporary work finish that work?** Here their employment ends that day, so a later `layoff` row for them is refused and has to be left out. The alternative is to accept it, as a late `leave` is.
+None.
 
 ## Rules that must always hold
 1. Nobody displaces a more senior worker.
@@ -21,16 +16,22 @@ SPEC.md gives no agreement, so its terms are a file that the user writes. These 
 10. Temporary work never gains anyone more days of seniority, or of recall rights, than the days that it lasted.
 
 ## Other rules
+SPEC.md gives no agreement, so its terms are a file that the user writes. These rules aren't settings.
+- Each job names the one list that governs its cuts, displacements and recalls. On a department's list, someone with no seniority there comes after everyone who has some.
 - Seniority is counted in calendar days, and is 0 on the day of a hire. There's no probation.
 - A period is over on its anniversary: after a layoff on 2 March, 12 months of recall rights last through 1 March. If the month is too short, its last day is the anniversary.
 - A worker who returns to a department before their frozen seniority ends carries on from it. A rehired worker starts from nothing, qualifications included.
 - A laid-off worker leaves their department only when they're recalled to a regular job in another, so `kept_months` runs from that day.
 - An offer and its answer are one event, dated when the worker returned or declined. An offer that hasn't been answered doesn't hold rights open.
+- An offer is lower-paid if it pays less than the worker's last regular job. A temporary recall doesn't change that job, but a transfer does, even one that a displacement forced.
+- Someone who takes a lower-paid regular job leaves the order of recall, and has no right to return to the old one.
+- A past layoff or offer that skipped a senior worker is replayed as a fact.
+- A worker who loses seniority by a refusal during temporary work doesn't finish that work. Their employment ends that day, so a later `layoff` row for them is refused and has to be left out.
 - Declining a job that one isn't qualified for costs nothing. The count of other refusals starts again on recall to a regular job.
 - A worker may be recalled to any job that they're qualified for, whatever its pay or department. On a department's list, outsiders are ordered by plant seniority.
 - On temporary recall, a worker earns just the days worked, in the plant and in their regular job's department, and keeps their place in the order of recall.
 - Temporary work pauses the layoff's three periods: each one still running ends that many days later, and a count that had frozen freezes again when the work ends. `kept_months` isn't paused. Only a layoff from a regular job starts the periods afresh.
-- A temporary recall isn't a position. It doesn't count toward a cut and nobody displaces into it, but it ends if its job is cut, or if the plan lays off from a regular job someone who is qualified for it and senior on its list. As in any recall, `reach` and `upward` don't matter there.
+- A temporary recall isn't a position. It doesn't count toward a cut and nobody displaces into it, but it ends if its job is cut, or if the plan lays off from a regular job someone who is qualified for it and senior on its list. As in any recall, `reach` and `upward` don't matter there. Ending one temporary recall isn't a layoff under rule 5, so it ends no other.
 - Within their reach, a displaced worker takes the best-paid job that they can win, from its most junior holder. At equal pay they stay in their department, or else take the job that the agreement lists first. A plan assumes that nobody prefers a layoff, and that there are no vacancies.
 - The displaced worker with the most plant seniority moves first. One who is displaced twice is still measured by the pay and department that they had before the cut.
 - Events after the date asked about have no effect, but a mistake in one is still refused.

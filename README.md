@@ -78,7 +78,7 @@ A temporary recall ends by itself after its `days`, in calendar days: five days 
 that day changes nothing, and a later one is refused. Another `accept` during the work replaces it
 from that date, which is how to extend it.
 
-[NOTES.md](NOTES.md) has the finer rules, and the questions that the specification left open.
+[NOTES.md](NOTES.md) has the finer rules.
 
 ## The library
 
@@ -151,9 +151,9 @@ own terms, by `terms.job` or `Ranking.of_department`.
   that job and senior on its list.
 - A worker displaces only someone junior on the list that governs the job, who held it at that step
   and was its most junior holder. They're qualified for it, and `reach` and `upward` allow it.
-- Nobody is laid off while someone junior on a job's list keeps a regular position in it that their
-  qualifications, `reach` and `upward` would let them take, or temporary work in it that they're
-  qualified for.
+- Nobody is laid off from a regular job while someone junior on a job's list keeps a regular position
+  in it that their qualifications, `reach` and `upward` would let them take, or temporary work in it
+  that they're qualified for.
 - The crews that are left are the roster's, changed only by the cut and the plan's steps. Everyone who
   had a regular job ends in exactly one, or is laid off once.
 
