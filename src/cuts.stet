@@ -111,6 +111,13 @@ fn released_by(roster: Roster, cuts: [Cut], steps: [Step]) -> List<Worker> {
   }
 
   rivals = Map.of(roster.terms.jobs, job => (job, most_senior_laid_off(roster.terms, job, steps)))
+  prove every job in roster.terms.jobs {
+    rivals.get(job) is some(found) and every worker: Worker {
+      (found is some(rival) and Ranking.of_job(roster.terms, job).is_senior(rival, worker))
+        == lay_off_a_senior(roster.terms, steps, worker, job)
+    }
+  }
+
   roster.workers.filter(worker => {
     :on_temporary_recall(work) = worker.status else return false
     job = work.job

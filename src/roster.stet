@@ -111,6 +111,10 @@ pub fn replay(terms: Agreement, events: [Event], date: Date) -> Roster fails Inv
     history_still_explains(terms, ordered[..past], so_far, records[worker.number], worker)
   }
 
+  prove every worker in workers { is_explained_by(terms, ordered[..past], worker) } by {
+    time_needs_no_explaining(terms, ordered[..past], records[worker.number], worker)
+  }
+
   prove every event in so_far { records.has(event.worker) }
   prove every worker in workers {
     is_record_after(terms, ordered[..past], records[worker.number])
@@ -166,6 +170,7 @@ fn apply_all(edit records: Map<ClockNumber, Worker>, terms: Agreement, events: [
     invariant if old records.size == 0 { are_records_of(terms, events[..at], records) }
     invariant if old records.size == 0 { are_explained_by(terms, events[..at], records) }
 
+    spec before = records
     apply(edit records, terms, event) catch e {
       problem: Problem = match e {
         UnknownJob(unknown) => :unknown_job(unknown)
@@ -174,6 +179,11 @@ fn apply_all(edit records: Map<ClockNumber, Worker>, terms: Agreement, events: [
       }
 
       fail InvalidEvent { event, problem }
+    }
+
+    prove identical(events[..at + 1], events[..at] + [event])
+    prove if old records.size == 0 { are_explained_by(terms, events[..at] + [event], records) } by {
+      one_more_event(terms, events[..at], event, before, records)
     }
   }
 }

@@ -14,7 +14,11 @@ pub fn deadline(start: Date, months: Count?) -> Deadline {
 
 pub fn has_passed(end: Deadline, date: Date) -> Bool { end is some(day) and day <= date }
 
-pub fn postponed(end: Deadline, days: Int) -> Deadline { (try end).plus_days(days) }
+pub fn postponed(end: Deadline, days: Int) -> Deadline {
+  claim if days >= 0 { is_later_by(end, days, result) }
+
+  (try end).plus_days(days)
+}
 
 // A deadline that moves past the calendar's last day is never reached.
 pub spec fn is_later_by(before: Deadline, days: Int, after: Deadline) -> Bool {

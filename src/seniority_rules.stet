@@ -20,7 +20,7 @@ pub spec fn is_new_hire(worker: Worker, job: Job, date: Date) -> Bool {
 }
 
 // The days of temporary work from the record's date up to this one.
-spec fn days_worked(worker: Worker, date: Date) -> Int {
+pub spec fn days_worked(worker: Worker, date: Date) -> Int {
   :on_temporary_recall(work) = worker.status else return 0
   min(time.days_between(worker.as_of, date), time.days_between(worker.as_of, work.until else date))
 }
@@ -130,6 +130,8 @@ pub spec fn is_layoff(terms: Agreement, before: Worker, after: Worker) -> Bool {
 
 // Temporary work lasts its days from this date, and earns nothing until they pass.
 pub spec fn is_recall(terms: Agreement, before: Worker, offer: Offer, after: Worker) -> Bool {
+  if before.status is :working | :ended(_, _) { return false }
+
   days = offer.days else return is_move(terms, before, offer.job, after)
 
   after.status is :on_temporary_recall(work)

@@ -1,13 +1,16 @@
 // One worker's record as it stands on a date, and what each event does to it.
 pub module
 
+part proofs/worker
+
 import time { Date }
 import ./agreement { Agreement, Count, Days, Job, Name, TieBreaker }
 import ./ranking_rules { has_tie_values }
 import ./seniority { Deadline, Seniority, deadline, has_passed, postponed }
 import ./seniority_rules {
-  gains_just_days_worked, is_layoff, is_leaving, is_move, is_new_hire, is_protected, is_recall,
-  is_refusal, is_same_person, is_time_passing, loses_no_days, may_be_laid_off, sets_qualification,
+  days_worked, gains_just_days_worked, is_layoff, is_leaving, is_move, is_new_hire, is_protected,
+  is_recall, is_refusal, is_same_person, is_time_passing, loses_no_days, may_be_laid_off,
+  sets_qualification,
 }
 
 pub type ClockNumber = Count
@@ -84,7 +87,7 @@ pub type Worker {
       and @departments.get(@job.department) is some(own)
       and own == own.running()
   }
-  claim not has_passed(@plant.ends_on, @as_of)
+  claim if @status is not :ended(_, _) { not has_passed(@plant.ends_on, @as_of) }
   // Seniority in a worker's own department lasts as long as their plant seniority does.
   claim if @status is not :ended(_, _) {
     @departments.get(@job.department) is some(own) and own.ends_on is none
@@ -172,19 +175,17 @@ pub fn Worker.advance_to(edit self, date: Date) {
   }
 
   if @status is :on_temporary_recall(work) { @work_up_to(work, date) }
-  if @has_seniority() and @plant.ends_on is some(end) and end <= date {
-    @end(end, :recall_rights_lapsed)
-  }
-
-  if @has_seniority() { @plant.grow(@as_of, date) }
-  for _, edit count in @departments { count.grow(@as_of, date) }
-  drop_ended(edit @departments, date)
-  @as_of = date
+  spec after_work = self
+  @wait_until(date)
+  proof time_passes_in_steps(old self, after_work, self)
+  proof told_days_come_true(old self, self)
 }
 
 // Stops short of the date if the work runs out first.
 fn Worker.work_up_to(edit self, work: TemporaryWork, date: Date) {
   proved require @status == :on_temporary_recall(work) and @as_of <= date
+
+  claim @as_of == min(date, work.until else date) and is_time_passing(old self, @as_of, self)
 
   stop = min(date, work.until else date)
   days = time.days_between(@as_of, stop)
@@ -193,6 +194,28 @@ fn Worker.work_up_to(edit self, work: TemporaryWork, date: Date) {
   drop_ended(edit @departments, stop)
   @as_of = stop
   if stop == work.until { @status = :laid_off(work) }
+}
+
+// Passes days that have no temporary work in them.
+fn Worker.wait_until(edit self, date: Date) {
+  proved require @as_of == date or (@as_of < date and @status is not :on_temporary_recall(_))
+
+  claim is_time_passing(old self, date, self)
+
+  prove days_worked(self, date) == 0
+  if @has_seniority() and @plant.ends_on is some(end) and end <= date {
+    @end(end, :recall_rights_lapsed)
+  }
+
+  if @has_seniority() { @plant.grow(@as_of, date) }
+  spec kept = @departments
+  for _, edit count in @departments { count.grow(@as_of, date) }
+  prove every name, count in kept {
+    @departments.get(name) is some(grown) and grown.grew_from(count, @as_of, date, 0)
+  }
+
+  drop_ended(edit @departments, date)
+  @as_of = date
 }
 
 pub fn Worker.qualify(edit self, job: Job) fails Conflict {
