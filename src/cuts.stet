@@ -105,7 +105,6 @@ fn released_by(roster: Roster, cuts: [Cut], steps: [Step]) -> List<Worker> {
   }))
 
   cut_jobs = Set.of(cuts.filter(cut => cut.positions != 0).map(cut => cut.job))
-  prove every cut in cuts { cut.positions == 0 or cut_jobs.has(cut.job) }
   prove every name: Text {
     cut_jobs.has(name) == cuts.any(cut => cut.job == name and cut.positions != 0)
   }

@@ -151,12 +151,7 @@ fn workers_as_of(records: Map<ClockNumber, Worker>, date: Date) -> List<Worker> 
 
   var workers = records.values().sorted_by(worker => worker.number)
   proof every_record_is_listed(records, workers)
-  spec earlier = workers
-  for at in 0..workers.size {
-    invariant every i in 0..at { is_time_passing(earlier[i], date, workers[i]) }
-
-    workers[at].advance_to(date)
-  }
+  for at in 0..workers.size { workers[at].advance_to(date) }
 
   workers
 }

@@ -82,7 +82,6 @@ proof fn event_explains_next_record(
     }
   } by {
     if is_time_passing(before, event.date, today) and is_effect_of(terms, event, today, after) {
-      time_needs_no_explaining(terms, events, before, today)
       event_explains_its_effect(terms, events, event, today, after)
     }
   }
@@ -110,9 +109,7 @@ proof fn one_more_event(
 
   claim are_explained_by(terms, events + [event], after)
 
-  prove every _, worker in before { is_explained_by(terms, events + [event], worker) } by {
-    later_event_changes_no_cause(terms, events, event, worker)
-  }
+  prove every _, worker in before { is_explained_by(terms, events + [event], worker) }
 
   if before.get(event.worker) is some(record) {
     event_explains_next_record(terms, events, event, record, after[event.worker])
