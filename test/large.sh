@@ -3,8 +3,8 @@
 set -eu
 here=$(dirname "$0")
 
-# Each job hires 4,000 workers and lays off 1,000. Everyone is qualified for every job, so that the
-# chains are long, and hundreds share each hire date.
+# Each job hires 4,000 workers and lays off 1,000, half of whom are on temporary recall. Everyone is
+# qualified for every job, so that the chains are long, and hundreds share each hire date.
 awk 'BEGIN {
   split("bread-mixer bread-oven bun-mixer bun-oven packer", jobs)
   print "date,worker,event,job,days,name,lot"
@@ -12,6 +12,7 @@ awk 'BEGIN {
     printf "%d-01-01,%d,hire,%s,,Baker,%d\n", 1985 + n % 37, n, jobs[n % 5 + 1], n % 101
     for (j = 1; j <= 5; j++) printf "2025-01-01,%d,qualify,%s,,,\n", n, jobs[j]
     if (n % 4 == 0) printf "2026-01-01,%d,layoff,,,,\n", n
+    if (n % 8 == 0) printf "2026-12-20,%d,accept,packer,30,Baker,\n", n
   }
 }' > history.csv
 sed 's/"seniority": "department"/"seniority": "plant"/' "$here/../example/agreement.json" > terms.json
@@ -20,9 +21,15 @@ ask() { "$PROGRAM" -a terms.json -H history.csv --on 2027-01-01 "$@" > out; }
 
 ask lists
 test "$(grep -c Baker out)" = 40000
+sed '/^$/q' out > plant_list
 
 ask recall
 test "$(grep -c Baker out)" = 25000
 
 ask cut bun-mixer bun-oven=2000
 test "$(grep -c ' laid off$' out)" = 5000
+
+# The temporary recalls that end are those below the most senior worker who is laid off.
+senior=$(grep -m 1 ' laid off$' out | grep -o 'Baker ([0-9]*)')
+juniors=$(sed -n "/$senior/,\$p" plant_list | grep -c 'on temporary recall')
+test "$(grep '^Temporary recall ends' out | grep -o Baker | wc -l)" -eq "$juniors"
