@@ -31,9 +31,9 @@ It changes no file. Once a cut is made, add each worker's **last** step to the h
 or a layoff, and a layoff for each temporary recall that ends. Don't add the earlier step of someone
 who is displaced again: that job would become the one that a lower-paid offer is measured against.
 
-A plan ends the temporary recalls in the jobs that are cut, and any whose holder is junior, on that
-job's list, to a qualified worker whom the plan lays off. Offer the rest of that work by the order of
-recall, once the cut is in the history.
+A plan ends the temporary recalls in the jobs that are cut. It also ends any whose holder is junior,
+on that job's list, to a qualified worker whom it lays off from a regular job. Offer the rest of that
+work by the order of recall, once the cut is in the history.
 
 ## The agreement
 
@@ -117,8 +117,8 @@ own terms, by `terms.job` or `Ranking.of_department`.
 **Seniority**
 - If a history is accepted, everyone hired by the date is on the roster once. Their record is what
   their own events up to that date make it, taken by date and then in the order given.
-- In an accepted history, an event up to the date that gives a name gives its worker's, and a layoff
-  that names a job names the one that it ends.
+- Among those events, any name that's given after a hire is the worker's, and any job that a layoff
+  names is the one that it ends. Carrying those cells over from the CSV is only tested.
 - Plant and department seniority each gain a day for every day that they aren't frozen. A transfer
   keeps plant seniority, freezes the old department's and resumes any kept in the new one. A layoff
   from a regular job starts each of the agreement's periods, and a recall to one resumes both counts
@@ -147,8 +147,8 @@ own terms, by `terms.job` or `Ranking.of_department`.
 - A cut is refused only if it names an unknown job or more positions than are left. Any other gets a
   plan: the chain always ends, and never panics.
 - Each job loses just the positions asked for, from its most junior holders on the roster.
-- A temporary recall ends just if its job is cut, or the plan lays off someone who is qualified for
-  that job and senior on its list.
+- A temporary recall ends just if its job is cut, or the plan lays off from a regular job someone who
+  is qualified for that job and senior on its list.
 - A worker displaces only someone junior on the list that governs the job, who held it at that step
   and was its most junior holder. They're qualified for it, and `reach` and `upward` allow it.
 - Nobody is laid off from a regular job while someone junior on a job's list keeps a regular position
