@@ -1,11 +1,11 @@
 # Notes
 
 ## Open questions
-None.
+- Does a worker in a regular job lose their right to return by declining a home job that they're no longer qualified for? The ticket says that declining the home job ends the right, and an older rule that declining a job one isn't qualified for costs nothing. For now the row is accepted and they keep the right, since they weren't in the order of recall and couldn't have taken the job.
 
 ## Rules that must always hold
 1. Nobody displaces a more senior worker.
-2. Nobody takes a job that they aren't qualified for, by displacement, transfer or recall.
+2. Nobody takes a job that they aren't qualified for, by displacement, transfer, bump or recall.
 3. Ties always break the same way under the agreement.
 4. Declining a temporary or lower-paid recall never ends rights that the agreement preserves.
 5. A cut lays nobody off while a worker who is junior on a job's list keeps work in it, regular or temporary, that they could have taken.
@@ -14,6 +14,9 @@ None.
 8. A cut takes just the positions asked for, from their most junior holders, and leaves everyone who had a regular job in one job or laid off.
 9. What a worker is told about the cost of declining, or the day that their temporary work, their rights or their seniority will end, is what then happens if nothing more is recorded.
 10. Temporary work never gains anyone more days of seniority, or of recall rights, than the days that it lasted.
+11. Unless left out by number, nobody with a right to an opening is left unplaced, or in a worse-paid one, while a plan gives it to their junior or leaves it open.
+12. Every opening, new or vacated, is filled once or counted as still open. A plan places nobody twice.
+13. Declining to return, while in a regular job, never costs a worker that job or any seniority.
 
 ## Other rules
 SPEC.md gives no agreement, so its terms are a file that the user writes. These rules aren't settings.
@@ -23,8 +26,11 @@ SPEC.md gives no agreement, so its terms are a file that the user writes. These 
 - A worker who returns to a department before their frozen seniority ends carries on from it. A rehired worker starts from nothing, qualifications included.
 - A laid-off worker leaves their department only when they're recalled to a regular job in another, so `kept_months` runs from that day.
 - An offer and its answer are one event, dated when the worker returned or declined. An offer that hasn't been answered doesn't hold rights open.
-- An offer is lower-paid if it pays less than the worker's last regular job. A temporary recall doesn't change that job, but a transfer does, even one that a displacement forced.
-- Someone who takes a lower-paid regular job leaves the order of recall, and has no right to return to the old one.
+- An offer is lower-paid if it pays less than the worker's home job, while they have a right to return, or else less than their last regular job. A temporary recall doesn't change that job, but a transfer or a bump does.
+- A row that ends a right to return never starts another, even a bump home from a job of equal pay. With `recall_months` of 0, nobody gains one.
+- Losing the qualification for the home job doesn't end the right to return. Nor does declining that job while laid off or on temporary recall, which costs what any refusal does.
+- A plan to fill openings may place a laid-off worker in any job that they're qualified for, and someone in a regular job only in their home job. It ends no temporary recall but those of the workers whom it places.
+- `--without` accepts a worker whose seniority has ended, or who has no right to any opening, and then changes nothing.
 - A past layoff or offer that skipped a senior worker is replayed as a fact.
 - A worker who loses seniority by a refusal during temporary work doesn't finish that work. Their employment ends that day, so a later `layoff` row for them is refused and has to be left out.
 - Declining a job that one isn't qualified for costs nothing. The count of other refusals starts again on recall to a regular job.
@@ -37,5 +43,5 @@ SPEC.md gives no agreement, so its terms are a file that the user writes. These 
 - Events after the date asked about have no effect, but a mistake in one is still refused.
 - A row's `name` is checked against the worker's latest hire before that row, so a rehire under a new name leaves earlier rows right. Other cells that an event doesn't need are ignored, apart from `days` and a layoff's `job`.
 - A worker can't lose the qualification for the job that they're working in. Record the transfer or layoff first.
-- If `cut`'s argument is a job's whole name, it shuts that job, even if it looks like `JOB=N`.
+- If an argument of `cut` or `fill` is a job's whole name, it means that job, even if it looks like `JOB=N`. N may be 0.
 - On a list or an order of recall, "ends" gives the day on which a worker drops off it. If their seniority in the job's department lapses sooner, an order of recall gives that day too. During temporary work, "ends" supposes that the work runs its length. A day after the year 9999 is never reached, and isn't printed.
