@@ -27,9 +27,9 @@ Without `--on`, the date is today. The command exits with 1 for a mistake in the
 history or the jobs asked for, 2 for a bad option or an unreadable file, and 3 if output was lost.
 A closed pipe, as with `| head`, ends it quietly with 141.
 
-It changes no file. Once a cut is made, add each worker's **last** step to the history, as a transfer
-or a layoff, and a layoff for each temporary recall that ends. Don't add the earlier step of someone
-who is displaced again: that job would become the one that a lower-paid offer is measured against.
+It changes no file. Once a cut is made, add each worker's **last** step to the history, as a `bump`
+or a `layoff`, and a `layoff` for each temporary recall that ends. Don't add the earlier step of someone
+who is displaced again: they never held that job.
 
 A plan ends the temporary recalls in the jobs that are cut. It also ends any whose holder is junior,
 on that job's list, to a qualified worker whom it lays off from a regular job. Offer the rest of that
@@ -65,6 +65,7 @@ agreement breaks ties by them. Rows are replayed by date, and within a day in th
 | `hire` | `job`, `name`, any `lot` or `birth_date` | Starts seniority, and qualifies the worker for the job. |
 | `qualify`, `disqualify` | `job` | Gains or loses a qualification. |
 | `transfer` | `job` | Moves to another regular job. |
+| `bump` | `job` | Is forced by a cut into another regular job. It counts as a transfer does, but can't name the job already held. |
 | `layoff` | | Is laid off, from a regular job or a temporary recall. |
 | `accept`, `decline` | `job`, and `days` if it's temporary | Answers an offer of recall. |
 | `leave` | | Resigns, retires or is discharged, which ends all seniority. |

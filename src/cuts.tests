@@ -134,7 +134,7 @@ test "a plan comes true once each worker's last step is added to the history" (s
   for worker in result.released { last_steps[worker.number] = :layoff(none) }
   for step in result.steps {
     last_steps[step.loss.worker.number] = match step.outcome {
-      :displaces(_, job) => :transfer(job.name)
+      :displaces(_, job) => :bump(job.name)
       :laid_off => :layoff(step.loss.worker.job.name)
     }
   }

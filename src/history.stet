@@ -7,7 +7,7 @@ import ./agreement { Count, Days, Name }
 import ./roster { Action, Event }
 import ./worker { ClockNumber, Person }
 
-type Kind = hire | qualify | disqualify | transfer | layoff | accept | decline | leave
+type Kind = hire | qualify | disqualify | transfer | bump | layoff | accept | decline | leave
 
 data Row {
   date: Date,
@@ -78,6 +78,7 @@ fn Row.action(self) -> Action {
     :qualify => :qualify(@required_job())
     :disqualify => :disqualify(@required_job())
     :transfer => :transfer(@required_job())
+    :bump => :bump(@required_job())
     :layoff => :layoff(@job)
     :accept => :accept(@required_job(), @days)
     :decline => :decline(@required_job(), @days)

@@ -18,6 +18,7 @@ test "each kind of event is read" {
     2020-01-06,7,decline,bun-oven,5,,,,
     2020-01-07,7,accept,bun-oven,,,,,
     2020-01-08,7,leave,,,,,,
+    2020-01-09,7,bump,packer,,,,,
     """)
   expect events.map(event => event.action) == [
     :hire("packer", Person { name: "Ruiz, Ana", born: day("1990-05-06"), lot: 3 }),
@@ -28,6 +29,7 @@ test "each kind of event is read" {
     :decline("bun-oven", 5),
     :accept("bun-oven", none),
     :leave,
+    :bump("packer"),
   ]
   expect events[7] == Event { date: day("2020-01-08"), worker: 7, action: :leave, line: 10 }
 }
@@ -65,6 +67,7 @@ fn row_for(event: Event, name: Str = "", job: Str = "") -> Text {
     :qualify(needed) => "qualify,{needed},,{name},,"
     :disqualify(needed) => "disqualify,{needed},,{name},,"
     :transfer(needed) => "transfer,{needed},,{name},,"
+    :bump(needed) => "bump,{needed},,{name},,"
     :layoff(_) => "layoff,{job},,{name},,"
     :accept(needed, days) => "accept,{needed},{cell(days)},{name},,"
     :decline(needed, days) => "decline,{needed},{cell(days)},{name},,"

@@ -199,6 +199,9 @@ test "an impossible row is refused with its reason" with scenarios {
     ("110,layoff,,,,", "worker 110 hasn't been hired"),
     ("104,disqualify,packer,,,", "worker 104 is working as packer"),
     ("105,transfer,packer,,,", "worker 105 isn't at work in a regular job"),
+    ("105,bump,packer,,,", "worker 105 isn't at work in a regular job"),
+    ("104,bump,packer,,,", "worker 104 is working as packer"),
+    ("104,bump,bun-oven,,,", "worker 104 isn't qualified for bun-oven"),
     ("104,decline,packer,,,", "worker 104 isn't laid off"),
     ("108,accept,packer,,,", "worker 108 has had no seniority since 2026-09-09"),
   )
@@ -236,6 +239,8 @@ test "a row with a missing or wrong cell is refused with its reason" with scenar
   (row, reason) = each(
     ("104,qualify,taster,,,", "the agreement has no job named taster"),
     ("104,qualify,,,,", "this event needs a job"),
+    ("106,bump,,,,", "this event needs a job"),
+    ("106,bump,packer,5,,", "only an accept or a decline can have days"),
     ("110,hire,packer,,,1", "a hire needs a name"),
     ("104,layoff,,5,,", "only an accept or a decline can have days"),
   )

@@ -101,6 +101,7 @@ fn Card.allows(self, action: Action) -> Bool {
     :qualify(_) | :leave => true
     :disqualify(job) => @skills.has(job) and @job_today() != job
     :transfer(job) => @skills.has(job) and not @is_waiting()
+    :bump(job) => @skills.has(job) and not @is_waiting() and job != @job.name
     :layoff(_) => @job_that_a_layoff_ends() is not none
     :accept(job, _) => @skills.has(job) and @is_waiting()
     :decline(_, _) => @is_waiting()
@@ -117,7 +118,7 @@ fn Card.record(edit self, terms: Agreement, action: Action, today: Date) {
     :hire(job, person) => self = Card(@number, person, job_named(terms, job), today)
     :qualify(job) => @skills.push(job)
     :disqualify(job) => @skills.retain(skill => skill != job)
-    :transfer(job) => @move_to(job_named(terms, job), today)
+    :transfer(job) | :bump(job) => @move_to(job_named(terms, job), today)
     :layoff(_) => {
       if not @is_waiting() {
         @laid_off_on = today
@@ -189,7 +190,7 @@ fn random_person(edit rng: Rng) -> Person {
 fn random_action(edit rng: Rng, terms: Agreement) -> Action {
   job = pick(edit rng, terms.jobs).name
   days = some_days(edit rng)
-  match rng.below(40) {
+  match rng.below(48) {
     0 => :leave
     1..=5 => :hire(job, random_person(edit rng))
     6..=7 => :disqualify(job)
@@ -197,7 +198,8 @@ fn random_action(edit rng: Rng, terms: Agreement) -> Action {
     17..=21 => :transfer(job)
     22..=24 => :layoff(none)
     25..=33 => :accept(job, days)
-    else => :decline(job, days)
+    34..=39 => :decline(job, days)
+    else => :bump(job)
   }
 }
 

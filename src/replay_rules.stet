@@ -55,6 +55,9 @@ pub spec fn is_effect_of(terms: Agreement, event: Event, before: Worker, after: 
       job_named(terms, name) is some(job) and rules.sets_qualification(before, job, false, after)
     :transfer(name) =>
       job_named(terms, name) is some(job) and rules.is_move(terms, before, job, after)
+    :bump(name) => name != before.job.name
+      and job_named(terms, name) is some(job)
+      and rules.is_move(terms, before, job, after)
     :layoff(from) => rules.may_be_laid_off(before, from) and rules.is_layoff(terms, before, after)
     :accept(name, days) => job_named(terms, name) is some(job)
       and rules.is_recall(terms, before, Offer { job, days }, after)

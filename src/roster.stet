@@ -17,6 +17,7 @@ pub type Action =
   | qualify(job: Text)
   | disqualify(job: Text)
   | transfer(job: Text)
+  | bump(job: Text)
   | layoff(job: Text?)
   | accept(job: Text, days: Days?)
   | decline(job: Text, days: Days?)
@@ -218,6 +219,7 @@ fn apply(edit records: Map<ClockNumber, Worker>, terms: Agreement, event: Event)
     :qualify(job) => worker.qualify(terms.job(job))
     :disqualify(job) => worker.disqualify(terms.job(job))
     :transfer(job) => worker.transfer(terms, terms.job(job))
+    :bump(job) => worker.bump(terms, terms.job(job))
     :layoff(job) => worker.lay_off(terms, job)
     :accept(job, days) => worker.accept(terms, Offer { job: terms.job(job), days })
     :decline(job, days) => worker.decline(terms, Offer { job: terms.job(job), days })

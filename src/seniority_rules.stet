@@ -64,7 +64,7 @@ pub spec fn is_time_passing(before: Worker, date: Date, after: Worker) -> Bool {
     }
 }
 
-// A transfer, or a recall to a regular job. Plant seniority goes with the worker. The new
+// A transfer, a bump or a recall to a regular job. Plant seniority goes with the worker. The new
 // department's count carries on from any days that were kept there, and the old one's freezes.
 pub spec fn is_move(terms: Agreement, before: Worker, job: Job, after: Worker) -> Bool {
   today = before.as_of

@@ -257,9 +257,21 @@ pub fn Worker.transfer(edit self, terms: Agreement, job: Job) fails Conflict {
   claim if succeeds { is_move(terms, old self, job, self) } else { identical(self, old self) }
   claim @plant == old @plant
 
-  @check_has_seniority()
-  if @status is not :working { fail Conflict.not_at_work }
-  @check_qualified_for(job)
+  @check_may_move_to(job)
+  @take_regular_job(terms, job)
+}
+
+// A move that a cut forced.
+pub fn Worker.bump(edit self, terms: Agreement, job: Job) fails Conflict {
+  claim succeeds
+    == (old @status is :working
+      and (old @qualifications).has(job.name)
+      and job.name != old @job.name)
+  claim if succeeds { is_move(terms, old self, job, self) } else { identical(self, old self) }
+  claim @plant == old @plant
+
+  @check_may_move_to(job)
+  if @is_regular_in(job) { fail Conflict.holds_job(job.name) }
 
   @take_regular_job(terms, job)
 }
@@ -402,6 +414,12 @@ fn Worker.end(edit self, date: Date, reason: EndReason) {
 
 fn Worker.check_has_seniority(self) {
   if @status is :ended(date, _) { fail Conflict.seniority_ended(date) }
+}
+
+fn Worker.check_may_move_to(self, job: Job) {
+  @check_has_seniority()
+  if @status is not :working { fail Conflict.not_at_work }
+  @check_qualified_for(job)
 }
 
 fn Worker.check_awaits_recall(self) {
