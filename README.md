@@ -28,8 +28,8 @@ history or the jobs asked for, 2 for a bad option or an unreadable file, and 3 i
 A closed pipe, as with `| head`, ends it quietly with 141.
 
 It changes no file. Once a cut is made, add each worker's **last** step to the history, as a `bump`
-or a `layoff`, and a `layoff` for each temporary recall that ends. Don't add the earlier step of someone
-who is displaced again: they never held that job.
+or a `layoff`, and a `layoff` for each temporary recall that ends. A `transfer` would give no right to
+return. Don't add the earlier step of someone who is displaced again: they never held that job.
 
 A plan ends the temporary recalls in the jobs that are cut. It also ends any whose holder is junior,
 on that job's list, to a qualified worker whom it lays off from a regular job. Offer the rest of that
@@ -47,7 +47,7 @@ be left out, and then has no limit.
 | `ties.by` | Any of `hire_date`, `birth_date` and `lot`, in order. The earlier or lower wins, and after those the lower clock number. |
 | `transfer.kept_months` † | How long seniority stays frozen in a department that a worker left. Then it ends. |
 | `layoff.plant_grows_months`, `layoff.department_grows_months` | How long each kind of seniority grows during a layoff. Then it freezes. |
-| `layoff.recall_months` † | How long recall rights last. Then all seniority ends. |
+| `layoff.recall_months` † | How long recall rights last. Then all seniority ends. A right to return lasts as long. |
 | `displacement.reach` | Where a displaced worker looks: `department_only`, `department_first` or `plant_wide`. |
 | `displacement.upward` | Whether they may take a better-paid job. |
 | `refusals.may_decline_temporary`, `refusals.temporary_up_to_days` † | Whether temporary work may be declined at no cost, and up to what length. |
@@ -78,6 +78,18 @@ A temporary recall ends by itself after its `days`, in calendar days: five days 
 "until" 9 January, when the worker is laid off again. A `layoff` before that day ends it early, one on
 that day changes nothing, and a later one is refused. Another `accept` during the work replaces it
 from that date, which is how to extend it.
+
+### The right to return
+
+A worker who has no such right gains one by a `bump` to a job that pays no more, or by accepting a
+regular recall to one that pays less. The regular job that they leave is their *home job*. The right
+lasts `recall_months` from that row, and later bumps, layoffs and temporary work don't change, pause
+or renew it. It ends sooner with:
+- any `transfer`, or the end of their seniority
+- a `bump` into the home job or a better-paid one
+- accepting a regular job that pays at least as much as the home job
+
+While it lasts, the plant's list shows it, and an offer is lower-paid if it pays less than the home job.
 
 [NOTES.md](NOTES.md) has the finer rules.
 

@@ -22,6 +22,7 @@ pub data Card {
   temporary_days_left: Int = 0,
   ran_out_today: Text? = none,  // A temporary job whose end a layoff may still record.
   refusals: Int = 0,
+  home: (Job, Date)? = none,  // The job that they may return to, and the day that they left it.
   has_ended: Bool = false,
 }
 
@@ -42,6 +43,9 @@ fn Card.layoff_has_lasted(self, months: Int?, today: Date) -> Bool {
 
 fn Card.expire(edit self, terms: Agreement, today: Date) {
   if @layoff_has_lasted(terms.layoff.recall_months, today) { @has_ended = true }
+  if @home is some((_, start)) and months_are_over(terms.layoff.recall_months, start, today) {
+    @home = none
+  }
 
   for name, start in @left_department_on {
     if name != @job.department and months_are_over(terms.transfer.kept_months, start, today) {
@@ -79,11 +83,33 @@ fn Card.move_to(edit self, job: Job, today: Date) {
   @refusals = 0
 }
 
+pub fn Card.home_job(self) -> Job? { @home.map(home => home.0) }
+
+fn Card.bump_to(edit self, job: Job, today: Date) {
+  if @home_job() is some(home) {
+    if job == home or job.rate > home.rate { @home = none }
+  } else if job.rate <= @job.rate {
+    @home = (@job, today)
+  }
+
+  @move_to(job, today)
+}
+
+fn Card.recall_to(edit self, job: Job, today: Date) {
+  if @home_job() is some(home) {
+    if job.rate >= home.rate { @home = none }
+  } else if job.rate < @job.rate {
+    @home = (@job, today)
+  }
+
+  @move_to(job, today)
+}
+
 fn Card.may_decline(self, terms: Agreement, job: Job, days: Int?) -> Bool {
   rules = terms.refusals
   is_short = days is some(length) and length <= (rules.temporary_up_to_days else length)
   (is_short and rules.may_decline_temporary)
-    or (job.rate < @job.rate and rules.may_decline_lower_paid)
+    or (job.rate < (@home_job() else @job).rate and rules.may_decline_lower_paid)
     or not @skills.has(job.name)
 }
 
@@ -118,7 +144,11 @@ fn Card.record(edit self, terms: Agreement, action: Action, today: Date) {
     :hire(job, person) => self = Card(@number, person, job_named(terms, job), today)
     :qualify(job) => @skills.push(job)
     :disqualify(job) => @skills.retain(skill => skill != job)
-    :transfer(job) | :bump(job) => @move_to(job_named(terms, job), today)
+    :transfer(job) => {
+      @home = none
+      @move_to(job_named(terms, job), today)
+    }
+    :bump(job) => @bump_to(job_named(terms, job), today)
     :layoff(_) => {
       if not @is_waiting() {
         @laid_off_on = today
@@ -133,7 +163,7 @@ fn Card.record(edit self, terms: Agreement, action: Action, today: Date) {
         @temporary_job = job
         @temporary_days_left = length
       } else {
-        @move_to(job_named(terms, job), today)
+        @recall_to(job_named(terms, job), today)
       }
     }
     :decline(job, days) => {

@@ -54,10 +54,8 @@ pub spec fn is_effect_of(terms: Agreement, event: Event, before: Worker, after: 
     :disqualify(name) =>
       job_named(terms, name) is some(job) and rules.sets_qualification(before, job, false, after)
     :transfer(name) =>
-      job_named(terms, name) is some(job) and rules.is_move(terms, before, job, after)
-    :bump(name) => name != before.job.name
-      and job_named(terms, name) is some(job)
-      and rules.is_move(terms, before, job, after)
+      job_named(terms, name) is some(job) and rules.is_transfer(terms, before, job, after)
+    :bump(name) => job_named(terms, name) is some(job) and rules.is_bump(terms, before, job, after)
     :layoff(from) => rules.may_be_laid_off(before, from) and rules.is_layoff(terms, before, after)
     :accept(name, days) => job_named(terms, name) is some(job)
       and rules.is_recall(terms, before, Offer { job, days }, after)

@@ -37,6 +37,10 @@ fn list_notes(worker: Worker, ranking: Ranking) -> Text {
   // A department's seniority ends with the plant's, if that comes first.
   ends = [department_ends_on(worker, ranking), worker.rights_end_on()].filter_map(end => end)
   if ends.min() is some(end) { parts.push("ends {end}") }
+  if ranking is :plant and worker.return_right is some(right) {
+    parts.push("may return to {right.home.name}{until(right.until)}")
+  }
+
   parts.join(", ")
 }
 
@@ -59,13 +63,16 @@ fn department_ends_on(worker: Worker, ranking: Ranking) -> Deadline {
 fn status_notes(worker: Worker, ranking: Ranking) -> List<Text> {
   var parts = List<Text>()
   if worker.status is :on_temporary_recall(work) {
-    until = if work.until is some(end) { " until {end}" } else { "" }
-    parts.push("on temporary recall as {work.job.name}{until}")
+    parts.push("on temporary recall as {work.job.name}{until(work.until)}")
   }
 
   if worker.status is :laid_off(_) { parts.push("laid off") }
   if is_frozen(worker, ranking) { parts.push("frozen") }
   parts
+}
+
+fn until(end: Deadline) -> Text {
+  if end is some(day) { " until {day}" } else { "" }
 }
 
 // Temporary work counts everywhere but in a former department.

@@ -272,9 +272,10 @@ test "a worker drops off a list on the day that it gave, and never if it gave no
     for ranking in rankings {
       [worker] = seniority_list(replay(terms, events, date), ranking) else continue
       var last_day = day("9999-12-31")
-      if list_notes(worker, ranking).cut_text("ends ") is (_, some(end)) {
-        expect seniority_list(replay(terms, events, day(end)), ranking).is_empty()
-        last_day = day(end).plus_days(-1) else panic("it's after the roster's date")
+      if list_notes(worker, ranking).cut_text("ends ") is (_, some(rest)) {
+        end = day(rest.first_bytes("YYYY-MM-DD".size))
+        expect seniority_list(replay(terms, events, end), ranking).is_empty()
+        last_day = end.plus_days(-1) else panic("it's after the roster's date")
       }
 
       expect seniority_list(replay(terms, events, last_day), ranking).size == 1
@@ -321,4 +322,21 @@ test "temporary work ends on the day that each notice gave" (seed: u64, on_list:
     expect replay(terms, events, last_day).workers[0].is_temporary_in(job)
     expect lists(replay(terms, events, end)).contains("laid off")
   }
+}
+
+test "only the plant's list gives a right to return, with its end if it has one" {
+  var terms = example_terms()
+  (months, note) = each(
+    (some(24), "may return to bread-oven until 2027-12-01"),
+    (none, "may return to bread-oven"),
+    (some(0), ""),
+  )
+  terms.layoff.recall_months = months.map(n => agreement.Count(n))
+  roster = roster_of(terms, """
+    2025-01-01,1,hire,bread-oven,,Al,1,
+    2025-01-01,1,qualify,packer,,,,
+    2025-12-01,1,bump,packer,,,,
+    """)
+  expect list_notes(roster.workers[0], :plant) == note
+  expect list_notes(roster.workers[0], Ranking.of_department(terms, "shipping")) == ""
 }

@@ -78,6 +78,7 @@ test "a replay agrees with a model that lives through each day" (seed: u64) {
     expect terms.jobs.first_where(job => worker.is_temporary_in(job))?.name == card.temporary_job
     expect worker.qualifications == Set.of(card.skills)
     expect worker.refusals == card.refusals
+    expect worker.return_right?.home == card.home_job()
   }
 
   for (before, event) in career.impossible {

@@ -1,4 +1,4 @@
-// What time and each event do to plant and department seniority. Worker's methods are proved
+// What time and each event do to seniority and to the right to return. Worker's methods are proved
 // against these rules, so the rules call none of them. Each compares a record before and after.
 import time { Date }
 import ./agreement { Agreement, Job }
@@ -12,6 +12,7 @@ pub spec fn is_new_hire(worker: Worker, job: Job, date: Date) -> Bool {
     and worker.hired == date
     and worker.as_of == date
     and worker.refusals == 0
+    and worker.return_right is none
     and worker.plant == Seniority {}
     and (every name: Text { worker.qualifications.has(name) == (name == job.name) })
     and every name: Text {
@@ -52,6 +53,7 @@ pub spec fn is_time_passing(before: Worker, date: Date, after: Worker) -> Bool {
   }
 
   after.status == status_on(before, date)
+    and holds_right_just_if(not has_passed(before.return_right?.until, date), before, after)
     and after.plant.grew_from(before.plant, before.as_of, date, worked)
     and every name: Text {
       worked_here = if name == before.job.department { worked } else { 0 }
@@ -66,7 +68,7 @@ pub spec fn is_time_passing(before: Worker, date: Date, after: Worker) -> Bool {
 
 // A transfer, a bump or a recall to a regular job. Plant seniority goes with the worker. The new
 // department's count carries on from any days that were kept there, and the old one's freezes.
-pub spec fn is_move(terms: Agreement, before: Worker, job: Job, after: Worker) -> Bool {
+spec fn is_move(terms: Agreement, before: Worker, job: Job, after: Worker) -> Bool {
   today = before.as_of
   kept_until = deadline(today, terms.transfer.kept_months)
 
@@ -88,6 +90,46 @@ pub spec fn is_move(terms: Agreement, before: Worker, job: Job, after: Worker) -
         count == Seniority { days, freezes_on: today, ends_on: kept_until }
       }
     }
+}
+
+pub spec fn is_transfer(terms: Agreement, before: Worker, job: Job, after: Worker) -> Bool {
+  is_move(terms, before, job, after) and after.return_right is none
+}
+
+// A bump to a job that pays no more gives a right to return. One that's already held ends with a
+// bump into the home job or a better-paid one.
+pub spec fn is_bump(terms: Agreement, before: Worker, job: Job, after: Worker) -> Bool {
+  if job.name == before.job.name or not is_move(terms, before, job, after) { return false }
+
+  right = before.return_right
+    else return gains_right_just_if(job.rate <= before.job.rate, terms, before, after)
+  holds_right_just_if(
+    not (job.name == right.home.name or job.rate > right.home.rate),
+    before,
+    after,
+  )
+}
+
+// Accepting a job that pays less gives a right to return. One that's already held ends with a job
+// that pays at least as much as the home job.
+spec fn is_regular_recall(terms: Agreement, before: Worker, job: Job, after: Worker) -> Bool {
+  if not is_move(terms, before, job, after) { return false }
+
+  right = before.return_right
+    else return gains_right_just_if(job.rate < before.job.rate, terms, before, after)
+  holds_right_just_if(not (job.rate >= right.home.rate), before, after)
+}
+
+// A new right is to the regular job that's left, and lasts for the recall period from today.
+spec fn gains_right_just_if(is_due: Bool, terms: Agreement, before: Worker, after: Worker) -> Bool {
+  until = deadline(before.as_of, terms.layoff.recall_months)
+  if not is_due or has_passed(until, before.as_of) { return after.return_right is none }
+
+  after.return_right is some(right) and right.home == before.job and right.until == until
+}
+
+spec fn holds_right_just_if(is_kept: Bool, before: Worker, after: Worker) -> Bool {
+  if is_kept { after.return_right == before.return_right } else { after.return_right is none }
 }
 
 // A layoff ends the job that a worker is in, or records temporary work that ran out that day. If it
@@ -117,6 +159,7 @@ pub spec fn is_layoff(terms: Agreement, before: Worker, after: Worker) -> Bool {
 
   own = before.departments.get(before.job.department) else return false
   after.status is :laid_off(none)
+    and after.return_right == before.return_right
     and after.plant == Seniority {
       days: before.plant.days,
       freezes_on: deadline(today, terms.layoff.plant_grows_months),
@@ -132,7 +175,7 @@ pub spec fn is_layoff(terms: Agreement, before: Worker, after: Worker) -> Bool {
 pub spec fn is_recall(terms: Agreement, before: Worker, offer: Offer, after: Worker) -> Bool {
   if before.status is :working | :ended(_, _) { return false }
 
-  days = offer.days else return is_move(terms, before, offer.job, after)
+  days = offer.days else return is_regular_recall(terms, before, offer.job, after)
 
   after.status is :on_temporary_recall(work)
     and work.job == offer.job
@@ -140,18 +183,24 @@ pub spec fn is_recall(terms: Agreement, before: Worker, offer: Offer, after: Wor
     and changes_only_status(before, after.status, after)
 }
 
-// Whether the agreement lets someone whose last regular job was `regular_job` decline at no cost.
-pub spec fn is_protected(terms: Agreement, regular_job: Job, offer: Offer) -> Bool {
+// An offer is lower-paid if it pays less than this job.
+pub spec fn job_to_match(worker: Worker) -> Job {
+  if worker.return_right is some(right) { right.home } else { worker.job }
+}
+
+// Whether the agreement lets someone who may hold out for the pay of `own_job` decline at no cost.
+pub spec fn is_protected(terms: Agreement, own_job: Job, offer: Offer) -> Bool {
   rules = terms.refusals
   is_short = offer.days is some(days) and days <= (rules.temporary_up_to_days else days)
 
   (is_short and rules.may_decline_temporary)
-    or (offer.job.rate < regular_job.rate and rules.may_decline_lower_paid)
+    or (offer.job.rate < own_job.rate and rules.may_decline_lower_paid)
 }
 
 // An unprotected refusal costs one of those allowed, or all seniority if there are none left.
 pub spec fn is_refusal(terms: Agreement, before: Worker, offer: Offer, after: Worker) -> Bool {
-  if is_protected(terms, before.job, offer) or not before.qualifications.has(offer.job.name) {
+  if is_protected(terms, job_to_match(before), offer)
+      or not before.qualifications.has(offer.job.name) {
     identical(after, before)
   } else if before.refusals < terms.refusals.others_allowed {
     after.status == before.status
@@ -189,6 +238,7 @@ spec fn keeps_seniority(before: Worker, after: Worker) -> Bool {
     and after.as_of == before.as_of
     and after.plant == before.plant
     and identical(after.departments, before.departments)
+    and after.return_right == before.return_right
 }
 
 // Whatever happens, a worker who still has seniority has lost no days in the plant or in their own
@@ -238,7 +288,10 @@ pub spec fn is_same_person(before: Worker, after: Worker) -> Bool {
 }
 
 spec fn has_ended(worker: Worker, date: Date, reason: EndReason) -> Bool {
-  worker.status == :ended(date, reason) and worker.plant.days == 0 and worker.departments.size == 0
+  worker.status == :ended(date, reason)
+    and worker.plant.days == 0
+    and worker.departments.size == 0
+    and worker.return_right is none
 }
 
 spec fn sets_own_department(before: Worker, after: Worker, count: Seniority) -> Bool {

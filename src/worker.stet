@@ -8,9 +8,9 @@ import ./agreement { Agreement, Count, Days, Job, Name, TieBreaker }
 import ./ranking_rules { has_tie_values }
 import ./seniority { Deadline, Seniority, deadline, has_passed, postponed }
 import ./seniority_rules {
-  days_worked, gains_just_days_worked, is_layoff, is_leaving, is_move, is_new_hire, is_protected,
-  is_recall, is_refusal, is_same_person, is_time_passing, loses_no_days, may_be_laid_off,
-  sets_qualification,
+  days_worked, gains_just_days_worked, is_bump, is_layoff, is_leaving, is_new_hire, is_protected,
+  is_recall, is_refusal, is_same_person, is_time_passing, is_transfer, job_to_match, loses_no_days,
+  may_be_laid_off, sets_qualification,
 }
 
 pub type ClockNumber = Count
@@ -21,6 +21,9 @@ pub type EndReason = left | recall_rights_lapsed | declined_recall
 
 // `until` is the day on which the worker is laid off again, unless the work is ended or replaced.
 pub data TemporaryWork { job: Job, until: Deadline }
+
+// A right to go back to the regular job that a worker was forced out of.
+pub data ReturnRight { home: Job, until: Deadline }
 
 pub type Status =
   | working
@@ -72,6 +75,7 @@ pub type Worker {
   pub readonly plant: Seniority = Seniority {},  // When this ends, all seniority does.
   pub readonly departments: Map<Text, Seniority>,
   pub readonly refusals: Count = 0,  // Unprotected refusals since they last held a regular job.
+  pub readonly return_right: ReturnRight? = none,
 }
   // Nobody works in a job that they aren't qualified for.
   claim if @status is :working { @qualifications.has(@job.name) }
@@ -98,6 +102,16 @@ pub type Worker {
       or (has_passed(count.freezes_on, @as_of) and not has_passed(count.ends_on, @as_of))
   }
   claim if @status is :working { @refusals == 0 }
+  // A right to return doesn't outlast its period or seniority, and never leads to worse pay.
+  claim if @return_right is some(right) {
+    @status is not :ended(_, _)
+      and not has_passed(right.until, @as_of)
+      and @job.rate <= right.home.rate
+  }
+  // Nothing changes, pauses or renews it.
+  claim every method {
+    old @return_right is none or @return_right is none or @return_right == old @return_right
+  }
   claim every method { loses_no_days(old self, self) }
   claim every method { gains_just_days_worked(old self, self) }
   // What breaks a tie is fixed when a worker is hired.
@@ -192,6 +206,7 @@ fn Worker.work_up_to(edit self, work: TemporaryWork, date: Date) {
   @plant.add_temporary_work(days)
   @departments[@job.department].add_temporary_work(days)
   drop_ended(edit @departments, stop)
+  @return_right = unexpired(@return_right, stop)
   @as_of = stop
   if stop == work.until { @status = :laid_off(work) }
 }
@@ -215,6 +230,7 @@ fn Worker.wait_until(edit self, date: Date) {
   }
 
   drop_ended(edit @departments, date)
+  @return_right = unexpired(@return_right, date)
   @as_of = date
 }
 
@@ -254,11 +270,11 @@ pub fn Worker.disqualify(edit self, job: Job) fails Conflict {
 
 pub fn Worker.transfer(edit self, terms: Agreement, job: Job) fails Conflict {
   claim succeeds == (old @status is :working and (old @qualifications).has(job.name))
-  claim if succeeds { is_move(terms, old self, job, self) } else { identical(self, old self) }
+  claim if succeeds { is_transfer(terms, old self, job, self) } else { identical(self, old self) }
   claim @plant == old @plant
 
   @check_may_move_to(job)
-  @take_regular_job(terms, job)
+  @take_regular_job(terms, job, none)
 }
 
 // A move that a cut forced.
@@ -267,13 +283,15 @@ pub fn Worker.bump(edit self, terms: Agreement, job: Job) fails Conflict {
     == (old @status is :working
       and (old @qualifications).has(job.name)
       and job.name != old @job.name)
-  claim if succeeds { is_move(terms, old self, job, self) } else { identical(self, old self) }
+  claim if succeeds { is_bump(terms, old self, job, self) } else { identical(self, old self) }
   claim @plant == old @plant
 
   @check_may_move_to(job)
   if @is_regular_in(job) { fail Conflict.holds_job(job.name) }
 
-  @take_regular_job(terms, job)
+  right = @return_right else @right_from_leaving(terms)
+  is_still_displaced = job.name != right.home.name and job.rate <= right.home.rate
+  @take_regular_job(terms, job, if is_still_displaced { right } else { none })
 }
 
 // Also ends a temporary recall early, or records that one ran out today, which changes nothing.
@@ -326,13 +344,15 @@ pub fn Worker.accept(edit self, terms: Agreement, offer: Offer) fails Conflict {
   if offer.days is some(days) {
     @status = :on_temporary_recall(TemporaryWork { job: offer.job, until: @as_of.plus_days(days) })
   } else {
-    @take_regular_job(terms, offer.job)
+    right = @return_right else @right_from_leaving(terms)
+    @take_regular_job(terms, offer.job, if @is_lower_paid(offer.job) { right } else { none })
   }
 }
 
 // Says what declining an offer would do, so that a worker can be told before they answer.
 pub fn Worker.effect_of_declining(self, terms: Agreement, offer: Offer) -> RefusalEffect {
-  spec is_free = is_protected(terms, @job, offer) or not @qualifications.has(offer.job.name)
+  spec is_free =
+    is_protected(terms, job_to_match(self), offer) or not @qualifications.has(offer.job.name)
 
   claim match result {
     :protected(_) => is_free
@@ -344,7 +364,7 @@ pub fn Worker.effect_of_declining(self, terms: Agreement, offer: Offer) -> Refus
     :protected(:not_qualified)
   } else if offer.days is some(days) and terms.refusals.protects_temporary(days) {
     :protected(:temporary)
-  } else if terms.refusals.may_decline_lower_paid and offer.job.rate < @job.rate {
+  } else if terms.refusals.may_decline_lower_paid and @is_lower_paid(offer.job) {
     :protected(:lower_paid)
   } else if @refusals < terms.refusals.others_allowed {
     :counted
@@ -361,6 +381,10 @@ pub fn Worker.decline(edit self, terms: Agreement, offer: Offer) fails Conflict 
 
   claim if terms.refusals.may_decline_lower_paid and offer.job.rate < old @job.rate {
     identical(self, old self)
+  }
+
+  claim if terms.refusals.may_decline_lower_paid and old @return_right is some(right) {
+    if offer.job.rate < right.home.rate { identical(self, old self) }
   }
 
   // Nobody loses anything for turning down a job that they couldn't have taken.
@@ -384,8 +408,25 @@ pub fn Worker.leave(edit self) {
   if @has_seniority() { @end(@as_of, :left) }
 }
 
-fn Worker.take_regular_job(edit self, terms: Agreement, job: Job) {
+fn Worker.is_lower_paid(self, job: Job) -> Bool {
+  job.rate < (@return_right?.home.rate else @job.rate)
+}
+
+// The right that starts today, if they're forced to give up their regular job.
+fn Worker.right_from_leaving(self, terms: Agreement) -> ReturnRight {
+  ReturnRight { home: @job, until: deadline(@as_of, terms.layoff.recall_months) }
+}
+
+fn unexpired(take right: ReturnRight?, date: Date) -> ReturnRight? {
+  if has_passed(right?.until, date) { none } else { right }
+}
+
+// `right` is the right to return that they have afterward.
+fn Worker.take_regular_job(edit self, terms: Agreement, job: Job, take right: ReturnRight?) {
   proved require @is_qualified_for(job)
+  proved require if right is some(next) {
+    job.rate <= next.home.rate and (@return_right is none or @return_right == next)
+  }
 
   if job.department != @job.department {
     edit former = @departments[@job.department]
@@ -397,6 +438,7 @@ fn Worker.take_regular_job(edit self, terms: Agreement, job: Job) {
   @job = job
   @status = :working
   @refusals = 0
+  @return_right = unexpired(right, @as_of)
   @plant.resume()
   @departments.get_or_insert(job.department, Seniority {}).resume()
 }
@@ -410,6 +452,7 @@ fn Worker.end(edit self, date: Date, reason: EndReason) {
   @status = :ended(date, reason)
   @plant = Seniority {}
   @departments.clear()
+  @return_right = none
 }
 
 fn Worker.check_has_seniority(self) {

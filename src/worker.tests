@@ -160,3 +160,75 @@ test "taking temporary low-paid work doesn't lower the pay that a worker may hol
   expect worker.departments.keys() == ["bread"]
   expect worker.departments["bread"].days == 366 + 10
 }
+
+// Ana is qualified for every job, and has just been bumped from the bread oven to packing.
+fn bumped_ana(terms: Agreement) -> Worker {
+  var worker = ana(terms)
+  for job in terms.jobs { worker.qualify(job) }
+  worker.transfer(terms, terms.job("bread-oven"))
+  worker.bump(terms, terms.job("packer"))
+  worker
+}
+
+fn home_of(worker: Worker) -> Str { worker.return_right?.home.name else "none" }
+
+test "a bump gives a right to return at equal pay, but a recall only at less" {
+  terms = example_terms()
+  (job, after_bump, after_recall) = each(
+    ("packer", "bread-oven", "bread-oven"),
+    ("bun-oven", "bread-oven", "none"),
+    ("bun-mixer", "none", "none"),
+  )
+  var bumped = bumped_ana(terms)
+  bumped.transfer(terms, terms.job("bread-oven"))
+  var recalled = copy bumped
+
+  bumped.bump(terms, terms.job(job))
+  expect home_of(bumped) == after_bump
+  recalled.lay_off(terms)
+  recalled.accept(terms, Offer { job: terms.job(job) })
+  expect home_of(recalled) == after_recall
+}
+
+test "which moves end a right to return" {
+  terms = example_terms()
+  (job, after_bump) =
+    each(("bread-oven", "none"), ("bun-oven", "bread-oven"), ("bun-mixer", "none"))
+  var bumped = bumped_ana(terms), recalled = bumped_ana(terms), moved = bumped_ana(terms)
+
+  bumped.bump(terms, terms.job(job))
+  expect home_of(bumped) == after_bump
+  recalled.lay_off(terms)
+  recalled.accept(terms, Offer { job: terms.job(job) })
+  expect home_of(recalled) == "none"
+  moved.transfer(terms, terms.job(each(job, "packer")))
+  expect home_of(moved) == "none"
+}
+
+test "a bump home from a job of equal pay starts no right to go back again" {
+  terms = example_terms()
+  var worker = bumped_ana(terms)
+  worker.bump(terms, terms.job("bun-oven"))
+  worker.bump(terms, terms.job("bread-oven"))
+  expect home_of(worker) == "none"
+}
+
+test "later bumps, layoffs and temporary work don't put off the end of a right to return" {
+  terms = example_terms()
+  packer = terms.job("packer")
+  var worker = bumped_ana(terms)
+  worker.advance_to(day("2021-06-01"))
+  worker.bump(terms, terms.job("bun-oven"))
+  worker.lay_off(terms)
+  worker.accept(terms, Offer { job: packer })
+  worker.lay_off(terms)
+  worker.accept(terms, Offer { job: terms.job("bread-oven"), days: each(30, 900) })
+
+  worker.advance_to(day("2022-12-31"))
+  expect worker.return_right
+    == ReturnRight { home: terms.job("bread-oven"), until: day("2023-01-01") }
+  expect worker.effect_of_declining(terms, Offer { job: packer }) == :protected(:lower_paid)
+  worker.advance_to(day("2023-01-01"))
+  expect home_of(worker) == "none"
+  expect worker.effect_of_declining(terms, Offer { job: packer }) == :ends_seniority
+}
