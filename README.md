@@ -67,7 +67,7 @@ agreement breaks ties by them. Rows are replayed by date, and within a day in th
 | `transfer` | `job` | Moves to another regular job. |
 | `bump` | `job` | Is forced by a cut into another regular job. It counts as a transfer does, but can't name the job already held. |
 | `layoff` | | Is laid off, from a regular job or a temporary recall. |
-| `accept`, `decline` | `job`, and `days` if it's temporary | Answers an offer of recall. |
+| `accept`, `decline` | `job`, and `days` if it's temporary | Answers an offer of recall, or of a return to the home job. |
 | `leave` | | Resigns, retires or is discharged, which ends all seniority. |
 
 To catch a mistyped clock number, fill in `name`: on any row but a hire, it must then be exactly the
@@ -88,8 +88,12 @@ or renew it. It ends sooner with:
 - any `transfer`, or the end of their seniority
 - a `bump` into the home job or a better-paid one
 - accepting a regular job that pays at least as much as the home job
+- declining the home job while in a regular job, which costs nothing else
 
-While it lasts, the plant's list shows it, and an offer is lower-paid if it pays less than the home job.
+While it lasts, the plant's list shows it, and an offer is lower-paid if it pays less than the home
+job. Someone in a regular job is in their home job's order of recall if they're qualified, though not
+for temporary work. They answer by `accept`, which counts seniority as a transfer does, or `decline`.
+Any other answer by someone in a regular job is refused.
 
 [NOTES.md](NOTES.md) has the finer rules.
 
@@ -117,6 +121,8 @@ pub fn summary(agreement_json: Str, history_csv: Str, date: Date) -> Text {
   "{everyone.size} workers, {plan.steps.size} steps, {calls.size} to call"
 }
 ```
+
+For temporary work, pass its `days` to `recall.order`, which then leaves out those in regular jobs.
 
 ## What's proved, and what's tested
 

@@ -15,9 +15,13 @@ fn with_example(scene: fn()) {
 
 fn add_to_history(rows: Str) { write_file("events", "{example_history}{rows}\n") }
 
-fn ask(command: Str) -> CommandResult {
-  run_command("-a terms -H events --on 2027-01-08 {command}")
+fn ask_on(date: Str, command: Str) -> CommandResult {
+  run_command("-a terms -H events --on {date} {command}")
 }
+
+fn ask(command: Str) -> CommandResult { ask_on("2027-01-08", command) }
+
+fn printed(lines: Str) -> CommandResult { CommandResult { stdout: "{lines}\n" } }
 
 fn refusal(message: Str) -> CommandResult {
   CommandResult { exit_code: 1, stderr: "seniority: {message}\n" }
@@ -247,6 +251,146 @@ test "a row with a missing or wrong cell is refused with its reason" with scenar
   with_example(() => {
     write_file("events", "{example_history}2026-10-01,{row}\n")
     expect ask("lists") == refusal("history: line 24: {reason}")
+  })
+}
+
+const bun_line_cut = """
+  2027-01-08,101,bump,bread-oven,,,
+  2027-01-08,102,layoff,,,,
+  2027-01-08,106,bump,packer,,,
+  2027-01-08,107,layoff,,,,
+  """
+
+test "those who may return are in their home job's order of recall" with scenarios {
+  with_example(() => {
+    add_to_history("""
+      {bun_line_cut}
+      2027-02-01,109,qualify,bread-oven,,,
+      2027-03-01,105,accept,packer,,,
+      """)
+    expect ask_on("2027-06-07", "recall bread-oven bun-oven") == printed("""
+      Recall to bread-oven, by seniority in bread on 2027-06-07
+      #  Worker               Days  If declined            Notes
+      1  Femi Adeyemi (106)  2,412  loses right to return  working as packer, frozen, ends 2029-01-08
+      2  Ines Costa (109)        -  loses seniority        laid off, ends 2028-03-12
+
+      Recall to bun-oven, by seniority in buns on 2027-06-07
+      #  Worker              Days  If declined            Notes
+      1  Elena Rossi (105)  3,577  loses right to return  working as packer, frozen, ends 2029-03-01
+      2  Ana Ruiz (101)       732  loses right to return  working as bread-oven, frozen, ends 2029-01-08
+      """)
+  })
+}
+
+test "nobody in a regular job is called to temporary work" with scenarios {
+  with_example(() => {
+    add_to_history("{bun_line_cut}\n2027-02-01,109,qualify,bread-oven,,,")
+    expect ask_on("2027-06-07", "recall bread-oven --days 10") == printed("""
+      Recall to bread-oven for 10 days, by seniority in bread on 2027-06-07
+      #  Worker            Days  If declined               Notes
+      1  Ines Costa (109)     -  keeps rights (temporary)  laid off, ends 2028-03-12
+      """)
+  })
+}
+
+test "nobody in a regular job can accept temporary work, even in their home job" with scenarios {
+  with_example(() => {
+    add_to_history("{bun_line_cut}\n2027-06-01,106,accept,bread-oven,10,,")
+    expect ask_on("2027-06-07", "lists")
+      == refusal("history: line 28: on 2027-06-01, worker 106 isn't laid off")
+  })
+}
+
+test "a right to return outlasts a layoff, but not a refusal to return" with scenarios {
+  with_example(() => {
+    add_to_history("""
+      {bun_line_cut}
+      2027-03-01,106,layoff,,,,
+      2027-04-05,106,decline,packer,,,
+      2027-05-03,101,decline,bun-oven,,,
+      2027-05-10,105,accept,packer,,,
+      """)
+    expect ask_on("2027-06-07", "lists") == printed("""
+      By plant seniority on 2027-06-07
+      #  Worker               Days  Job          Notes
+      1  Ana Ruiz (101)      6,636  bread-oven
+      2  Ben Okafor (102)    5,747  bun-mixer    laid off, ends 2029-01-08
+      3  Dev Patel (104)     4,872  packer
+      4  Carla Novak (103)   4,872  bread-mixer
+      5  Elena Rossi (105)   3,789  packer       may return to bun-oven until 2029-05-10
+      6  Femi Adeyemi (106)  3,213  packer       laid off, ends 2029-03-01, may return to bread-oven until 2029-01-08
+      7  Grace Lin (107)     3,017  packer       laid off, ends 2029-01-08
+      8  Ines Costa (109)    1,699  packer       laid off, frozen, ends 2028-03-12
+
+      By seniority in bread on 2027-06-07
+      #  Worker               Days  Job          Notes
+      1  Ana Ruiz (101)      5,904  bread-oven
+      2  Carla Novak (103)   4,872  bread-mixer
+      3  Femi Adeyemi (106)  2,412  packer       laid off, frozen, ends 2029-03-01
+
+      By seniority in buns on 2027-06-07
+      #  Worker              Days  Job         Notes
+      1  Ben Okafor (102)   5,597  bun-mixer   laid off, frozen, ends 2029-01-08
+      2  Elena Rossi (105)  3,577  packer      frozen, ends 2030-05-10
+      3  Ana Ruiz (101)       732  bread-oven  frozen, ends 2030-01-08
+
+      By seniority in shipping on 2027-06-07
+      #  Worker               Days  Job     Notes
+      1  Dev Patel (104)     4,872  packer
+      2  Grace Lin (107)     2,867  packer  laid off, frozen, ends 2029-01-08
+      3  Ines Costa (109)    1,515  packer  laid off, frozen, ends 2028-03-12
+      4  Femi Adeyemi (106)     52  packer  laid off, frozen, ends 2029-03-01
+      5  Elena Rossi (105)      28  packer
+
+      Seniority ended
+      Worker            Notes
+      Hugo Meyer (108)  declined recall on 2026-09-09
+      """)
+  })
+}
+
+test "a return or a transfer ends the right to return" with scenarios {
+  with_example(() => {
+    add_to_history("""
+      {bun_line_cut}
+      2027-06-07,106,accept,bread-oven,,,
+      2027-06-07,101,transfer,bread-oven,,,
+      """)
+    expect ask_on("2027-07-07", "lists") == printed("""
+      By plant seniority on 2027-07-07
+      #  Worker               Days  Job          Notes
+      1  Ana Ruiz (101)      6,666  bread-oven
+      2  Ben Okafor (102)    5,777  bun-mixer    laid off, ends 2029-01-08
+      3  Dev Patel (104)     4,902  packer
+      4  Carla Novak (103)   4,902  bread-mixer
+      5  Elena Rossi (105)   3,761  bun-oven     laid off, frozen, ends 2028-03-02
+      6  Femi Adeyemi (106)  3,243  bread-oven
+      7  Grace Lin (107)     3,047  packer       laid off, ends 2029-01-08
+      8  Ines Costa (109)    1,699  packer       laid off, frozen, ends 2028-03-12
+
+      By seniority in bread on 2027-07-07
+      #  Worker               Days  Job          Notes
+      1  Ana Ruiz (101)      5,934  bread-oven
+      2  Carla Novak (103)   4,902  bread-mixer
+      3  Femi Adeyemi (106)  2,442  bread-oven
+
+      By seniority in buns on 2027-07-07
+      #  Worker              Days  Job         Notes
+      1  Ben Okafor (102)   5,597  bun-mixer   laid off, frozen, ends 2029-01-08
+      2  Elena Rossi (105)  3,577  bun-oven    laid off, frozen, ends 2028-03-02
+      3  Ana Ruiz (101)       732  bread-oven  frozen, ends 2030-01-08
+
+      By seniority in shipping on 2027-07-07
+      #  Worker               Days  Job         Notes
+      1  Dev Patel (104)     4,902  packer
+      2  Grace Lin (107)     2,867  packer      laid off, frozen, ends 2029-01-08
+      3  Ines Costa (109)    1,515  packer      laid off, frozen, ends 2028-03-12
+      4  Femi Adeyemi (106)    150  bread-oven  frozen, ends 2030-06-07
+
+      Seniority ended
+      Worker            Notes
+      Hugo Meyer (108)  declined recall on 2026-09-09
+      """)
   })
 }
 

@@ -120,6 +120,10 @@ fn Card.job_today(self) -> Text? {
 
 pub fn Card.job_that_a_layoff_ends(self) -> Text? { @job_today() else @ran_out_today }
 
+pub fn Card.may_be_offered(self, job: Str, days: Int?) -> Bool {
+  @is_waiting() or (@home_job() is some(home) and home.name == job and days is none)
+}
+
 fn Card.allows(self, action: Action) -> Bool {
   if @has_ended { return action is :hire(_, _) | :leave }
   match action {
@@ -129,8 +133,8 @@ fn Card.allows(self, action: Action) -> Bool {
     :transfer(job) => @skills.has(job) and not @is_waiting()
     :bump(job) => @skills.has(job) and not @is_waiting() and job != @job.name
     :layoff(_) => @job_that_a_layoff_ends() is not none
-    :accept(job, _) => @skills.has(job) and @is_waiting()
-    :decline(_, _) => @is_waiting()
+    :accept(job, days) => @skills.has(job) and @may_be_offered(job, days)
+    :decline(job, days) => @may_be_offered(job, days)
   }
 }
 
@@ -166,6 +170,7 @@ fn Card.record(edit self, terms: Agreement, action: Action, today: Date) {
         @recall_to(job_named(terms, job), today)
       }
     }
+    :decline(job, _) if not @is_waiting() => if @skills.has(job) { @home = none }
     :decline(job, days) => {
       if not @may_decline(terms, job_named(terms, job), days) { @refusals += 1 }
       @has_ended = @refusals > terms.refusals.others_allowed

@@ -50,6 +50,11 @@ fn in_order(terms: Agreement, department: Str?, cards: [Card]) -> List<Int> {
     .map(card => card.number)
 }
 
+fn order_of_recall(terms: Agreement, job: Job, cards: [Card]) -> List<Int> {
+  called = cards.filter(card => card.may_be_offered(job.name, none) and card.skills.has(job.name))
+  in_order(terms, list_for(job), called)
+}
+
 data Post { card: Card, job: Job, lost_in_step: Int? = none }
 
 fn is_better_job(terms: Agreement, card: Card, a: Job, b: Job) -> Bool {
@@ -142,7 +147,8 @@ test "lists and orders of recall agree with the model" (seed: u64) {
       == in_order(terms, job.department, members)
 
     waiting = cards.filter(card => card.is_waiting() and card.skills.has(job.name))
-    expect numbers(recall.order(roster, job)) == in_order(terms, list_for(job), waiting)
+    expect numbers(recall.order(roster, job, 10)) == in_order(terms, list_for(job), waiting)
+    expect numbers(recall.order(roster, job)) == order_of_recall(terms, job, cards)
   }
 }
 

@@ -1,20 +1,23 @@
 // Who must be called back first.
 pub module
 
-import ./agreement { Job }
+import ./agreement { Days, Job }
 import ./ranking { Ranking }
 import ./roster { Roster }
-import ./worker { Worker }
+import ./seniority_rules { may_answer }
+import ./worker { Offer, Worker }
 
 // Returns everyone who has a right to an opening in the job, in the order that it must be offered.
-pub fn order(roster: Roster, job: Job) -> List<Worker> {
-  // Everyone who is waiting and qualified is called, and nobody else.
+// The work is temporary if it has `days`.
+pub fn order(roster: Roster, job: Job, days: Days? = none) -> List<Worker> {
+  // Everyone qualified is called if they're waiting or may return to the job, and nobody else.
   claim is_permutation(result, roster.workers.filter(worker => {
-    worker.status is :laid_off(_) | :on_temporary_recall(_) and worker.qualifications.has(job.name)
+    may_answer(worker, Offer { job, days }) and worker.qualifications.has(job.name)
   }))
 
   claim Ranking.of_job(roster.terms, job).orders(result)
 
-  waiting = roster.workers.filter(worker => worker.awaits_recall() and worker.is_qualified_for(job))
+  offer = Offer { job, days }
+  waiting = roster.workers.filter(worker => worker.has_right_to(offer))
   Ranking.of_job(roster.terms, job).sorted(waiting)
 }

@@ -46,10 +46,14 @@ fn list_notes(worker: Worker, ranking: Ranking) -> Text {
 
 // A worker whose seniority in the job's department lapses is still recalled to it, as an outsider.
 fn recall_notes(worker: Worker, ranking: Ranking) -> Text {
-  var parts = status_notes(worker, ranking)
-  if worker.rights_end_on() is some(end) { parts.push("ends {end}") }
-  if department_ends_on(worker, ranking) is some(lapse)
-      and not has_passed(worker.rights_end_on(), lapse) {
+  var parts = status_notes(worker, ranking), ends_on = worker.rights_end_on()
+  if worker.status is :working {
+    parts.insert(0, "working as {worker.job.name}")
+    ends_on = worker.return_right?.until
+  }
+
+  if ends_on is some(end) { parts.push("ends {end}") }
+  if department_ends_on(worker, ranking) is some(lapse) and not has_passed(ends_on, lapse) {
     parts.push("{list_name(ranking)} lapses {lapse}")
   }
 
@@ -102,7 +106,7 @@ table describe_end(reason: EndReason) -> Str {
 pub fn recall_order(roster: Roster, offer: Offer) -> Text {
   ranking = Ranking.of_job(roster.terms, offer.job)
   var rows = List<List<Text>>()
-  for at, worker in recall.order(roster, offer.job) {
+  for at, worker in recall.order(roster, offer.job, offer.days) {
     effect = describe_refusal(worker.effect_of_declining(roster.terms, offer))
     note = recall_notes(worker, ranking)
     rows.push(["{at + 1}", label(worker), days(worker, ranking), effect, note])
@@ -118,6 +122,7 @@ table describe_refusal(effect: RefusalEffect) -> Str {
   :protected(:lower_paid)    => "keeps rights (lower-paid)"
   :protected(:not_qualified) => "keeps rights (not qualified)"
   :counted                   => "uses an allowed refusal"
+  :ends_return_right         => "loses right to return"
   :ends_seniority            => "loses seniority"
 }
 

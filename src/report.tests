@@ -249,8 +249,8 @@ test "what a worker is told that declining would cost is what it then costs" (se
     events = model.random_career(edit rng, terms, number, date).events
     roster = replay(terms, events, date)
     for job in terms.jobs {
-      [before] = recall.order(roster, job) else continue
       offer = Offer { job, days: model.some_days(edit rng) }
+      [before] = recall.order(roster, job, offer.days) else continue
       refusal = Event { date, worker: number, action: :decline(job.name, offer.days) }
       after = replay(terms, events + [refusal], date).workers[0]
 
@@ -258,6 +258,8 @@ test "what a worker is told that declining would cost is what it then costs" (se
       expect notice.contains("keeps rights") == (after == before)
       expect notice.contains("uses an allowed refusal") == (after.refusals > before.refusals)
       expect notice.contains("loses seniority") == not after.has_seniority()
+      expect notice.contains("loses right to return")
+        == (after.has_seniority() and after.return_right != before.return_right)
     }
   }
 }
@@ -339,4 +341,17 @@ test "only the plant's list gives a right to return, with its end if it has one"
     """)
   expect list_notes(roster.workers[0], :plant) == note
   expect list_notes(roster.workers[0], Ranking.of_department(terms, "shipping")) == ""
+}
+
+test "a worker who may return is told if their count in the home department lapses first" {
+  var terms = example_terms()
+  terms.transfer.kept_months = 12
+  roster = roster_of(terms, """
+    2025-01-01,1,hire,bread-oven,,Al,1,
+    2025-01-01,1,qualify,packer,,,,
+    2025-12-01,1,bump,packer,,,,
+    """)
+  expect recall_notes(roster.workers[0], Ranking.of_department(terms, "bread"))
+    == "working as packer, frozen, ends 2027-12-01, seniority in bread lapses 2026-12-01"
+  expect recall_notes(roster.workers[0], :plant) == "working as packer, ends 2027-12-01"
 }

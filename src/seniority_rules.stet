@@ -171,9 +171,20 @@ pub spec fn is_layoff(terms: Agreement, before: Worker, after: Worker) -> Bool {
     })
 }
 
+// Someone in a regular job can answer only an offer of regular work in their home job.
+pub spec fn may_answer(worker: Worker, offer: Offer) -> Bool {
+  match worker.status {
+    :laid_off(_) | :on_temporary_recall(_) => true
+    :working => worker.return_right is some(right)
+      and right.home.name == offer.job.name
+      and offer.days is none
+    :ended(_, _) => false
+  }
+}
+
 // Temporary work lasts its days from this date, and earns nothing until they pass.
 pub spec fn is_recall(terms: Agreement, before: Worker, offer: Offer, after: Worker) -> Bool {
-  if before.status is :working | :ended(_, _) { return false }
+  if not may_answer(before, offer) { return false }
 
   days = offer.days else return is_regular_recall(terms, before, offer.job, after)
 
@@ -198,13 +209,22 @@ pub spec fn is_protected(terms: Agreement, own_job: Job, offer: Offer) -> Bool {
 }
 
 // An unprotected refusal costs one of those allowed, or all seniority if there are none left.
+// In a regular job, it costs just the right to return.
 pub spec fn is_refusal(terms: Agreement, before: Worker, offer: Offer, after: Worker) -> Bool {
+  if not may_answer(before, offer) { return false }
+
   if is_protected(terms, job_to_match(before), offer)
       or not before.qualifications.has(offer.job.name) {
     identical(after, before)
+  } else if before.status is :working {
+    after.status is :working
+      and after.refusals == before.refusals
+      and after.return_right is none
+      and keeps_seniority(before, after)
   } else if before.refusals < terms.refusals.others_allowed {
     after.status == before.status
       and after.refusals == before.refusals + 1
+      and after.return_right == before.return_right
       and keeps_seniority(before, after)
   } else {
     after.refusals == before.refusals
@@ -230,7 +250,10 @@ pub spec fn sets_qualification(before: Worker, job: Job, is_held: Bool, after: W
 }
 
 spec fn changes_only_status(before: Worker, status: Status, after: Worker) -> Bool {
-  after.status == status and after.refusals == before.refusals and keeps_seniority(before, after)
+  after.status == status
+    and after.refusals == before.refusals
+    and after.return_right == before.return_right
+    and keeps_seniority(before, after)
 }
 
 spec fn keeps_seniority(before: Worker, after: Worker) -> Bool {
@@ -238,7 +261,6 @@ spec fn keeps_seniority(before: Worker, after: Worker) -> Bool {
     and after.as_of == before.as_of
     and after.plant == before.plant
     and identical(after.departments, before.departments)
-    and after.return_right == before.return_right
 }
 
 // Whatever happens, a worker who still has seniority has lost no days in the plant or in their own

@@ -10,7 +10,7 @@ import ./seniority { Deadline, Seniority, deadline, has_passed, postponed }
 import ./seniority_rules {
   days_worked, gains_just_days_worked, is_bump, is_layoff, is_leaving, is_new_hire, is_protected,
   is_recall, is_refusal, is_same_person, is_time_passing, is_transfer, job_to_match, loses_no_days,
-  may_be_laid_off, sets_qualification,
+  may_answer, may_be_laid_off, sets_qualification,
 }
 
 pub type ClockNumber = Count
@@ -35,7 +35,7 @@ pub type Status =
 pub data Offer { job: Job, days: Days? = none }
 
 pub type Protection = temporary | lower_paid | not_qualified
-pub type RefusalEffect = protected(Protection) | counted | ends_seniority
+pub type RefusalEffect = protected(Protection) | counted | ends_seniority | ends_return_right
 
 // Why an event can't have happened to a worker.
 pub type Conflict =
@@ -167,6 +167,17 @@ pub fn Worker.is_temporary_in(self, job: Job) -> Bool {
 }
 
 pub fn Worker.is_qualified_for(self, job: Job) -> Bool { @qualifications.has(job.name) }
+
+// Whether they have a right to be offered this work, in their turn.
+pub fn Worker.has_right_to(self, offer: Offer) -> Bool {
+  claim result == (may_answer(self, offer) and @qualifications.has(offer.job.name))
+
+  (@awaits_recall() or @is_offer_to_return(offer)) and @is_qualified_for(offer.job)
+}
+
+fn Worker.is_offer_to_return(self, offer: Offer) -> Bool {
+  @status is :working and offer.days is none and @return_right?.home.name == offer.job.name
+}
 
 // The day on which all seniority ends, if nothing more is recorded.
 pub fn Worker.rights_end_on(self) -> Deadline {
@@ -333,12 +344,10 @@ fn Worker.start_layoff(edit self, terms: Agreement) {
 
 // During a temporary recall, this replaces it.
 pub fn Worker.accept(edit self, terms: Agreement, offer: Offer) fails Conflict {
-  claim succeeds
-    == (old @status is :laid_off(_) | :on_temporary_recall(_)
-      and (old @qualifications).has(offer.job.name))
+  claim succeeds == (may_answer(old self, offer) and (old @qualifications).has(offer.job.name))
   claim if succeeds { is_recall(terms, old self, offer, self) } else { identical(self, old self) }
 
-  @check_awaits_recall()
+  @check_may_answer(offer)
   @check_qualified_for(offer.job)
 
   if offer.days is some(days) {
@@ -353,11 +362,13 @@ pub fn Worker.accept(edit self, terms: Agreement, offer: Offer) fails Conflict {
 pub fn Worker.effect_of_declining(self, terms: Agreement, offer: Offer) -> RefusalEffect {
   spec is_free =
     is_protected(terms, job_to_match(self), offer) or not @qualifications.has(offer.job.name)
+  spec is_working = @status is :working
 
   claim match result {
     :protected(_) => is_free
-    :counted => not is_free and @refusals < terms.refusals.others_allowed
-    :ends_seniority => not is_free and @refusals >= terms.refusals.others_allowed
+    :ends_return_right => not is_free and is_working
+    :counted => not is_free and not is_working and @refusals < terms.refusals.others_allowed
+    :ends_seniority => not is_free and not is_working and @refusals >= terms.refusals.others_allowed
   }
 
   if not @is_qualified_for(offer.job) {
@@ -366,6 +377,8 @@ pub fn Worker.effect_of_declining(self, terms: Agreement, offer: Offer) -> Refus
     :protected(:temporary)
   } else if terms.refusals.may_decline_lower_paid and @is_lower_paid(offer.job) {
     :protected(:lower_paid)
+  } else if @status is :working {
+    :ends_return_right
   } else if @refusals < terms.refusals.others_allowed {
     :counted
   } else {
@@ -389,12 +402,19 @@ pub fn Worker.decline(edit self, terms: Agreement, offer: Offer) fails Conflict 
 
   // Nobody loses anything for turning down a job that they couldn't have taken.
   claim if not (old @qualifications).has(offer.job.name) { identical(self, old self) }
-  claim succeeds == (old @status is :laid_off(_) | :on_temporary_recall(_))
+
+  // Declining to return never costs a worker their job or any seniority.
+  claim if old @status is :working {
+    identical(self, Worker { ..old self, return_right: @return_right })
+  }
+
+  claim succeeds == may_answer(old self, offer)
   claim if succeeds { is_refusal(terms, old self, offer, self) } else { identical(self, old self) }
 
-  @check_awaits_recall()
+  @check_may_answer(offer)
   match @effect_of_declining(terms, offer) {
     :protected(_) => {}
+    :ends_return_right => @return_right = none
     :counted => @refusals += 1
     :ends_seniority => @end(@as_of, :declined_recall)
   }
@@ -465,9 +485,9 @@ fn Worker.check_may_move_to(self, job: Job) {
   @check_qualified_for(job)
 }
 
-fn Worker.check_awaits_recall(self) {
+fn Worker.check_may_answer(self, offer: Offer) {
   @check_has_seniority()
-  if not @awaits_recall() { fail Conflict.not_laid_off }
+  if not (@awaits_recall() or @is_offer_to_return(offer)) { fail Conflict.not_laid_off }
 }
 
 fn Worker.check_qualified_for(self, job: Job) {

@@ -232,3 +232,49 @@ test "later bumps, layoffs and temporary work don't put off the end of a right t
   expect home_of(worker) == "none"
   expect worker.effect_of_declining(terms, Offer { job: packer }) == :ends_seniority
 }
+
+test "declining to return ends that right, and changes nothing else" {
+  terms = example_terms()
+  before = bumped_ana(terms)
+  var worker = copy before
+  worker.decline(terms, Offer { job: terms.job("bread-oven") })
+  expect worker == Worker { ..before, return_right: none }
+  expect worker.accept(terms, Offer { job: terms.job("bread-oven") }) fails :not_laid_off
+}
+
+test "someone in a regular job can answer only a regular offer of their home job" {
+  terms = example_terms()
+  var worker = bumped_ana(terms)
+  offer = each(
+    Offer { job: terms.job("bread-oven"), days: 10 },
+    Offer { job: terms.job("bun-oven") },
+    Offer { job: terms.job("packer") },
+  )
+  expect worker.accept(terms, offer) fails :not_laid_off
+  expect worker.decline(terms, offer) fails :not_laid_off
+}
+
+test "a worker who isn't qualified for their home job can't take it, and keeps their right" {
+  terms = example_terms()
+  home = Offer { job: terms.job("bread-oven") }
+  var worker = bumped_ana(terms)
+  worker.disqualify(home.job)
+  expect not worker.has_right_to(home)
+  expect worker.accept(terms, home) fails :not_qualified("bread-oven")
+
+  worker.decline(terms, home)
+  worker.qualify(home.job)
+  expect worker.has_right_to(home)
+}
+
+test "declining the home job while laid off costs what any refusal does" {
+  var terms = example_terms()
+  terms.refusals.others_allowed = 1
+  home = Offer { job: terms.job("bread-oven") }
+  var worker = bumped_ana(terms)
+  worker.lay_off(terms)
+  worker.decline(terms, home)
+  expect worker.refusals == 1 and home_of(worker) == "bread-oven"
+  worker.decline(terms, home)
+  expect not worker.has_seniority() and home_of(worker) == "none"
+}
