@@ -1,13 +1,14 @@
-// Compares lists, recalls and cuts with a slow model that looks at every worker for each decision.
+// Compares lists, recalls and plans with a slow model that looks at every worker for each decision.
 import random { Rng }
 import ./agreement { Agreement, Job }
 import ./cuts { Cut }
 import ./fixtures { day }
 import ./model { Card }
+import ./openings { Request }
 import ./ranking { Ranking, seniority_list }
 import ./recall
 import ./roster { Roster, replay }
-import ./worker { Worker }
+import ./worker { ClockNumber, Worker }
 
 // With no department, this compares plant seniority.
 fn beats(terms: Agreement, department: Str?, a: Card, b: Card) -> Bool {
@@ -197,5 +198,60 @@ test "a temporary recall ends just if its job is cut or a senior could do the wo
     }))
 
     expect numbers(plan.released) == released.map(card => card.number).sorted()
+  }
+}
+
+data Vacancy { job: Job, left_in_step: Int? = none }
+
+// Returns the steps, and then the job of each opening that nobody could take.
+fn recalls(terms: Agreement, cards: [Card], jobs: [Job], without: [ClockNumber]) -> List<Text> {
+  var waiting = jobs.map(job => Vacancy { job }), steps = List<Text>(), unfilled = List<Job>()
+  var unplaced = cards.filter(card => not without.any(number => number == card.number))
+  while waiting.find_min_by(each => (-each.job.rate.units, terms.jobs.find(each.job) else 0))
+      is some(next) {
+    vacancy = waiting.remove(next)
+    if order_of_recall(terms, vacancy.job, unplaced).first() is some(number) {
+      card = cards.filter(each => each.number == number)[0]
+      unplaced.retain(each => each.number != number)
+      if not card.is_waiting() {
+        waiting.push(Vacancy { job: card.job, left_in_step: steps.size })
+      }
+
+      steps.push("{number} {vacancy.job.name} {vacancy.left_in_step else -1}")
+    } else {
+      unfilled.push(vacancy.job)
+    }
+  }
+
+  for job in terms.jobs {
+    if unfilled.has(job) {
+      steps.push("{job.name}={unfilled.count(each => each == job)}")
+    }
+  }
+
+  steps
+}
+
+test "filling openings agrees with the model" (seed: u64) {
+  var rng = random.new(seed)
+  (roster, cards) = random_plant(edit rng)
+  terms = roster.terms
+  for _ in 0..5 {
+    var requests = List<Request>(), jobs = List<Job>(), without = List<ClockNumber>()
+    for _ in 0..rng.below(6) {
+      job = terms.jobs[rng.below(terms.jobs.size)]
+      positions = rng.below(4)
+      requests.push(Request { job: job.name, positions })
+      jobs.grow_by(positions, job)
+    }
+
+    for worker in roster.workers {
+      if rng.below(8) == 0 { without.push(worker.number) }
+    }
+
+    plan = openings.plan(roster, requests, without)
+    steps = plan.steps.map(step => "{step.worker.number} {step.job.name} {step.vacated_in else -1}")
+    expect steps + plan.still_open.map(open => "{open.job.name}={open.positions}")
+      == recalls(terms, cards, jobs, without)
   }
 }
