@@ -2,7 +2,7 @@
 
 A Stet library, with a small command, that replays a workforce's history under its union agreement.
 It gives the plant and department seniority lists, the chain of displacements from a proposed cut,
-and the order of recall.
+the order of recall, and the chain of recalls that fills new openings.
 
 ## The command
 
@@ -12,6 +12,8 @@ and the order of recall.
     seniority lists
     seniority cut bun-mixer bun-oven    # shut the bun line
     seniority cut packer=1              # cut one position
+    seniority fill bun-oven=2 packer    # fill two new positions at the bun oven, and one in packing
+    seniority fill packer --without 105 # once Elena has said no
     seniority recall                    # for a regular opening in each job
     seniority recall packer --days 10   # for temporary work
     seniority recall packer
@@ -24,16 +26,22 @@ The last one prints:
     2  Ines Costa (109)   1,699  loses seniority            laid off, frozen, ends 2028-03-12
 
 Without `--on`, the date is today. The command exits with 1 for a mistake in the agreement, the
-history or the jobs asked for, 2 for a bad option or an unreadable file, and 3 if output was lost.
-A closed pipe, as with `| head`, ends it quietly with 141.
+history, or the jobs or workers asked for, 2 for a bad option or an unreadable file, and 3 if output
+was lost. A closed pipe, as with `| head`, ends it quietly with 141.
 
 It changes no file. Once a cut is made, add each worker's **last** step to the history, as a `bump`
 or a `layoff`, and a `layoff` for each temporary recall that ends. A `transfer` would give no right to
 return. Don't add the earlier step of someone who is displaced again: they never held that job.
 
-A plan ends the temporary recalls in the jobs that are cut. It also ends any whose holder is junior,
+A cut's plan ends the temporary recalls in the jobs that are cut. It also ends any whose holder is junior,
 on that job's list, to a qualified worker whom it lays off from a regular job. Offer the rest of that
 work by the order of recall, once the cut is in the history.
+
+`fill` takes the best-paid opening that's waiting: at equal pay the job that the agreement lists first,
+and within a job the oldest. It goes to the first worker in that job's order of recall whom the plan
+hasn't placed. Someone who leaves a regular job opens it in turn, but leaving temporary work opens
+nothing. Openings that nobody can take are counted as "Still open". The plan supposes that everyone
+accepts, so add a `--without` for each worker who says no. Record each step as an `accept`.
 
 ## The agreement
 
@@ -107,6 +115,7 @@ import time { Date }
 import bakery/seniority/agreement { Agreement }
 import bakery/seniority/cuts { Cut }
 import bakery/seniority/history
+import bakery/seniority/openings { Request }
 import bakery/seniority/ranking { seniority_list }
 import bakery/seniority/recall
 import bakery/seniority/roster { replay }
@@ -118,7 +127,8 @@ pub fn summary(agreement_json: Str, history_csv: Str, date: Date) -> Text {
   everyone = seniority_list(roster, :plant)
   plan = cuts.plan(roster, [Cut { job: "bun-oven", positions: 1 }])
   calls = recall.order(roster, terms.job("packer"))
-  "{everyone.size} workers, {plan.steps.size} steps, {calls.size} to call"
+  filled = openings.plan(roster, [Request { job: "packer", positions: 2 }], without: [105]).steps
+  "{everyone.size} workers, {plan.steps.size} steps, {calls.size} to call, {filled.size} placed"
 }
 ```
 

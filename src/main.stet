@@ -4,12 +4,13 @@ import io
 import system
 import time { Date }
 import zone
-import ./agreement { Agreement, Days }
+import ./agreement { Agreement, Count, Days }
 import ./cuts { Cut }
 import ./history
+import ./openings { Request }
 import ./report
 import ./roster { Roster, replay }
-import ./worker { Offer }
+import ./worker { ClockNumber, Offer }
 
 // Replays a workforce's history under its union agreement.
 data Options {
@@ -23,15 +24,23 @@ type Command =
   | lists                              // print the plant and department seniority lists
   | recall(jobs: List<Text>, Opening)  // print the order of recall to these jobs, or to every job
   // print the displacements from cutting each JOB, or N positions of it with JOB=N
-  | cut(jobs: CutArguments)
+  | cut(jobs: JobArguments)
+  // print the recalls that fill one new position in each JOB, or N of them with JOB=N
+  | fill(jobs: JobArguments, Answers)
 
-type CutArguments = List<Text> where it.size > 0
+type JobArguments = List<Text> where it.size > 0
 
 data Opening {
   days: Days?,  // the work is temporary, and lasts N days
 }
 
 Opening is cli.Cli
+
+data Answers {
+  without: List<ClockNumber>,  // leave out worker N, who has said no
+}
+
+Answers is cli.Cli
 
 Options is cli.Cli {
   agreement as "-a --agreement FILE",
@@ -72,14 +81,14 @@ fn load(options: Options) -> Roster {
 }
 
 // Reads JOB or JOB=N. Anything else is taken as a job's name, and refused if there's no such job.
-fn parse_cut(terms: Agreement, argument: Str) -> Cut {
+fn parse_positions(terms: Agreement, argument: Str) -> (Text, Count?) {
   // A job's own name may look like JOB=N.
-  if terms.jobs.any(job => job.name == argument) { return Cut { job: argument } }
+  if terms.jobs.any(job => job.name == argument) { return (argument, none) }
 
   if argument.cut_last('=') is (job, some(digits)) and digits.to_int() is some(n) and n >= 0 {
-    Cut { job, positions: n }
+    (job, n)
   } else {
-    Cut { job: argument }
+    (argument, none)
   }
 }
 
@@ -96,8 +105,20 @@ fn answer(roster: Roster, command: Command) -> Text {
       jobs.map(job => report.recall_order(roster, Offer { job, days: opening.days })).join("\n")
     }
     :cut(arguments) => {
-      proposed = arguments.map(argument => parse_cut(roster.terms, argument))
+      proposed = arguments.map(argument => {
+        (job, positions) = parse_positions(roster.terms, argument)
+        Cut { job, positions }
+      })
+
       report.displacements(roster, cuts.plan(roster, proposed))
+    }
+    :fill(arguments, answers) => {
+      requests = arguments.map(argument => {
+        (job, positions) = parse_positions(roster.terms, argument)
+        Request { job, positions: positions else 1 }
+      })
+
+      report.recalls(roster, openings.plan(roster, requests, answers.without))
     }
   }
 }

@@ -3,6 +3,7 @@ pub module
 
 import unicode { Align }
 import ./cuts { Plan, Step }
+import ./openings
 import ./ranking { Ranking, seniority_list }
 import ./recall
 import ./roster { Roster }
@@ -160,6 +161,35 @@ fn describe_outcome(roster: Roster, step: Step) -> Text {
   "displaces {label(junior)} as {job.name} ({list_name(ranking)}: {margin})"
 }
 
+pub fn recalls(roster: Roster, plan: openings.Plan) -> Text {
+  var rows = List<List<Text>>()
+  for at, step in plan.steps {
+    worker = step.worker
+    cause = if step.vacated_in is some(earlier) { "step {earlier + 1}" } else { "new" }
+    effect = describe_refusal(worker.effect_of_declining(roster.terms, Offer { job: step.job }))
+    rows.push(["{at + 1}", "{step.job.name} ({cause})", label(worker), origin(worker), effect])
+  }
+
+  var sections: List<Text> = [
+    section("Recalls on {roster.date}", [:place, :opening, :worker, :origin, :refusal], rows),
+  ]
+  if not plan.still_open.is_empty() {
+    counts = plan.still_open.map(open => "{open.job.name}={open.positions}")
+    sections.push(line("Still open: {counts.join(", ")}"))
+  }
+
+  sections.join("\n")
+}
+
+fn origin(worker: Worker) -> Text {
+  match worker.status {
+    :working => worker.job.name
+    :laid_off(_) => "laid off"
+    :on_temporary_recall(_) => "temporary recall"
+    :ended(_, _) => panic("a plan places nobody whose seniority has ended")
+  }
+}
+
 fn list_name(ranking: Ranking) -> Text {
   match ranking {
     :plant => "plant seniority"
@@ -179,6 +209,8 @@ table Column | heading: Str  | align: Align {
   refusal    | "If declined" | :left
   loses      | "Loses"       | :left
   outcome    | "Outcome"     | :left
+  opening    | "Opening"     | :left
+  origin     | "From"        | :left
   notes      | "Notes"       | :left
 }
 
