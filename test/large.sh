@@ -33,3 +33,19 @@ test "$(grep -c ' laid off$' out)" = 5000
 senior=$(grep -m 1 ' laid off$' out | grep -o 'Baker ([0-9]*)')
 juniors=$(sed -n "/$senior/,\$p" plant_list | grep -c 'on temporary recall')
 test "$(grep '^Temporary recall ends' out | grep -o Baker | wc -l)" -eq "$juniors"
+
+# Everyone still in the bun line is bumped to packing, and then the line reopens with room for all.
+awk 'BEGIN {
+  for (n = 0; n < 20000; n++) {
+    if (n % 4 != 0 && (n % 5 == 2 || n % 5 == 3)) printf "2026-12-01,%d,bump,packer,,,\n", n
+  }
+}' >> history.csv
+
+ask lists
+test "$(grep -c 'may return to bun-.* until 2028-12-01$' out)" = 6000
+
+# The 5,000 who await recall can all mix, so nobody is left for the packers' places.
+ask fill bun-oven=4000 bun-mixer=9000 --without 2
+test "$(grep -c Baker out)" = 10999
+test "$(grep -c 'loses right to return$' out)" = 5999
+test "$(tail -n 1 out)" = "Still open: bun-mixer=1001, bun-oven=1000, packer=5999"
