@@ -75,7 +75,8 @@ pub type Worker {
   pub readonly plant: Seniority = Seniority {},  // When this ends, all seniority does.
   pub readonly departments: Map<Text, Seniority>,
   pub readonly refusals: Count = 0,  // Unprotected refusals since they last held a regular job.
-  pub readonly return_right: ReturnRight? = none,
+  // This is kept out of line, since a large cut spends most of its time moving whole records.
+  pub readonly return_right: Frozen<ReturnRight>? = none,
 }
   // Nobody works in a job that they aren't qualified for.
   claim if @status is :working { @qualifications.has(@job.name) }
@@ -433,16 +434,21 @@ fn Worker.is_lower_paid(self, job: Job) -> Bool {
 }
 
 // The right that starts today, if they're forced to give up their regular job.
-fn Worker.right_from_leaving(self, terms: Agreement) -> ReturnRight {
-  ReturnRight { home: @job, until: deadline(@as_of, terms.layoff.recall_months) }
+fn Worker.right_from_leaving(self, terms: Agreement) -> Frozen<ReturnRight> {
+  Frozen.of(ReturnRight { home: @job, until: deadline(@as_of, terms.layoff.recall_months) })
 }
 
-fn unexpired(take right: ReturnRight?, date: Date) -> ReturnRight? {
+fn unexpired(take right: Frozen<ReturnRight>?, date: Date) -> Frozen<ReturnRight>? {
   if has_passed(right?.until, date) { none } else { right }
 }
 
 // `right` is the right to return that they have afterward.
-fn Worker.take_regular_job(edit self, terms: Agreement, job: Job, take right: ReturnRight?) {
+fn Worker.take_regular_job(
+  edit self,
+  terms: Agreement,
+  job: Job,
+  take right: Frozen<ReturnRight>?,
+) {
   proved require @is_qualified_for(job)
   proved require if right is some(next) {
     job.rate <= next.home.rate and (@return_right is none or @return_right == next)

@@ -226,7 +226,7 @@ test "later bumps, layoffs and temporary work don't put off the end of a right t
 
   worker.advance_to(day("2022-12-31"))
   expect worker.return_right
-    == ReturnRight { home: terms.job("bread-oven"), until: day("2023-01-01") }
+    == Frozen.of(ReturnRight { home: terms.job("bread-oven"), until: day("2023-01-01") })
   expect worker.effect_of_declining(terms, Offer { job: packer }) == :protected(:lower_paid)
   worker.advance_to(day("2023-01-01"))
   expect home_of(worker) == "none"
