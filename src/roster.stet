@@ -67,6 +67,9 @@ pub type Roster {
   claim every worker in @workers {
     if worker.status is :on_temporary_recall(work) { @terms.jobs.has(work.job) }
   }
+  claim every worker in @workers {
+    if worker.return_right is some(right) { @terms.jobs.has(right.home) }
+  }
 
 // Returns the roster once the events of `date` have happened. Events are taken in order of date,
 // and within a day in the order given. Later events are checked too, but have no effect.

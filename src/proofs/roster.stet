@@ -21,6 +21,7 @@ spec fn are_explained_by(
 
 spec fn is_explained_by(terms: Agreement, events: [Event], worker: Worker) -> Bool {
   if worker.status is :on_temporary_recall(work) and not terms.jobs.has(work.job) { return false }
+  if worker.return_right is some(right) and not terms.jobs.has(right.home) { return false }
 
   terms.jobs.has(worker.job)
     and was_hired_in(terms, events, worker)
