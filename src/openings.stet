@@ -1,8 +1,13 @@
 // Works out the chain of recalls that new regular positions would start, if everyone accepts.
 pub module
 
+part proofs/openings
+
 import time { Date }
 import ./agreement { Count, Job, UnknownJob }
+import ./opening_rules {
+  account_for_every_opening, are_in_turn, can_be_filled, fill_no_vacancy_twice, pass_nobody_over,
+}
 import ./recall
 import ./roster { Roster }
 import ./worker { ClockNumber, Worker }
@@ -30,23 +35,77 @@ pub data Plan {
 // placed and isn't in `without`. Someone who leaves a regular job opens it in turn.
 pub fn plan(roster: Roster, requests: [Request], without: [ClockNumber] = []) -> Plan
     fails UnknownJob | UnknownWorker {
+  claim succeeds
+    == (requests.all(request => roster.terms.jobs.any(job => job.name == request.job))
+      and without.all(number => roster.workers.any(worker => worker.number == number)))
+
+  // Each step is the one that the agreement calls for, and the plan goes on while there is one.
+  claim if succeeds { are_in_turn(roster, requests, without, result.steps) }
+  claim if succeeds {
+    every job in roster.terms.jobs {
+      not can_be_filled(roster, requests, without, result.steps, job)
+    }
+  }
+
+  claim if succeeds { pass_nobody_over(roster, requests, without, result.steps) }
+  claim if succeeds {
+    account_for_every_opening(roster, requests, result.steps, result.still_open)
+      and fill_no_vacancy_twice(result.steps)
+  }
+
+  // Nobody is placed twice, or in a job that they aren't qualified for.
+  claim if succeeds {
+    result.steps.all_distinct(step => step.worker.number)
+      and result.steps.all(step => step.worker.qualifications.has(step.job.name))
+  }
+
   for request in requests { _ = roster.terms.job(request.job) }
   check_hired(roster, without)
 
   var unavailable = Set.of(without), steps = List<Step>()
   var queues = roster.terms.jobs.map(job => Queue(roster, job, requests, unavailable))
   while best_queue(queues) is some(at) {
+    invariant are_in_turn(roster, requests, without, steps)
+    invariant are_unavailable(without, steps, unavailable)
+    invariant are_queues_after(roster, requests, steps, unavailable, queues)
+
     step = queues[at].next_step()
+    proof queues_show_what_can_be_filled(roster, requests, without, steps, unavailable, queues)
+    proof next_worker_is_first_available(roster, without, steps, unavailable, queues[at])
+    prove is_best_paid(roster, requests, without, steps, step.job)
+    prove fills_oldest_opening(requests, steps, step)
+    prove is_next_step(roster, requests, without, steps, step)
+    spec before = queues
+    spec was_unavailable = unavailable
     unavailable.add(step.worker.number)
-    for edit queue in queues { queue.record(step, steps.size, unavailable) }
+    record_in_all(edit queues, step, steps.size, unavailable)
+    proof queues_keep_up(
+      roster, requests, steps, step, was_unavailable, unavailable, before, queues,
+    )
     steps.push(step)
   }
 
-  unfilled = queues.map(queue => Unfilled { job: queue.job, positions: queue.openings() })
-  Plan { steps, still_open: unfilled.filter(each => each.positions > 0) }
+  proof queues_show_what_can_be_filled(roster, requests, without, steps, unavailable, queues)
+  proof steps_in_turn_are_fair(roster, requests, without, steps)
+  proof steps_in_turn_fill_each_opening_once(roster, requests, without, steps)
+
+  var still_open = List<Unfilled>()
+  for at, queue in queues {
+    invariant still_open.map(open => open.job)
+      == roster.terms.jobs[..at].filter(job => openings_left(requests, steps, job) > 0)
+    invariant still_open.all(open => open.positions == openings_left(requests, steps, open.job))
+
+    if queue.openings() > 0 {
+      still_open.push(Unfilled { job: queue.job, positions: queue.openings() })
+    }
+  }
+
+  Plan { steps, still_open }
 }
 
 fn check_hired(roster: Roster, numbers: [ClockNumber]) {
+  claim succeeds == numbers.all(number => roster.workers.any(worker => worker.number == number))
+
   hired = Set.of(roster.workers.map(worker => worker.number))
   for number in numbers {
     if not hired.has(number) { fail UnknownWorker { number, date: roster.date } }
@@ -56,6 +115,17 @@ fn check_hired(roster: Roster, numbers: [ClockNumber]) {
 // At equal pay, this picks the job that the agreement lists first. An opening that nobody can take
 // is passed over, and stays open, since a plan never makes anyone available again.
 fn best_queue(queues: [Queue]) -> Size? {
+  claim if result is some(found) {
+    found < queues.size and queues[found].can_fill() and every at, queue in queues {
+      if queue.can_fill() {
+        queue.job.rate < queues[found].job.rate
+          or (queue.job.rate == queues[found].job.rate and at >= found)
+      }
+    }
+  } else {
+    every queue in queues { not queue.can_fill() }
+  }
+
   var best: Size? = none
   for at, queue in queues {
     if not queue.can_fill() { continue }
@@ -65,6 +135,15 @@ fn best_queue(queues: [Queue]) -> Size? {
   }
 
   best
+}
+
+fn record_in_all(edit queues: List<Queue>, step: Step, place: Size, unavailable: Set<ClockNumber>) {
+  claim queues.size == old queues.size
+  claim every at, queue in queues {
+    queue.has_recorded((old queues)[at], step, place, unavailable)
+  }
+
+  for edit queue in queues { queue.record(step, place, unavailable) }
 }
 
 // One job's openings and its order of recall, while a plan is being made.
@@ -83,6 +162,9 @@ fn Queue.new(
   requests: [Request],
   unavailable: Set<ClockNumber>,
 ) -> Queue {
+  claim result.job == job and result.holds_order_from(roster)
+  claim result.counts_openings(requests, []) and result.has_skipped(unavailable)
+
   new_positions =
     requests.sum(request => i128(if request.job == job.name { request.positions } else { 0 }))
   var queue = Queue { job, new_positions, workers: recall.order(roster, job) }
@@ -106,11 +188,16 @@ fn Queue.next_step(self) -> Step {
 }
 
 fn Queue.record(edit self, step: Step, at: Size, unavailable: Set<ClockNumber>) {
+  claim @has_recorded(old self, step, at, unavailable)
+
   if step.job.name == @job.name { @filled += 1 }
   if step.worker.is_regular_in(@job) { @vacated_in.push(at) }
   @skip(unavailable)
 }
 
 fn Queue.skip(edit self, unavailable: Set<ClockNumber>) {
+  claim identical(self, Queue { ..old self, next: @next })
+  claim if (old self).has_skipped_only(unavailable) { @has_skipped(unavailable) }
+
   while @next < @workers.size and unavailable.has(@workers[@next].number) { @next += 1 }
 }
