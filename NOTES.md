@@ -44,4 +44,4 @@ SPEC.md gives no agreement, so its terms are a file that the user writes. These 
 - A row's `name` is checked against the worker's latest hire before that row, so a rehire under a new name leaves earlier rows right. Other cells that an event doesn't need are ignored, apart from `days` and a layoff's `job`.
 - A worker can't lose the qualification for the job that they're working in. Record the transfer or layoff first.
 - If an argument of `cut` or `fill` is a job's whole name, it means that job, even if it looks like `JOB=N`. N may be 0.
-- On a list or an order of recall, "ends" gives the day on which a worker drops off it. If their seniority in the job's department lapses sooner, an order of recall gives that day too. During temporary work, "ends" supposes that the work runs its length. A day after the year 9999 is never reached, and isn't printed.
+- On a list or an order of recall, "ends" gives the day on which a worker drops off it. If their seniority in the job's department lapses sooner, an order of recall gives that day too, for someone in a regular job as well. During temporary work, "ends" supposes that the work runs its length. A day after the year 9999 is never reached, and isn't printed.

@@ -13,7 +13,7 @@ the order of recall, and the chain of recalls that fills new openings.
     seniority cut bun-mixer bun-oven    # shut the bun line
     seniority cut packer=1              # cut one position
     seniority fill bun-oven=2 packer    # fill two new positions at the bun oven, and one in packing
-    seniority fill packer --without 105 # once Elena has said no
+    seniority fill packer --without 105 # leave out Elena, who has said no
     seniority recall                    # for a regular opening in each job
     seniority recall packer --days 10   # for temporary work
     seniority recall packer
@@ -148,10 +148,10 @@ own terms, by `terms.job` or `Ranking.of_department`.
   their own events up to that date make it, taken by date and then in the order given.
 - Among those events, any name that's given after a hire is the worker's, and any job that a layoff
   names is the one that it ends. Carrying those cells over from the CSV is only tested.
-- Plant and department seniority each gain a day for every day that they aren't frozen. A transfer
-  keeps plant seniority, freezes the old department's and resumes any kept in the new one. A layoff
-  from a regular job starts each of the agreement's periods, and a recall to one resumes both counts
-  with no days lost. A period is over on its anniversary.
+- Plant and department seniority each gain a day for every day that they aren't frozen. A transfer,
+  a bump or a return keeps plant seniority, freezes the old department's and resumes any kept in the
+  new one. A layoff from a regular job starts each of the agreement's periods, and a recall to one
+  resumes both counts with no days lost. A period is over on its anniversary.
 - Temporary work earns its days in the plant and in the regular job's department, and puts off the
   layoff's periods by as many. It gains no more than that, in seniority or in recall rights.
 - If nothing more is recorded, temporary work ends after just its days, and recall rights on just the
@@ -163,14 +163,21 @@ own terms, by `terms.job` or `Ranking.of_department`.
 - No record shows someone at work in a job that they aren't qualified for, and a qualification comes
   only from being hired into that job or qualifying for it.
 
+**The right to return**
+- It's gained and ended just as described above, and nothing changes its home job or its end.
+- While it lasts, offers are measured against the home job's pay.
+- Someone in a regular job can answer only a regular offer of their home job. Declining it changes
+  nothing in their record but that right, so it never costs them their job or any seniority.
+
 **Lists and recalls**
 - More days on a list come first. A tie in a department goes to plant seniority if the agreement says
   so. Then its tie breakers decide, in its order and by the values in each worker's hire, and last the
   clock number. Of two workers exactly one is senior, and the order has no cycles.
-- An order of recall has exactly the qualified workers who await recall, and a seniority list
-  exactly those with that seniority, with nobody ahead of a more senior worker.
-- What the library says that declining would cost (nothing, an allowed refusal, or all seniority) is
-  what it does cost.
+- An order of recall has exactly the qualified workers who await recall and, unless the work is
+  temporary, those in a regular job who may return to it. A seniority list has exactly those with that
+  seniority. In both, nobody is ahead of a more senior worker.
+- What the library says that declining would cost (nothing, the right to return, an allowed refusal,
+  or all seniority) is what it does cost.
 
 **Cuts**
 - A cut is refused only if it names an unknown job or more positions than are left. Any other gets a
@@ -186,17 +193,29 @@ own terms, by `terms.job` or `Ranking.of_department`.
 - The crews that are left are the roster's, changed only by the cut and the plan's steps. Everyone who
   had a regular job ends in exactly one, or is laid off once.
 
+**Filling openings**
+- A request is refused only if it names an unknown job, or leaves out a number that isn't on the roster.
+- Each step takes the best-paid opening that anyone can fill: at equal pay the job listed first, and
+  within a job the oldest. It goes to the most senior worker with a right to it who isn't yet placed
+  or left out.
+- Unless left out by number, nobody with a right to an opening is left unplaced, or in a worse-paid
+  one, while the plan gives it to their junior or leaves it open.
+- Every opening, new or vacated, is filled once or counted as still open. Nobody is placed twice, or
+  in a job that they aren't qualified for.
+
 ### Only tested
 
 - Against slow models, on random agreements and histories: that a possible history is accepted and an
   impossible one refused (as is a CSV row of any date whose name or job doesn't fit), which
   displaced worker moves first, and which of the jobs open to them they pick. The models also check
-  the days, the lists, the chains and whose temporary recall ends a second way.
+  the days, the home jobs, the lists, both kinds of chain and whose temporary recall ends a second
+  way. That `fill` always finishes is only tested.
 - Against the replay, on the same kind of histories: that the printed cost of declining, and the
-  "until" and "ends" dates printed on a list or an order of recall, come true, and so does a plan
-  that's added to the history.
+  "ends" dates and temporary work's "until" on a list or an order of recall, come true, and so does
+  either kind of plan once it's added to the history.
 - By examples: reading the files and the options, and the words of the reports and of the errors,
-  including the reason given for why a refusal is protected.
+  including the reason given for why a refusal is protected, the "may return" note, and the "From"
+  and "If declined" columns of `fill`.
 - Each command is run on 20,000 workers, and the sample above is run from another project.
 
 ### Checked on every run
