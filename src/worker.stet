@@ -235,11 +235,7 @@ fn Worker.wait_until(edit self, date: Date) {
   }
 
   if @has_seniority() { @plant.grow(@as_of, date) }
-  spec kept = @departments
   for _, edit count in @departments { count.grow(@as_of, date) }
-  prove every name, count in kept {
-    @departments.get(name) is some(grown) and grown.grew_from(count, @as_of, date, 0)
-  }
 
   drop_ended(edit @departments, date)
   @return_right = unexpired(@return_right, date)

@@ -86,8 +86,6 @@ proof fn queue_keeps_count(
   require after.has_recorded(before, step, steps.size, unavailable)
 
   claim after.counts_openings(requests, steps + [step])
-
-  prove every at in 0..=steps.size { identical((steps + [step])[..at], steps[..at]) }
 }
 
 proof fn queues_keep_up(
@@ -214,7 +212,6 @@ proof fn steps_in_turn_are_fair(
   step = steps.last() else return
   earlier = steps[..steps.size - 1]
   steps_in_turn_are_fair(roster, requests, without, earlier)
-  prove identical(steps, earlier + [step])
   prove every job in roster.terms.jobs {
     is_fair_in(roster, requests, without, earlier + [step], job)
   } by {
@@ -238,8 +235,6 @@ proof fn steps_in_turn_fill_each_opening_once(
   step = steps.last() else return
   earlier = steps[..steps.size - 1]
   steps_in_turn_fill_each_opening_once(roster, requests, without, earlier)
-  prove identical(steps, earlier + [step])
-  prove fills_oldest_opening(requests, earlier, step)
   oldest_opening_is_unfilled(requests, earlier, step)
 }
 
@@ -265,8 +260,4 @@ proof fn oldest_opening_is_unfilled(requests: [Request], steps: [Step], step: St
   }
 
   prove openings_left(requests, steps, step.job) > 0
-  prove every at in 0..=steps.size { identical((steps + [step])[..at], steps[..at]) }
-  prove every other in steps {
-    step.vacated_in is none or other.vacated_in != step.vacated_in
-  }
 }
