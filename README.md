@@ -30,18 +30,19 @@ history, or the jobs or workers asked for, 2 for a bad option or an unreadable f
 was lost. A closed pipe, as with `| head`, ends it quietly with 141.
 
 It changes no file. Once a cut is made, add each worker's **last** step to the history, as a `bump`
-or a `layoff`, and a `layoff` for each temporary recall that ends. A `transfer` would give no right to
-return. Don't add the earlier step of someone who is displaced again: they never held that job.
+or a `layoff`, and a `layoff` for each temporary recall that ends. A `transfer` would give no right
+to return. Don't add the earlier step of someone who is displaced again: they never held that job.
 
-A cut's plan ends the temporary recalls in the jobs that are cut. It also ends any whose holder is junior,
-on that job's list, to a qualified worker whom it lays off from a regular job. Offer the rest of that
-work by the order of recall, once the cut is in the history.
+A cut's plan ends the temporary recalls in the jobs that are cut. It also ends any whose holder is
+junior, on that job's list, to a qualified worker whom it lays off from a regular job. Offer the
+rest of that work by the order of recall, once the cut is in the history.
 
-`fill` takes the best-paid opening that's waiting: at equal pay the job that the agreement lists first,
-and within a job the oldest. It goes to the first worker in that job's order of recall whom the plan
-hasn't placed. Someone who leaves a regular job opens it in turn, but leaving temporary work opens
-nothing. Openings that nobody can take are counted as "Still open". The plan supposes that everyone
-accepts, so add a `--without` for each worker who says no. Record each step as an `accept`.
+`fill` takes the best-paid opening that's waiting: at equal pay the job that the agreement lists
+first, and within a job the oldest. It goes to the first worker in that job's order of recall whom
+the plan hasn't placed. Someone who leaves a regular job opens it in turn, but leaving temporary
+work opens nothing. Openings that nobody can take are counted as "Still open". The plan supposes
+that everyone accepts, so add a `--without` for each worker who says no. Record each step as an
+`accept`.
 
 ## The agreement
 
