@@ -1,7 +1,7 @@
 # Notes
 
 ## Open questions
-- Does a worker in a regular job lose their right to return by declining a home job that they're no longer qualified for? The ticket says that declining the home job ends the right, and an older rule that declining a job one isn't qualified for costs nothing. For now the row is accepted and they keep the right, since they weren't in the order of recall and couldn't have taken the job.
+- May a cut give a vacancy to a worker while someone senior is waiting to be recalled to that job? The ticket on vacancies names only qualifications, `reach` and `upward` as limits, but rules 6 and 11 forbid it: in the example, `cut bun-oven --vacant packer` would give Femi the opening that Elena has a right to. For now those rules win, as rule 15 says, so Femi displaces Grace and the position is still vacant. If that's right, should `cut` take `--without`, for someone who has said no?
 
 ## Rules that must always hold
 1. Nobody displaces a more senior worker.
@@ -17,6 +17,8 @@
 11. Unless left out by number, nobody with a right to an opening is left unplaced, or in a worse-paid one, while a plan gives it to their junior or leaves it open.
 12. Every opening, new or vacated, is filled once or counted as still open. A plan places nobody twice.
 13. Declining to return, while in a regular job, never costs a worker that job or any seniority.
+14. Every vacancy in a cut is taken once or counted as still vacant.
+15. A cut gives nobody a vacancy unless one is left for everyone senior to them in that job's order of recall.
 
 ## Other rules
 SPEC.md gives no agreement, so its terms are a file that the user writes. These rules aren't settings.
@@ -28,7 +30,7 @@ SPEC.md gives no agreement, so its terms are a file that the user writes. These 
 - An offer and its answer are one event, dated when the worker returned or declined. An offer that hasn't been answered doesn't hold rights open.
 - An offer is lower-paid if it pays less than the worker's home job, while they have a right to return, or else less than their last regular job. A temporary recall doesn't change that job, but a transfer or a bump does.
 - A row that ends a right to return never starts another, even a bump home from a job of equal pay. With `recall_months` of 0, nobody gains one.
-- Losing the qualification for the home job doesn't end the right to return. Nor does declining that job while laid off or on temporary recall, which costs what any refusal does.
+- Losing the qualification for the home job doesn't end the right to return. Nor does declining that job while unqualified for it, which costs nothing, or while laid off or on temporary recall, which costs what any refusal does.
 - A plan to fill openings may place a laid-off worker in any job that they're qualified for, and someone in a regular job only in their home job. It ends no temporary recall but those of the workers whom it places.
 - `--without` accepts a worker whose seniority has ended, or who has no right to any opening, and then changes nothing.
 - A past layoff or offer that skipped a senior worker is replayed as a fact.
@@ -38,10 +40,13 @@ SPEC.md gives no agreement, so its terms are a file that the user writes. These 
 - On temporary recall, a worker earns just the days worked, in the plant and in their regular job's department, and keeps their place in the order of recall.
 - Temporary work pauses the layoff's three periods: each one still running ends that many days later, and a count that had frozen freezes again when the work ends. `kept_months` isn't paused. Only a layoff from a regular job starts the periods afresh.
 - A temporary recall isn't a position. It doesn't count toward a cut and nobody displaces into it, but it ends if its job is cut, or if the plan lays off from a regular job someone who is qualified for it and senior on its list. As in any recall, `reach` and `upward` don't matter there. Ending one temporary recall isn't a layoff under rule 5, so it ends no other.
-- Within their reach, a displaced worker takes the best-paid job that they can win, from its most junior holder. At equal pay they stay in their department, or else take the job that the agreement lists first. A plan assumes that nobody prefers a layoff, and that there are no vacancies.
+- Within their reach, a displaced worker takes the best-paid job that they can win, in a vacancy that they may take, or else from its most junior holder. At equal pay they stay in their department, or else take the job that the agreement lists first. A plan assumes that nobody prefers a layoff, and that there are no vacancies but those it's given.
+- Vacancies are kept by the order of recall as it stands before the cut, each job by itself. So one worker may have one kept in several jobs, even if the plan moves them to another, and none is kept for someone just because the plan lays them off.
+- Someone who took a vacancy can be displaced from it like any other holder. If taking a vacancy would leave a junior in another, ahead of the worker that it was kept for, a worker displaces the job's most junior holder instead.
+- A job that's named both as cut and as vacant is refused even if either number is 0.
 - The displaced worker with the most plant seniority moves first. One who is displaced twice is still measured by the pay and department that they had before the cut.
 - Events after the date asked about have no effect, but a mistake in one is still refused.
 - A row's `name` is checked against the worker's latest hire before that row, so a rehire under a new name leaves earlier rows right. Other cells that an event doesn't need are ignored, apart from `days` and a layoff's `job`.
 - A worker can't lose the qualification for the job that they're working in. Record the transfer or layoff first.
-- If an argument of `cut` or `fill` is a job's whole name, it means that job, even if it looks like `JOB=N`. N may be 0.
+- If an argument of `cut`, `fill` or `--vacant` is a job's whole name, it means that job, even if it looks like `JOB=N`. N may be 0.
 - On a list or an order of recall, "ends" gives the day on which a worker drops off it. If their seniority in the job's department lapses sooner, an order of recall gives that day too, for someone in a regular job as well. During temporary work, "ends" supposes that the work runs its length. A day after the year 9999 is never reached, and isn't printed.
