@@ -1,4 +1,4 @@
-// The regular workers in one job, while a cut is being planned.
+// The regular workers in one job, and its vacancies, while a cut is being planned.
 pub module
 
 import ./agreement { Job }
@@ -11,10 +11,11 @@ pub type Crew {
   pub readonly job: Job,
   pub readonly ranking: Ranking,
   pub readonly workers: List<Worker>,
+  pub readonly spare: i128,  // Vacancies, which add up to more than an Int may hold.
 }
   claim @ranking.orders(@workers)
 
-internal fn Crew.new(roster: Roster, job: Job) -> Crew {
+internal fn Crew.new(roster: Roster, job: Job, vacancies: i128 = 0) -> Crew {
   claim result.job == job and result.ranking == Ranking.of_job(roster.terms, job)
   claim is_permutation(result.workers, roster.workers.filter(worker => {
     worker.status is :working and worker.job.name == job.name
@@ -22,7 +23,7 @@ internal fn Crew.new(roster: Roster, job: Job) -> Crew {
 
   ranking = Ranking.of_job(roster.terms, job)
   workers = ranking.sorted(roster.workers.filter(worker => worker.is_regular_in(job)))
-  Crew { job, ranking, workers }
+  Crew { job, ranking, workers, spare: vacancies }
 }
 
 pub spec fn Crew.has_junior_to(self, worker: Worker) -> Bool {
@@ -34,6 +35,13 @@ pub fn Crew.yields_to(self, worker: Worker) -> Bool {
   claim result == @has_junior_to(worker)
 
   @workers.last() is some(junior) and @ranking.is_senior(worker, junior)
+}
+
+pub fn Crew.vacancies(self) -> i128 { @spare }
+
+internal fn Crew.take_vacancy(edit self, worker: Worker) {
+  @spare -= 1
+  @ranking.insert(edit @workers, worker)
 }
 
 internal fn Crew.remove_junior(edit self) -> Worker {
@@ -65,17 +73,7 @@ internal fn Crew.displace_junior(edit self, worker: Worker) -> Worker {
   // The member who leaves is junior to the newcomer, since the crew is in order.
   prove @ranking.is_senior(worker, junior) and not @ranking.is_senior(junior, worker)
 
-  // Those who are junior to the worker come last, so a binary search finds the first of them.
-  prove every later in 0..@workers.size {
-    every earlier in 0..later {
-      if @ranking.is_senior(worker, @workers[earlier]) {
-        @ranking.is_senior(worker, @workers[later])
-      }
-    }
-  }
-
-  place = @workers.partition_point(member => not @ranking.is_senior(worker, member))
-  @workers.insert(place, worker)
+  @ranking.insert(edit @workers, worker)
 
   // Anyone who is senior to a member is also senior to the one who left.
   prove every member in @workers { not @ranking.is_senior(junior, member) }

@@ -147,6 +147,7 @@ pub spec fn times_laid_off(steps: [Step], worker: Worker) -> Int {
 pub spec fn is_fair(terms: Agreement, step: Step, crews: [Crew]) -> Bool {
   match step.outcome {
     :displaces(junior, job) => may_displace(terms, step.loss.worker, junior, job)
+    :takes_vacancy(job) => is_open_to(terms, step.loss.worker, job)
     :laid_off => has_nowhere_to_go(terms, step.loss.worker, crews)
   }
 }

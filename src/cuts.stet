@@ -10,12 +10,22 @@ import ./cut_rules {
   displace_real_holders, follows_from, has_nowhere_to_go, is_fair, is_open_to, lay_off_a_senior,
   leave_no_junior_on_recall, loses_temporary_work, may_displace, positions_left,
 }
+import ./openings { Unfilled }
 import ./ranking { Ranking }
 import ./roster { Roster }
 import ./worker { Worker }
 
 // With no number of positions, the whole job is cut.
 pub data Cut { job: Text, positions: Count? = none }
+
+// Regular positions that are standing empty. Those in one job add up.
+pub data Vacancy { job: Text, positions: Count = 1 }
+
+pub data CutAndVacant { job: Text }
+
+pub CutAndVacant is Shown {
+  fn text(self) -> Text { "{@job} can't be both cut and vacant" }
+}
 
 pub data TooFewPositions { job: Text, wanted: Int, available: Int }
 
@@ -28,19 +38,21 @@ pub TooFewPositions is Shown {
 // A worker who has lost a position, either to the cut itself or in an earlier step.
 pub data Loss { worker: Worker, job: Job, in_step: Size? = none }
 
-pub type Outcome = displaces(junior: Worker, job: Job) | laid_off
+pub type Outcome = displaces(junior: Worker, job: Job) | takes_vacancy(job: Job) | laid_off
 pub data Step { loss: Loss, outcome: Outcome }
 
 pub data Plan {
   // Those whose temporary recall ends, since its job is cut or a senior who can do it is laid off.
   released: List<Worker>,
   steps: List<Step>,
-  crews: List<Crew>,  // Who holds each of the agreement's jobs afterward.
+  crews: List<Crew>,             // Who holds each of the agreement's jobs afterward.
+  still_vacant: List<Unfilled>,  // In the agreement's order.
 }
 
 // The most junior workers in each job lose the positions that are cut. Then whoever has the most
 // plant seniority among those without a position moves next, until all are placed or laid off.
-pub fn plan(roster: Roster, cuts: [Cut]) -> Plan fails TooFewPositions | agreement.UnknownJob {
+pub fn plan(roster: Roster, cuts: [Cut], vacancies: [Vacancy] = []) -> Plan
+    fails TooFewPositions | CutAndVacant | agreement.UnknownJob {
   claim succeeds == are_possible(roster, cuts)
   claim terminates
   claim never panics
@@ -80,7 +92,9 @@ pub fn plan(roster: Roster, cuts: [Cut]) -> Plan fails TooFewPositions | agreeme
 
   claim if succeeds { account_for_everyone(roster, result.steps, result.crews) }
 
-  var crews = roster.terms.jobs.map(job => Crew(roster, job))
+  check_vacancies(roster.terms, cuts, vacancies)
+
+  var crews = roster.terms.jobs.map(job => Crew(roster, job, total_in(job, vacancies)))
   proof new_crews_are_uncut(roster, crews)
   var losses = List<Loss>()
   for at, cut in cuts {
@@ -96,7 +110,30 @@ pub fn plan(roster: Roster, cuts: [Cut]) -> Plan fails TooFewPositions | agreeme
   spec as_cut = losses
   steps = settle(roster, edit crews, losses)
   proof order_of_losses_is_ignored(roster, as_cut, cut_losses(steps), steps, crews)
-  Plan { released: released_by(roster, cuts, steps), steps, crews }
+  still_vacant = vacancies_in(crews)
+  Plan { released: released_by(roster, cuts, steps), steps, crews, still_vacant }
+}
+
+fn check_vacancies(terms: Agreement, cuts: [Cut], vacancies: [Vacancy]) {
+  for vacancy in vacancies {
+    _ = terms.job(vacancy.job)
+    if cuts.any(cut => cut.job == vacancy.job) { fail CutAndVacant { job: vacancy.job } }
+  }
+}
+
+fn total_in(job: Job, vacancies: [Vacancy]) -> i128 {
+  vacancies.sum(vacancy => i128(if vacancy.job == job.name { vacancy.positions } else { 0 }))
+}
+
+fn vacancies_in(crews: [Crew]) -> List<Unfilled> {
+  var unfilled = List<Unfilled>()
+  for crew in crews {
+    if crew.vacancies() > 0 {
+      unfilled.push(Unfilled { job: crew.job, positions: crew.vacancies() })
+    }
+  }
+
+  unfilled
 }
 
 fn released_by(roster: Roster, cuts: [Cut], steps: [Step]) -> List<Worker> {
@@ -230,7 +267,7 @@ fn settle(roster: Roster, edit crews: List<Crew>, take losses: List<Loss>) -> Li
 
 fn moves_before(a: Loss, b: Loss) -> Bool { Ranking.plant.is_senior(a.worker, b.worker) }
 
-// Moves the worker into the best job that their seniority can win, if there is one.
+// Moves the worker into the best job that they can win, if there is one.
 fn place(terms: Agreement, edit crews: List<Crew>, worker: Worker) -> Outcome {
   proved require are_crews_of(terms, crews)
 
@@ -238,6 +275,7 @@ fn place(terms: Agreement, edit crews: List<Crew>, worker: Worker) -> Outcome {
   claim is_placement(old crews, worker, result, crews)
   claim match result {
     :displaces(junior, job) => may_displace(terms, worker, junior, job)
+    :takes_vacancy(job) => is_open_to(terms, worker, job)
     :laid_off => has_nowhere_to_go(terms, worker, crews)
   }
 
@@ -246,6 +284,11 @@ fn place(terms: Agreement, edit crews: List<Crew>, worker: Worker) -> Outcome {
   }
 
   at = best_crew(terms, crews, worker) else return :laid_off
+  if crews[at].vacancies() > 0 {
+    crews[at].take_vacancy(worker)
+    return :takes_vacancy(crews[at].job)
+  }
+
   :displaces(crews[at].displace_junior(worker), crews[at].job)
 }
 
@@ -259,7 +302,8 @@ fn best_crew(terms: Agreement, crews: [Crew], worker: Worker) -> Size? {
 
   var best: Size? = none
   for at, crew in crews {
-    if not (may_take(terms, worker, crew.job) and crew.yields_to(worker)) { continue }
+    if not may_take(terms, worker, crew.job) { continue }
+    if not (crew.vacancies() > 0 or crew.yields_to(worker)) { continue }
     if best is some(rival)
         and preference(terms, worker, crews[rival].job) <= preference(terms, worker, crew.job) {
       continue
@@ -271,8 +315,9 @@ fn best_crew(terms: Agreement, crews: [Crew], worker: Worker) -> Size? {
   best
 }
 
-// Whether the agreement lets the worker take the job from someone junior. Pay and department are
-// compared with the job that they held before the cut, however often they've been displaced since.
+// Whether the agreement lets the worker take the job, in a vacancy or from someone junior. Pay and
+// department are compared with the job that they held before the cut, however often they've been
+// displaced since.
 pub fn may_take(terms: Agreement, worker: Worker, job: Job) -> Bool {
   claim result == is_open_to(terms, worker, job)
 

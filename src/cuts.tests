@@ -16,10 +16,11 @@ const bakery = """
   2010-01-01,2,qualify,packer,,,,
   """
 
-fn chain(terms: Agreement, rows: Str, cuts: [Cut]) -> Text {
-  plan(roster_of(terms, rows), cuts).steps
+fn chain(terms: Agreement, rows: Str, cuts: [Cut], vacancies: [Vacancy] = []) -> Text {
+  plan(roster_of(terms, rows), cuts, vacancies).steps
     .map(step => match step.outcome {
       :displaces(junior, _) => "{step.loss.worker.name} > {junior.name}"
+      :takes_vacancy(job) => "{step.loss.worker.name} to {job.name}"
       :laid_off => "{step.loss.worker.name} out"
     })
     .join(", ")
@@ -118,7 +119,57 @@ test "a cut may be empty, but can't take positions that aren't there" {
   ]) fails TooFewPositions { wanted: 2, available: 1, .. }
 }
 
+test "a vacancy ends a chain, but only in the job that the worker would choose" {
+  (job, expected) = each(
+    ("bun-oven", "Al to bun-oven"),
+    ("packer", "Al > Bo, Bo to packer"),
+    ("bread-mixer", "Al > Bo, Bo > Di, Di out"),  // Al stays in buns, and it's upward for Bo.
+    ("bread-oven", "Al > Bo, Bo > Di, Di out"),   // Nobody is qualified.
+  )
+  expect chain(example_terms(), bakery, [Cut { job: "bun-mixer" }], [Vacancy { job }]) == expected
+}
+
+test "a vacancy needs no junior holder, but has to be within reach" {
+  var terms = example_terms()
+  (cuts, vacancies) = ([Cut { job: "bun-mixer" }], [Vacancy { job: "bread-mixer" }])
+  terms.displacement.reach = :plant_wide
+  expect chain(terms, bakery, cuts, vacancies) == "Al to bread-mixer"
+  terms.displacement.reach = :department_only
+  expect chain(terms, bakery, cuts, vacancies) == "Al > Bo, Bo out"
+}
+
+test "a worker who took a vacancy can be displaced by someone ahead on that job's list" {
+  rows = """
+    2001-01-01,1,hire,bun-oven,,Al,1,
+    2001-01-01,1,qualify,bread-oven,,,,
+    2002-01-01,2,hire,bread-oven,,Bo,1,
+    2025-01-01,2,qualify,bun-oven,,,,
+    2025-01-01,2,transfer,bun-oven,,,,
+    """
+  expect chain(example_terms(), rows, [Cut { job: "bun-oven" }], [Vacancy { job: "bread-oven" }])
+    == "Al to bread-oven, Bo > Al, Al out"
+}
+
+test "a vacancy has to be in one of the agreement's jobs, and not in one that's cut" {
+  terms = example_terms()
+  cuts = [Cut { job: "packer", positions: each(0, 1) }]
+  positions = each(0, 1)
+  expect chain(terms, bakery, cuts, [
+    Vacancy { job: "taster", positions },
+  ]) fails agreement.UnknownJob { name: "taster" }
+  expect chain(terms, bakery, cuts, [Vacancy { job: "packer", positions }]) fails CutAndVacant {
+    job: "packer",
+  }
+}
+
+test "vacancies add up, however many there are" {
+  most = Vacancy { job: "packer", positions: Int.max_value() }
+  result = plan(roster_of(example_terms(), bakery), [Cut { job: "bun-oven" }], [most, most])
+  expect result.still_vacant.map(each => each.positions) == [2 * i128(most.positions) - 1]
+}
+
 test "a plan comes true once each worker's last step is added to the history" (seed: u64) {
+  has_vacancies = each(false, true)
   var rng = random.new(seed)
   terms = model.random_terms(edit rng)
   date = day("2024-12-01")
@@ -128,13 +179,16 @@ test "a plan comes true once each worker's last step is added to the history" (s
   }
 
   before = replay(terms, events, date)
-  result = plan(before, [Cut { job: terms.jobs[rng.below(terms.jobs.size)].name }])
+  shut = terms.jobs[rng.below(terms.jobs.size)]
+  others = terms.jobs.filter(job => job != shut)
+  vacancies = others.map(job => Vacancy { job: job.name, positions: rng.below(8) })
+  result = plan(before, [Cut { job: shut.name }], if has_vacancies { vacancies } else { [] })
 
   var last_steps = Map<ClockNumber, Action>()
   for worker in result.released { last_steps[worker.number] = :layoff(none) }
   for step in result.steps {
     last_steps[step.loss.worker.number] = match step.outcome {
-      :displaces(_, job) => :bump(job.name)
+      :displaces(_, job) | :takes_vacancy(job) => :bump(job.name)
       :laid_off => :layoff(step.loss.worker.job.name)
     }
   }

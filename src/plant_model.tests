@@ -1,7 +1,7 @@
 // Compares lists, recalls and plans with a slow model that looks at every worker for each decision.
 import random { Rng }
 import ./agreement { Agreement, Job }
-import ./cuts { Cut }
+import ./cuts { Cut, Plan }
 import ./fixtures { day }
 import ./model { Card }
 import ./openings { Request }
@@ -70,16 +70,17 @@ fn is_better_job(terms: Agreement, card: Card, a: Job, b: Job) -> Bool {
   terms.jobs.filter(job => job == a or job == b)[0] == a
 }
 
+fn is_in_reach(terms: Agreement, card: Card, job: Job) -> Bool {
+  card.skills.has(job.name)
+    and (job.rate <= card.job.rate or terms.displacement.upward)
+    and (job.department == card.job.department or terms.displacement.reach is not :department_only)
+}
+
 fn post_to_take(terms: Agreement, posts: [Post], card: Card) -> Int? {
   var best: Int? = none
   for at, post in posts {
     job = post.job
-    if not card.skills.has(job.name) or not beats(terms, list_for(job), card, post.card) {
-      continue
-    }
-
-    if job.rate > card.job.rate and not terms.displacement.upward { continue }
-    if job.department != card.job.department and terms.displacement.reach is :department_only {
+    if not is_in_reach(terms, card, job) or not beats(terms, list_for(job), card, post.card) {
       continue
     }
 
@@ -96,14 +97,29 @@ fn post_to_take(terms: Agreement, posts: [Post], card: Card) -> Int? {
   best
 }
 
-fn chain(terms: Agreement, cards: [Card], cut: Map<Text, Int>) -> List<Text> {
+// `empty` has the job of each position that's standing empty.
+fn vacancy_to_take(terms: Agreement, posts: [Post], empty: [Job], card: Card) -> Int? {
+  vacant = empty.filter(job => is_in_reach(terms, card, job))
+  var jobs = copy vacant
+  if post_to_take(terms, posts, card) is some(at) { jobs.push(posts[at].job) }
+  best = try vacant.first_where(a => jobs.all(b => a == b or is_better_job(terms, card, a, b)))
+  empty.find(best)
+}
+
+// Returns the steps, and then the vacancies that are left.
+fn chain(
+  terms: Agreement,
+  cards: [Card],
+  cut: Map<Text, Int>,
+  take empty: List<Job>,
+) -> List<Text> {
   working = cards.filter(card => not card.is_waiting())
   var posts = List<Post>(), waiting = List<Post>(), steps = List<Text>()
   for card in working {
     juniors = working.count(
       other => other.job == card.job and beats(terms, list_for(card.job), card, other)
     )
-    edit group = if juniors < cut[card.job.name] { waiting } else { posts }
+    edit group = if juniors < (cut.get(card.job.name) else 0) { waiting } else { posts }
     group.push(Post { card, job: card.job })
   }
 
@@ -111,7 +127,10 @@ fn chain(terms: Agreement, cards: [Card], cut: Map<Text, Int>) -> List<Text> {
       is some(next) {
     lost = waiting.remove(next)
     var outcome = "out"
-    if post_to_take(terms, posts, lost.card) is some(at) {
+    if vacancy_to_take(terms, posts, empty, lost.card) is some(at) {
+      outcome = "into {empty[at].name}"
+      posts.push(Post { card: lost.card, job: empty.remove(at) })
+    } else if post_to_take(terms, posts, lost.card) is some(at) {
       outcome = "{posts[at].card.number} {posts[at].job.name}"
       waiting.push(Post { ..posts[at], lost_in_step: steps.size })
       posts[at].card = lost.card
@@ -120,7 +139,27 @@ fn chain(terms: Agreement, cards: [Card], cut: Map<Text, Int>) -> List<Text> {
     steps.push("{lost.card.number} {lost.job.name} {lost.lost_in_step else -1} {outcome}")
   }
 
-  steps
+  steps + counts(terms, empty)
+}
+
+fn counts(terms: Agreement, positions: [Job]) -> List<Text> {
+  terms.jobs
+    .filter(job => positions.has(job))
+    .map(job => "{job.name}={positions.count(each => each == job)}")
+}
+
+fn chain_in(plan: Plan) -> List<Text> {
+  steps = plan.steps.map(step => {
+    outcome = match step.outcome {
+      :displaces(junior, job) => "{junior.number} {job.name}"
+      :takes_vacancy(job) => "into {job.name}"
+      :laid_off => "out"
+    }
+
+    "{step.loss.worker.number} {step.loss.job.name} {step.loss.in_step else -1} {outcome}"
+  })
+
+  steps + plan.still_vacant.map(vacant => "{vacant.job.name}={vacant.positions}")
 }
 
 fn random_plant(edit rng: Rng) -> (Roster, List<Card>) {
@@ -163,22 +202,33 @@ test "a cut agrees with the model, and leaves everyone in one job or laid off" (
   }
 
   plan = cuts.plan(roster, cut.map((job, positions) => Cut { job, positions }))
-  steps = plan.steps.map(step => {
-    outcome = if step.outcome is :displaces(junior, job) {
-      "{junior.number} {job.name}"
-    } else {
-      "out"
-    }
-
-    "{step.loss.worker.number} {step.loss.job.name} {step.loss.in_step else -1} {outcome}"
-  })
-
-  expect steps == chain(roster.terms, cards, cut)
+  expect chain_in(plan) == chain(roster.terms, cards, cut, [])
 
   laid_off = plan.steps.filter(step => step.outcome is :laid_off).map(step => step.loss.worker)
   expect laid_off.size == cut.values().sum()
   expect numbers(plan.crews.flat_map(crew => crew.workers) + laid_off).sorted()
     == working.map(card => card.number).sorted()
+}
+
+test "a cut with vacancies agrees with the model" (seed: u64) {
+  var rng = random.new(seed)
+  (roster, cards) = random_plant(edit rng)
+  for _ in 0..10 {
+    var cut = Map<Text, Int>(), empty = List<Job>()
+    for job in roster.terms.jobs {
+      if rng.below(2) == 0 {
+        cut[job.name] =
+          rng.below(cards.count(card => card.job == job and not card.is_waiting()) + 1)
+      } else {
+        empty.grow_by(rng.below(5), job)
+      }
+    }
+
+    rng.shuffle(edit empty)
+    vacancies = empty.map(job => cuts.Vacancy { job: job.name })
+    plan = cuts.plan(roster, cut.map((job, positions) => Cut { job, positions }), vacancies)
+    expect chain_in(plan) == chain(roster.terms, cards, cut, empty)
+  }
 }
 
 test "a temporary recall ends just if its job is cut or a senior could do the work" (seed: u64) {
@@ -223,13 +273,7 @@ fn recalls(terms: Agreement, cards: [Card], jobs: [Job], without: [ClockNumber])
     }
   }
 
-  for job in terms.jobs {
-    if unfilled.has(job) {
-      steps.push("{job.name}={unfilled.count(each => each == job)}")
-    }
-  }
-
-  steps
+  steps + counts(terms, unfilled)
 }
 
 test "filling openings agrees with the model" (seed: u64) {

@@ -56,6 +56,23 @@ pub fn Ranking.sorted(self, take workers: List<Worker>) -> List<Worker> {
   workers
 }
 
+internal fn Ranking.insert(self, edit workers: List<Worker>, worker: Worker) {
+  proved require @orders(workers)
+
+  claim is_permutation(workers, old workers + [worker])
+  claim @orders(workers)
+
+  // Those who are junior to the worker come last, so a binary search finds the first of them.
+  prove every later in 0..workers.size {
+    every earlier in 0..later {
+      if @is_senior(worker, workers[earlier]) { @is_senior(worker, workers[later]) }
+    }
+  }
+
+  place = workers.partition_point(member => not @is_senior(worker, member))
+  workers.insert(place, worker)
+}
+
 pub fn seniority_list(roster: Roster, ranking: Ranking) -> List<Worker> {
   claim is_permutation(result, roster.workers.filter(worker => {
     worker.status is not :ended(_, _)

@@ -2,8 +2,9 @@
 pub module
 
 import unicode { Align }
+import ./agreement { Job }
 import ./cuts { Plan, Step }
-import ./openings
+import ./openings { Unfilled }
 import ./ranking { Ranking, seniority_list }
 import ./recall
 import ./roster { Roster }
@@ -145,13 +146,27 @@ pub fn displacements(roster: Roster, plan: Plan) -> Text {
     sections.push(line("Temporary recall ends for {plan.released.map(label).join(", ")}"))
   }
 
+  if not plan.still_vacant.is_empty() {
+    sections.push(line("Still vacant: {counts(plan.still_vacant)}"))
+  }
+
   sections.join("\n")
 }
 
+fn counts(unfilled: [Unfilled]) -> Text {
+  unfilled.map(each => "{each.job.name}={each.positions}").join(", ")
+}
+
 fn describe_outcome(roster: Roster, step: Step) -> Text {
-  :displaces(junior, job) = step.outcome else return "laid off"
+  match step.outcome {
+    :displaces(junior, job) => describe_displacement(roster, step.loss.worker, junior, job)
+    :takes_vacancy(job) => "takes a vacancy as {job.name}"
+    :laid_off => "laid off"
+  }
+}
+
+fn describe_displacement(roster: Roster, worker: Worker, junior: Worker, job: Job) -> Text {
   ranking = Ranking.of_job(roster.terms, job)
-  worker = step.loss.worker
   margin = if ranking.days(worker) == ranking.days(junior) {
     "wins a tie"
   } else {
@@ -173,10 +188,7 @@ pub fn recalls(roster: Roster, plan: openings.Plan) -> Text {
   var sections: List<Text> = [
     section("Recalls on {roster.date}", [:place, :opening, :worker, :origin, :refusal], rows),
   ]
-  if not plan.still_open.is_empty() {
-    counts = plan.still_open.map(open => "{open.job.name}={open.positions}")
-    sections.push(line("Still open: {counts.join(", ")}"))
-  }
+  if not plan.still_open.is_empty() { sections.push(line("Still open: {counts(plan.still_open)}")) }
 
   sections.join("\n")
 }

@@ -75,6 +75,7 @@ spec fn is_everyone_somewhere(
 spec fn is_placement(before: [Crew], worker: Worker, outcome: Outcome, after: [Crew]) -> Bool {
   match outcome {
     :displaces(junior, job) => is_replacement(before, worker, junior, job, after)
+    :takes_vacancy(_) => after.size == before.size
     :laid_off => identical(after, before)
   }
 }
