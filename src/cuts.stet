@@ -51,6 +51,7 @@ pub data Plan {
 
 // The most junior workers in each job lose the positions that are cut. Then whoever has the most
 // plant seniority among those without a position moves next, until all are placed or laid off.
+// Nobody takes a vacancy that a senior in its job's order of recall would then go without.
 pub fn plan(roster: Roster, cuts: [Cut], vacancies: [Vacancy] = []) -> Plan
     fails TooFewPositions | CutAndVacant | agreement.UnknownJob {
   claim succeeds == are_possible(roster, cuts)
@@ -284,7 +285,7 @@ fn place(terms: Agreement, edit crews: List<Crew>, worker: Worker) -> Outcome {
   }
 
   at = best_crew(terms, crews, worker) else return :laid_off
-  if crews[at].vacancies() > 0 {
+  if crews[at].has_vacancy_for(worker) {
     crews[at].take_vacancy(worker)
     return :takes_vacancy(crews[at].job)
   }
@@ -303,7 +304,7 @@ fn best_crew(terms: Agreement, crews: [Crew], worker: Worker) -> Size? {
   var best: Size? = none
   for at, crew in crews {
     if not may_take(terms, worker, crew.job) { continue }
-    if not (crew.vacancies() > 0 or crew.yields_to(worker)) { continue }
+    if not (crew.has_vacancy_for(worker) or crew.yields_to(worker)) { continue }
     if best is some(rival)
         and preference(terms, worker, crews[rival].job) <= preference(terms, worker, crew.job) {
       continue

@@ -1,6 +1,7 @@
 import random
 import ./fixtures { day, example_terms, names, roster_of }
 import ./model
+import ./recall
 import ./roster { Action, Event, replay }
 import ./worker { ClockNumber }
 
@@ -150,6 +151,71 @@ test "a worker who took a vacancy can be displaced by someone ahead on that job'
     == "Al to bread-oven, Bo > Al, Al out"
 }
 
+test "a vacancy is kept for each senior who awaits recall, and for no junior" {
+  temporary = each("", "2025-12-30,6,accept,packer,5,,,")
+  rows = """
+    {bakery}
+    2000-01-01,6,hire,packer,,Flo,1,
+    2020-01-01,7,hire,packer,,Gus,1,
+    2025-12-01,6,layoff,,,,,
+    2025-12-01,7,layoff,,,,,
+    {temporary}
+    """
+  (positions, expected) = each((1, "Bo > Di, Di out"), (2, "Bo to packer"))
+  vacancy = Vacancy { job: "packer", positions }
+  expect chain(example_terms(), rows, [Cut { job: "bun-oven" }], [vacancy]) == expected
+}
+
+test "a vacancy is kept for a senior who may return to it, and they can take it themselves" {
+  var terms = example_terms()
+  rows = """
+    2001-01-01,1,hire,bread-oven,,Al,1,
+    2002-01-01,2,hire,bread-mixer,,Bo,1,
+    2002-01-01,2,qualify,bread-oven,,,,
+    2025-12-01,1,qualify,bun-oven,,,,
+    2025-12-01,1,bump,bun-oven,,,,
+    """
+  (al_cut, bo_cut) = (Cut { job: "bun-oven" }, Cut { job: "bread-mixer" })
+  one = Vacancy { job: "bread-oven" }
+  expect chain(terms, rows, [bo_cut], [one]) == "Bo out"
+  expect chain(terms, rows, [al_cut, bo_cut], [one]) == "Al to bread-oven, Bo out"
+  expect chain(terms, rows, [al_cut, bo_cut], [one, one]) == "Al to bread-oven, Bo to bread-oven"
+
+  // He's still first in the order of recall if the cut puts the job out of his reach.
+  terms.displacement.reach = :department_only
+  expect chain(terms, rows, [al_cut, bo_cut], [one]) == "Al out, Bo out"
+}
+
+test "nobody takes the last vacancy while a junior to the worker that it's kept for has another" {
+  // Al moves first, but the list for bread is Bo, Cy, Di and then Al. Di awaits recall.
+  rows = """
+    2001-01-01,1,hire,bun-oven,,Al,1,
+    2001-01-01,1,qualify,bread-oven,,,,
+    2002-01-01,2,hire,bread-oven,,Bo,1,
+    2003-01-01,3,hire,bread-oven,,Cy,1,
+    2004-01-01,4,hire,bread-oven,,Di,1,
+    2025-01-01,2,qualify,bun-mixer,,,,
+    2025-01-01,2,transfer,bun-mixer,,,,
+    2025-01-01,3,qualify,bread-mixer,,,,
+    2025-01-01,3,transfer,bread-mixer,,,,
+    2025-01-01,4,layoff,,,,,
+    """
+  cuts = [Cut { job: "bun-oven" }, Cut { job: "bun-mixer" }]
+  vacancies = [Vacancy { job: "bread-oven", positions: 2 }]
+  expect chain(example_terms(), rows, cuts, vacancies) == "Al to bread-oven, Bo > Al, Al out"
+
+  // Once Al is gone, both can go to her seniors.
+  with_cy = cuts[..] + [Cut { job: "bread-mixer" }]
+  expect chain(example_terms(), rows, with_cy, vacancies)
+    == "Al to bread-oven, Bo > Al, Al out, Cy to bread-oven"
+
+  // But not if Bo, who has taken over Al's, is her junior too.
+  bo_behind = rows.replace("2,hire,bread-oven", "2,hire,packer")
+    + "\n2024-01-01,2,qualify,bread-oven,,,,\n2024-01-01,2,transfer,bread-oven,,,,"
+  expect chain(example_terms(), bo_behind, with_cy, vacancies)
+    == "Al to bread-oven, Bo > Al, Al out, Cy > Bo, Bo out"
+}
+
 test "a vacancy has to be in one of the agreement's jobs, and not in one that's cut" {
   terms = example_terms()
   cuts = [Cut { job: "packer", positions: each(0, 1) }]
@@ -198,6 +264,19 @@ test "a plan comes true once each worker's last step is added to the history" (s
   for crew in result.crews {
     expect Set.of(Crew(after, crew.job).workers.map(worker => worker.number))
       == Set.of(crew.workers.map(worker => worker.number))
+  }
+
+  // Nobody has a vacancy while there's none left for a senior who had a right to it, and still has.
+  for crew in result.crews {
+    had_right = recall.order(before, crew.job).map(worker => worker.number)
+    waiting = recall.order(after, crew.job).filter(worker => had_right.has(worker.number))
+    left = result.still_vacant.first_where(each => each.job == crew.job)?.positions else 0
+    for step in result.steps {
+      worker = step.loss.worker
+      if step.outcome == :takes_vacancy(crew.job) and crew.workers.has(worker) {
+        expect waiting.count(other => crew.ranking.is_senior(other, worker)) <= left
+      }
+    }
   }
 
   // Those who are laid off keep the pay that they may hold out for.

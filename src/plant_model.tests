@@ -7,7 +7,7 @@ import ./model { Card }
 import ./openings { Request }
 import ./ranking { Ranking, seniority_list }
 import ./recall
-import ./roster { Roster, replay }
+import ./roster { Event, Roster, replay }
 import ./worker { ClockNumber, Worker }
 
 // With no department, this compares plant seniority.
@@ -56,7 +56,7 @@ fn order_of_recall(terms: Agreement, job: Job, cards: [Card]) -> List<Int> {
   in_order(terms, list_for(job), called)
 }
 
-data Post { card: Card, job: Job, lost_in_step: Int? = none }
+data Post { card: Card, job: Job, lost_in_step: Int? = none, was_vacant: Bool = false }
 
 fn is_better_job(terms: Agreement, card: Card, a: Job, b: Job) -> Bool {
   a_is_home = a.department == card.job.department
@@ -97,9 +97,32 @@ fn post_to_take(terms: Agreement, posts: [Post], card: Card) -> Int? {
   best
 }
 
+// Counts those in the order of recall who would be behind a junior, if the card took a vacancy.
+fn passed_over(terms: Agreement, cards: [Card], posts: [Post], card: Card, job: Job) -> Int {
+  holders = posts.filter(post => post.job == job) + [Post { card, job, was_vacant: true }]
+  called = order_of_recall(terms, job, cards)
+  cards.count(other => {
+    called.has(other.number)
+      and not holders.any(post => post.card.number == other.number)
+      and holders.any(post => post.was_vacant and beats(terms, list_for(job), other, post.card))
+  })
+}
+
 // `empty` has the job of each position that's standing empty.
-fn vacancy_to_take(terms: Agreement, posts: [Post], empty: [Job], card: Card) -> Int? {
-  vacant = empty.filter(job => is_in_reach(terms, card, job))
+fn vacancy_to_take(
+  terms: Agreement,
+  cards: [Card],
+  posts: [Post],
+  empty: [Job],
+  card: Card,
+) -> Int? {
+  vacant = terms.jobs.filter(job => {
+    left = empty.count(each => each == job)
+    left > 0
+      and is_in_reach(terms, card, job)
+      and passed_over(terms, cards, posts, card, job) < left
+  })
+
   var jobs = copy vacant
   if post_to_take(terms, posts, card) is some(at) { jobs.push(posts[at].job) }
   best = try vacant.first_where(a => jobs.all(b => a == b or is_better_job(terms, card, a, b)))
@@ -127,9 +150,9 @@ fn chain(
       is some(next) {
     lost = waiting.remove(next)
     var outcome = "out"
-    if vacancy_to_take(terms, posts, empty, lost.card) is some(at) {
+    if vacancy_to_take(terms, cards, posts, empty, lost.card) is some(at) {
       outcome = "into {empty[at].name}"
-      posts.push(Post { card: lost.card, job: empty.remove(at) })
+      posts.push(Post { card: lost.card, job: empty.remove(at), was_vacant: true })
     } else if post_to_take(terms, posts, lost.card) is some(at) {
       outcome = "{posts[at].card.number} {posts[at].job.name}"
       waiting.push(Post { ..posts[at], lost_in_step: steps.size })
@@ -162,12 +185,24 @@ fn chain_in(plan: Plan) -> List<Text> {
   steps + plan.still_vacant.map(vacant => "{vacant.job.name}={vacant.positions}")
 }
 
-fn random_plant(edit rng: Rng) -> (Roster, List<Card>) {
+fn random_plant(edit rng: Rng, all_qualified: Bool = false) -> (Roster, List<Card>) {
   terms = model.random_terms(edit rng)
   end = day("2024-01-01").plus_months(rng.below(12)) else panic("that's a date")
   var careers =
     List.filled_by(rng.below(30), number => model.random_career(edit rng, terms, number, end))
   rng.shuffle(edit careers)  // The order of the rows mustn't break any tie.
+  for edit career in careers {
+    if not all_qualified or career.card.has_ended { continue }
+
+    for job in terms.jobs {
+      career.card.skills.push(job.name)
+      career.events.push(Event {
+        date: end,
+        worker: career.card.number,
+        action: :qualify(job.name),
+      })
+    }
+  }
 
   cards = careers.map(career => career.card).filter(card => not card.has_ended)
   (replay(terms, careers.flat_map(career => career.events), end), cards)
@@ -210,9 +245,9 @@ test "a cut agrees with the model, and leaves everyone in one job or laid off" (
     == working.map(card => card.number).sorted()
 }
 
-test "a cut with vacancies agrees with the model" (seed: u64) {
+test "a cut with vacancies agrees with the model" (seed: u64, all_qualified: Bool) {
   var rng = random.new(seed)
-  (roster, cards) = random_plant(edit rng)
+  (roster, cards) = random_plant(edit rng, all_qualified)
   for _ in 0..10 {
     var cut = Map<Text, Int>(), empty = List<Job>()
     for job in roster.terms.jobs {
@@ -220,7 +255,7 @@ test "a cut with vacancies agrees with the model" (seed: u64) {
         cut[job.name] =
           rng.below(cards.count(card => card.job == job and not card.is_waiting()) + 1)
       } else {
-        empty.grow_by(rng.below(5), job)
+        empty.grow_by(rng.below(8), job)
       }
     }
 

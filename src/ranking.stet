@@ -56,21 +56,30 @@ pub fn Ranking.sorted(self, take workers: List<Worker>) -> List<Worker> {
   workers
 }
 
+// How many of the workers, who are in order, are senior to this one.
+internal fn Ranking.place_of(self, worker: Worker, workers: [Worker]) -> Size {
+  proved require @orders(workers)
+
+  claim result <= workers.size
+  claim every at, other in workers { @is_senior(other, worker) == (at < result) }
+
+  // Those who are senior to the worker come first, so a binary search finds where they end.
+  prove every later in 0..workers.size {
+    every earlier in 0..later {
+      if @is_senior(workers[later], worker) { @is_senior(workers[earlier], worker) }
+    }
+  }
+
+  workers.partition_point(other => @is_senior(other, worker))
+}
+
 internal fn Ranking.insert(self, edit workers: List<Worker>, worker: Worker) {
   proved require @orders(workers)
 
   claim is_permutation(workers, old workers + [worker])
   claim @orders(workers)
 
-  // Those who are junior to the worker come last, so a binary search finds the first of them.
-  prove every later in 0..workers.size {
-    every earlier in 0..later {
-      if @is_senior(worker, workers[earlier]) { @is_senior(worker, workers[later]) }
-    }
-  }
-
-  place = workers.partition_point(member => not @is_senior(worker, member))
-  workers.insert(place, worker)
+  workers.insert(@place_of(worker, workers), worker)
 }
 
 pub fn seniority_list(roster: Roster, ranking: Ranking) -> List<Worker> {
