@@ -5,7 +5,7 @@ import system
 import time { Date }
 import zone
 import ./agreement { Agreement, Count, Days }
-import ./cuts { Cut }
+import ./cuts { Cut, Vacancy }
 import ./history
 import ./openings { Request }
 import ./report
@@ -24,7 +24,7 @@ type Command =
   | lists                              // print the plant and department seniority lists
   | recall(jobs: List<Text>, Opening)  // print the order of recall to these jobs, or to every job
   // print the displacements from cutting each JOB, or N positions of it with JOB=N
-  | cut(jobs: JobArguments)
+  | cut(jobs: JobArguments, Vacancies)
   // print the recalls that fill one new position in each JOB, or N of them with JOB=N
   | fill(jobs: JobArguments, Answers)
 
@@ -35,6 +35,12 @@ data Opening {
 }
 
 Opening is cli.Cli
+
+data Vacancies {
+  vacant: List<Text>,  // JOB has one empty regular position, or N of them
+}
+
+Vacancies is cli.Cli { vacant as "--vacant JOB[=N]" }
 
 data Answers {
   without: List<ClockNumber>,  // leave out worker N, who has said no
@@ -104,13 +110,18 @@ fn answer(roster: Roster, command: Command) -> Text {
 
       jobs.map(job => report.recall_order(roster, Offer { job, days: opening.days })).join("\n")
     }
-    :cut(arguments) => {
+    :cut(arguments, empty) => {
       proposed = arguments.map(argument => {
         (job, positions) = parse_positions(roster.terms, argument)
         Cut { job, positions }
       })
 
-      report.displacements(roster, cuts.plan(roster, proposed))
+      vacancies = empty.vacant.map(argument => {
+        (job, positions) = parse_positions(roster.terms, argument)
+        Vacancy { job, positions: positions else 1 }
+      })
+
+      report.displacements(roster, cuts.plan(roster, proposed, vacancies))
     }
     :fill(arguments, answers) => {
       requests = arguments.map(argument => {

@@ -34,6 +34,15 @@ senior=$(grep -m 1 ' laid off$' out | grep -o 'Baker ([0-9]*)')
 juniors=$(sed -n "/$senior/,\$p" plant_list | grep -c 'on temporary recall')
 test "$(grep '^Temporary recall ends' out | grep -o Baker | wc -l)" -eq "$juniors"
 
+# Each vacancy is taken or still vacant, and each that's taken saves a layoff. Those that are left
+# are kept for seniors among the 5,000 who await recall.
+ask cut bun-mixer bun-oven=2000 --vacant bread-oven=1000 --vacant packer=6000
+taken=$(grep -c 'takes a vacancy' out)
+vacant=$(($(tail -n 1 out | grep -o '=[0-9]*' | tr = + | tr -d '\n')))
+test "$taken" -gt 1000
+test $((taken + vacant)) = 7000
+test "$(grep -c ' laid off$' out)" = $((5000 - taken))
+
 # Everyone still in the bun line is bumped to packing, and then the line reopens with room for all.
 awk 'BEGIN {
   for (n = 0; n < 20000; n++) {
