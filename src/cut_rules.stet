@@ -1,10 +1,12 @@
 // What makes the plan for a cut right. `cuts.plan` is proved against these rules.
 import ./agreement { Agreement, Job }
 import ./crew { Crew }
-import ./cuts { Cut, Loss, Step }
+import ./cuts { Cut, Loss, Step, Vacancy }
+import ./openings { Unfilled }
 import ./ranking { Ranking }
 import ./roster { Roster }
-import ./worker { Worker }
+import ./seniority_rules { may_answer }
+import ./worker { Offer, Worker }
 
 pub spec fn regulars(roster: Roster, job: Job) -> [Worker] {
   roster.workers.filter(worker => worker.status is :working and worker.job.name == job.name)
@@ -23,6 +25,90 @@ pub spec fn are_possible(roster: Roster, cuts: [Cut]) -> Bool {
       job.name == cut.job and (cut.positions else 0) <= positions_left(roster, cuts[..at], job)
     }
   }
+}
+
+pub spec fn may_be_vacant(terms: Agreement, cuts: [Cut], vacancies: [Vacancy]) -> Bool {
+  every vacancy in vacancies {
+    terms.jobs.any(job => job.name == vacancy.job) and cuts.all(cut => cut.job != vacancy.job)
+  }
+}
+
+pub spec fn vacant_in(vacancies: [Vacancy], job: Job) -> Int {
+  claim result >= 0
+
+  vacancies.sum(vacancy => if vacancy.job == job.name { vacancy.positions } else { 0 })
+}
+
+pub spec fn takes_vacancy_in(step: Step, job: Job) -> Bool {
+  step.outcome is :takes_vacancy(taken) and taken == job
+}
+
+pub spec fn vacancies_taken(steps: [Step], job: Job) -> Int {
+  steps.count(step => takes_vacancy_in(step, job))
+}
+
+// Each job's vacancies are those that are taken and those that are still vacant.
+pub spec fn account_for_every_vacancy(
+  terms: Agreement,
+  vacancies: [Vacancy],
+  steps: [Step],
+  still_vacant: [Unfilled],
+) -> Bool {
+  terms.jobs.all(job => vacancies_taken(steps, job) <= vacant_in(vacancies, job))
+    and still_vacant.map(left => left.job)
+      == terms.jobs.filter(job => vacancies_taken(steps, job) < vacant_in(vacancies, job))
+    and still_vacant.all(left => {
+      left.positions + vacancies_taken(steps, left.job) == vacant_in(vacancies, left.job)
+    })
+}
+
+// Those who have a right to a regular opening in the job.
+pub spec fn to_be_called(roster: Roster, job: Job) -> [Worker] {
+  roster.workers.filter(worker => {
+    may_answer(worker, Offer { job }) and worker.qualifications.has(job.name)
+  })
+}
+
+pub spec fn took_vacancy(steps: [Step], worker: Worker, job: Job) -> Bool {
+  steps.any(step => takes_vacancy_in(step, job) and step.loss.worker.number == worker.number)
+}
+
+// The worker took a vacancy in the job, or displaced someone who was in one, and is still there.
+pub spec fn is_in_vacancy(steps: [Step], worker: Worker, job: Job) -> Bool {
+  last = steps.last() else return false
+  earlier = steps[..steps.size - 1]
+  is_moving = identical(last.loss.worker, worker)
+  match last.outcome {
+    :displaces(junior, taken) if taken == job => (is_moving and is_in_vacancy(earlier, junior, job))
+      or (junior.number != worker.number and is_in_vacancy(earlier, worker, job))
+    else => (is_moving and takes_vacancy_in(last, job)) or is_in_vacancy(earlier, worker, job)
+  }
+}
+
+// Nobody with a right to an opening goes without, while a junior has one of the job's vacancies.
+pub spec fn pass_nobody_over(roster: Roster, steps: [Step], crew: Crew) -> Bool {
+  every worker in to_be_called(roster, crew.job) {
+    every holder: Worker {
+      if is_in_vacancy(steps, holder, crew.job)
+          and Ranking.of_job(roster.terms, crew.job).is_senior(worker, holder) {
+        crew.kept_for.count_of(worker) > 0 or took_vacancy(steps, worker, crew.job)
+      }
+    }
+  }
+}
+
+// The crew has the vacancies that are left, and keeps them only for those with a right, one each.
+pub spec fn has_vacancies_left(
+  roster: Roster,
+  vacancies: [Vacancy],
+  steps: [Step],
+  crew: Crew,
+) -> Bool {
+  crew.spare + crew.kept_for.size
+      == vacant_in(vacancies, crew.job) - vacancies_taken(steps, crew.job)
+    and every worker: Worker {
+      crew.kept_for.count_of(worker) <= to_be_called(roster, crew.job).count_of(worker)
+    }
 }
 
 pub spec fn loses_temporary_work(
@@ -59,6 +145,7 @@ spec fn net_moves(steps: [Step], worker: Worker, job: Job) -> Int {
   steps.sum(step => match step.outcome {
     :displaces(junior, taken) if taken == job =>
       Int(identical(step.loss.worker, worker)) - Int(identical(junior, worker))
+    :takes_vacancy(taken) if taken == job => Int(identical(step.loss.worker, worker))
     else => 0
   })
 }
@@ -158,10 +245,10 @@ pub spec fn may_displace(terms: Agreement, worker: Worker, junior: Worker, job: 
   Ranking.of_job(terms, job).is_senior(worker, junior) and is_open_to(terms, worker, job)
 }
 
-// No junior worker holds a job that this worker could take.
+// No job that this worker could take has a junior holder, or a vacancy not kept for a senior.
 pub spec fn has_nowhere_to_go(terms: Agreement, worker: Worker, crews: [Crew]) -> Bool {
   every crew in crews {
-    not (is_open_to(terms, worker, crew.job) and crew.has_junior_to(worker))
+    not (is_open_to(terms, worker, crew.job) and crew.has_place_for(worker))
   }
 }
 

@@ -9,6 +9,8 @@ import ./cut_rules {
   account_for_everyone, are_crews_after, are_crews_of, are_most_junior, are_possible, cut_losses,
   displace_real_holders, follows_from, has_nowhere_to_go, is_fair, is_open_to, lay_off_a_senior,
   leave_no_junior_on_recall, loses_temporary_work, may_displace, positions_left,
+  account_for_every_vacancy, has_vacancies_left, may_be_vacant, pass_nobody_over, vacancies_taken,
+  vacant_in,
 }
 import ./openings { Unfilled }
 import ./ranking { Ranking }
@@ -54,13 +56,27 @@ pub data Plan {
 // Nobody takes a vacancy that a senior in its job's order of recall would then go without.
 pub fn plan(roster: Roster, cuts: [Cut], vacancies: [Vacancy] = []) -> Plan
     fails TooFewPositions | CutAndVacant | agreement.UnknownJob {
-  claim succeeds == are_possible(roster, cuts)
+  claim succeeds == (are_possible(roster, cuts) and may_be_vacant(roster.terms, cuts, vacancies))
   claim terminates
   claim never panics
 
-  // Each job loses just the positions that were asked for.
+  // Each job loses just the positions that were asked for, and gains only by its vacancies.
   claim if succeeds {
-    every crew in result.crews { crew.workers.size == positions_left(roster, cuts, crew.job) }
+    every crew in result.crews {
+      crew.workers.size
+        == positions_left(roster, cuts, crew.job) + vacancies_taken(result.steps, crew.job)
+    }
+  }
+
+  claim if succeeds {
+    account_for_every_vacancy(roster.terms, vacancies, result.steps, result.still_vacant)
+  }
+
+  claim if succeeds {
+    every crew in result.crews {
+      has_vacancies_left(roster, vacancies, result.steps, crew)
+        and pass_nobody_over(roster, result.steps, crew)
+    }
   }
 
   claim if succeeds { are_most_junior(roster, cut_losses(result.steps)) }
@@ -100,6 +116,7 @@ pub fn plan(roster: Roster, cuts: [Cut], vacancies: [Vacancy] = []) -> Plan
   var losses = List<Loss>()
   for at, cut in cuts {
     invariant are_possible(roster, cuts[..at]) and is_cut(roster, cuts[..at], losses, crews)
+    invariant have_all_vacancies(roster, vacancies, crews)
 
     spec before = crews
     lost = remove_positions(edit crews, cut)
@@ -109,13 +126,18 @@ pub fn plan(roster: Roster, cuts: [Cut], vacancies: [Vacancy] = []) -> Plan
 
   proof cuts_take_the_most_junior(roster, cuts, losses, crews)
   spec as_cut = losses
+  spec unsettled = crews
   steps = settle(roster, edit crews, losses)
   proof order_of_losses_is_ignored(roster, as_cut, cut_losses(steps), steps, crews)
+  proof vacancies_go_in_turn(roster, vacancies, unsettled, steps, crews)
   still_vacant = vacancies_in(crews)
+  proof every_vacancy_is_counted(roster, vacancies, steps, crews, still_vacant)
   Plan { released: released_by(roster, cuts, steps), steps, crews, still_vacant }
 }
 
 fn check_vacancies(terms: Agreement, cuts: [Cut], vacancies: [Vacancy]) {
+  claim succeeds == may_be_vacant(terms, cuts, vacancies)
+
   for vacancy in vacancies {
     _ = terms.job(vacancy.job)
     if cuts.any(cut => cut.job == vacancy.job) { fail CutAndVacant { job: vacancy.job } }
@@ -123,12 +145,18 @@ fn check_vacancies(terms: Agreement, cuts: [Cut], vacancies: [Vacancy]) {
 }
 
 fn total_in(job: Job, vacancies: [Vacancy]) -> i128 {
+  claim result == vacant_in(vacancies, job)
+
   vacancies.sum(vacancy => i128(if vacancy.job == job.name { vacancy.positions } else { 0 }))
 }
 
 fn vacancies_in(crews: [Crew]) -> List<Unfilled> {
+  claim are_vacancies_in(crews, result)
+
   var unfilled = List<Unfilled>()
-  for crew in crews {
+  for at, crew in crews {
+    invariant are_vacancies_in(crews[..at], unfilled)
+
     if crew.vacancies() > 0 {
       unfilled.push(Unfilled { job: crew.job, positions: crew.vacancies() })
     }
@@ -227,11 +255,11 @@ fn settle(roster: Roster, edit crews: List<Crew>, take losses: List<Loss>) -> Li
   proved require is_unsettled(roster, losses, crews)
 
   claim is_chain(roster, old losses, result, [], crews)
-  claim every at, crew in crews { crew.workers.size == (old crews)[at].workers.size }
+  claim every at, crew in crews { has_used_vacancies((old crews)[at], result, crew) }
   claim every step in result { is_fair(roster.terms, step, crews) }
 
-  // However long the chains are, there's one layoff for each position that was cut.
-  claim result.count(step => step.outcome is :laid_off) == old losses.size
+  // However long the chains are, there's one layoff or vacancy taken for each position that's cut.
+  claim result.count(step => step.outcome is not :displaces(_, _)) == old losses.size
 
   var waiting = Heap<Loss>(), steps = List<Step>()
   for at, loss in take losses {
@@ -244,10 +272,13 @@ fn settle(roster: Roster, edit crews: List<Crew>, take losses: List<Loss>) -> Li
   while waiting.size > 0 {
     decreases (waiting.size, total_rank(roster, crews))
 
-    // An earlier layoff stays fair, because crews only get more senior.
+    // An earlier layoff stays fair, because no crew gains a place that it didn't have for that
+    // worker.
     invariant every step in steps { is_fair(roster.terms, step, crews) }
     invariant is_chain(roster, old losses, steps, waiting.items(), crews)
-    invariant steps.count(step => step.outcome is :laid_off) + waiting.size == old losses.size
+    invariant every at, crew in crews { has_used_vacancies((old crews)[at], steps, crew) }
+    invariant steps.count(step => step.outcome is not :displaces(_, _)) + waiting.size
+      == old losses.size
 
     spec waited = waiting.items()
     spec before = crews
@@ -260,6 +291,7 @@ fn settle(roster: Roster, edit crews: List<Crew>, take losses: List<Loss>) -> Li
     step = Step { loss, outcome }
     proof one_more_step(roster, old losses, steps, step, waited, waiting.items(), before, crews)
     proof displacing_lowers_total_rank(roster, steps, step, waited, before, crews)
+    proof one_more_use(old crews, steps, step, before, crews)
     steps.push(step)
   }
 
@@ -296,7 +328,7 @@ fn place(terms: Agreement, edit crews: List<Crew>, worker: Worker) -> Outcome {
 // Of equally good jobs, this picks the one that the agreement lists first.
 fn best_crew(terms: Agreement, crews: [Crew], worker: Worker) -> Size? {
   claim if result is some(at) {
-    at < crews.size and is_open_to(terms, worker, crews[at].job) and crews[at].has_junior_to(worker)
+    at < crews.size and is_open_to(terms, worker, crews[at].job) and crews[at].has_place_for(worker)
   } else {
     has_nowhere_to_go(terms, worker, crews)
   }

@@ -47,6 +47,10 @@ pub spec fn Ranking.orders(self, workers: [Worker]) -> Bool {
   }
 }
 
+internal spec fn Ranking.has_junior(self, worker: Worker, workers: [Worker]) -> Bool {
+  any other in workers { @is_senior(worker, other) }
+}
+
 // Puts the most senior worker first.
 pub fn Ranking.sorted(self, take workers: List<Worker>) -> List<Worker> {
   claim is_permutation(result, old workers)
@@ -78,6 +82,9 @@ internal fn Ranking.insert(self, edit workers: List<Worker>, worker: Worker) {
 
   claim is_permutation(workers, old workers + [worker])
   claim @orders(workers)
+  claim every other: Worker {
+    @has_junior(other, workers) == (@has_junior(other, old workers) or @is_senior(other, worker))
+  }
 
   workers.insert(@place_of(worker, workers), worker)
 }

@@ -3,6 +3,7 @@ part of cuts
 
 import ../cut_rules {
   had_job, has_no_junior_in, jobs_held, positions_held, regulars, times_laid_off, times_lost,
+  is_in_vacancy, takes_vacancy_in, to_be_called, took_vacancy,
 }
 
 spec fn losses_of(losses: [Loss], worker: Worker) -> Int {
@@ -13,6 +14,9 @@ spec fn is_vacated(before: Crew, losses: [Loss], after: Crew) -> Bool {
   after.job == before.job
     and after.ranking == before.ranking
     and after.workers.size == before.workers.size - losses.size
+    and after.spare == before.spare
+    and identical(after.kept_for, before.kept_for)
+    and after.in_vacancies.size <= before.in_vacancies.size
     and losses.all(loss => loss.job == after.job and loss.in_step is none)
     and losses.all(loss => not after.has_junior_to(loss.worker))
     and every worker: Worker {
@@ -75,7 +79,7 @@ spec fn is_everyone_somewhere(
 spec fn is_placement(before: [Crew], worker: Worker, outcome: Outcome, after: [Crew]) -> Bool {
   match outcome {
     :displaces(junior, job) => is_replacement(before, worker, junior, job, after)
-    :takes_vacancy(_) => after.size == before.size
+    :takes_vacancy(job) => is_addition(before, worker, job, after)
     :laid_off => identical(after, before)
   }
 }
@@ -93,6 +97,7 @@ spec fn is_replacement(
       crew.workers.size == before[at].workers.size
         and if crew.job == job {
           is_permutation(crew.workers + [junior], before[at].workers + [worker])
+            and crew.has_handed_over(before[at], junior, worker)
         } else {
           identical(crew, before[at])
         }
@@ -100,6 +105,20 @@ spec fn is_replacement(
     and every other: Worker {
       jobs_held(after, other) - jobs_held(before, other)
         == Int(identical(worker, other)) - Int(identical(junior, other))
+    }
+}
+
+spec fn is_addition(before: [Crew], worker: Worker, job: Job, after: [Crew]) -> Bool {
+  after.size == before.size
+    and (every at, crew in after {
+      if crew.job == job {
+        crew.has_filled_vacancy(before[at], worker)
+      } else {
+        identical(crew, before[at])
+      }
+    })
+    and every other: Worker {
+      jobs_held(after, other) - jobs_held(before, other) == Int(identical(worker, other))
     }
 }
 
@@ -350,7 +369,8 @@ proof fn displacing_lowers_total_rank(
   require is_placement(before, step.loss.worker, step.outcome, after),
     is_fair(roster.terms, step, after)
 
-  claim step.outcome is :laid_off or total_rank(roster, after) < total_rank(roster, before)
+  claim step.outcome is not :displaces(_, _)
+    or total_rank(roster, after) < total_rank(roster, before)
 
   worker = step.loss.worker
   :displaces(junior, job) = step.outcome else return
@@ -367,5 +387,135 @@ proof fn displacing_lowers_total_rank(
     )
     prove crew_rank(roster, after[at]) < crew_rank(roster, before[at])
     sum_with(before, at, after[at], crew => crew_rank(roster, crew))
+  }
+}
+
+spec fn have_all_vacancies(roster: Roster, vacancies: [Vacancy], crews: [Crew]) -> Bool {
+  every crew in crews {
+    crew.vacancies() == vacant_in(vacancies, crew.job)
+      and crew.in_vacancies.is_empty()
+      and crew.keeps_for_first_of(to_be_called(roster, crew.job))
+  }
+}
+
+spec fn has_used_vacancies(before: Crew, steps: [Step], after: Crew) -> Bool {
+  after.job == before.job
+    and after.workers.size == before.workers.size + vacancies_taken(steps, after.job)
+    and after.vacancies() == before.vacancies() - vacancies_taken(steps, after.job)
+    and after.keeps_only_for(before.kept_for)
+    and (every worker: Worker {
+      if before.respects(worker) {
+        after.respects(worker) or took_vacancy(steps, worker, after.job)
+      }
+    })
+    and every worker: Worker {
+      if is_in_vacancy(steps, worker, after.job) { after.in_vacancies.count_of(worker) > 0 }
+    }
+}
+
+proof fn one_more_use(first: [Crew], steps: [Step], step: Step, before: [Crew], after: [Crew]) {
+  require first.size == before.size, is_placement(before, step.loss.worker, step.outcome, after)
+  require every at, crew in after { crew.job == before[at].job }
+  require every at, crew in before { has_used_vacancies(first[at], steps, crew) }
+
+  claim every at, crew in after { has_used_vacancies(first[at], steps + [step], crew) }
+
+  prove every at, crew in after { has_used_vacancies(first[at], steps + [step], crew) } by {
+    crew_follows_step(first[at], steps, step, before[at], crew)
+  }
+}
+
+proof fn crew_follows_step(first: Crew, steps: [Step], step: Step, before: Crew, after: Crew) {
+  require has_used_vacancies(first, steps, before), after.job == before.job
+  require match step.outcome {
+    :displaces(junior, job) if job == after.job => after.workers.size == before.workers.size
+      and after.has_handed_over(before, junior, step.loss.worker)
+    :takes_vacancy(job) if job == after.job => after.has_filled_vacancy(before, step.loss.worker)
+    else => identical(after, before)
+  }
+
+  claim has_used_vacancies(first, steps + [step], after)
+
+  prove identical((steps + [step])[..steps.size], steps)
+  prove every worker: Worker {
+    if is_in_vacancy(steps + [step], worker, after.job) { after.in_vacancies.count_of(worker) > 0 }
+  } by {
+    unfold is_in_vacancy(steps + [step], worker, after.job) 1
+  }
+}
+
+proof fn vacancies_go_in_turn(
+  roster: Roster,
+  vacancies: [Vacancy],
+  before: [Crew],
+  steps: [Step],
+  after: [Crew],
+) {
+  require have_all_vacancies(roster, vacancies, before), are_crews_of(roster.terms, after)
+  require before.size == after.size
+  require every at, crew in after { has_used_vacancies(before[at], steps, crew) }
+
+  claim every crew in after { has_vacancies_left(roster, vacancies, steps, crew) }
+  claim every crew in after { pass_nobody_over(roster, steps, crew) }
+
+  prove every at, crew in after { pass_nobody_over(roster, steps, crew) } by {
+    crew_passes_nobody_over(roster, before[at], steps, crew)
+  }
+}
+
+proof fn crew_passes_nobody_over(roster: Roster, before: Crew, steps: [Step], after: Crew) {
+  require has_used_vacancies(before, steps, after),
+    after.ranking == Ranking.of_job(roster.terms, after.job)
+  require before.keeps_for_first_of(to_be_called(roster, after.job))
+
+  claim pass_nobody_over(roster, steps, after)
+
+  prove every worker in to_be_called(roster, after.job) {
+    after.respects(worker) or took_vacancy(steps, worker, after.job)
+  }
+
+  prove every worker: Worker {
+    every holder: Worker {
+      if after.in_vacancies.count_of(holder) > 0 and after.ranking.is_senior(worker, holder) {
+        after.ranking.has_junior(worker, after.in_vacancies)
+      }
+    }
+  }
+}
+
+spec fn are_vacancies_in(crews: [Crew], unfilled: [Unfilled]) -> Bool {
+  unfilled.map(left => left.job) == crews.filter(crew => crew.vacancies() > 0).map(crew => crew.job)
+    and unfilled.all(
+      left => crews.any(crew => crew.job == left.job and crew.vacancies() == left.positions)
+    )
+}
+
+proof fn every_vacancy_is_counted(
+  roster: Roster,
+  vacancies: [Vacancy],
+  steps: [Step],
+  crews: [Crew],
+  unfilled: [Unfilled],
+) {
+  require are_crews_of(roster.terms, crews), are_vacancies_in(crews, unfilled)
+  require every crew in crews { has_vacancies_left(roster, vacancies, steps, crew) }
+
+  claim account_for_every_vacancy(roster.terms, vacancies, steps, unfilled)
+
+  same_jobs_are_vacant(vacancies, steps, crews, roster.terms.jobs)
+}
+
+proof fn same_jobs_are_vacant(vacancies: [Vacancy], steps: [Step], crews: [Crew], jobs: [Job]) {
+  require crews.size == jobs.size
+  require every at, crew in crews {
+    crew.job == jobs[at]
+      and crew.vacancies() == vacant_in(vacancies, crew.job) - vacancies_taken(steps, crew.job)
+  }
+
+  claim crews.filter(crew => crew.vacancies() > 0).map(crew => crew.job)
+    == jobs.filter(job => vacancies_taken(steps, job) < vacant_in(vacancies, job))
+
+  if crews.size > 0 {
+    same_jobs_are_vacant(vacancies, steps, crews[..crews.size - 1], jobs[..jobs.size - 1])
   }
 }
