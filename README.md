@@ -12,6 +12,7 @@ the order of recall, and the chain of recalls that fills new openings.
     seniority lists
     seniority cut bun-mixer bun-oven    # shut the bun line
     seniority cut packer=1              # cut one position
+    seniority cut bun-oven --vacant bread-oven    # a place is standing empty at the bread oven
     seniority fill bun-oven=2 packer    # fill two new positions at the bun oven, and one in packing
     seniority fill packer --without 105 # leave out Elena, who has said no
     seniority recall                    # for a regular opening in each job
@@ -30,8 +31,19 @@ history, or the jobs or workers asked for, 2 for a bad option or an unreadable f
 was lost. A closed pipe, as with `| head`, ends it quietly with 141.
 
 It changes no file. Once a cut is made, add each worker's **last** step to the history, as a `bump`
-or a `layoff`, and a `layoff` for each temporary recall that ends. A `transfer` would give no right
-to return. Don't add the earlier step of someone who is displaced again: they never held that job.
+or a `layoff`, and a `layoff` for each temporary recall that ends. Taking a vacancy is a `bump` too,
+since a `transfer` would give no right to return. Don't add the earlier step of someone who is
+displaced again: they never held that job.
+
+`--vacant JOB[=N]` tells `cut` that a job has N empty regular positions, or one. Repeats add up, and
+a job can't be both cut and vacant. A worker who loses a position can win a job by its vacancy, if
+their qualifications, `reach` and `upward` allow, whoever else holds it. In the job that they choose,
+they take the vacancy rather than displace anyone, which ends that chain. Those that are left are
+counted as "Still vacant".
+
+A vacancy is also an opening, so one is kept for each senior worker in the job's order of recall. In
+the example, `cut bun-oven --vacant packer` keeps it for Elena, so Femi still displaces Grace. With
+`--vacant packer=2`, Femi takes the second. A cut recalls nobody: use `fill` for what's still vacant.
 
 A cut's plan ends the temporary recalls in the jobs that are cut. It also ends any whose holder is
 junior, on that job's list, to a qualified worker whom it lays off from a regular job. Offer the
@@ -97,7 +109,7 @@ or renew it. It ends sooner with:
 - any `transfer`, or the end of their seniority
 - a `bump` into the home job or a better-paid one
 - accepting a regular job that pays at least as much as the home job
-- declining the home job while in a regular job, which costs nothing else
+- declining the home job while in a regular job and qualified for it, which costs nothing else
 
 While it lasts, the plant's list shows it, and an offer is lower-paid if it pays less than the home
 job. Someone in a regular job is in their home job's order of recall if they're qualified, though not
@@ -114,7 +126,7 @@ another project, run `stet add DIR/src bakery/seniority` there, where DIR is thi
 ```stet
 import time { Date }
 import bakery/seniority/agreement { Agreement }
-import bakery/seniority/cuts { Cut }
+import bakery/seniority/cuts { Cut, Vacancy }
 import bakery/seniority/history
 import bakery/seniority/openings { Request }
 import bakery/seniority/ranking { seniority_list }
@@ -127,13 +139,17 @@ pub fn summary(agreement_json: Str, history_csv: Str, date: Date) -> Text {
 
   everyone = seniority_list(roster, :plant)
   plan = cuts.plan(roster, [Cut { job: "bun-oven", positions: 1 }])
+  left = cuts.plan(roster, [Cut { job: "bun-oven" }], [Vacancy { job: "bread-oven", positions: 3 }])
+    .still_vacant.sum(vacant => vacant.positions)
   calls = recall.order(roster, terms.job("packer"))
   filled = openings.plan(roster, [Request { job: "packer", positions: 2 }], without: [105]).steps
-  "{everyone.size} workers, {plan.steps.size} steps, {calls.size} to call, {filled.size} placed"
+  "{everyone.size} workers, {plan.steps.size} steps, {left} still vacant, "
+    + "{calls.size} to call, {filled.size} placed"
 }
 ```
 
 For temporary work, pass its `days` to `recall.order`, which then leaves out those in regular jobs.
+A cut's step has the outcome `:takes_vacancy(job)` when it ends in a vacancy.
 
 ## What's proved, and what's tested
 
@@ -181,8 +197,8 @@ own terms, by `terms.job` or `Ranking.of_department`.
   or all seniority) is what it does cost.
 
 **Cuts**
-- A cut is refused only if it names an unknown job or more positions than are left. Any other gets a
-  plan: the chain always ends, and never panics.
+- A cut is refused only if it names an unknown job, more positions than are left, or a job as both
+  cut and vacant. Any other gets a plan: the chain always ends, and never panics.
 - Each job loses just the positions asked for, from its most junior holders on the roster.
 - A temporary recall ends just if its job is cut, or the plan lays off from a regular job someone who
   is qualified for that job and senior on its list.
@@ -191,6 +207,12 @@ own terms, by `terms.job` or `Ranking.of_department`.
 - Nobody is laid off from a regular job while someone junior on a job's list keeps a regular position
   in it that their qualifications, `reach` and `upward` would let them take, or temporary work in it
   that they're qualified for.
+- Every vacancy is taken once or counted as still vacant. Whoever takes one is qualified for it, and
+  `reach` and `upward` allow it.
+- While a worker is in one of a job's vacancies, another is still vacant for each of their seniors in
+  its order of recall who hasn't taken one.
+- Nobody is laid off while a vacancy is left that those limits would let them take, unless it's kept
+  for a senior in that job's order of recall.
 - The crews that are left are the roster's, changed only by the cut and the plan's steps. Everyone who
   had a regular job ends in exactly one, or is laid off once.
 
@@ -208,9 +230,9 @@ own terms, by `terms.job` or `Ranking.of_department`.
 
 - Against slow models, on random agreements and histories: that a possible history is accepted and an
   impossible one refused (as is a CSV row of any date whose name or job doesn't fit), which
-  displaced worker moves first, and which of the jobs open to them they pick. The models also check
-  the days, the home jobs, the lists, both kinds of chain and whose temporary recall ends a second
-  way. That `fill` always finishes is only tested.
+  displaced worker moves first, which of the jobs open to them they pick, and that they take a
+  vacancy there if they may. The models also check the days, the home jobs, the lists, both kinds of
+  chain and whose temporary recall ends a second way. That `fill` always finishes is only tested.
 - Against the replay, on the same kind of histories: that the printed cost of declining, and the
   "ends" dates and temporary work's "until" on a list or an order of recall, come true, and so does
   either kind of plan once it's added to the history.

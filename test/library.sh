@@ -21,7 +21,7 @@ fn main() {
 }
 END
 stet run src/main.stet > out
-echo "8 workers, 3 steps, 2 to call, 1 placed" | diff - out
+echo "8 workers, 3 steps, 2 still vacant, 2 to call, 1 placed" | diff - out
 
 # Whatever the command can do, an outside program can too.
 sed 's#^import \./#import bakery/seniority/#' "$top/src/main.stet" > src/command.stet
