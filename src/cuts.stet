@@ -154,9 +154,7 @@ fn vacancies_in(crews: [Crew]) -> List<Unfilled> {
   claim are_vacancies_in(crews, result)
 
   var unfilled = List<Unfilled>()
-  for at, crew in crews {
-    invariant are_vacancies_in(crews[..at], unfilled)
-
+  for crew in crews {
     if crew.vacancies() > 0 {
       unfilled.push(Unfilled { job: crew.job, positions: crew.vacancies() })
     }

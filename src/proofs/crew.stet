@@ -96,12 +96,7 @@ proof fn vacancy_is_handed_over(
   }
 
   prove every other in held { other.number == junior.number or staying.count_of(other) > 0 }
-  if staying.size < held.size {
-    prove ranking.is_senior(worker, held[staying.size])
-    prove every member in after.in_vacancies {
-      identical(member, worker) or held.count_of(member) > 0
-    }
-  }
+  if staying.size < held.size { prove ranking.is_senior(worker, held[staying.size]) }
 
   prove every other: Worker {
     if ranking.has_junior(other, after.in_vacancies) { ranking.has_junior(other, held) }

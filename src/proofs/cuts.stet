@@ -436,11 +436,8 @@ proof fn crew_follows_step(first: Crew, steps: [Step], step: Step, before: Crew,
 
   claim has_used_vacancies(first, steps + [step], after)
 
-  prove identical((steps + [step])[..steps.size], steps)
   prove every worker: Worker {
     if is_in_vacancy(steps + [step], worker, after.job) { after.in_vacancies.count_of(worker) > 0 }
-  } by {
-    unfold is_in_vacancy(steps + [step], worker, after.job) 1
   }
 }
 
@@ -469,10 +466,6 @@ proof fn crew_passes_nobody_over(roster: Roster, before: Crew, steps: [Step], af
   require before.keeps_for_first_of(to_be_called(roster, after.job))
 
   claim pass_nobody_over(roster, steps, after)
-
-  prove every worker in to_be_called(roster, after.job) {
-    after.respects(worker) or took_vacancy(steps, worker, after.job)
-  }
 
   prove every worker: Worker {
     every holder: Worker {
