@@ -190,11 +190,14 @@ own terms, by `terms.job` or `Ranking.of_department`.
 - More days on a list come first. A tie in a department goes to plant seniority if the agreement says
   so. Then its tie breakers decide, in its order and by the values in each worker's hire, and last the
   clock number. Of two workers exactly one is senior, and the order has no cycles.
+- For a job that goes by a department's list, those with no seniority there come last, by plant
+  seniority.
 - An order of recall has exactly the qualified workers who await recall and, unless the work is
   temporary, those in a regular job who may return to it. A seniority list has exactly those with that
   seniority. In both, nobody is ahead of a more senior worker.
 - What the library says that declining would cost (nothing, the right to return, an allowed refusal,
-  or all seniority) is what it does cost.
+  or all seniority) is what it costs on the date asked about. It can cost more on a later day, if a
+  right to return has run out by then.
 
 **Cuts**
 - A cut is refused only if it names an unknown job, more positions than are left, or a job as both
@@ -209,10 +212,12 @@ own terms, by `terms.job` or `Ranking.of_department`.
   that they're qualified for.
 - Every vacancy is taken once or counted as still vacant. Whoever takes one is qualified for it, and
   `reach` and `upward` allow it.
-- While a worker is in one of a job's vacancies, another is still vacant for each of their seniors in
-  its order of recall who hasn't taken one.
-- Nobody is laid off while a vacancy is left that those limits would let them take, unless it's kept
-  for a senior in that job's order of recall.
+- A worker ends up in a vacancy only if everyone senior to them in that job's order of recall has
+  taken one there, or has one left for them. That's the order before the cut, so being laid off
+  by this plan gives nobody a place in it.
+- Nobody is laid off while there's a vacancy that their qualifications, `reach` and `upward` would let
+  them take, unless it's kept for a senior in that order. A senior has at most one kept in each job,
+  but may have one in several jobs, even if the plan places them elsewhere.
 - The crews that are left are the roster's, changed only by the cut and the plan's steps. Everyone who
   had a regular job ends in exactly one, or is laid off once.
 
@@ -230,15 +235,16 @@ own terms, by `terms.job` or `Ranking.of_department`.
 
 - Against slow models, on random agreements and histories: that a possible history is accepted and an
   impossible one refused (as is a CSV row of any date whose name or job doesn't fit), which
-  displaced worker moves first, which of the jobs open to them they pick, and that they take a
-  vacancy there if they may. The models also check the days, the home jobs, the lists, both kinds of
-  chain and whose temporary recall ends a second way. That `fill` always finishes is only tested.
+  displaced worker moves first, which of the jobs open to them they pick, that they take a vacancy
+  there if they may, and that no second one is then kept for them in that job. The models also give a
+  second check of the days, the home jobs, the lists, both kinds of chain and whose temporary recall
+  ends. That `fill` always finishes is only tested.
 - Against the replay, on the same kind of histories: that the printed cost of declining, and the
   "ends" dates and temporary work's "until" on a list or an order of recall, come true, and so does
   either kind of plan once it's added to the history.
 - By examples: reading the files and the options, and the words of the reports and of the errors,
-  including the reason given for why a refusal is protected, the "may return" note, and the "From"
-  and "If declined" columns of `fill`.
+  including the reasons given for a displacement and for why a refusal is protected, the "may return"
+  note, and the "From" and "If declined" columns of `fill`.
 - Each command is run on 20,000 workers, and the sample above is run from another project.
 
 ### Checked on every run
