@@ -78,3 +78,64 @@ These follow README.md or NOTES.md, but could hurt someone. The worst is first.
 8. **A senior's temporary work can end while a junior's goes on.** Disqualify 101 from bread-oven, and
    on 2027-01-04 give 20 days to 105 at bun-oven and to 109 as packer. `cut bun-oven=1` ends Elena's
    work, while Ines keeps packing, which Elena could do.
+
+## 2027-01-08, a second review, at f2bfc29
+
+One bug was found. It takes an invisible slip in the agreement, but then lays off the wrong worker.
+The code hasn't changed since the review above, so its findings stand and aren't repeated.
+
+### What was tried
+- A new day-by-day model, on 3,000 random plants that each went through 14 rounds of cuts and
+  reopenings, with the plans recorded as README.md says. On 42,000 rounds it agreed with every cell
+  of `lists`, `recall` and `fill`, including the departments' lists, the notes and "If declined".
+- In 25,000 of those rounds, a cut. The order of its arguments never mattered, one more vacancy never
+  cost anyone their job, and nobody who moved was left out of a better job that a junior kept.
+- Odd agreements: repeated, misspelled, missing and null terms, odd rates, and huge periods.
+- Other line ends and separators, blank rows, extra columns, names in other scripts or with control
+  characters, a link, pipes, and the command piped into itself.
+- 20,000 workers whose plant and department orders are opposed, in 20 jobs. A cut that printed 211,000
+  lines took 11 seconds, and a `fill` with 10,000 left out took 2. Forty years of one-day recalls took
+  under 1.
+
+Each case below uses example/ and `--on 2027-01-08`, with any changes that it gives.
+
+### Bug
+
+**A no-break space beside a department's name splits it in two, with no warning.** Text that's pasted
+from a document can have one. Put U+00A0 after `bread` in bread-mixer's `department`, or write
+`"bread\u00a0"`. Add `2026-10-01,103,qualify,bread-oven,,,`, and run `cut bread-mixer`.
+
+- *Right:* exit 1, "must not be blank, or begin or end with a space", as for a plain space there. Or
+  else the answer for one bread department: Carla displaces Femi by 4,722 days to 2,412, and Grace is
+  laid off.
+- *Did:* exit 0, and Carla is laid off while Femi keeps the bread oven, against rule 5 in NOTES.md.
+  `lists` prints two lists for bread. A leading one, or a trailing U+3000, lays her off too. In a
+  `name` cell it's refused, but as "worker 107 is Grace Lin, not Grace Lin".
+
+### For the owner to decide
+
+These follow the tickets, README.md or NOTES.md, but could hurt someone. The worst is first.
+
+1. **`fill` can put a worker in another department while their own job stays open.** Qualify 105 and
+   109 for bread-oven. `fill bun-oven bread-oven` sends Elena to the bread oven, which pays the same
+   and is listed first. She has 0 days there, and loses all seniority if she holds out for her own
+   job. The bun oven is "Still open" and Ines stays laid off, though filling the bun oven first places
+   both. Should a worker's own job come first at equal pay?
+2. **A worker is laid off beside a vacancy in their own home job.** Add `2026-12-01,106,bump,packer,,,`.
+   `cut packer --vacant bread-oven` lays Femi off, since `upward` is false, though he's first to be
+   called back there. `cut packer=1 --vacant bread-oven` lays Grace off, whom his return would have
+   saved, and `fill bread-oven` then gives his packing to Elena. Should returns be made before a cut?
+3. **Two slips turn a protected refusal into the loss of all seniority.** One is days in the wrong
+   column, as in `2027-01-04,109,decline,packer,,,10`, where the 10 is an ignored `lot`. The other is a
+   file that has `days` last, and is cut short after its last comma. Either way Ines drops off the
+   order of recall, with exit 0. Ignoring any `lot`, as the first review's bug 2 asks, keeps this open.
+4. **A refusal that's entered twice counts twice.** Set `others_allowed` to 1, and add
+   `2027-01-04,109,decline,packer,,,` twice. Ines loses all seniority. Should the repeat be refused?
+5. **A `transfer` into the job already held ends the right to return.** Add Femi's bump from 2, and
+   then the same move as `2026-12-01,106,transfer,packer,,,`. `recall bread-oven` calls nobody, though
+   he hasn't moved. A `bump` into the job already held is refused.
+6. **Someone who has agreed to start next week is still treated as waiting.** Add
+   `2027-01-11,105,accept,bun-oven,,,`. `cut bun-oven --vacant packer` keeps the vacancy for Elena, who
+   is about to have her own job back, and lays Grace off.
+7. **A mistyped department is a new one.** `Bread` for `bread` lays Carla off just as in the bug above.
+   Should names that differ only by case be refused?
