@@ -381,6 +381,27 @@ test "a row with a missing or wrong cell is refused with its reason" with scenar
   })
 }
 
+test "days in the wrong column are refused, whatever the answer's date" with scenarios {
+  row = "{each("2027-01-04", "2027-02-01")},109,{each("accept", "decline")},packer,,,10"
+  with_example(() => {
+    add_to_history(row)
+    expect ask("recall packer")
+      == refusal("history: line 24: an accept or a decline can't have a lot or a birth_date")
+  })
+}
+
+test "a note under lot doesn't get a qualification refused" with scenarios {
+  with_example(() => {
+    add_to_history("2026-10-01,109,qualify,bun-oven,,,n/a")
+    expect ask("recall bun-oven") == printed("""
+      Recall to bun-oven, by seniority in buns on 2027-01-08
+      #  Worker              Days  If declined      Notes
+      1  Elena Rossi (105)  3,577  loses seniority  laid off, frozen, ends 2028-03-02
+      2  Ines Costa (109)       -  loses seniority  laid off, ends 2028-03-12
+      """)
+  })
+}
+
 const bun_line_cut = """
   2027-01-08,101,bump,bread-oven,,,
   2027-01-08,102,layoff,,,,
