@@ -113,3 +113,35 @@ test "a name or a job that's filled in changes nothing if it fits, or else is re
     }
   }
 }
+
+// `cells` are those under days, lot and birth_date.
+fn read_row(kind: Kind, cells: [Text]) -> List<Event> {
+  var sheet = csv.Writer.for_programs(',')
+  sheet.write_row(["date", "worker", "event", "job", "name", "days", "lot", "birth_date"])
+  start: List<Text> = ["2020-01-01", "7", kind.name, "packer", "Al"]
+  sheet.write_row(start + cells)
+  parse(sheet.take_text())
+}
+
+test "lot and birth_date are read on a hire, refused on an answer, or else ignored" (stray: Text) {
+  kind = each(Kind.all)
+  days = if kind is :accept | :decline { each("", "5") } else { "" }
+  lot = each("", " \t", "10", "1990-05-06", "n/a{stray}")
+  born = each("", " \t", "10", "1990-05-06", "-{stray}")
+  cells: List<Text> = [days, lot, born]
+  (has_lot, has_birth_date) = (not lot.is_blank(), not born.is_blank())
+
+  if kind is :hire {
+    if (has_lot and lot != "10") or (has_birth_date and born != "1990-05-06") {
+      expect read_row(kind, cells) fails csv.RecordError { line: 2, .. }
+    } else {
+      expect read_row(kind, cells)[0].action is :hire(_, person)
+        and person.lot == lot.to_int()
+        and person.born == Date.parse(born)
+    }
+  } else if kind is :accept | :decline and (has_lot or has_birth_date) {
+    expect read_row(kind, cells) fails InvalidRow { line: 2, .. }
+  } else {
+    expect read_row(kind, cells) == read_row(kind, [days, "", ""])
+  }
+}
