@@ -46,7 +46,7 @@ SPEC.md gives no agreement, so its terms are a file that the user writes. These 
 - A job that's named both as cut and as vacant is refused even if either number is 0.
 - The displaced worker with the most plant seniority moves first. One who is displaced twice is still measured by the pay and department that they had before the cut.
 - Events after the date asked about have no effect, but a mistake in one is still refused.
-- A row's `name` is checked against the worker's latest hire before that row, so a rehire under a new name leaves earlier rows right. Other cells that an event doesn't need are ignored, apart from `days` and a layoff's `job`.
+- A row's `name` is checked against the worker's latest hire before that row, so a rehire under a new name leaves earlier rows right. Other cells that an event doesn't need are ignored, apart from `days`, a layoff's `job`, and the `lot` and `birth_date` of an `accept` or `decline`. A cell with only spaces and tabs is blank.
 - A worker can't lose the qualification for the job that they're working in. Record the transfer or layoff first.
 - If an argument of `cut`, `fill` or `--vacant` is a job's whole name, it means that job, even if it looks like `JOB=N`. N may be 0.
 - On a list or an order of recall, "ends" gives the day on which a worker drops off it. If their seniority in the job's department lapses sooner, an order of recall gives that day too, for someone in a regular job as well. During temporary work, "ends" supposes that the work runs its length. A day after the year 9999 is never reached, and isn't printed.

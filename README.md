@@ -91,6 +91,10 @@ agreement breaks ties by them. Rows are replayed by date, and within a day in th
 | `accept`, `decline` | `job`, and `days` if it's temporary | Answers an offer of recall, or of a return to the home job. |
 | `leave` | | Resigns, retires or is discharged, which ends all seniority. |
 
+**An answer with blank `days` always counts as regular,** so leaving them out of a `decline` can end
+a worker's seniority. To catch days in the wrong column, an `accept` or `decline` is refused if it has
+anything under `lot` or `birth_date`. Only a hire reads those cells, and other events ignore them.
+
 To catch a mistyped clock number, fill in `name`: on any row but a hire, it must then be exactly the
 one in that worker's latest hire. On a `layoff`, a `job` that's filled in must be the one that the row
 ends, which for a temporary recall is the temporary job. Either may be blank.

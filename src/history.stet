@@ -16,13 +16,19 @@ data Row {
   job: Name?,
   days: Days?,
   name: Name?,
-  lot: Count?,
-  birth_date: Date?,
+  // These two may hold anything, unless the row is a hire or an answer to an offer.
+  lot: Text?,
+  birth_date: Text?,
 }
 
 Row is csv.Csv
 
-pub type Mistake = no_header | no_job | no_name | days_without_offer
+// The same two cells, as a hire reads them.
+data TieCells { lot: Count? = none, birth_date: Date? = none }
+
+TieCells is csv.Csv
+
+pub type Mistake = no_header | no_job | no_name | days_without_offer | tie_cell_on_answer
 pub data InvalidRow { line: Int, mistake: Mistake }
 
 pub InvalidRow is Shown {
@@ -32,6 +38,7 @@ pub InvalidRow is Shown {
       :no_job => "this event needs a job"
       :no_name => "a hire needs a name"
       :days_without_offer => "only an accept or a decline can have days"
+      :tie_cell_on_answer => "an accept or a decline can't have a lot or a birth_date"
     }
 
     "line {@line}: {reason}"
@@ -53,7 +60,8 @@ pub fn parse(text: Str) -> List<Event> fails InvalidRow | csv.ParseError | csv.R
 
   while reader.next() {
     row = reader.decode<Row>(options)
-    action = row.action() catch mistake { fail InvalidRow { line: reader.line, mistake } }
+    ties = if row.event is :hire { reader.decode<TieCells>(options) } else { TieCells {} }
+    action = row.action(ties) catch mistake { fail InvalidRow { line: reader.line, mistake } }
     events.push(Event {
       date: row.date,
       worker: row.worker,
@@ -66,14 +74,19 @@ pub fn parse(text: Str) -> List<Event> fails InvalidRow | csv.ParseError | csv.R
   events
 }
 
-fn Row.action(self) -> Action {
+fn Row.action(self, ties: TieCells) -> Action {
+  is_answer = @event is :accept | :decline
+
   // A transfer or a layoff with a length would look temporary, and be replayed as lasting.
-  if @days is not none and @event is not :accept | :decline { fail Mistake.days_without_offer }
+  if @days is not none and not is_answer { fail Mistake.days_without_offer }
+
+  // Days that slipped into another column would turn a temporary offer into a regular one.
+  if is_answer and (@lot is not none or @birth_date is not none) { fail Mistake.tie_cell_on_answer }
 
   match @event {
     :hire => {
       name = @name else fail Mistake.no_name
-      :hire(@required_job(), Person { name, born: @birth_date, lot: @lot })
+      :hire(@required_job(), Person { name, born: ties.birth_date, lot: ties.lot })
     }
     :qualify => :qualify(@required_job())
     :disqualify => :disqualify(@required_job())
