@@ -323,6 +323,18 @@ test "a bad file is named, and nothing is printed" with scenarios {
   })
 }
 
+test "a slip in a department's name is refused, and both jobs are named" with scenarios {
+  slip = each("Bread", "bread\u{A0}", "bread ")
+  mixer = `"bread-mixer", "department": `
+  with_example(() => {
+    write_file("terms", example_agreement.replace(mixer + `"bread"`, "{mixer}\"{slip}\""))
+    add_to_history("2026-10-01,103,qualify,bread-oven,,,")
+    expect ask("cut bread-mixer") == refusal(
+      "agreement: the departments of bread-mixer and bread-oven differ only in capitals or spaces"
+    )
+  })
+}
+
 test "an impossible row is refused with its reason" with scenarios {
   (row, reason) = each(
     ("110,hire,packer,,Jo,", "worker 110 has no lot, which the agreement breaks ties by"),
