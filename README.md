@@ -75,6 +75,10 @@ be left out, and then has no limit.
 | `refusals.may_decline_lower_paid` | The same for lower-paid work. |
 | `refusals.others_allowed` | How many other refusals are allowed. The next ends all seniority. |
 
+An agreement is refused if two departments' names differ only in the capitals A to Z, or in spaces
+anywhere in them, and the message names the first job of each. Spaces are Unicode's white space,
+U+200B and U+FEFF. **Any other misspelling makes a new department,** with a seniority list of its own.
+
 ## The history
 
 The history is CSV, as in [example/history.csv](example/history.csv). Its columns are `date`,
@@ -253,5 +257,6 @@ own terms, by `terms.job` or `Ranking.of_department`.
 
 ### Checked on every run
 
-An agreement's values must be in range and its jobs' names distinct. Each event is checked against
-the earlier ones, and an impossible one is refused with its line.
+An agreement's values must be in range, its jobs' names distinct, and no two departments' names alike
+but for capitals and spaces. Each event is checked against the earlier ones, and an impossible one is
+refused with its line.

@@ -64,14 +64,59 @@ pub data Agreement {
   layoff: LayoffTerms,
   displacement: DisplacementTerms,
   refusals: RefusalTerms,
-} where has_distinct_names(jobs), "two jobs have the same name"
+}
+  where has_distinct_names(jobs), "two jobs have the same name",
+    find_split(jobs.map(job => Listing { name: job.name, department: job.department })) is none,
+    "two departments' names differ only in capitals or spaces"
 
 pub Agreement is Json
 
 fn has_distinct_names(jobs: [Job]) -> Bool { Set.of(jobs.map(job => job.name)).size == jobs.size }
 
+// One department that's spelled in two ways, which would silently split its seniority list. These
+// are the first jobs to use each spelling.
+pub data SplitDepartment { job: Text, other_job: Text }
+
+pub SplitDepartment is Shown {
+  fn text(self) -> Text {
+    "the departments of {@job} and {@other_job} differ only in capitals or spaces"
+  }
+}
+
+// The jobs as they're written, before any of the agreement's rules is checked.
+data Outline is Json { jobs: List<Listing> }
+data Listing { name: Text, department: Text }
+
+fn find_split(jobs: [Listing]) -> SplitDepartment? {
+  var first_jobs = Map<Text, Listing>()
+  for job in jobs {
+    first = first_jobs.get_or_insert(without_capitals_or_spaces(job.department), job)
+    if first.department != job.department {
+      return SplitDepartment { job: first.name, other_job: job.name }
+    }
+  }
+
+  none
+}
+
+fn without_capitals_or_spaces(name: Str) -> Text {
+  var plain = ""
+  for c in name.chars {
+    if not (c.is_space() or c is '\u{200B}' | '\u{FEFF}') { plain.push_char(c.lower_ascii()) }
+  }
+
+  plain
+}
+
 // Unknown fields are refused, since a misspelled term would silently change people's rights.
-pub fn Agreement.parse(source: [u8]) -> Agreement fails json.Error {
+pub fn Agreement.parse(source: [u8]) -> Agreement fails json.Error | SplitDepartment {
+  // The types would refuse this too, but their messages can't name the two jobs.
+  if source.utf8() is some(text)
+      and json.try_decode<Outline>(text) is some(outline)
+      and find_split(outline.jobs) is some(split) {
+    fail split
+  }
+
   json.decode_strict<Agreement>(source)
 }
 

@@ -25,6 +25,11 @@ test "a mistake in an agreement is refused, with the reason" {
   expect complaint(`"shipping"`, `"shipping "`).contains("end with a space")
 }
 
+test "a split department is refused even if the agreement isn't read by parse" {
+  expect json.try_decode<Agreement>(example_agreement) is not none
+  expect json.try_decode<Agreement>(example_agreement.replace("shipping", "Buns")) is none
+}
+
 // Unicode's white space, U+200B and U+FEFF.
 const spaces = "\t\n\u{B}\u{C}\r \u{85}\u{A0}\u{1680}\u{2000}\u{2001}\u{2002}\u{2003}\u{2004}"
   + "\u{2005}\u{2006}\u{2007}\u{2008}\u{2009}\u{200A}\u{2028}\u{2029}\u{202F}\u{205F}\u{3000}"
