@@ -294,6 +294,32 @@ test "Femi doesn't get the vacancy that Elena has a right to, but does get Ines'
   })
 }
 
+test "Femi takes the vacancy once Elena has said no" with scenarios {
+  with_example(() => {
+    expect ask("cut bun-oven --vacant packer --without 105") == printed("""
+      Displacements on 2027-01-08
+      #  Worker              Loses                Outcome
+      1  Ana Ruiz (101)      bun-oven (cut)       displaces Femi Adeyemi (106) as bread-oven (seniority in bread: 5,754 to 2,412)
+      2  Femi Adeyemi (106)  bread-oven (step 1)  takes a vacancy as packer
+
+      Laid off: nobody
+      """)
+  })
+}
+
+test "whom a cut leaves out is read and checked as in fill" with scenarios {
+  with_example(() => {
+    // Hugo's seniority has ended, and Ana, Femi and Grace are in no order of recall.
+    others = "--without 108 --without 101 --without 106 --without 107 --without 107"
+    expect ask("cut bun-oven --vacant packer {others}") == ask("cut bun-oven --vacant packer")
+    expect ask("cut bun-oven --without 105") == ask("cut bun-oven")
+    expect ask("cut bun-oven --without 110")
+      == refusal("on 2027-01-08, worker 110 hasn't been hired")
+    expect ask("cut bagger --without 110") == ask("fill bagger --without 110")
+    expect ask("cut bun-oven --without Elena").exit_code == 2
+  })
+}
+
 test "what's named as vacant is checked, and read as an argument of fill is" with scenarios {
   with_example(() => {
     expect ask("cut bread-oven=1 --vacant bread-oven")
