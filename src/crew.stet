@@ -8,7 +8,7 @@ import ./cut_rules { to_be_called }
 import ./ranking { Ranking }
 import ./recall
 import ./roster { Roster }
-import ./worker { Worker }
+import ./worker { ClockNumber, Worker }
 
 // Other projects can only read a crew, since it's `cuts.plan` that checks who may join one.
 pub type Crew {
@@ -24,7 +24,7 @@ pub type Crew {
   claim 0 <= @spare <= i128.max_value() - @kept_for.size
   claim every member in @in_vacancies { @workers.count_of(member) > 0 }
 
-internal fn Crew.new(roster: Roster, job: Job, vacancies: i128 = 0) -> Crew {
+internal fn Crew.new(roster: Roster, job: Job, vacancies: i128 = 0, without: [ClockNumber] = []) -> Crew {
   proved require vacancies >= 0
 
   claim result.job == job and result.ranking == Ranking.of_job(roster.terms, job)
@@ -32,7 +32,8 @@ internal fn Crew.new(roster: Roster, job: Job, vacancies: i128 = 0) -> Crew {
     worker.status is :working and worker.job.name == job.name
   }))
 
-  claim result.vacancies() == vacancies and result.keeps_for_first_of(to_be_called(roster, job))
+  claim result.vacancies() == vacancies
+  claim result.keeps_for_first_of(to_be_called(roster, without, job))
 
   ranking = Ranking.of_job(roster.terms, job)
   workers = ranking.sorted(roster.workers.filter(worker => worker.is_regular_in(job)))

@@ -2,11 +2,11 @@
 import ./agreement { Agreement, Job }
 import ./crew { Crew }
 import ./cuts { Cut, Loss, Step, Vacancy }
+import ./opening_rules { may_fill }
 import ./openings { Unfilled }
 import ./ranking { Ranking }
 import ./roster { Roster }
-import ./seniority_rules { may_answer }
-import ./worker { Offer, Worker }
+import ./worker { ClockNumber, Worker }
 
 pub spec fn regulars(roster: Roster, job: Job) -> [Worker] {
   roster.workers.filter(worker => worker.status is :working and worker.job.name == job.name)
@@ -62,11 +62,9 @@ pub spec fn account_for_every_vacancy(
     })
 }
 
-// Those who have a right to a regular opening in the job.
-pub spec fn to_be_called(roster: Roster, job: Job) -> [Worker] {
-  roster.workers.filter(worker => {
-    may_answer(worker, Offer { job }) and worker.qualifications.has(job.name)
-  })
+// Those who have a right to a regular opening in the job, and aren't left out by number.
+pub spec fn to_be_called(roster: Roster, without: [ClockNumber], job: Job) -> [Worker] {
+  roster.workers.filter(worker => may_fill(without, worker, job))
 }
 
 pub spec fn took_vacancy(steps: [Step], worker: Worker, job: Job) -> Bool {
@@ -85,9 +83,9 @@ pub spec fn is_in_vacancy(steps: [Step], worker: Worker, job: Job) -> Bool {
   }
 }
 
-// Nobody with a right to an opening goes without, while a junior has one of the job's vacancies.
-pub spec fn pass_nobody_over(roster: Roster, steps: [Step], crew: Crew) -> Bool {
-  every worker in to_be_called(roster, crew.job) {
+// Nobody who is to be called goes without, while a junior has one of the job's vacancies.
+pub spec fn pass_nobody_over(roster: Roster, without: [ClockNumber], steps: [Step], crew: Crew) -> Bool {
+  every worker in to_be_called(roster, without, crew.job) {
     every holder: Worker {
       if is_in_vacancy(steps, holder, crew.job)
           and Ranking.of_job(roster.terms, crew.job).is_senior(worker, holder) {
@@ -97,17 +95,18 @@ pub spec fn pass_nobody_over(roster: Roster, steps: [Step], crew: Crew) -> Bool 
   }
 }
 
-// The crew has the vacancies that are left, and keeps them only for those with a right, one each.
+// The crew has the vacancies that are left, and keeps them only for those to be called, one each.
 pub spec fn has_vacancies_left(
   roster: Roster,
   vacancies: [Vacancy],
+  without: [ClockNumber],
   steps: [Step],
   crew: Crew,
 ) -> Bool {
   crew.spare + crew.kept_for.size
       == vacant_in(vacancies, crew.job) - vacancies_taken(steps, crew.job)
     and every worker: Worker {
-      crew.kept_for.count_of(worker) <= to_be_called(roster, crew.job).count_of(worker)
+      crew.kept_for.count_of(worker) <= to_be_called(roster, without, crew.job).count_of(worker)
     }
 }
 

@@ -12,10 +12,10 @@ import ./cut_rules {
   account_for_every_vacancy, has_vacancies_left, may_be_vacant, pass_nobody_over, vacancies_taken,
   vacant_in,
 }
-import ./openings { Unfilled }
+import ./openings { Unfilled, UnknownWorker, check_hired }
 import ./ranking { Ranking }
 import ./roster { Roster }
-import ./worker { Worker }
+import ./worker { ClockNumber, Worker }
 
 // With no number of positions, the whole job is cut.
 pub data Cut { job: Text, positions: Count? = none }
@@ -53,10 +53,18 @@ pub data Plan {
 
 // The most junior workers in each job lose the positions that are cut. Then whoever has the most
 // plant seniority among those without a position moves next, until all are placed or laid off.
-// Nobody takes a vacancy that a senior in its job's order of recall would then go without.
-pub fn plan(roster: Roster, cuts: [Cut], vacancies: [Vacancy] = []) -> Plan
-    fails TooFewPositions | CutAndVacant | agreement.UnknownJob {
-  claim succeeds == (are_possible(roster, cuts) and may_be_vacant(roster.terms, cuts, vacancies))
+// Nobody takes a vacancy that a senior in its job's order of recall would then go without, but
+// none is kept for those in `without`, who have said no.
+pub fn plan(
+  roster: Roster,
+  cuts: [Cut],
+  vacancies: [Vacancy] = [],
+  without: [ClockNumber] = [],
+) -> Plan fails TooFewPositions | CutAndVacant | agreement.UnknownJob | UnknownWorker {
+  claim succeeds
+    == (are_possible(roster, cuts)
+      and may_be_vacant(roster.terms, cuts, vacancies)
+      and without.all(number => roster.workers.any(worker => worker.number == number)))
   claim terminates
   claim never panics
 
@@ -74,8 +82,15 @@ pub fn plan(roster: Roster, cuts: [Cut], vacancies: [Vacancy] = []) -> Plan
 
   claim if succeeds {
     every crew in result.crews {
-      has_vacancies_left(roster, vacancies, result.steps, crew)
-        and pass_nobody_over(roster, result.steps, crew)
+      has_vacancies_left(roster, vacancies, without, result.steps, crew)
+        and pass_nobody_over(roster, without, result.steps, crew)
+    }
+  }
+
+  // No vacancy is kept for someone who has said no.
+  claim if succeeds {
+    every crew in result.crews {
+      every worker in crew.kept_for { not without.has(worker.number) }
     }
   }
 
@@ -111,12 +126,12 @@ pub fn plan(roster: Roster, cuts: [Cut], vacancies: [Vacancy] = []) -> Plan
 
   check_vacancies(roster.terms, cuts, vacancies)
 
-  var crews = roster.terms.jobs.map(job => Crew(roster, job, total_in(job, vacancies)))
+  var crews = roster.terms.jobs.map(job => Crew(roster, job, total_in(job, vacancies), without))
   proof new_crews_are_uncut(roster, crews)
   var losses = List<Loss>()
   for at, cut in cuts {
     invariant are_possible(roster, cuts[..at]) and is_cut(roster, cuts[..at], losses, crews)
-    invariant have_all_vacancies(roster, vacancies, crews)
+    invariant have_all_vacancies(roster, vacancies, without, crews)
 
     spec before = crews
     lost = remove_positions(edit crews, cut)
@@ -124,14 +139,16 @@ pub fn plan(roster: Roster, cuts: [Cut], vacancies: [Vacancy] = []) -> Plan
     losses.append(lost)
   }
 
+  check_hired(roster, without)
+
   proof cuts_take_the_most_junior(roster, cuts, losses, crews)
   spec as_cut = losses
   spec unsettled = crews
   steps = settle(roster, edit crews, losses)
   proof order_of_losses_is_ignored(roster, as_cut, cut_losses(steps), steps, crews)
-  proof vacancies_go_in_turn(roster, vacancies, unsettled, steps, crews)
+  proof vacancies_go_in_turn(roster, vacancies, without, unsettled, steps, crews)
   still_vacant = vacancies_in(crews)
-  proof every_vacancy_is_counted(roster, vacancies, steps, crews, still_vacant)
+  proof every_vacancy_is_counted(roster, vacancies, without, steps, crews, still_vacant)
   Plan { released: released_by(roster, cuts, steps), steps, crews, still_vacant }
 }
 

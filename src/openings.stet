@@ -103,7 +103,7 @@ pub fn plan(roster: Roster, requests: [Request], without: [ClockNumber] = []) ->
   Plan { steps, still_open }
 }
 
-fn check_hired(roster: Roster, numbers: [ClockNumber]) {
+internal fn check_hired(roster: Roster, numbers: [ClockNumber]) {
   claim succeeds == numbers.all(number => roster.workers.any(worker => worker.number == number))
 
   hired = Set.of(roster.workers.map(worker => worker.number))

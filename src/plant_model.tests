@@ -135,7 +135,9 @@ fn chain(
   cards: [Card],
   cut: Map<Text, Int>,
   take empty: List<Job>,
+  without: [ClockNumber] = [],
 ) -> List<Text> {
+  willing = cards.filter(card => not without.any(number => number == card.number))
   working = cards.filter(card => not card.is_waiting())
   var posts = List<Post>(), waiting = List<Post>(), steps = List<Text>()
   for card in working {
@@ -150,7 +152,7 @@ fn chain(
       is some(next) {
     lost = waiting.remove(next)
     var outcome = "out"
-    if vacancy_to_take(terms, cards, posts, empty, lost.card) is some(at) {
+    if vacancy_to_take(terms, willing, posts, empty, lost.card) is some(at) {
       outcome = "into {empty[at].name}"
       posts.push(Post { card: lost.card, job: empty.remove(at), was_vacant: true })
     } else if post_to_take(terms, posts, lost.card) is some(at) {
@@ -261,8 +263,17 @@ test "a cut with vacancies agrees with the model" (seed: u64, all_qualified: Boo
 
     rng.shuffle(edit empty)
     vacancies = empty.map(job => cuts.Vacancy { job: job.name })
-    plan = cuts.plan(roster, cut.map((job, positions) => Cut { job, positions }), vacancies)
+    proposed = cut.map((job, positions) => Cut { job, positions })
+    plan = cuts.plan(roster, proposed, vacancies)
     expect chain_in(plan) == chain(roster.terms, cards, cut, empty)
+
+    var without = List<ClockNumber>()
+    for worker in roster.workers {
+      if rng.below(3) == 0 { without.push(worker.number) }
+    }
+
+    expect chain_in(cuts.plan(roster, proposed, vacancies, without))
+      == chain(roster.terms, cards, cut, empty, without)
   }
 }
 

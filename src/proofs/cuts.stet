@@ -390,11 +390,11 @@ proof fn displacing_lowers_total_rank(
   }
 }
 
-spec fn have_all_vacancies(roster: Roster, vacancies: [Vacancy], crews: [Crew]) -> Bool {
+spec fn have_all_vacancies(roster: Roster, vacancies: [Vacancy], without: [ClockNumber], crews: [Crew]) -> Bool {
   every crew in crews {
     crew.vacancies() == vacant_in(vacancies, crew.job)
       and crew.in_vacancies.is_empty()
-      and crew.keeps_for_first_of(to_be_called(roster, crew.job))
+      and crew.keeps_for_first_of(to_be_called(roster, without, crew.job))
   }
 }
 
@@ -444,28 +444,29 @@ proof fn crew_follows_step(first: Crew, steps: [Step], step: Step, before: Crew,
 proof fn vacancies_go_in_turn(
   roster: Roster,
   vacancies: [Vacancy],
+  without: [ClockNumber],
   before: [Crew],
   steps: [Step],
   after: [Crew],
 ) {
-  require have_all_vacancies(roster, vacancies, before), are_crews_of(roster.terms, after)
+  require have_all_vacancies(roster, vacancies, without, before), are_crews_of(roster.terms, after)
   require before.size == after.size
   require every at, crew in after { has_used_vacancies(before[at], steps, crew) }
 
-  claim every crew in after { has_vacancies_left(roster, vacancies, steps, crew) }
-  claim every crew in after { pass_nobody_over(roster, steps, crew) }
+  claim every crew in after { has_vacancies_left(roster, vacancies, without, steps, crew) }
+  claim every crew in after { pass_nobody_over(roster, without, steps, crew) }
 
-  prove every at, crew in after { pass_nobody_over(roster, steps, crew) } by {
-    crew_passes_nobody_over(roster, before[at], steps, crew)
+  prove every at, crew in after { pass_nobody_over(roster, without, steps, crew) } by {
+    crew_passes_nobody_over(roster, without, before[at], steps, crew)
   }
 }
 
-proof fn crew_passes_nobody_over(roster: Roster, before: Crew, steps: [Step], after: Crew) {
+proof fn crew_passes_nobody_over(roster: Roster, without: [ClockNumber], before: Crew, steps: [Step], after: Crew) {
   require has_used_vacancies(before, steps, after),
     after.ranking == Ranking.of_job(roster.terms, after.job)
-  require before.keeps_for_first_of(to_be_called(roster, after.job))
+  require before.keeps_for_first_of(to_be_called(roster, without, after.job))
 
-  claim pass_nobody_over(roster, steps, after)
+  claim pass_nobody_over(roster, without, steps, after)
 
   prove every worker: Worker {
     every holder: Worker {
@@ -486,12 +487,13 @@ spec fn are_vacancies_in(crews: [Crew], unfilled: [Unfilled]) -> Bool {
 proof fn every_vacancy_is_counted(
   roster: Roster,
   vacancies: [Vacancy],
+  without: [ClockNumber],
   steps: [Step],
   crews: [Crew],
   unfilled: [Unfilled],
 ) {
   require are_crews_of(roster.terms, crews), are_vacancies_in(crews, unfilled)
-  require every crew in crews { has_vacancies_left(roster, vacancies, steps, crew) }
+  require every crew in crews { has_vacancies_left(roster, vacancies, without, steps, crew) }
 
   claim account_for_every_vacancy(roster.terms, vacancies, steps, unfilled)
 
