@@ -1,7 +1,7 @@
 # Notes
 
 ## Open questions
-- May a cut give a vacancy to a worker while someone senior is waiting to be recalled to that job? The ticket on vacancies names only qualifications, `reach` and `upward` as limits, but rules 6 and 11 forbid it: in the example, `cut bun-oven --vacant packer` would give Femi the opening that Elena has a right to. For now those rules win, as rule 15 says, so Femi displaces Grace and the position is still vacant. If that's right, should `cut` take `--without`, for someone who has said no?
+None.
 
 ## Rules that must always hold
 1. Nobody displaces a more senior worker.
@@ -18,7 +18,7 @@
 12. Every opening, new or vacated, is filled once or counted as still open. A plan places nobody twice.
 13. Declining to return, while in a regular job, never costs a worker that job or any seniority.
 14. Every vacancy in a cut is taken once or counted as still vacant.
-15. A cut gives nobody a vacancy unless one is left for everyone senior to them in that job's order of recall.
+15. A cut gives nobody a vacancy unless one remains for each senior in that job's order of recall who isn't left out by number.
 
 ## Other rules
 SPEC.md gives no agreement, so its terms are a file that the user writes. These rules aren't settings.
@@ -32,7 +32,7 @@ SPEC.md gives no agreement, so its terms are a file that the user writes. These 
 - A row that ends a right to return never starts another, even a bump home from a job of equal pay. With `recall_months` of 0, nobody gains one.
 - Losing the qualification for the home job doesn't end the right to return. Nor does declining that job while unqualified for it, which costs nothing, or while laid off or on temporary recall, which costs what any refusal does.
 - A plan to fill openings may place a laid-off worker in any job that they're qualified for, and someone in a regular job only in their home job. It ends no temporary recall but those of the workers whom it places.
-- `--without` accepts a worker whose seniority has ended, or who has no right to any opening, and then changes nothing.
+- In `cut` and `fill`, `--without` accepts a worker whose seniority has ended, or who has no right to any opening, and then changes nothing.
 - A past layoff or offer that skipped a senior worker is replayed as a fact.
 - A worker who loses seniority by a refusal during temporary work doesn't finish that work. Their employment ends that day, so a later `layoff` row for them is refused and has to be left out.
 - Declining a job that one isn't qualified for costs nothing. The count of other refusals starts again on recall to a regular job.

@@ -13,6 +13,7 @@ the order of recall, and the chain of recalls that fills new openings.
     seniority cut bun-mixer bun-oven    # shut the bun line
     seniority cut packer=1              # cut one position
     seniority cut bun-oven --vacant bread-oven    # a place is standing empty at the bread oven
+    seniority cut bun-oven --vacant packer --without 105    # keep none for Elena, who has said no
     seniority fill bun-oven=2 packer    # fill two new positions at the bun oven, and one in packing
     seniority fill packer --without 105 # leave out Elena, who has said no
     seniority recall                    # for a regular opening in each job
@@ -44,6 +45,11 @@ counted as "Still vacant".
 A vacancy is also an opening, so one is kept for each senior worker in the job's order of recall. In
 the example, `cut bun-oven --vacant packer` keeps it for Elena, so Femi still displaces Grace. With
 `--vacant packer=2`, Femi takes the second. A cut recalls nobody: use `fill` for what's still vacant.
+
+`recall JOB` shows whom to ask. Add `--without N` for each who says no, and no vacancy in any job is
+kept for them: `cut bun-oven --vacant packer --without 105` gives it to Femi, and lays nobody off.
+Nothing else changes for them. They're cut, displace, take a vacancy and lose temporary work as anyone
+does.
 
 A cut's plan ends the temporary recalls in the jobs that are cut. It also ends any whose holder is
 junior, on that job's list, to a qualified worker whom it lays off from a regular job. Offer the
@@ -157,7 +163,8 @@ pub fn summary(agreement_json: Str, history_csv: Str, date: Date) -> Text {
 ```
 
 For temporary work, pass its `days` to `recall.order`, which then leaves out those in regular jobs.
-A cut's step has the outcome `:takes_vacancy(job)` when it ends in a vacancy.
+A cut's step has the outcome `:takes_vacancy(job)` when it ends in a vacancy. `cuts.plan` takes
+`without` as `openings.plan` does.
 
 ## What's proved, and what's tested
 
@@ -209,7 +216,8 @@ own terms, by `terms.job` or `Ranking.of_department`.
 
 **Cuts**
 - A cut is refused only if it names an unknown job, more positions than are left, or a job as both
-  cut and vacant. Any other gets a plan: the chain always ends, and never panics.
+  cut and vacant, or leaves out a number that isn't on the roster. Any other gets a plan: the chain
+  always ends, and never panics.
 - Each job loses just the positions asked for, from its most junior holders on the roster.
 - A temporary recall ends just if its job is cut, or the plan lays off from a regular job someone who
   is qualified for that job and senior on its list.
@@ -220,12 +228,13 @@ own terms, by `terms.job` or `Ranking.of_department`.
   that they're qualified for.
 - Every vacancy is taken once or counted as still vacant. Whoever takes one is qualified for it, and
   `reach` and `upward` allow it.
-- A worker ends up in a vacancy only if everyone senior to them in that job's order of recall has
-  taken one there, or has one left for them. That's the order before the cut, so being laid off
-  by this plan gives nobody a place in it.
+- A worker ends up in a vacancy only if everyone senior to them in that job's order of recall is
+  left out by number, has taken one there, or has one left for them. That's the order before the cut,
+  so being laid off by this plan gives nobody a place in it.
 - Nobody is laid off while there's a vacancy that their qualifications, `reach` and `upward` would let
   them take, unless it's kept for a senior in that order. A senior has at most one kept in each job,
-  but may have one in several jobs, even if the plan places them elsewhere.
+  but may have one in several jobs, even if the plan places them elsewhere. None is kept for someone
+  who is left out.
 - The crews that are left are the roster's, changed only by the cut and the plan's steps. Everyone who
   had a regular job ends in exactly one, or is laid off once.
 

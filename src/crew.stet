@@ -15,7 +15,7 @@ pub type Crew {
   pub readonly job: Job,
   pub readonly ranking: Ranking,
   pub readonly workers: List<Worker>,
-  // The first in the order of recall each have a vacancy kept.
+  // The first in the order of recall each have a vacancy kept, unless they've said no.
   pub readonly kept_for: List<Worker>,
   pub readonly spare: i128,  // The other vacancies, which may add up to more than an Int holds.
   pub readonly in_vacancies: List<Worker> = [],  // The members whose positions were vacant.
@@ -24,7 +24,12 @@ pub type Crew {
   claim 0 <= @spare <= i128.max_value() - @kept_for.size
   claim every member in @in_vacancies { @workers.count_of(member) > 0 }
 
-internal fn Crew.new(roster: Roster, job: Job, vacancies: i128 = 0, without: [ClockNumber] = []) -> Crew {
+internal fn Crew.new(
+  roster: Roster,
+  job: Job,
+  vacancies: i128 = 0,
+  without: [ClockNumber] = [],
+) -> Crew {
   proved require vacancies >= 0
 
   claim result.job == job and result.ranking == Ranking.of_job(roster.terms, job)
@@ -37,9 +42,17 @@ internal fn Crew.new(roster: Roster, job: Job, vacancies: i128 = 0, without: [Cl
 
   ranking = Ranking.of_job(roster.terms, job)
   workers = ranking.sorted(roster.workers.filter(worker => worker.is_regular_in(job)))
-  var kept_for: List<Worker> = if vacancies > 0 { recall.order(roster, job) } else { [] }
+  var kept_for: List<Worker> = if vacancies > 0 { still_to_ask(roster, without, job) } else { [] }
   if vacancies < kept_for.size { kept_for.truncate(Int(vacancies)) }
   Crew { job, ranking, workers, spare: vacancies - kept_for.size, kept_for }
+}
+
+fn still_to_ask(roster: Roster, without: [ClockNumber], job: Job) -> List<Worker> {
+  claim is_permutation(result, to_be_called(roster, without, job))
+  claim Ranking.of_job(roster.terms, job).orders(result)
+
+  left_out = Set.of(without)
+  recall.order(roster, job).filter(worker => not left_out.has(worker.number))
 }
 
 pub spec fn Crew.has_junior_to(self, worker: Worker) -> Bool {

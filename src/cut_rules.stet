@@ -84,7 +84,12 @@ pub spec fn is_in_vacancy(steps: [Step], worker: Worker, job: Job) -> Bool {
 }
 
 // Nobody who is to be called goes without, while a junior has one of the job's vacancies.
-pub spec fn pass_nobody_over(roster: Roster, without: [ClockNumber], steps: [Step], crew: Crew) -> Bool {
+pub spec fn pass_nobody_over(
+  roster: Roster,
+  without: [ClockNumber],
+  steps: [Step],
+  crew: Crew,
+) -> Bool {
   every worker in to_be_called(roster, without, crew.job) {
     every holder: Worker {
       if is_in_vacancy(steps, holder, crew.job)

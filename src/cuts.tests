@@ -17,8 +17,14 @@ const bakery = """
   2010-01-01,2,qualify,packer,,,,
   """
 
-fn chain(terms: Agreement, rows: Str, cuts: [Cut], vacancies: [Vacancy] = []) -> Text {
-  plan(roster_of(terms, rows), cuts, vacancies).steps
+fn chain(
+  terms: Agreement,
+  rows: Str,
+  cuts: [Cut],
+  vacancies: [Vacancy] = [],
+  without: [ClockNumber] = [],
+) -> Text {
+  plan(roster_of(terms, rows), cuts, vacancies, without).steps
     .map(step => match step.outcome {
       :displaces(junior, _) => "{step.loss.worker.name} > {junior.name}"
       :takes_vacancy(job) => "{step.loss.worker.name} to {job.name}"
@@ -184,6 +190,33 @@ test "a vacancy is kept for a senior who may return to it, and they can take it 
   // He's still first in the order of recall if the cut puts the job out of his reach.
   terms.displacement.reach = :department_only
   expect chain(terms, rows, [al_cut, bo_cut], [one]) == "Al out, Bo out"
+}
+
+test "a worker who is left out has no vacancy kept, but takes one as anyone does" {
+  rows = """
+    2001-01-01,1,hire,bread-oven,,Al,1,
+    2002-01-01,2,hire,bread-mixer,,Bo,1,
+    2002-01-01,2,qualify,bread-oven,,,,
+    2025-12-01,1,qualify,bun-oven,,,,
+    2025-12-01,1,bump,bun-oven,,,,
+    """
+  (al_cut, bo_cut) = (Cut { job: "bun-oven" }, Cut { job: "bread-mixer" })
+  one = Vacancy { job: "bread-oven" }
+  expect chain(example_terms(), rows, [bo_cut], [one], [1]) == "Bo to bread-oven"
+  expect chain(example_terms(), rows, [al_cut, bo_cut], [one], [1]) == "Al to bread-oven, Bo out"
+}
+
+test "the vacancy of a worker who is left out is kept for the next senior" {
+  rows = """
+    {bakery}
+    2000-01-01,6,hire,packer,,Flo,1,
+    2000-01-02,7,hire,packer,,Gus,1,
+    2025-12-01,6,layoff,,,,,
+    2025-12-01,7,layoff,,,,,
+    """
+  (cuts, vacancies) = ([Cut { job: "bun-oven" }], [Vacancy { job: "packer" }])
+  expect chain(example_terms(), rows, cuts, vacancies, [6]) == "Bo > Di, Di out"
+  expect chain(example_terms(), rows, cuts, vacancies, [6, 7]) == "Bo to packer"
 }
 
 test "nobody takes the last vacancy while a junior to the worker that it's kept for has another" {

@@ -37,7 +37,8 @@ data Opening {
 Opening is cli.Cli
 
 data Vacancies {
-  vacant: List<Text>,  // JOB has one empty regular position, or N of them
+  vacant: List<Text>,          // JOB has one empty regular position, or N of them
+  without: List<ClockNumber>,  // keep no vacancy for worker N, who has said no
 }
 
 Vacancies is cli.Cli { vacant as "--vacant JOB[=N]" }
@@ -121,7 +122,7 @@ fn answer(roster: Roster, command: Command) -> Text {
         Vacancy { job, positions: positions else 1 }
       })
 
-      report.displacements(roster, cuts.plan(roster, proposed, vacancies))
+      report.displacements(roster, cuts.plan(roster, proposed, vacancies, empty.without))
     }
     :fill(arguments, answers) => {
       requests = arguments.map(argument => {

@@ -43,6 +43,12 @@ test "$taken" -gt 1000
 test $((taken + vacant)) = 7000
 test "$(grep -c ' laid off$' out)" = $((5000 - taken))
 
+# Once all 5,000 have said no, none is kept, and the vacancies are enough for everyone who is cut.
+ask cut bun-mixer bun-oven=2000 --vacant bread-oven=1000 --vacant packer=6000 \
+  $(awk 'BEGIN { for (n = 0; n < 20000; n += 4) print "--without", n }')
+test "$(grep -c 'takes a vacancy' out)" = 5000
+test "$(tail -n 1 out)" = "Still vacant: packer=2000"
+
 # Everyone still in the bun line is bumped to packing, and then the line reopens with room for all.
 awk 'BEGIN {
   for (n = 0; n < 20000; n++) {

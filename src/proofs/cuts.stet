@@ -390,7 +390,12 @@ proof fn displacing_lowers_total_rank(
   }
 }
 
-spec fn have_all_vacancies(roster: Roster, vacancies: [Vacancy], without: [ClockNumber], crews: [Crew]) -> Bool {
+spec fn have_all_vacancies(
+  roster: Roster,
+  vacancies: [Vacancy],
+  without: [ClockNumber],
+  crews: [Crew],
+) -> Bool {
   every crew in crews {
     crew.vacancies() == vacant_in(vacancies, crew.job)
       and crew.in_vacancies.is_empty()
@@ -461,7 +466,13 @@ proof fn vacancies_go_in_turn(
   }
 }
 
-proof fn crew_passes_nobody_over(roster: Roster, without: [ClockNumber], before: Crew, steps: [Step], after: Crew) {
+proof fn crew_passes_nobody_over(
+  roster: Roster,
+  without: [ClockNumber],
+  before: Crew,
+  steps: [Step],
+  after: Crew,
+) {
   require has_used_vacancies(before, steps, after),
     after.ranking == Ranking.of_job(roster.terms, after.job)
   require before.keeps_for_first_of(to_be_called(roster, without, after.job))
