@@ -535,6 +535,25 @@ test "a right to return outlasts a layoff, but not a refusal to return" with sce
   })
 }
 
+test "Femi is told when he stops being free to decline packing" with scenarios {
+  with_example(() => {
+    add_to_history("2025-01-10,106,bump,packer,,,\n2026-12-01,106,layoff,,,,")
+    expect ask("recall packer") == printed("""
+      Recall to packer, by plant seniority on 2027-01-08
+      #  Worker               Days  If declined                                 Notes
+      1  Elena Rossi (105)   3,761  keeps rights (lower-paid)                   laid off, frozen, ends 2028-03-02
+      2  Femi Adeyemi (106)  3,063  keeps rights (lower-paid) until 2027-01-10  laid off, ends 2028-12-01
+      3  Ines Costa (109)    1,699  loses seniority                             laid off, frozen, ends 2028-03-12
+      """)
+    expect ask("fill packer=2") == printed("""
+      Recalls on 2027-01-08
+      #  Opening       Worker              From      If declined
+      1  packer (new)  Elena Rossi (105)   laid off  keeps rights (lower-paid)
+      2  packer (new)  Femi Adeyemi (106)  laid off  keeps rights (lower-paid) until 2027-01-10
+      """)
+  })
+}
+
 test "a return or a transfer ends the right to return" with scenarios {
   with_example(() => {
     add_to_history("""
