@@ -264,6 +264,42 @@ test "what a worker is told that declining would cost is what it then costs" (se
   }
 }
 
+test "a refusal that's shown as free stays so until its date, or for good" (seed: u64) {
+  var rng = random.new(seed)
+  terms = model.random_terms(edit rng)
+  date = day("2024-09-01")
+  for number in 0..30 {
+    events = model.random_career(edit rng, terms, number, date).events
+    roster = replay(terms, events, date)
+    for job in terms.jobs {
+      offer = Offer { job, days: model.some_days(edit rng) }
+      notice = if offer.days is none and rng.below(2) == 0 {
+        recalls(roster, openings.plan(roster, [openings.Request { job: job.name }]))
+      } else {
+        recall_order(roster, offer)
+      }
+
+      (_, some(told)) = notice.cut_text("keeps rights (") else continue
+      var last_day = day("9999-12-31")
+      if told.strip_prefix("lower-paid) until ") is some(rest) {
+        end = day(rest.first_bytes("YYYY-MM-DD".size))
+        on_end = replay(terms, events, end).workers[0]
+        expect not on_end.has_seniority()
+          or on_end.effect_of_declining(terms, offer) is not :protected(_)
+        last_day = end.plus_days(-1) else panic("it's after the roster's date")
+      }
+
+      if roster.workers[0].rights_end_on() is some(end) and end <= last_day {
+        last_day = end.plus_days(-1) else panic("it's after the roster's date")
+      }
+
+      refusal = Event { date: last_day, worker: number, action: :decline(job.name, offer.days) }
+      expect replay(terms, events + [refusal], last_day).workers
+        == replay(terms, events, last_day).workers
+    }
+  }
+}
+
 test "a worker drops off a list on the day that it gave, and never if it gave none" (seed: u64) {
   var rng = random.new(seed)
   terms = model.random_terms(edit rng)
