@@ -19,6 +19,7 @@ None.
 13. Declining to return, while in a regular job, never costs a worker that job or any seniority.
 14. Every vacancy in a cut is taken once or counted as still vacant.
 15. A cut gives nobody a vacancy unless one remains for each senior in that job's order of recall who isn't left out by number.
+16. If nothing more is recorded, "keeps rights (lower-paid)" stays true until its date, or else while the worker has rights.
 
 ## Other rules
 SPEC.md gives no agreement, so its terms are a file that the user writes. These rules aren't settings.

@@ -130,6 +130,10 @@ job. Someone in a regular job is in their home job's order of recall if they're 
 for temporary work. They answer by `accept`, which counts seniority as a transfer does, or `decline`.
 Any other answer by someone in a regular job is refused.
 
+An offer that pays less than the home job, but no less than the worker's last regular job, is
+lower-paid only while the right lasts. So `recall` and `fill` give the day that it ends, if it has an
+end, as in "keeps rights (lower-paid) until 2027-01-10". Declining on that day is no longer protected.
+
 [NOTES.md](NOTES.md) has the finer rules.
 
 ## The library
@@ -213,6 +217,8 @@ own terms, by `terms.job` or `Ranking.of_department`.
 - What the library says that declining would cost (nothing, the right to return, an allowed refusal,
   or all seniority) is what it costs on the date asked about. It can cost more on a later day, if a
   right to return has run out by then.
+- If nothing more is recorded, a refusal that the library says is protected stays so for as long as
+  the worker has rights, unless it gives a date. Then the protection ends on just that day.
 
 **Cuts**
 - A cut is refused only if it names an unknown job, more positions than are left, or a job as both
@@ -256,9 +262,9 @@ own terms, by `terms.job` or `Ranking.of_department`.
   there if they may, and that no second one is then kept for them in that job. The models also give a
   second check of the days, the home jobs, the lists, both kinds of chain and whose temporary recall
   ends. That `fill` always finishes is only tested.
-- Against the replay, on the same kind of histories: that the printed cost of declining, and the
-  "ends" dates and temporary work's "until" on a list or an order of recall, come true, and so does
-  either kind of plan once it's added to the history.
+- Against the replay, on the same kind of histories: that the printed cost of declining and its
+  "until", and the "ends" dates and temporary work's "until" on a list or an order of recall, come
+  true, and so does either kind of plan once it's added to the history.
 - By examples: reading the files and the options, and the words of the reports and of the errors,
   including the reasons given for a displacement and for why a refusal is protected, the "may return"
   note, and the "From" and "If declined" columns of `fill`.

@@ -119,13 +119,15 @@ pub fn recall_order(roster: Roster, offer: Offer) -> Text {
   section(title, [:place, :worker, :days, :refusal, :notes], rows)
 }
 
-table describe_refusal(effect: RefusalEffect) -> Str {
-  :protected(:temporary)     => "keeps rights (temporary)"
-  :protected(:lower_paid)    => "keeps rights (lower-paid)"
-  :protected(:not_qualified) => "keeps rights (not qualified)"
-  :counted                   => "uses an allowed refusal"
-  :ends_return_right         => "loses right to return"
-  :ends_seniority            => "loses seniority"
+fn describe_refusal(effect: RefusalEffect) -> Text {
+  match effect {
+    :protected(:temporary) => "keeps rights (temporary)"
+    :protected(:lower_paid(end)) => "keeps rights (lower-paid){until(end)}"
+    :protected(:not_qualified) => "keeps rights (not qualified)"
+    :counted => "uses an allowed refusal"
+    :ends_return_right => "loses right to return"
+    :ends_seniority => "loses seniority"
+  }
 }
 
 pub fn displacements(roster: Roster, plan: Plan) -> Text {

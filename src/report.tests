@@ -379,6 +379,27 @@ test "only the plant's list gives a right to return, with its end if it has one"
   expect list_notes(roster.workers[0], Ranking.of_department(terms, "shipping")) == ""
 }
 
+test "lower-paid has a date only if it rests on a right to return that has an end" {
+  var terms = example_terms()
+  (months, until) = each((some(24), " until 2027-12-01"), (none, ""))
+  terms.layoff.recall_months = months.map(n => agreement.Count(n))
+  worker = roster_of(terms, """
+    2025-01-01,1,hire,bread-mixer,,Al,1,
+    2025-01-01,1,qualify,bread-oven,,,,
+    2025-01-01,1,qualify,packer,,,,
+    2025-12-01,1,bump,bread-oven,,,,
+    2025-12-15,1,layoff,,,,,
+    """).workers[0]
+  (job, days, expected) = each(
+    ("bread-oven", none, "keeps rights (lower-paid){until}"),
+    ("bread-oven", some(31), "keeps rights (lower-paid){until}"),
+    ("bread-oven", some(30), "keeps rights (temporary)"),
+    ("packer", none, "keeps rights (lower-paid)"),
+  )
+  offer = Offer { job: terms.job(job), days: days.map(n => agreement.Days(n)) }
+  expect describe_refusal(worker.effect_of_declining(terms, offer)) == expected
+}
+
 test "a worker who may return is told if their count in the home department lapses first" {
   var terms = example_terms()
   terms.transfer.kept_months = 12

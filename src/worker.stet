@@ -34,7 +34,8 @@ pub type Status =
 // An offer of recall. It's temporary if it has a length, and otherwise for a regular job.
 pub data Offer { job: Job, days: Days? = none }
 
-pub type Protection = temporary | lower_paid | not_qualified
+// `until` is the day on which an offer stops being lower-paid, since a right to return ends.
+pub type Protection = temporary | lower_paid(until: Deadline) | not_qualified
 pub type RefusalEffect = protected(Protection) | counted | ends_seniority | ends_return_right
 
 // Why an event can't have happened to a worker.
@@ -373,13 +374,33 @@ pub fn Worker.effect_of_declining(self, terms: Agreement, offer: Offer) -> Refus
   } else if offer.days is some(days) and terms.refusals.protects_temporary(days) {
     :protected(:temporary)
   } else if terms.refusals.may_decline_lower_paid and @is_lower_paid(offer.job) {
-    :protected(:lower_paid)
+    :protected(:lower_paid(if offer.job.rate < @job.rate { none } else { @return_right?.until }))
   } else if @status is :working {
     :ends_return_right
   } else if @refusals < terms.refusals.others_allowed {
     :counted
   } else {
     :ends_seniority
+  }
+}
+
+// If nothing more is recorded, a refusal that's said to be protected stays so while the worker has
+// rights. If it was given a date, it stops on just that day.
+pub proof fn protection_lasts_as_told(
+  terms: Agreement,
+  offer: Offer,
+  before: Worker,
+  after: Worker,
+) {
+  require is_time_passing(before, after.as_of, after), after.has_seniority()
+
+  spec told = before.effect_of_declining(terms, offer)
+  spec later = after.effect_of_declining(terms, offer)
+
+  claim match told {
+    :protected(:lower_paid(until)) if has_passed(until, after.as_of) => later is not :protected(_)
+    :protected(_) => later == told
+    else => true
   }
 }
 

@@ -101,7 +101,7 @@ test "which refusals the agreement protects" {
   short = Offer { job: worker.job, days: 30 }
   lower_paid = Offer { job: terms.job("packer") }
   expect worker.effect_of_declining(terms, short) == :protected(:temporary)
-  expect worker.effect_of_declining(terms, lower_paid) == :protected(:lower_paid)
+  expect worker.effect_of_declining(terms, lower_paid) == :protected(:lower_paid(none))
   expect worker.effect_of_declining(terms, Offer { ..short, days: 31 }) == :ends_seniority
   expect worker.effect_of_declining(terms, Offer { job: worker.job }) == :ends_seniority
   expect worker.effect_of_declining(terms, Offer { job: terms.job("bun-mixer") })
@@ -227,7 +227,8 @@ test "later bumps, layoffs and temporary work don't put off the end of a right t
   worker.advance_to(day("2022-12-31"))
   expect worker.return_right
     == Frozen.of(ReturnRight { home: terms.job("bread-oven"), until: day("2023-01-01") })
-  expect worker.effect_of_declining(terms, Offer { job: packer }) == :protected(:lower_paid)
+  expect worker.effect_of_declining(terms, Offer { job: packer })
+    == :protected(:lower_paid(day("2023-01-01")))
   worker.advance_to(day("2023-01-01"))
   expect home_of(worker) == "none"
   expect worker.effect_of_declining(terms, Offer { job: packer }) == :ends_seniority
