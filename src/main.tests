@@ -614,6 +614,18 @@ test "reopening the example's bun line" with scenarios {
   })
 }
 
+test "at equal pay, Elena gets her own job back and Ines the other" with scenarios {
+  with_example(() => {
+    add_to_history("2026-10-01,105,qualify,bread-oven,,,\n2026-10-01,109,qualify,bread-oven,,,")
+    expect ask("fill bun-oven bread-oven") == printed("""
+      Recalls on 2027-01-08
+      #  Opening           Worker             From      If declined
+      1  bun-oven (new)    Elena Rossi (105)  laid off  loses seniority
+      2  bread-oven (new)  Ines Costa (109)   laid off  loses seniority
+      """)
+  })
+}
+
 test "openings that nobody can take are still open" with scenarios {
   with_example(() => {
     add_to_history("{bun_line_cut}\n2027-06-01,109,accept,packer,20,,")
