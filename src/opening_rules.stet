@@ -3,7 +3,7 @@ import ./agreement { Job }
 import ./openings { Request, Step, Unfilled }
 import ./ranking { Ranking }
 import ./roster { Roster }
-import ./seniority_rules { may_answer }
+import ./seniority_rules { job_to_match, may_answer }
 import ./worker { ClockNumber, Offer, Worker }
 
 pub spec fn asked_for(requests: [Request], job: Job) -> Int {
@@ -68,25 +68,44 @@ pub spec fn is_next_step(
   earlier: [Step],
   step: Step,
 ) -> Bool {
-  is_best_paid(roster, requests, without, earlier, step.job)
+  is_next_job(roster, requests, without, earlier, step.job)
     and fills_oldest_opening(requests, earlier, step)
     and is_first_available(roster, without, earlier, step.worker, step.job)
 }
 
-// No job that can be filled pays more, or pays the same and is listed first.
-pub spec fn is_best_paid(
+// Of the jobs that can be filled, the best-paid come first. Among those, the ones that would go to a
+// worker whose own job it is do, and then the one that's listed first.
+pub spec fn is_next_job(
   roster: Roster,
   requests: [Request],
   without: [ClockNumber],
   steps: [Step],
   job: Job,
 ) -> Bool {
+  is_own = goes_to_own_worker(roster, without, steps, job)
   any place, listed in roster.terms.jobs {
     listed == job and every at, other in roster.terms.jobs {
       if can_be_filled(roster, requests, without, steps, other) {
-        other.rate < job.rate or (other.rate == job.rate and at >= place)
+        if other.rate != job.rate {
+          other.rate < job.rate
+        } else if goes_to_own_worker(roster, without, steps, other) != is_own {
+          is_own
+        } else {
+          at >= place
+        }
       }
     }
+  }
+}
+
+pub spec fn goes_to_own_worker(
+  roster: Roster,
+  without: [ClockNumber],
+  steps: [Step],
+  job: Job,
+) -> Bool {
+  any worker in roster.workers {
+    is_first_available(roster, without, steps, worker, job) and job_to_match(worker).name == job.name
   }
 }
 
@@ -164,6 +183,22 @@ pub spec fn pass_nobody_over(
             or goes_to_a_junior(roster, steps, worker, job)) {
         gets_at_least(steps, worker, job)
       }
+    }
+  }
+}
+
+// Nobody who is first in line for an opening in their own job is sent to another, unless it pays more.
+pub spec fn send_nobody_away(
+  roster: Roster,
+  requests: [Request],
+  without: [ClockNumber],
+  steps: [Step],
+) -> Bool {
+  every at, step in steps {
+    own = job_to_match(step.worker)
+    if openings_left(requests, steps[..at], own) > 0
+        and is_first_available(roster, without, steps[..at], step.worker, own) {
+      step.job.name == own.name or step.job.rate > own.rate
     }
   }
 }

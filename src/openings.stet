@@ -6,7 +6,7 @@ part proofs/openings
 import time { Date }
 import ./agreement { Count, Job, UnknownJob }
 import ./opening_rules {
-  account_for_every_opening, are_in_turn, can_be_filled, fill_no_vacancy_twice, pass_nobody_over,
+  account_for_every_opening, are_in_turn, can_be_filled, fill_no_vacancy_twice, pass_nobody_over, send_nobody_away,
 }
 import ./recall
 import ./roster { Roster }
@@ -48,6 +48,7 @@ pub fn plan(roster: Roster, requests: [Request], without: [ClockNumber] = []) ->
   }
 
   claim if succeeds { pass_nobody_over(roster, requests, without, result.steps) }
+  claim if succeeds { send_nobody_away(roster, requests, without, result.steps) }
   claim if succeeds {
     account_for_every_opening(roster, requests, result.steps, result.still_open)
       and fill_no_vacancy_twice(result.steps)
@@ -72,7 +73,7 @@ pub fn plan(roster: Roster, requests: [Request], without: [ClockNumber] = []) ->
     step = queues[at].next_step()
     proof queues_show_what_can_be_filled(roster, requests, without, steps, unavailable, queues)
     proof next_worker_is_first_available(roster, without, steps, unavailable, queues[at])
-    prove is_best_paid(roster, requests, without, steps, step.job)
+    prove is_next_job(roster, requests, without, steps, step.job)
     prove fills_oldest_opening(requests, steps, step)
     prove is_next_step(roster, requests, without, steps, step)
     spec before = queues

@@ -299,12 +299,22 @@ test "a temporary recall ends just if its job is cut or a senior could do the wo
 
 data Vacancy { job: Job, left_in_step: Int? = none }
 
+fn goes_to_an_outsider(terms: Agreement, job: Job, cards: [Card]) -> Bool {
+  first = order_of_recall(terms, job, cards).first()
+  not cards.any(card => card.number == first and (card.home_job() else card.job) == job)
+}
+
 // Returns the steps, and then the job of each opening that nobody could take.
 fn recalls(terms: Agreement, cards: [Card], jobs: [Job], without: [ClockNumber]) -> List<Text> {
   var waiting = jobs.map(job => Vacancy { job }), steps = List<Text>(), unfilled = List<Job>()
   var unplaced = cards.filter(card => not without.any(number => number == card.number))
-  while waiting.find_min_by(each => (-each.job.rate.units, terms.jobs.find(each.job) else 0))
-      is some(next) {
+  while waiting.find_min_by(
+    each => (
+      -each.job.rate.units,
+      goes_to_an_outsider(terms, each.job, unplaced),
+      terms.jobs.find(each.job) else 0,
+    )
+  ) is some(next) {
     vacancy = waiting.remove(next)
     if order_of_recall(terms, vacancy.job, unplaced).first() is some(number) {
       card = cards.filter(each => each.number == number)[0]

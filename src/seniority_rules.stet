@@ -194,7 +194,7 @@ pub spec fn is_recall(terms: Agreement, before: Worker, offer: Offer, after: Wor
     and changes_only_status(before, after.status, after)
 }
 
-// An offer is lower-paid if it pays less than this job.
+// The worker's own job. An offer is lower-paid if it pays less than this one.
 pub spec fn job_to_match(worker: Worker) -> Job {
   if worker.return_right is some(right) { right.home } else { worker.job }
 }
