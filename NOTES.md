@@ -1,7 +1,7 @@
 # Notes
 
 ## Open questions
-None.
+- Should `fill` wait before it sends a worker elsewhere, when only a senior from another job is ahead of them for their own? Say that Al's own job is the bun oven, where Bo, a laid-off packer, is senior. In `fill bread-oven bun-oven=2`, neither job would go first to its own worker, so the bread oven, which is listed first, goes to Al. Bo takes one bun oven, and the other stays open. That's the order that the ticket gives, so it stands for now.
 
 ## Rules that must always hold
 1. Nobody displaces a more senior worker.

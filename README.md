@@ -55,12 +55,15 @@ A cut's plan ends the temporary recalls in the jobs that are cut. It also ends a
 junior, on that job's list, to a qualified worker whom it lays off from a regular job. Offer the
 rest of that work by the order of recall, once the cut is in the history.
 
-`fill` takes the best-paid opening that's waiting: at equal pay the job that the agreement lists
-first, and within a job the oldest. It goes to the first worker in that job's order of recall whom
-the plan hasn't placed. Someone who leaves a regular job opens it in turn, but leaving temporary
-work opens nothing. Openings that nobody can take are counted as "Still open". The plan supposes
-that everyone accepts, so add a `--without` for each worker who says no. Record each step as an
-`accept`.
+`fill` takes the best-paid opening that anyone can fill. It goes to the first worker in that job's
+order of recall whom the plan hasn't placed. At equal pay, openings that would go to a worker whose
+*own job* it is come first, even if that places fewer workers. That's their home job while they may
+return, and otherwise their last regular job. Then comes the job that the agreement lists first, and
+within a job the oldest.
+
+Someone who leaves a regular job opens it in turn, but leaving temporary work opens nothing.
+Openings that nobody can take are counted as "Still open". The plan supposes that everyone accepts,
+so add a `--without` for each worker who says no. Record each step as an `accept`.
 
 ## The agreement
 
@@ -246,9 +249,11 @@ own terms, by `terms.job` or `Ranking.of_department`.
 
 **Filling openings**
 - A request is refused only if it names an unknown job, or leaves out a number that isn't on the roster.
-- Each step takes the best-paid opening that anyone can fill: at equal pay the job listed first, and
-  within a job the oldest. It goes to the most senior worker with a right to it who isn't yet placed
-  or left out.
+- Each step takes the best-paid opening that anyone can fill: at equal pay one that goes to a worker
+  whose own job it is, then the job listed first, and within a job the oldest. It goes to the most
+  senior worker with a right to it who isn't yet placed or left out.
+- Nobody is sent to another job that pays no more while, at that step, they're first in line for an
+  opening in their own.
 - Unless left out by number, nobody with a right to an opening is left unplaced, or in a worse-paid
   one, while the plan gives it to their junior or leaves it open.
 - Every opening, new or vacated, is filled once or counted as still open. Nobody is placed twice, or

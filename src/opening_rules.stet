@@ -73,8 +73,8 @@ pub spec fn is_next_step(
     and is_first_available(roster, without, earlier, step.worker, step.job)
 }
 
-// Of the jobs that can be filled, the best-paid come first. Among those, the ones that would go to a
-// worker whose own job it is do, and then the one that's listed first.
+// Of the jobs that can be filled, the best-paid come first. Among those, the ones that would go to
+// a worker whose own job it is do, and then the one that's listed first.
 pub spec fn is_next_job(
   roster: Roster,
   requests: [Request],
@@ -105,7 +105,8 @@ pub spec fn goes_to_own_worker(
   job: Job,
 ) -> Bool {
   any worker in roster.workers {
-    is_first_available(roster, without, steps, worker, job) and job_to_match(worker).name == job.name
+    is_first_available(roster, without, steps, worker, job)
+      and job_to_match(worker).name == job.name
   }
 }
 
@@ -187,7 +188,8 @@ pub spec fn pass_nobody_over(
   }
 }
 
-// Nobody who is first in line for an opening in their own job is sent to another, unless it pays more.
+// Nobody who is first in line for an opening in their own job is sent to another, unless it pays
+// more.
 pub spec fn send_nobody_away(
   roster: Roster,
   requests: [Request],

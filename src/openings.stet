@@ -6,7 +6,8 @@ part proofs/openings
 import time { Date }
 import ./agreement { Count, Job, UnknownJob }
 import ./opening_rules {
-  account_for_every_opening, are_in_turn, can_be_filled, fill_no_vacancy_twice, pass_nobody_over, send_nobody_away,
+  account_for_every_opening, are_in_turn, can_be_filled, fill_no_vacancy_twice, pass_nobody_over,
+  send_nobody_away,
 }
 import ./recall
 import ./roster { Roster }
@@ -32,7 +33,8 @@ pub data Plan {
 }
 
 // The best-paid opening is filled next, by the first worker in its order of recall who hasn't been
-// placed and isn't in `without`. Someone who leaves a regular job opens it in turn.
+// placed and isn't in `without`. At equal pay, one that goes to a worker whose own job it is comes
+// first. Someone who leaves a regular job opens it in turn.
 pub fn plan(roster: Roster, requests: [Request], without: [ClockNumber] = []) -> Plan
     fails UnknownJob | UnknownWorker {
   claim succeeds
@@ -113,14 +115,14 @@ internal fn check_hired(roster: Roster, numbers: [ClockNumber]) {
   }
 }
 
-// At equal pay, this picks the job that the agreement lists first. An opening that nobody can take
-// is passed over, and stays open, since a plan never makes anyone available again.
+// At equal priority, this picks the job that the agreement lists first. An opening that nobody can
+// take is passed over, and stays open, since a plan never makes anyone available again.
 fn best_queue(queues: [Queue]) -> Size? {
   claim if result is some(found) {
     found < queues.size and queues[found].can_fill() and every at, queue in queues {
       if queue.can_fill() {
-        queue.job.rate < queues[found].job.rate
-          or (queue.job.rate == queues[found].job.rate and at >= found)
+        queue.priority() < queues[found].priority()
+          or (queue.priority() == queues[found].priority() and at >= found)
       }
     }
   } else {
@@ -130,7 +132,7 @@ fn best_queue(queues: [Queue]) -> Size? {
   var best: Size? = none
   for at, queue in queues {
     if not queue.can_fill() { continue }
-    if best is some(rival) and queues[rival].job.rate >= queue.job.rate { continue }
+    if best is some(rival) and queues[rival].priority() >= queue.priority() { continue }
 
     best = at
   }
@@ -176,6 +178,13 @@ fn Queue.new(
 fn Queue.openings(self) -> i128 { @new_positions + @vacated_in.size - @filled }
 
 fn Queue.can_fill(self) -> Bool { @openings() > 0 and @next < @workers.size }
+
+// The larger key is filled sooner: the best pay, and at equal pay the next worker's own job.
+fn Queue.priority(self) -> (Int, Bool) {
+  proved require @can_fill()
+
+  (@job.rate.units, @workers[@next].is_own_job(@job))
+}
 
 // Fills the oldest opening. The new ones are older than any that's vacated.
 fn Queue.next_step(self) -> Step {

@@ -47,6 +47,53 @@ test "someone who is qualified for two openings gets the better-paid one" {
     == "Cy bun-mixer, Di packer"
 }
 
+// Al is laid off from the bun oven, and can also work the bread oven, which pays the same.
+const al_laid_off = """
+  2001-01-01,1,hire,bun-oven,,Al,1,
+  2001-01-01,1,qualify,bread-oven,,,,
+  2025-06-01,1,layoff,,,,,
+  """
+
+test "a worker's own job is their home job while they may return, or else their last one" {
+  (move, expected) = each(
+    ("", "Al bun-oven, 1 bread-oven open"),
+    ("2024-01-02,1,bump,bread-oven,,,,", "Al bun-oven, 1 bread-oven open"),
+    ("2024-01-01,1,bump,bread-oven,,,,", "Al bread-oven, 1 bun-oven open"),  // The right has ended.
+    ("2024-01-02,1,transfer,bread-oven,,,,", "Al bread-oven, 1 bun-oven open"),
+  )
+  expect chain("{al_laid_off}\n{move}", both_ovens) == expected
+}
+
+test "better pay comes before a worker's own job" {
+  rows = "{al_laid_off}\n2010-01-01,1,qualify,bread-mixer,,,,"
+  expect chain(rows, [Request { job: "bun-oven" }, Request { job: "bread-mixer" }])
+    == "Al bread-mixer, 1 bun-oven open"
+}
+
+test "a worker's own job comes first even if that places fewer workers" {
+  rows = """
+    {al_laid_off}
+    2002-01-01,2,hire,bun-oven,,Bo,1,
+    2025-06-01,2,layoff,,,,,
+    """
+  expect chain(rows, both_ovens) == "Al bun-oven, 1 bread-oven open"
+}
+
+test "an opening comes first only if the worker whose own job it is would be the one to get it" {
+  // Bo is ahead of Al in buns, but his own job is packing.
+  rows = """
+    {al_laid_off}
+    1990-01-01,2,hire,bun-oven,,Bo,1,
+    2025-01-01,2,qualify,packer,,,,
+    2025-01-01,2,transfer,packer,,,,
+    2025-06-01,2,layoff,,,,,
+    """
+  expect chain(rows, both_ovens) == "Al bread-oven, Bo bun-oven"
+  expect chain(rows, both_ovens + [Request { job: "bun-oven" }])
+    == "Al bread-oven, Bo bun-oven, 1 bun-oven open"
+  expect chain(rows, both_ovens, [2]) == "Al bun-oven, 1 bread-oven open"
+}
+
 test "a worker who is left out keeps their job, and opens nothing" {
   expect chain(bakery, both_ovens, [2, 3, 3])
     == "Al bun-oven, Di packer after Al, 1 bread-oven open"

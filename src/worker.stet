@@ -168,6 +168,11 @@ pub fn Worker.is_temporary_in(self, job: Job) -> Bool {
   @status is :on_temporary_recall(work) and work.job.name == job.name
 }
 
+// Their own job is their home job while they may return, and otherwise their last regular job.
+pub fn Worker.is_own_job(self, job: Job) -> Bool {
+  (@return_right?.home.name else @job.name) == job.name
+}
+
 pub fn Worker.is_qualified_for(self, job: Job) -> Bool { @qualifications.has(job.name) }
 
 // Whether they have a right to be offered this work, in their turn.

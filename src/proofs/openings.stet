@@ -3,7 +3,8 @@ part of openings
 
 import ../opening_rules {
   asked_for, fills_oldest_opening, gets_at_least, goes_to_a_junior, is_available,
-  is_first_available, is_next_job, is_next_step, may_fill, openings_left, times_filled, times_vacated, vacates,
+  is_first_available, is_next_job, is_next_step, may_fill, openings_left, times_filled,
+  times_vacated, vacates,
 }
 import ../ranking { Ranking }
 import ../seniority_rules { may_answer }
