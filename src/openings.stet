@@ -90,6 +90,7 @@ pub fn plan(roster: Roster, requests: [Request], without: [ClockNumber] = []) ->
 
   proof queues_show_what_can_be_filled(roster, requests, without, steps, unavailable, queues)
   proof steps_in_turn_are_fair(roster, requests, without, steps)
+  proof steps_in_turn_send_nobody_away(roster, requests, without, steps)
   proof steps_in_turn_fill_each_opening_once(roster, requests, without, steps)
 
   var still_open = List<Unfilled>()
@@ -115,14 +116,13 @@ internal fn check_hired(roster: Roster, numbers: [ClockNumber]) {
   }
 }
 
-// At equal priority, this picks the job that the agreement lists first. An opening that nobody can
+// In a tie, this picks the job that the agreement lists first. An opening that nobody can
 // take is passed over, and stays open, since a plan never makes anyone available again.
 fn best_queue(queues: [Queue]) -> Size? {
   claim if result is some(found) {
     found < queues.size and queues[found].can_fill() and every at, queue in queues {
       if queue.can_fill() {
-        queue.priority() < queues[found].priority()
-          or (queue.priority() == queues[found].priority() and at >= found)
+        queues[found].comes_before(queue) or (not queue.comes_before(queues[found]) and at >= found)
       }
     }
   } else {
@@ -132,7 +132,7 @@ fn best_queue(queues: [Queue]) -> Size? {
   var best: Size? = none
   for at, queue in queues {
     if not queue.can_fill() { continue }
-    if best is some(rival) and queues[rival].priority() >= queue.priority() { continue }
+    if best is some(rival) and not queue.comes_before(queues[rival]) { continue }
 
     best = at
   }
@@ -179,11 +179,15 @@ fn Queue.openings(self) -> i128 { @new_positions + @vacated_in.size - @filled }
 
 fn Queue.can_fill(self) -> Bool { @openings() > 0 and @next < @workers.size }
 
-// The larger key is filled sooner: the best pay, and at equal pay the next worker's own job.
-fn Queue.priority(self) -> (Int, Bool) {
-  proved require @can_fill()
+fn Queue.is_for_own_worker(self) -> Bool {
+  @workers.get(@next) is some(worker) and worker.is_own_job(@job)
+}
 
-  (@job.rate.units, @workers[@next].is_own_job(@job))
+// Better pay comes first, and at equal pay an opening that goes to a worker whose own job it is.
+fn Queue.comes_before(self, other: Queue) -> Bool {
+  if @job.rate != other.job.rate { return @job.rate > other.job.rate }
+
+  @is_for_own_worker() and not other.is_for_own_worker()
 }
 
 // Fills the oldest opening. The new ones are older than any that's vacated.

@@ -2,12 +2,12 @@
 part of openings
 
 import ../opening_rules {
-  asked_for, fills_oldest_opening, gets_at_least, goes_to_a_junior, is_available,
-  is_first_available, is_next_job, is_next_step, may_fill, openings_left, times_filled,
-  times_vacated, vacates,
+  asked_for, fills_oldest_opening, gets_at_least, goes_to_a_junior, goes_to_own_worker,
+  is_available, is_first_available, is_next_job, is_next_step, may_fill, openings_left,
+  times_filled, times_vacated, vacates,
 }
 import ../ranking { Ranking }
-import ../seniority_rules { may_answer }
+import ../seniority_rules { job_to_match, may_answer }
 import ../worker { Offer }
 
 spec fn are_unavailable(without: [ClockNumber], steps: [Step], numbers: Set<ClockNumber>) -> Bool {
@@ -146,6 +146,92 @@ proof fn queues_show_what_can_be_filled(
   } by {
     next_worker_is_first_available(roster, without, steps, unavailable, queues[at])
   }
+
+  claim every at, job in roster.terms.jobs {
+    queues[at].is_for_own_worker() == goes_to_own_worker(roster, without, steps, job)
+  } by {
+    prove queues[at].job == job
+    queue_shows_whose_job_it_is(roster, without, steps, unavailable, queues[at])
+  }
+}
+
+// Only one worker is first in line for a job, so its queue shows whether it goes to its own.
+proof fn queue_shows_whose_job_it_is(
+  roster: Roster,
+  without: [ClockNumber],
+  steps: [Step],
+  unavailable: Set<ClockNumber>,
+  queue: Queue,
+) {
+  require are_unavailable(without, steps, unavailable)
+  require queue.holds_order_from(roster), queue.has_skipped(unavailable)
+
+  claim queue.is_for_own_worker() == goes_to_own_worker(roster, without, steps, queue.job)
+
+  next_worker_is_first_available(roster, without, steps, unavailable, queue)
+  if queue.next < queue.workers.size {
+    first_in_line_decides(roster, without, steps, queue.workers[queue.next], queue.job)
+  }
+}
+
+proof fn first_in_line_decides(
+  roster: Roster,
+  without: [ClockNumber],
+  steps: [Step],
+  worker: Worker,
+  job: Job,
+) {
+  require is_first_available(roster, without, steps, worker, job)
+
+  claim goes_to_own_worker(roster, without, steps, job) == (job_to_match(worker).name == job.name)
+
+  prove every other in roster.workers {
+    if is_first_available(roster, without, steps, other, job) { other.number == worker.number }
+  }
+}
+
+proof fn next_step_sends_nobody_away(
+  roster: Roster,
+  requests: [Request],
+  without: [ClockNumber],
+  steps: [Step],
+  step: Step,
+) {
+  require is_next_step(roster, requests, without, steps, step)
+
+  spec own = job_to_match(step.worker)
+
+  claim if openings_left(requests, steps, own) > 0
+      and is_first_available(roster, without, steps, step.worker, own) {
+    step.job.name == own.name or step.job.rate > own.rate
+  }
+
+  first_in_line_decides(roster, without, steps, step.worker, step.job)
+  prove roster.terms.jobs.has(own)
+  if is_first_available(roster, without, steps, step.worker, own) {
+    first_in_line_decides(roster, without, steps, step.worker, own)
+  }
+}
+
+proof fn steps_in_turn_send_nobody_away(
+  roster: Roster,
+  requests: [Request],
+  without: [ClockNumber],
+  steps: [Step],
+) {
+  require are_in_turn(roster, requests, without, steps)
+
+  claim send_nobody_away(roster, requests, without, steps)
+
+  prove every at, step in steps {
+    own = job_to_match(step.worker)
+    if openings_left(requests, steps[..at], own) > 0
+        and is_first_available(roster, without, steps[..at], step.worker, own) {
+      step.job.name == own.name or step.job.rate > own.rate
+    }
+  } by {
+    next_step_sends_nobody_away(roster, requests, without, steps[..at], step)
+  }
 }
 
 // Pay never rises along a plan, so whoever has been placed got as much as any opening that's left.
@@ -196,6 +282,8 @@ proof fn next_step_is_fair_in(
   prove can_be_filled(roster, requests, without, steps, step.job)
 
   // Only someone who returns to their home job vacates one, and the home job pays at least as much.
+  prove roster.terms.jobs.has(step.job) and roster.terms.jobs.has(step.worker.job)
+  prove if step.worker.return_right is some(right) { roster.terms.jobs.has(right.home) }
   prove if vacates(step, job) { job.rate <= step.job.rate }
 }
 
