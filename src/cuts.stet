@@ -130,6 +130,7 @@ pub fn plan(
   proof new_crews_are_uncut(roster, crews)
   var losses = List<Loss>()
   for at, cut in cuts {
+    // The crews have lost just the positions that are cut so far, and none of their vacancies.
     invariant are_possible(roster, cuts[..at]) and is_cut(roster, cuts[..at], losses, crews)
     invariant have_all_vacancies(roster, vacancies, without, crews)
 

@@ -208,9 +208,6 @@ proof fn next_step_sends_nobody_away(
 
   first_in_line_decides(roster, without, steps, step.worker, step.job)
   prove roster.terms.jobs.has(own)
-  if is_first_available(roster, without, steps, step.worker, own) {
-    first_in_line_decides(roster, without, steps, step.worker, own)
-  }
 }
 
 proof fn steps_in_turn_send_nobody_away(
