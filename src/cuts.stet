@@ -333,6 +333,10 @@ fn place(terms: Agreement, edit crews: List<Crew>, worker: Worker) -> Outcome {
   }
 
   at = best_crew(terms, crews, worker) else return :laid_off
+
+  // Only this crew changes, since no other has its job.
+  prove every other, crew in crews { other == at or crew.job != crews[at].job }
+
   if crews[at].has_vacancy_for(worker) {
     crews[at].take_vacancy(worker)
     return :takes_vacancy(crews[at].job)

@@ -116,8 +116,8 @@ internal fn check_hired(roster: Roster, numbers: [ClockNumber]) {
   }
 }
 
-// In a tie, this picks the job that the agreement lists first. An opening that nobody can
-// take is passed over, and stays open, since a plan never makes anyone available again.
+// In a tie, this picks the job that the agreement lists first. An opening that nobody can take is
+// passed over, and stays open, since a plan never makes anyone available again.
 fn best_queue(queues: [Queue]) -> Size? {
   claim if result is some(found) {
     found < queues.size and queues[found].can_fill() and every at, queue in queues {

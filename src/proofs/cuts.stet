@@ -136,6 +136,14 @@ proof fn cuts_take_the_most_junior(roster: Roster, cuts: [Cut], losses: [Loss], 
   claim are_most_junior(roster, losses)
 
   prove every loss in losses { times_lost(losses, loss.worker, loss.job) > 0 }
+
+  // Whoever still holds a position is in its crew, where nobody is junior to a worker who was cut.
+  prove every crew in crews {
+    every worker: Worker {
+      crew.has_junior_to(worker) or has_no_junior_in(roster, losses, [], worker, crew.job)
+    }
+  }
+
   prove every loss in losses {
     every crew in crews {
       if crew.job == loss.job {
