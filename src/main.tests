@@ -169,13 +169,15 @@ table NamePart | spelling: Str {
 
 test "any job can be shut by its name, whatever else the agreement names" (parts: List<NamePart>) {
   // Each name extends the one before it, so a name that's cut short finds another job.
-  var terms = example_terms(), name = "line", rows = ""
+  var jobs = List<Job>(), name = "line", rows = ""
   for number, part in parts {
     name.add(part.spelling)
-    terms.jobs.push(Job { name, department: "cakes", rate: 20, seniority: :plant })
+    jobs.push(Job { name, department: "cakes", rate: 20, seniority: :plant })
     rows.add("2020-01-01,{number},hire,{name},,Baker,1,\n")
   }
 
+  var terms = example_terms()
+  terms.jobs.append(jobs)
   roster = roster_of(terms, rows)
   for job in terms.jobs {
     expect answer(roster, :cut([job.name], Vacancies { vacant: [], without: [] }))
