@@ -1,25 +1,17 @@
 # Notes
 
-## Open questions
-- Should `fill` wait before it sends a worker elsewhere, when only a senior from another job is ahead of them for their own? Say that Al's own job is the bun oven, where Bo, a laid-off packer, is senior. In `fill bread-oven bun-oven=2`, neither job would go first to its own worker, so the bread oven, which is listed first, goes to Al. Bo takes one bun oven, and the other stays open. That's the order that the ticket gives, so it stands for now.
-
 ## Rules that must always hold
 1. Nobody displaces a more senior worker.
 2. Nobody takes a job that they aren't qualified for, by displacement, transfer, bump or recall.
 3. Ties always break the same way under the agreement.
-4. Declining a temporary or lower-paid recall never ends rights that the agreement preserves.
-5. A cut lays nobody off while a worker who is junior on a job's list keeps work in it, regular or temporary, that they could have taken.
-6. Nobody with a right to be recalled is left out, or called after a junior worker.
-7. Plant and department seniority are counted apart, and freeze or end only when the agreement says so.
-8. A cut takes just the positions asked for, from their most junior holders, and leaves everyone who had a regular job in one job or laid off.
-9. What a worker is told about the cost of declining, or the day that their temporary work, their rights or their seniority will end, is what then happens if nothing more is recorded.
-10. Temporary work never gains anyone more days of seniority, or of recall rights, than the days that it lasted.
-11. Unless left out by number, nobody with a right to an opening is left unplaced, or in a worse-paid one, while a plan gives it to their junior or leaves it open.
-12. Every opening, new or vacated, is filled once or counted as still open. A plan places nobody twice.
-13. Declining to return, while in a regular job, never costs a worker that job or any seniority.
-14. Every vacancy in a cut is taken once or counted as still vacant.
-15. A cut gives nobody a vacancy unless one remains for each senior in that job's order of recall who isn't left out by number.
-16. If nothing more is recorded, "keeps rights (lower-paid)" stays true until its date, or else while the worker has rights.
+4. Declining a temporary or lower-paid recall never ends rights that the agreement preserves. Declining to return, while in a regular job, never costs a worker that job or any seniority.
+5. Plant and department seniority are counted apart, and freeze or end only when the agreement says so.
+6. Temporary work never gains anyone more days of seniority, or of recall rights, than the days that it lasted.
+7. A cut takes just the positions asked for, from their most junior holders, and leaves everyone who had a regular job in one job or laid off.
+8. A cut lays nobody off while a worker who is junior on a job's list keeps work in it, regular or temporary, that they could have taken.
+9. Nobody with a right to be recalled is left out of the order of recall, or called after a junior. Unless they're left out by number, no plan passes them over either. A cut gives a junior a vacancy only if one remains for them, and `fill` doesn't leave them unplaced, or in a worse-paid job, while their opening goes to a junior or stays open.
+10. Every vacancy in a cut, and every opening in `fill`, new or vacated, is taken once or counted as left over. `fill` places nobody twice.
+11. What a worker is told comes true if nothing more is recorded. That covers the cost of declining, and the day that their temporary work, their rights or their seniority will end. "Keeps rights (lower-paid)" stays true until its date, or else while the worker has rights.
 
 ## Other rules
 SPEC.md gives no agreement, so its terms are a file that the user writes. These rules aren't settings.
@@ -40,7 +32,7 @@ SPEC.md gives no agreement, so its terms are a file that the user writes. These 
 - A worker may be recalled to any job that they're qualified for, whatever its pay or department. On a department's list, outsiders are ordered by plant seniority.
 - On temporary recall, a worker earns just the days worked, in the plant and in their regular job's department, and keeps their place in the order of recall.
 - Temporary work pauses the layoff's three periods: each one still running ends that many days later, and a count that had frozen freezes again when the work ends. `kept_months` isn't paused. Only a layoff from a regular job starts the periods afresh.
-- A temporary recall isn't a position. It doesn't count toward a cut and nobody displaces into it, but it ends if its job is cut, or if the plan lays off from a regular job someone who is qualified for it and senior on its list. As in any recall, `reach` and `upward` don't matter there. Ending one temporary recall isn't a layoff under rule 5, so it ends no other.
+- A temporary recall isn't a position. It doesn't count toward a cut and nobody displaces into it, but it ends if its job is cut, or if the plan lays off from a regular job someone who is qualified for it and senior on its list. As in any recall, `reach` and `upward` don't matter there. Ending one temporary recall isn't a layoff under rule 8, so it ends no other.
 - Within their reach, a displaced worker takes the best-paid job that they can win, in a vacancy that they may take, or else from its most junior holder. At equal pay they stay in their department, or else take the job that the agreement lists first. A plan assumes that nobody prefers a layoff, and that there are no vacancies but those it's given.
 - Vacancies are kept by the order of recall as it stands before the cut, each job by itself. So one worker may have one kept in several jobs, even if the plan moves them to another, and none is kept for someone just because the plan lays them off.
 - Someone who took a vacancy can be displaced from it like any other holder. If taking a vacancy would leave a junior in another, ahead of the worker that it was kept for, a worker displaces the job's most junior holder instead.

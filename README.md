@@ -139,6 +139,20 @@ end, as in "keeps rights (lower-paid) until 2027-01-10". Declining on that day i
 
 [NOTES.md](NOTES.md) has the finer rules.
 
+## Known limits
+
+- `fill` can send a worker to another job while their own stays open. Say that Al's own job is the bun
+  oven, and that Bo, a laid-off packer, is ahead of him for it. In `fill bread-oven bun-oven=2`,
+  neither job would go first to its own worker, so the bread oven, which is listed first, goes to Al.
+  Bo takes one bun oven, and the other stays open.
+- A displacement between two outsiders of a department says "wins a tie", though plant seniority may
+  have decided it.
+- A cut makes no returns, so a worker can be laid off beside a vacancy in their home job. Run `fill`
+  first.
+- `--without` leaves a worker out of every job, not just the one that they declined.
+- An unprotected refusal counts even if the offer was out of turn, and twice if it's entered twice.
+- A `transfer` into the job already held ends the right to return.
+
 ## The library
 
 Every module in src/ but main.stet is the library, which reads no files and no clock. To use it in
