@@ -15,6 +15,8 @@ fn with_example(scene: fn()) {
 
 fn add_to_history(rows: Str) { write_file("events", "{example_history}{rows}\n") }
 
+fn change_agreement(from: Str, to: Str) { write_file("terms", example_agreement.replace(from, to)) }
+
 fn ask_on(date: Str, command: Str) -> CommandResult {
   run_command("-a terms -H events --on {date} {command}")
 }
@@ -676,6 +678,165 @@ test "a job whose name looks like JOB=N is filled by its name" with scenarios {
     write_file("terms", example_agreement.replace("bun-mixer", "packer=3"))
     write_file("events", example_history.replace("bun-mixer", "packer=3"))
     expect ask("fill packer=3 packer=3=1").stdout.ends_with("Still open: packer=3=2\n")
+  })
+}
+
+test "Jo, who was hired on the same day as Grace, displaces her by lot" with scenarios {
+  with_example(() => {
+    add_to_history("2019-03-04,110,hire,bun-mixer,,Jo Kim,0\n2020-01-06,110,qualify,packer,,,")
+    expect ask("cut bun-mixer=1") == printed("""
+      Displacements on 2027-01-08
+      #  Worker           Loses            Outcome
+      1  Jo Kim (110)     bun-mixer (cut)  displaces Grace Lin (107) as packer (plant seniority: wins a tie)
+      2  Grace Lin (107)  packer (step 1)  laid off
+
+      Laid off
+      Worker           Job
+      Grace Lin (107)  packer
+      """)
+  })
+}
+
+test "Ana takes a better-paid job in another department, if the agreement allows" with scenarios {
+  with_example(() => {
+    change_agreement(`"department_first", "upward": false`, `"plant_wide", "upward": true`)
+    add_to_history("2026-10-01,101,qualify,bread-mixer,,,\n2026-10-01,103,qualify,packer,,,")
+    expect ask("cut bun-oven") == printed("""
+      Displacements on 2027-01-08
+      #  Worker             Loses                 Outcome
+      1  Ana Ruiz (101)     bun-oven (cut)        displaces Carla Novak (103) as bread-mixer (seniority in bread: 5,754 to 4,722)
+      2  Carla Novak (103)  bread-mixer (step 1)  displaces Grace Lin (107) as packer (plant seniority: 4,722 to 2,867)
+      3  Grace Lin (107)    packer (step 2)       laid off
+
+      Laid off
+      Worker           Job
+      Grace Lin (107)  packer
+      """)
+  })
+}
+
+test "Carla displaces Ben from a vacancy, rather than take the one kept for Femi" with scenarios {
+  with_example(() => {
+    add_to_history("""
+      2026-10-01,102,qualify,bread-oven,,,
+      2026-10-01,103,qualify,bread-oven,,,
+      2026-12-01,106,layoff,,,,
+      """)
+    expect ask("cut bun-mixer bread-mixer --vacant bread-oven=2") == printed("""
+      Displacements on 2027-01-08
+      #  Worker             Loses                Outcome
+      1  Ben Okafor (102)   bun-mixer (cut)      takes a vacancy as bread-oven
+      2  Carla Novak (103)  bread-mixer (cut)    displaces Ben Okafor (102) as bread-oven (seniority in bread: 4,722 to -)
+      3  Ben Okafor (102)   bread-oven (step 2)  laid off
+
+      Laid off
+      Worker            Job
+      Ben Okafor (102)  bun-mixer
+
+      Still vacant: bread-oven=1
+      """)
+  })
+}
+
+test "a vacancy is kept for Femi, who may return to it, while Ben is laid off" with scenarios {
+  with_example(() => {
+    add_to_history("2026-12-01,106,bump,packer,,,\n2026-10-01,102,qualify,bread-oven,,,")
+    expect ask("cut bun-mixer --vacant bread-oven") == printed("""
+      Displacements on 2027-01-08
+      #  Worker            Loses            Outcome
+      1  Ben Okafor (102)  bun-mixer (cut)  laid off
+
+      Laid off
+      Worker            Job
+      Ben Okafor (102)  bun-mixer
+
+      Still vacant: bread-oven=1
+      """)
+  })
+}
+
+test "if one refusal is allowed, Hugo has used his and Ines hasn't" with scenarios {
+  with_example(() => {
+    change_agreement(`"others_allowed": 0`, `"others_allowed": 1`)
+    expect ask("recall packer --days 31") == printed("""
+      Recall to packer for 31 days, by plant seniority on 2027-01-08
+      #  Worker              Days  If declined                Notes
+      1  Elena Rossi (105)  3,761  keeps rights (lower-paid)  laid off, frozen, ends 2028-03-02
+      2  Hugo Meyer (108)   1,787  loses seniority            laid off, frozen, ends 2028-03-02
+      3  Ines Costa (109)   1,699  uses an allowed refusal    laid off, frozen, ends 2028-03-12
+      """)
+  })
+}
+
+test "Ana is told that her seniority in bread lapses before her recall rights" with scenarios {
+  with_example(() => {
+    add_to_history("2026-12-01,101,layoff,,,,")
+    expect ask("recall bread-oven") == printed("""
+      Recall to bread-oven, by seniority in bread on 2027-01-08
+      #  Worker           Days  If declined      Notes
+      1  Ana Ruiz (101)  5,754  loses seniority  laid off, frozen, ends 2028-12-01, seniority in bread lapses 2028-01-06
+      """)
+  })
+}
+
+test "Dev, who left and was rehired, starts again at the foot of the lists" with scenarios {
+  with_example(() => {
+    add_to_history("""
+      2026-10-01,104,leave,,,,
+      2026-10-01,107,leave,,,,
+      2026-12-01,104,hire,bun-oven,,Dev Patel,1
+      """)
+    expect ask("lists") == printed("""
+      By plant seniority on 2027-01-08
+      #  Worker               Days  Job          Notes
+      1  Ana Ruiz (101)      6,486  bun-oven
+      2  Ben Okafor (102)    5,597  bun-mixer
+      3  Carla Novak (103)   4,722  bread-mixer
+      4  Elena Rossi (105)   3,761  bun-oven     laid off, frozen, ends 2028-03-02
+      5  Femi Adeyemi (106)  3,063  bread-oven
+      6  Ines Costa (109)    1,699  packer       laid off, frozen, ends 2028-03-12
+      7  Dev Patel (104)        38  bun-oven
+
+      By seniority in bread on 2027-01-08
+      #  Worker               Days  Job          Notes
+      1  Ana Ruiz (101)      5,754  bun-oven     frozen, ends 2028-01-06
+      2  Carla Novak (103)   4,722  bread-mixer
+      3  Femi Adeyemi (106)  2,412  bread-oven
+
+      By seniority in buns on 2027-01-08
+      #  Worker              Days  Job        Notes
+      1  Ben Okafor (102)   5,597  bun-mixer
+      2  Elena Rossi (105)  3,577  bun-oven   laid off, frozen, ends 2028-03-02
+      3  Ana Ruiz (101)       732  bun-oven
+      4  Dev Patel (104)       38  bun-oven
+
+      By seniority in shipping on 2027-01-08
+      #  Worker             Days  Job     Notes
+      1  Ines Costa (109)  1,515  packer  laid off, frozen, ends 2028-03-12
+
+      Seniority ended
+      Worker            Notes
+      Grace Lin (107)   left on 2026-10-01
+      Hugo Meyer (108)  declined recall on 2026-09-09
+      """)
+  })
+}
+
+test "Elena is sent to the bread oven, since Ben is ahead of her for her own job" with scenarios {
+  with_example(() => {
+    add_to_history("""
+      2026-10-01,105,qualify,bread-oven,,,
+      2026-10-01,102,qualify,bun-oven,,,
+      2026-12-01,102,layoff,,,,
+      """)
+    expect ask("fill bread-oven bun-oven=2") == printed("""
+      Recalls on 2027-01-08
+      #  Opening           Worker             From      If declined
+      1  bread-oven (new)  Elena Rossi (105)  laid off  loses seniority
+      2  bun-oven (new)    Ben Okafor (102)   laid off  keeps rights (lower-paid)
+
+      Still open: bun-oven=1
+      """)
   })
 }
 

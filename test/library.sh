@@ -26,3 +26,21 @@ echo "8 workers, 3 steps, 2 still vacant, 2 to call, 1 placed" | diff - out
 # Whatever the command can do, an outside program can too.
 sed 's#^import \./#import bakery/seniority/#' "$top/src/main.stet" > src/command.stet
 stet check src/command.stet
+
+# A caller may read a crew's fields, and find the types that both plans share under openings.
+cat > src/caller.stet <<'END'
+import bakery/seniority/cuts
+import bakery/seniority/openings { Unfilled, UnknownWorker }
+import bakery/seniority/roster { Roster }
+
+pub fn describe(roster: Roster) -> Text {
+  plan = cuts.plan(roster, [], without: [105]) catch UnknownWorker(unknown) {
+    return "{UnknownWorker { number: unknown.number, date: unknown.date }}"
+  }
+
+  crew = plan.crews[0]
+  left = Unfilled { job: crew.job, positions: crew.spare + crew.kept_for.size }
+  "{plan.still_vacant.has(left)} {crew.vacancies()} {crew.workers.size} {crew.in_vacancies.size}"
+}
+END
+stet check src/caller.stet
