@@ -5,9 +5,9 @@ pub module
 part crew_vacancies, proofs/crew
 
 import ./agreement { Job }
-import ./cut_rules { to_be_called }
 import ./ranking { Ranking }
 import ./recall
+import ./recall_rules { to_be_called }
 import ./roster { Roster }
 import ./worker { ClockNumber, Worker }
 

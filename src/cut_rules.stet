@@ -2,9 +2,9 @@
 import ./agreement { Agreement, Job }
 import ./crew { Crew }
 import ./cuts { Cut, Loss, Step, Vacancy }
-import ./opening_rules { may_fill }
 import ./openings { Unfilled }
 import ./ranking { Ranking }
+import ./recall_rules { to_be_called }
 import ./roster { Roster }
 import ./worker { ClockNumber, Worker }
 
@@ -60,11 +60,6 @@ pub spec fn account_for_every_vacancy(
     and still_vacant.all(left => {
       left.positions + vacancies_taken(steps, left.job) == vacant_in(vacancies, left.job)
     })
-}
-
-// Those who have a right to a regular opening in the job, and aren't left out by number.
-pub spec fn to_be_called(roster: Roster, without: [ClockNumber], job: Job) -> [Worker] {
-  roster.workers.filter(worker => may_fill(without, worker, job))
 }
 
 pub spec fn took_vacancy(steps: [Step], worker: Worker, job: Job) -> Bool {

@@ -12,9 +12,9 @@ import ./cut_rules {
   account_for_every_vacancy, has_vacancies_left, may_be_vacant, pass_nobody_over, vacancies_taken,
   vacant_in,
 }
-import ./openings { Unfilled, UnknownWorker, check_hired }
+import ./openings { Unfilled }
 import ./ranking { Ranking }
-import ./roster { Roster }
+import ./roster { Roster, UnknownWorker }
 import ./worker { ClockNumber, Worker }
 
 // With no number of positions, the whole job is cut.
@@ -140,7 +140,7 @@ pub fn plan(
     losses.append(lost)
   }
 
-  check_hired(roster, without)
+  roster.check_hired(without)
 
   proof cuts_take_the_most_junior(roster, cuts, losses, crews)
   spec as_cut = losses

@@ -2,9 +2,10 @@
 import ./agreement { Job }
 import ./openings { Request, Step, Unfilled }
 import ./ranking { Ranking }
+import ./recall_rules { may_fill }
 import ./roster { Roster }
-import ./seniority_rules { job_to_match, may_answer }
-import ./worker { ClockNumber, Offer, Worker }
+import ./seniority_rules { job_to_match }
+import ./worker { ClockNumber, Worker }
 
 pub spec fn asked_for(requests: [Request], job: Job) -> Int {
   claim result >= 0
@@ -27,13 +28,6 @@ pub spec fn times_filled(steps: [Step], job: Job) -> Int {
 
 pub spec fn openings_left(requests: [Request], steps: [Step], job: Job) -> Int {
   asked_for(requests, job) + times_vacated(steps, job) - times_filled(steps, job)
-}
-
-// The worker is in the job's order of recall, and isn't left out by number.
-pub spec fn may_fill(without: [ClockNumber], worker: Worker, job: Job) -> Bool {
-  may_answer(worker, Offer { job })
-    and worker.qualifications.has(job.name)
-    and not without.has(worker.number)
 }
 
 pub spec fn is_available(without: [ClockNumber], steps: [Step], worker: Worker, job: Job) -> Bool {

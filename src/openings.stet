@@ -3,7 +3,6 @@ pub module
 
 part proofs/openings
 
-import time { Date }
 import ./agreement { Count, Job, UnknownJob }
 import ./opening_rules {
   account_for_every_opening, are_in_turn, can_be_filled, fill_no_vacancy_twice, pass_nobody_over,
@@ -15,11 +14,7 @@ import ./worker { ClockNumber, Worker }
 
 pub data Request { job: Text, positions: Count = 1 }
 
-pub data UnknownWorker { number: ClockNumber, date: Date }
-
-pub UnknownWorker is Shown {
-  fn text(self) -> Text { "on {@date}, worker {@number} hasn't been hired" }
-}
+pub type UnknownWorker = roster.UnknownWorker
 
 // The worker fills an opening in the job, which is either new or was vacated in an earlier step.
 pub data Step { job: Job, vacated_in: Size?, worker: Worker }
@@ -63,7 +58,7 @@ pub fn plan(roster: Roster, requests: [Request], without: [ClockNumber] = []) ->
   }
 
   for request in requests { _ = roster.terms.job(request.job) }
-  check_hired(roster, without)
+  roster.check_hired(without)
 
   var unavailable = Set.of(without), steps = List<Step>()
   var queues = roster.terms.jobs.map(job => Queue(roster, job, requests, unavailable))
@@ -105,15 +100,6 @@ pub fn plan(roster: Roster, requests: [Request], without: [ClockNumber] = []) ->
   }
 
   Plan { steps, still_open }
-}
-
-internal fn check_hired(roster: Roster, numbers: [ClockNumber]) {
-  claim succeeds == numbers.all(number => roster.workers.any(worker => worker.number == number))
-
-  hired = Set.of(roster.workers.map(worker => worker.number))
-  for number in numbers {
-    if not hired.has(number) { fail UnknownWorker { number, date: roster.date } }
-  }
 }
 
 // In a tie, this picks the job that the agreement lists first. An opening that nobody can take is

@@ -71,6 +71,21 @@ pub type Roster {
     if worker.return_right is some(right) { @terms.jobs.has(right.home) }
   }
 
+pub data UnknownWorker { number: ClockNumber, date: Date }
+
+pub UnknownWorker is Shown {
+  fn text(self) -> Text { "on {@date}, worker {@number} hasn't been hired" }
+}
+
+internal fn Roster.check_hired(self, numbers: [ClockNumber]) fails UnknownWorker {
+  claim succeeds == numbers.all(number => @workers.any(worker => worker.number == number))
+
+  hired = Set.of(@workers.map(worker => worker.number))
+  for number in numbers {
+    if not hired.has(number) { fail UnknownWorker { number, date: @date } }
+  }
+}
+
 // Returns the roster once the events of `date` have happened. Events are taken in order of date,
 // and within a day in the order given. Later events are checked too, but have no effect.
 pub fn replay(terms: Agreement, events: [Event], date: Date) -> Roster fails InvalidEvent {

@@ -3,8 +3,9 @@ part of cuts
 
 import ../cut_rules {
   had_job, has_no_junior_in, jobs_held, positions_held, regulars, times_laid_off, times_lost,
-  is_in_vacancy, takes_vacancy_in, to_be_called, took_vacancy,
+  is_in_vacancy, takes_vacancy_in, took_vacancy,
 }
+import ../recall_rules { to_be_called }
 
 spec fn losses_of(losses: [Loss], worker: Worker) -> Int {
   losses.count(loss => identical(loss.worker, worker))

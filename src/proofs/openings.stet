@@ -3,10 +3,11 @@ part of openings
 
 import ../opening_rules {
   asked_for, fills_oldest_opening, gets_at_least, goes_to_a_junior, goes_to_own_worker,
-  is_available, is_first_available, is_next_job, is_next_step, may_fill, openings_left,
-  times_filled, times_vacated, vacates,
+  is_available, is_first_available, is_next_job, is_next_step, openings_left, times_filled,
+  times_vacated, vacates,
 }
 import ../ranking { Ranking }
+import ../recall_rules { may_fill }
 import ../seniority_rules { job_to_match, may_answer }
 import ../worker { Offer }
 
