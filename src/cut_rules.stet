@@ -2,7 +2,7 @@
 import ./agreement { Agreement, Job }
 import ./crew { Crew }
 import ./cuts { Cut, Loss, Step, Vacancy }
-import ./openings { Unfilled }
+import ./positions { Unfilled }
 import ./ranking { Ranking }
 import ./recall_rules { to_be_called }
 import ./roster { Roster }

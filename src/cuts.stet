@@ -12,7 +12,7 @@ import ./cut_rules {
   account_for_every_vacancy, has_vacancies_left, may_be_vacant, pass_nobody_over, vacancies_taken,
   vacant_in,
 }
-import ./openings { Unfilled }
+import ./positions { Unfilled, list_unfilled, total_in }
 import ./ranking { Ranking }
 import ./roster { Roster, UnknownWorker }
 import ./worker { ClockNumber, Worker }
@@ -126,7 +126,10 @@ pub fn plan(
 
   check_vacancies(roster.terms, cuts, vacancies)
 
-  var crews = roster.terms.jobs.map(job => Crew(roster, job, total_in(job, vacancies), without))
+  var crews = roster.terms.jobs.map(job => {
+    Crew(roster, job, total_in(job, vacancies, each => (each.job, each.positions)), without)
+  })
+
   proof new_crews_are_uncut(roster, crews)
   var losses = List<Loss>()
   for at, cut in cuts {
@@ -148,8 +151,9 @@ pub fn plan(
   steps = settle(roster, edit crews, losses)
   proof order_of_losses_is_ignored(roster, as_cut, cut_losses(steps), steps, crews)
   proof vacancies_go_in_turn(roster, vacancies, without, unsettled, steps, crews)
-  still_vacant = vacancies_in(crews)
-  proof every_vacancy_is_counted(roster, vacancies, without, steps, crews, still_vacant)
+  left = crews.map(crew => Unfilled { job: crew.job, positions: crew.vacancies() })
+  proof every_vacancy_is_counted(roster, vacancies, without, steps, crews, left)
+  still_vacant = list_unfilled(left)
   Plan { released: released_by(roster, cuts, steps), steps, crews, still_vacant }
 }
 
@@ -160,25 +164,6 @@ fn check_vacancies(terms: Agreement, cuts: [Cut], vacancies: [Vacancy]) {
     _ = terms.job(vacancy.job)
     if cuts.any(cut => cut.job == vacancy.job) { fail CutAndVacant { job: vacancy.job } }
   }
-}
-
-fn total_in(job: Job, vacancies: [Vacancy]) -> i128 {
-  claim result == vacant_in(vacancies, job)
-
-  vacancies.sum(vacancy => i128(if vacancy.job == job.name { vacancy.positions } else { 0 }))
-}
-
-fn vacancies_in(crews: [Crew]) -> List<Unfilled> {
-  claim are_vacancies_in(crews, result)
-
-  var unfilled = List<Unfilled>()
-  for crew in crews {
-    if crew.vacancies() > 0 {
-      unfilled.push(Unfilled { job: crew.job, positions: crew.vacancies() })
-    }
-  }
-
-  unfilled
 }
 
 fn released_by(roster: Roster, cuts: [Cut], steps: [Step]) -> List<Worker> {

@@ -1,6 +1,7 @@
 // What makes the plan for filling openings right. `openings.plan` is proved against these rules.
 import ./agreement { Job }
-import ./openings { Request, Step, Unfilled }
+import ./openings { Request, Step }
+import ./positions { Unfilled }
 import ./ranking { Ranking }
 import ./recall_rules { may_fill }
 import ./roster { Roster }

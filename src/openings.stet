@@ -8,19 +8,19 @@ import ./opening_rules {
   account_for_every_opening, are_in_turn, can_be_filled, fill_no_vacancy_twice, pass_nobody_over,
   send_nobody_away,
 }
+import ./positions { list_unfilled, total_in }
 import ./recall
 import ./roster { Roster }
 import ./worker { ClockNumber, Worker }
 
 pub data Request { job: Text, positions: Count = 1 }
 
+// Callers know these two by their names here, though cuts use them too.
 pub type UnknownWorker = roster.UnknownWorker
+pub type Unfilled = positions.Unfilled
 
 // The worker fills an opening in the job, which is either new or was vacated in an earlier step.
 pub data Step { job: Job, vacated_in: Size?, worker: Worker }
-
-// Requests for one job add up, so their total may not fit in an Int.
-pub data Unfilled { job: Job, positions: i128 }
 
 pub data Plan {
   steps: List<Step>,
@@ -88,18 +88,9 @@ pub fn plan(roster: Roster, requests: [Request], without: [ClockNumber] = []) ->
   proof steps_in_turn_send_nobody_away(roster, requests, without, steps)
   proof steps_in_turn_fill_each_opening_once(roster, requests, without, steps)
 
-  var still_open = List<Unfilled>()
-  for at, queue in queues {
-    invariant still_open.map(open => open.job)
-      == roster.terms.jobs[..at].filter(job => openings_left(requests, steps, job) > 0)
-    invariant still_open.all(open => open.positions == openings_left(requests, steps, open.job))
-
-    if queue.openings() > 0 {
-      still_open.push(Unfilled { job: queue.job, positions: queue.openings() })
-    }
-  }
-
-  Plan { steps, still_open }
+  left = queues.map(queue => Unfilled { job: queue.job, positions: queue.openings() })
+  proof unfilled_are_listed(roster.terms.jobs, left, job => openings_left(requests, steps, job))
+  Plan { steps, still_open: list_unfilled(left) }
 }
 
 // In a tie, this picks the job that the agreement lists first. An opening that nobody can take is
@@ -154,8 +145,7 @@ fn Queue.new(
   claim result.job == job and result.holds_order_from(roster)
   claim result.counts_openings(requests, []) and result.has_skipped(unavailable)
 
-  new_positions =
-    requests.sum(request => i128(if request.job == job.name { request.positions } else { 0 }))
+  new_positions = total_in(job, requests, each => (each.job, each.positions))
   var queue = Queue { job, new_positions, workers: recall.order(roster, job) }
   queue.skip(unavailable)
   queue

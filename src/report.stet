@@ -4,7 +4,8 @@ pub module
 import unicode { Align }
 import ./agreement { Job }
 import ./cuts { Plan, Step }
-import ./openings { Unfilled }
+import ./openings
+import ./positions { Unfilled }
 import ./ranking { Ranking, seniority_list }
 import ./recall
 import ./roster { Roster }

@@ -5,6 +5,7 @@ import ../cut_rules {
   had_job, has_no_junior_in, jobs_held, positions_held, regulars, times_laid_off, times_lost,
   is_in_vacancy, takes_vacancy_in, took_vacancy,
 }
+import ../positions { unfilled_are_listed }
 import ../recall_rules { to_be_called }
 
 spec fn losses_of(losses: [Loss], worker: Worker) -> Int {
@@ -497,40 +498,24 @@ proof fn crew_passes_nobody_over(
   }
 }
 
-spec fn are_vacancies_in(crews: [Crew], unfilled: [Unfilled]) -> Bool {
-  unfilled.map(left => left.job) == crews.filter(crew => crew.vacancies() > 0).map(crew => crew.job)
-    and unfilled.all(
-      left => crews.any(crew => crew.job == left.job and crew.vacancies() == left.positions)
-    )
-}
-
 proof fn every_vacancy_is_counted(
   roster: Roster,
   vacancies: [Vacancy],
   without: [ClockNumber],
   steps: [Step],
   crews: [Crew],
-  unfilled: [Unfilled],
+  left: [Unfilled],
 ) {
-  require are_crews_of(roster.terms, crews), are_vacancies_in(crews, unfilled)
+  require are_crews_of(roster.terms, crews), left.size == crews.size
+  require every at, crew in crews {
+    left[at].job == crew.job and left[at].positions == crew.vacancies()
+  }
+
   require every crew in crews { has_vacancies_left(roster, vacancies, without, steps, crew) }
 
-  claim account_for_every_vacancy(roster.terms, vacancies, steps, unfilled)
+  claim account_for_every_vacancy(roster.terms, vacancies, steps, list_unfilled(left))
 
-  same_jobs_are_vacant(vacancies, steps, crews, roster.terms.jobs)
-}
-
-proof fn same_jobs_are_vacant(vacancies: [Vacancy], steps: [Step], crews: [Crew], jobs: [Job]) {
-  require crews.size == jobs.size
-  require every at, crew in crews {
-    crew.job == jobs[at]
-      and crew.vacancies() == vacant_in(vacancies, crew.job) - vacancies_taken(steps, crew.job)
-  }
-
-  claim crews.filter(crew => crew.vacancies() > 0).map(crew => crew.job)
-    == jobs.filter(job => vacancies_taken(steps, job) < vacant_in(vacancies, job))
-
-  if crews.size > 0 {
-    same_jobs_are_vacant(vacancies, steps, crews[..crews.size - 1], jobs[..jobs.size - 1])
-  }
+  unfilled_are_listed(roster.terms.jobs, left, job => {
+    vacant_in(vacancies, job) - vacancies_taken(steps, job)
+  })
 }

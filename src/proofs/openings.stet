@@ -6,6 +6,7 @@ import ../opening_rules {
   is_available, is_first_available, is_next_job, is_next_step, openings_left, times_filled,
   times_vacated, vacates,
 }
+import ../positions { unfilled_are_listed }
 import ../ranking { Ranking }
 import ../recall_rules { may_fill }
 import ../seniority_rules { job_to_match, may_answer }
