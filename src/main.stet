@@ -21,33 +21,34 @@ data Options {
 }
 
 type Command =
-  | lists                              // print the plant and department seniority lists
-  | recall(jobs: List<Text>, Opening)  // print the order of recall to these jobs, or to every job
+  | lists  // print the plant and department seniority lists
+  // print the order of recall to these jobs, or to every job
+  | recall(jobs: List<Text>, RecallOptions)
   // print the displacements from cutting each JOB, or N positions of it with JOB=N
-  | cut(jobs: JobArguments, Vacancies)
+  | cut(jobs: JobArguments, CutOptions)
   // print the recalls that fill one new position in each JOB, or N of them with JOB=N
-  | fill(jobs: JobArguments, Answers)
+  | fill(jobs: JobArguments, FillOptions)
 
 type JobArguments = List<Text> where it.size > 0
 
-data Opening {
+data RecallOptions {
   days: Days?,  // the work is temporary, and lasts N days
 }
 
-Opening is cli.Cli
+RecallOptions is cli.Cli
 
-data Vacancies {
+data CutOptions {
   vacant: List<Text>,          // JOB has one empty regular position, or N of them
   without: List<ClockNumber>,  // keep no vacancy for worker N, who has said no
 }
 
-Vacancies is cli.Cli { vacant as "--vacant JOB[=N]" }
+CutOptions is cli.Cli { vacant as "--vacant JOB[=N]" }
 
-data Answers {
+data FillOptions {
   without: List<ClockNumber>,  // leave out worker N, who has said no
 }
 
-Answers is cli.Cli
+FillOptions is cli.Cli
 
 Options is cli.Cli {
   agreement as "-a --agreement FILE",
@@ -87,7 +88,19 @@ fn load(options: Options) -> Roster {
   }
 }
 
-// Reads JOB or JOB=N. Anything else is taken as a job's name, and refused if there's no such job.
+// Reads each JOB or JOB=N, and has `build` make what it asks for.
+fn parse_jobs<T: Owned>(
+  terms: Agreement,
+  arguments: [Text],
+  build: fn(Text, Count?) -> T,
+) -> List<T> {
+  arguments.map(argument => {
+    (job, positions) = parse_positions(terms, argument)
+    build(job, positions)
+  })
+}
+
+// Anything but JOB=N is taken as a job's name, and refused later if there's no such job.
 fn parse_positions(terms: Agreement, argument: Str) -> (Text, Count?) {
   // A job's own name may look like JOB=N.
   if terms.jobs.any(job => job.name == argument) { return (argument, none) }
@@ -102,37 +115,32 @@ fn parse_positions(terms: Agreement, argument: Str) -> (Text, Count?) {
 fn answer(roster: Roster, command: Command) -> Text {
   match command {
     :lists => report.lists(roster)
-    :recall(names, opening) => {
-      jobs = if names.is_empty() {
-        roster.terms.jobs
-      } else {
-        names.map(name => roster.terms.job(name))
-      }
-
-      jobs.map(job => report.recall_order(roster, Offer { job, days: opening.days })).join("\n")
-    }
-    :cut(arguments, empty) => {
-      proposed = arguments.map(argument => {
-        (job, positions) = parse_positions(roster.terms, argument)
-        Cut { job, positions }
-      })
-
-      vacancies = empty.vacant.map(argument => {
-        (job, positions) = parse_positions(roster.terms, argument)
-        Vacancy { job, positions: positions else 1 }
-      })
-
-      report.displacements(roster, cuts.plan(roster, proposed, vacancies, empty.without))
-    }
-    :fill(arguments, answers) => {
-      requests = arguments.map(argument => {
-        (job, positions) = parse_positions(roster.terms, argument)
-        Request { job, positions: positions else 1 }
-      })
-
-      report.recalls(roster, openings.plan(roster, requests, answers.without))
-    }
+    :recall(jobs, options) => answer_recall(roster, jobs, options)
+    :cut(jobs, options) => answer_cut(roster, jobs, options)
+    :fill(jobs, options) => answer_fill(roster, jobs, options)
   }
+}
+
+fn answer_recall(roster: Roster, names: [Text], options: RecallOptions) -> Text {
+  jobs = if names.is_empty() {
+    roster.terms.jobs
+  } else {
+    names.map(name => roster.terms.job(name))
+  }
+
+  jobs.map(job => report.recall_order(roster, Offer { job, days: options.days })).join("\n")
+}
+
+fn answer_cut(roster: Roster, jobs: [Text], options: CutOptions) -> Text {
+  terms = roster.terms
+  proposed = parse_jobs(terms, jobs, (job, n) => Cut { job, positions: n })
+  vacancies = parse_jobs(terms, options.vacant, (job, n) => Vacancy { job, positions: n else 1 })
+  report.displacements(roster, cuts.plan(roster, proposed, vacancies, options.without))
+}
+
+fn answer_fill(roster: Roster, jobs: [Text], options: FillOptions) -> Text {
+  requests = parse_jobs(roster.terms, jobs, (job, n) => Request { job, positions: n else 1 })
+  report.recalls(roster, openings.plan(roster, requests, options.without))
 }
 
 fn run(options: Options) {

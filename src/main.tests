@@ -182,7 +182,7 @@ test "any job can be shut by its name, whatever else the agreement names" (parts
   terms.jobs.append(jobs)
   roster = roster_of(terms, rows)
   for job in terms.jobs {
-    expect answer(roster, :cut([job.name], Vacancies { vacant: [], without: [] }))
+    expect answer(roster, :cut([job.name], CutOptions { vacant: [], without: [] }))
       == report.displacements(roster, cuts.plan(roster, [Cut { job: job.name }]))
   }
 }
