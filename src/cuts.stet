@@ -224,7 +224,7 @@ fn remove_positions(edit crews: List<Crew>, cut: Cut) -> List<Loss> {
     if asked > before.workers.size {
       fails
     } else {
-      succeeds and result.size == asked and is_vacated_at(old crews, at, result, crews)
+      succeeds and result.size == asked and has_lost_at(old crews, at, result, crews)
     }
   } else {
     fails
@@ -236,15 +236,15 @@ fn remove_positions(edit crews: List<Crew>, cut: Cut) -> List<Loss> {
   wanted = cut.positions else available
   if wanted > available { fail TooFewPositions { job: cut.job, wanted, available } }
 
-  vacate(edit crew, wanted)
+  remove_juniors(edit crew, wanted)
 }
 
-fn vacate(edit crew: Crew, positions: Count) -> List<Loss> {
-  claim result.size == positions and is_vacated(old crew, result, crew)
+fn remove_juniors(edit crew: Crew, positions: Count) -> List<Loss> {
+  claim result.size == positions and has_lost(old crew, result, crew)
 
   var losses = List<Loss>()
   for done in 0..positions {
-    invariant losses.size == done and is_vacated(old crew, losses, crew)
+    invariant losses.size == done and has_lost(old crew, losses, crew)
 
     losses.push(Loss { worker: crew.remove_junior(), job: crew.job })
   }

@@ -5,7 +5,7 @@ import ./positions { Unfilled }
 import ./ranking { Ranking }
 import ./recall_rules { may_fill }
 import ./roster { Roster }
-import ./seniority_rules { job_to_match }
+import ./seniority_rules { own_job }
 import ./worker { ClockNumber, Worker }
 
 pub spec fn asked_for(requests: [Request], job: Job) -> Int {
@@ -100,8 +100,7 @@ pub spec fn goes_to_own_worker(
   job: Job,
 ) -> Bool {
   any worker in roster.workers {
-    is_first_available(roster, without, steps, worker, job)
-      and job_to_match(worker).name == job.name
+    is_first_available(roster, without, steps, worker, job) and own_job(worker).name == job.name
   }
 }
 
@@ -144,7 +143,7 @@ pub spec fn account_for_every_opening(
     and still_open.all(open => open.positions == openings_left(requests, steps, open.job))
 }
 
-pub spec fn fill_no_vacancy_twice(steps: [Step]) -> Bool {
+pub spec fn fill_no_opening_twice(steps: [Step]) -> Bool {
   every later in 0..steps.size {
     every earlier in 0..later {
       steps[later].vacated_in is none or steps[later].vacated_in != steps[earlier].vacated_in
@@ -192,7 +191,7 @@ pub spec fn send_nobody_away(
   steps: [Step],
 ) -> Bool {
   every at, step in steps {
-    own = job_to_match(step.worker)
+    own = own_job(step.worker)
     if openings_left(requests, steps[..at], own) > 0
         and is_first_available(roster, without, steps[..at], step.worker, own) {
       step.job.name == own.name or step.job.rate > own.rate

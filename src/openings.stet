@@ -5,7 +5,7 @@ part proofs/openings
 
 import ./agreement { Count, Job, UnknownJob }
 import ./opening_rules {
-  account_for_every_opening, are_in_turn, can_be_filled, fill_no_vacancy_twice, pass_nobody_over,
+  account_for_every_opening, are_in_turn, can_be_filled, fill_no_opening_twice, pass_nobody_over,
   send_nobody_away,
 }
 import ./positions { list_unfilled, total_in }
@@ -48,7 +48,7 @@ pub fn plan(roster: Roster, requests: [Request], without: [ClockNumber] = []) ->
   claim if succeeds { send_nobody_away(roster, requests, without, result.steps) }
   claim if succeeds {
     account_for_every_opening(roster, requests, result.steps, result.still_open)
-      and fill_no_vacancy_twice(result.steps)
+      and fill_no_opening_twice(result.steps)
   }
 
   // Nobody is placed twice, or in a job that they aren't qualified for.

@@ -59,11 +59,11 @@ fn order_of_recall(terms: Agreement, job: Job, cards: [Card]) -> List<Int> {
 data Post { card: Card, job: Job, lost_in_step: Int? = none, was_vacant: Bool = false }
 
 fn is_better_job(terms: Agreement, card: Card, a: Job, b: Job) -> Bool {
-  a_is_home = a.department == card.job.department
-  b_is_home = b.department == card.job.department
-  if a_is_home != b_is_home
+  a_is_in_department = a.department == card.job.department
+  b_is_in_department = b.department == card.job.department
+  if a_is_in_department != b_is_in_department
       and (terms.displacement.reach is :department_first or a.rate == b.rate) {
-    return a_is_home
+    return a_is_in_department
   }
 
   if a.rate != b.rate { return a.rate > b.rate }
@@ -297,35 +297,35 @@ test "a temporary recall ends just if its job is cut or a senior could do the wo
   }
 }
 
-data Vacancy { job: Job, left_in_step: Int? = none }
+data Opening { job: Job, left_in_step: Int? = none }
 
-fn goes_to_an_outsider(terms: Agreement, job: Job, cards: [Card]) -> Bool {
+fn goes_to_own_worker(terms: Agreement, job: Job, cards: [Card]) -> Bool {
   first = order_of_recall(terms, job, cards).first()
-  not cards.any(card => card.number == first and (card.home_job() else card.job) == job)
+  cards.any(card => card.number == first and (card.home_job() else card.job) == job)
 }
 
 // Returns the steps, and then the job of each opening that nobody could take.
 fn recalls(terms: Agreement, cards: [Card], jobs: [Job], without: [ClockNumber]) -> List<Text> {
-  var waiting = jobs.map(job => Vacancy { job }), steps = List<Text>(), unfilled = List<Job>()
+  var waiting = jobs.map(job => Opening { job }), steps = List<Text>(), unfilled = List<Job>()
   var unplaced = cards.filter(card => not without.any(number => number == card.number))
   while waiting.find_min_by(
     each => (
       -each.job.rate.units,
-      goes_to_an_outsider(terms, each.job, unplaced),
+      not goes_to_own_worker(terms, each.job, unplaced),
       terms.jobs.find(each.job) else 0,
     )
   ) is some(next) {
-    vacancy = waiting.remove(next)
-    if order_of_recall(terms, vacancy.job, unplaced).first() is some(number) {
+    opening = waiting.remove(next)
+    if order_of_recall(terms, opening.job, unplaced).first() is some(number) {
       card = cards.filter(each => each.number == number)[0]
       unplaced.retain(each => each.number != number)
       if not card.is_waiting() {
-        waiting.push(Vacancy { job: card.job, left_in_step: steps.size })
+        waiting.push(Opening { job: card.job, left_in_step: steps.size })
       }
 
-      steps.push("{number} {vacancy.job.name} {vacancy.left_in_step else -1}")
+      steps.push("{number} {opening.job.name} {opening.left_in_step else -1}")
     } else {
-      unfilled.push(vacancy.job)
+      unfilled.push(opening.job)
     }
   }
 

@@ -194,18 +194,18 @@ pub spec fn is_recall(terms: Agreement, before: Worker, offer: Offer, after: Wor
     and changes_only_status(before, after.status, after)
 }
 
-// The worker's own job. An offer is lower-paid if it pays less than this one.
-pub spec fn job_to_match(worker: Worker) -> Job {
+// An offer is lower-paid if it pays less than the worker's own job.
+pub spec fn own_job(worker: Worker) -> Job {
   if worker.return_right is some(right) { right.home } else { worker.job }
 }
 
-// Whether the agreement lets someone who may hold out for the pay of `own_job` decline at no cost.
-pub spec fn is_protected(terms: Agreement, own_job: Job, offer: Offer) -> Bool {
+// Whether the agreement lets someone who may hold out for the pay of `own` decline at no cost.
+pub spec fn is_protected(terms: Agreement, own: Job, offer: Offer) -> Bool {
   rules = terms.refusals
   is_short = offer.days is some(days) and days <= (rules.temporary_up_to_days else days)
 
   (is_short and rules.may_decline_temporary)
-    or (offer.job.rate < own_job.rate and rules.may_decline_lower_paid)
+    or (offer.job.rate < own.rate and rules.may_decline_lower_paid)
 }
 
 // An unprotected refusal costs one of those allowed, or all seniority if there are none left.
@@ -213,8 +213,7 @@ pub spec fn is_protected(terms: Agreement, own_job: Job, offer: Offer) -> Bool {
 pub spec fn is_refusal(terms: Agreement, before: Worker, offer: Offer, after: Worker) -> Bool {
   if not may_answer(before, offer) { return false }
 
-  if is_protected(terms, job_to_match(before), offer)
-      or not before.qualifications.has(offer.job.name) {
+  if is_protected(terms, own_job(before), offer) or not before.qualifications.has(offer.job.name) {
     identical(after, before)
   } else if before.status is :working {
     after.status is :working

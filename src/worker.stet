@@ -9,8 +9,8 @@ import ./ranking_rules { has_tie_values }
 import ./seniority { Deadline, Seniority, deadline, has_passed, postponed }
 import ./seniority_rules {
   days_worked, gains_just_days_worked, is_bump, is_layoff, is_leaving, is_new_hire, is_protected,
-  is_recall, is_refusal, is_same_person, is_time_passing, is_transfer, job_to_match, loses_no_days,
-  may_answer, may_be_laid_off, sets_qualification,
+  is_recall, is_refusal, is_same_person, is_time_passing, is_transfer, loses_no_days, may_answer,
+  may_be_laid_off, own_job, sets_qualification,
 }
 
 pub type ClockNumber = Count
@@ -169,9 +169,13 @@ pub fn Worker.is_temporary_in(self, job: Job) -> Bool {
 }
 
 // Their own job is their home job while they may return, and otherwise their last regular job.
-pub fn Worker.is_own_job(self, job: Job) -> Bool {
-  (@return_right?.home.name else @job.name) == job.name
+fn Worker.own_job(self) -> read Job {
+  if @return_right is some(right) { right.home } else { @job }
 }
+
+pub fn Worker.is_own_job(self, job: Job) -> Bool { @own_job().name == job.name }
+
+fn Worker.is_lower_paid(self, job: Job) -> Bool { job.rate < @own_job().rate }
 
 pub fn Worker.is_qualified_for(self, job: Job) -> Bool { @qualifications.has(job.name) }
 
@@ -179,8 +183,11 @@ pub fn Worker.is_qualified_for(self, job: Job) -> Bool { @qualifications.has(job
 pub fn Worker.has_right_to(self, offer: Offer) -> Bool {
   claim result == (may_answer(self, offer) and @qualifications.has(offer.job.name))
 
-  (@awaits_recall() or @is_offer_to_return(offer)) and @is_qualified_for(offer.job)
+  @may_answer(offer) and @is_qualified_for(offer.job)
 }
+
+// Those who await recall may answer any offer, and those in a regular job only an offer to return.
+fn Worker.may_answer(self, offer: Offer) -> Bool { @awaits_recall() or @is_offer_to_return(offer) }
 
 fn Worker.is_offer_to_return(self, offer: Offer) -> Bool {
   @status is :working and offer.days is none and @return_right?.home.name == offer.job.name
@@ -364,7 +371,7 @@ pub fn Worker.accept(edit self, terms: Agreement, offer: Offer) fails Conflict {
 // Says what declining an offer would do, so that a worker can be told before they answer.
 pub fn Worker.effect_of_declining(self, terms: Agreement, offer: Offer) -> RefusalEffect {
   spec is_free =
-    is_protected(terms, job_to_match(self), offer) or not @qualifications.has(offer.job.name)
+    is_protected(terms, own_job(self), offer) or not @qualifications.has(offer.job.name)
   spec is_working = @status is :working
 
   claim match result {
@@ -451,10 +458,6 @@ pub fn Worker.leave(edit self) {
   if @has_seniority() { @end(@as_of, :left) }
 }
 
-fn Worker.is_lower_paid(self, job: Job) -> Bool {
-  job.rate < (@return_right?.home.rate else @job.rate)
-}
-
 // The right that starts today, if they're forced to give up their regular job.
 fn Worker.right_from_leaving(self, terms: Agreement) -> Frozen<ReturnRight> {
   Frozen.of(ReturnRight { home: @job, until: deadline(@as_of, terms.layoff.recall_months) })
@@ -515,7 +518,7 @@ fn Worker.check_may_move_to(self, job: Job) {
 
 fn Worker.check_may_answer(self, offer: Offer) {
   @check_has_seniority()
-  if not (@awaits_recall() or @is_offer_to_return(offer)) { fail Conflict.not_laid_off }
+  if not @may_answer(offer) { fail Conflict.not_laid_off }
 }
 
 fn Worker.check_qualified_for(self, job: Job) {

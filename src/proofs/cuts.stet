@@ -12,7 +12,7 @@ spec fn losses_of(losses: [Loss], worker: Worker) -> Int {
   losses.count(loss => identical(loss.worker, worker))
 }
 
-spec fn is_vacated(before: Crew, losses: [Loss], after: Crew) -> Bool {
+spec fn has_lost(before: Crew, losses: [Loss], after: Crew) -> Bool {
   after.job == before.job
     and after.ranking == before.ranking
     and after.workers.size == before.workers.size - losses.size
@@ -28,10 +28,10 @@ spec fn is_vacated(before: Crew, losses: [Loss], after: Crew) -> Bool {
     }
 }
 
-spec fn is_vacated_at(before: [Crew], at: Int, losses: [Loss], after: [Crew]) -> Bool {
+spec fn has_lost_at(before: [Crew], at: Int, losses: [Loss], after: [Crew]) -> Bool {
   0 <= at < before.size
     and after.size == before.size
-    and is_vacated(before[at], losses, after[at])
+    and has_lost(before[at], losses, after[at])
     and identical(after, before.with_item_at(at, after[at]))
 }
 
@@ -258,7 +258,7 @@ proof fn one_more_cut(
   require is_cut(roster, cuts, losses, before)
   require before.find_where(each => each.job.name == cut.job) is some(found)
     and lost.size == (cut.positions else before[found].workers.size)
-    and is_vacated_at(before, found, lost, after)
+    and has_lost_at(before, found, lost, after)
 
   claim is_cut(roster, cuts + [cut], losses + lost, after)
 

@@ -9,7 +9,7 @@ import ../opening_rules {
 import ../positions { unfilled_are_listed }
 import ../ranking { Ranking }
 import ../recall_rules { may_fill }
-import ../seniority_rules { job_to_match, may_answer }
+import ../seniority_rules { may_answer, own_job }
 import ../worker { Offer }
 
 spec fn are_unavailable(without: [ClockNumber], steps: [Step], numbers: Set<ClockNumber>) -> Bool {
@@ -185,7 +185,7 @@ proof fn first_in_line_decides(
 ) {
   require is_first_available(roster, without, steps, worker, job)
 
-  claim goes_to_own_worker(roster, without, steps, job) == (job_to_match(worker).name == job.name)
+  claim goes_to_own_worker(roster, without, steps, job) == (own_job(worker).name == job.name)
 
   prove every other in roster.workers {
     if is_first_available(roster, without, steps, other, job) { other.number == worker.number }
@@ -201,7 +201,7 @@ proof fn next_step_sends_nobody_away(
 ) {
   require is_next_step(roster, requests, without, steps, step)
 
-  spec own = job_to_match(step.worker)
+  spec own = own_job(step.worker)
 
   claim if openings_left(requests, steps, own) > 0
       and is_first_available(roster, without, steps, step.worker, own) {
@@ -223,7 +223,7 @@ proof fn steps_in_turn_send_nobody_away(
   claim send_nobody_away(roster, requests, without, steps)
 
   prove every at, step in steps {
-    own = job_to_match(step.worker)
+    own = own_job(step.worker)
     if openings_left(requests, steps[..at], own) > 0
         and is_first_available(roster, without, steps[..at], step.worker, own) {
       step.job.name == own.name or step.job.rate > own.rate
@@ -317,7 +317,7 @@ proof fn steps_in_turn_fill_each_opening_once(
   decreases steps.size
 
   claim every job in roster.terms.jobs { openings_left(requests, steps, job) >= 0 }
-  claim are_vacancies_filled_in_order(requests, steps)
+  claim are_openings_filled_in_order(requests, steps)
   claim steps.all_distinct(step => step.worker.number)
 
   step = steps.last() else return
@@ -326,9 +326,9 @@ proof fn steps_in_turn_fill_each_opening_once(
   oldest_opening_is_unfilled(requests, earlier, step)
 }
 
-// Each vacancy that's been filled is older than any that's left in its job.
-spec fn are_vacancies_filled_in_order(requests: [Request], steps: [Step]) -> Bool {
-  fill_no_vacancy_twice(steps) and every step in steps {
+// Each vacated opening that's been filled is older than any that's left in its job.
+spec fn are_openings_filled_in_order(requests: [Request], steps: [Step]) -> Bool {
+  fill_no_opening_twice(steps) and every step in steps {
     if step.vacated_in is some(at) {
       at < steps.size
         and vacates(steps[at], step.job)
@@ -339,10 +339,9 @@ spec fn are_vacancies_filled_in_order(requests: [Request], steps: [Step]) -> Boo
 }
 
 proof fn oldest_opening_is_unfilled(requests: [Request], steps: [Step], step: Step) {
-  require fills_oldest_opening(requests, steps, step),
-    are_vacancies_filled_in_order(requests, steps)
+  require fills_oldest_opening(requests, steps, step), are_openings_filled_in_order(requests, steps)
 
-  claim are_vacancies_filled_in_order(requests, steps + [step])
+  claim are_openings_filled_in_order(requests, steps + [step])
   claim every job: Job {
     openings_left(requests, steps + [step], job) >= min(0, openings_left(requests, steps, job))
   }
