@@ -13,9 +13,17 @@ fn with_example(scene: fn()) {
   scenarios.run(main, autostart: false, files: files, scene)
 }
 
-fn add_to_history(rows: Str) { write_file("events", "{example_history}{rows}\n") }
+// Makes the history the example's and then these rows, in place of any from an earlier call.
+fn set_extra_rows(rows: Str) { write_file("events", "{example_history}{rows}\n") }
 
+// Makes the agreement the example's, with one piece of text replaced.
 fn change_agreement(from: Str, to: Str) { write_file("terms", example_agreement.replace(from, to)) }
+
+// Renames the job in both the agreement and the history, which loses any extra rows.
+fn rename_bun_mixer(name: Str) {
+  change_agreement("bun-mixer", name)
+  write_file("events", example_history.replace("bun-mixer", name))
+}
 
 fn ask_on(date: Str, command: Str) -> CommandResult {
   run_command("-a terms -H events --on {date} {command}")
@@ -47,19 +55,19 @@ test "the example's order of recall" with scenarios {
 
 test "ten days of temporary work earn ten days of seniority and of recall rights" with scenarios {
   with_example(() => {
-    expect ask("recall packer").stdout.lines() == [
-      "Recall to packer, by plant seniority on 2027-01-08",
-      "#  Worker              Days  If declined                Notes",
-      "1  Elena Rossi (105)  3,761  keeps rights (lower-paid)  laid off, frozen, ends 2028-03-02",
-      "2  Ines Costa (109)   1,699  loses seniority            laid off, frozen, ends 2028-03-12",
-    ]
+    expect ask("recall packer") == printed("""
+      Recall to packer, by plant seniority on 2027-01-08
+      #  Worker              Days  If declined                Notes
+      1  Elena Rossi (105)  3,761  keeps rights (lower-paid)  laid off, frozen, ends 2028-03-02
+      2  Ines Costa (109)   1,699  loses seniority            laid off, frozen, ends 2028-03-12
+      """)
   })
 }
 
 test "a temporary recall that no row ends runs out, and recall rights then lapse" with scenarios {
   with_example(() => {
-    add_to_history("2027-01-04,109,accept,packer,5,,")
-    notice = run_command("-a terms -H events --on 2030-01-08 lists").stdout
+    set_extra_rows("2027-01-04,109,accept,packer,5,,")
+    notice = ask_on("2030-01-08", "lists").stdout
     expect notice.count("Ines Costa") == 1
     expect notice.ends_with("Ines Costa (109)   recall rights lapsed on 2028-03-17\n")
   })
@@ -67,31 +75,30 @@ test "a temporary recall that no row ends runs out, and recall rights then lapse
 
 test "a notice says when temporary work ends, once it's extended or ended early" with scenarios {
   with_example(() => {
-    add_to_history("""
+    set_extra_rows("""
       2027-01-04,105,accept,packer,10,Elena Rossi,
       2027-01-04,109,accept,packer,3,,
       2027-01-06,109,accept,packer,5,,
       2027-01-07,105,layoff,packer,,Elena Rossi,
       """)
-    expect ask("recall packer").stdout.lines() == [
-      "Recall to packer, by plant seniority on 2027-01-08",
-      "#  Worker              Days  If declined                Notes",
-      "1  Elena Rossi (105)  3,764  keeps rights (lower-paid)  laid off, frozen, ends 2028-03-05",
-      "2  Ines Costa (109)   1,703  loses seniority            "
-        + "on temporary recall as packer until 2027-01-11, ends 2028-03-19",
-    ]
+    expect ask("recall packer") == printed("""
+      Recall to packer, by plant seniority on 2027-01-08
+      #  Worker              Days  If declined                Notes
+      1  Elena Rossi (105)  3,764  keeps rights (lower-paid)  laid off, frozen, ends 2028-03-05
+      2  Ines Costa (109)   1,703  loses seniority            on temporary recall as packer until 2027-01-11, ends 2028-03-19
+      """)
   })
 }
 
 test "a layoff row may record the day that temporary work ran out, but no later" with scenarios {
   recalled = "2027-01-04,109,accept,packer,3,,"
   with_example(() => {
-    add_to_history(recalled)
+    set_extra_rows(recalled)
     without_row = ask("lists")
-    add_to_history("{recalled}\n2027-01-07,109,layoff,,,,")
+    set_extra_rows("{recalled}\n2027-01-07,109,layoff,,,,")
     expect ask("lists") == without_row
 
-    add_to_history("{recalled}\n2027-01-08,109,layoff,,,,")
+    set_extra_rows("{recalled}\n2027-01-08,109,layoff,,,,")
     expect ask("lists")
       == refusal("history: line 25: on 2027-01-08, worker 109 isn't at work in a regular job")
   })
@@ -99,16 +106,16 @@ test "a layoff row may record the day that temporary work ran out, but no later"
 
 test "an offer is shown as safe to decline only up to the agreement's 30 days" with scenarios {
   with_example(() => {
-    expect ask("recall bun-oven --days 30").stdout.lines() == [
-      "Recall to bun-oven for 30 days, by seniority in buns on 2027-01-08",
-      "#  Worker              Days  If declined               Notes",
-      "1  Elena Rossi (105)  3,577  keeps rights (temporary)  laid off, frozen, ends 2028-03-02",
-    ]
-    expect ask("recall bun-oven --days 31").stdout.lines() == [
-      "Recall to bun-oven for 31 days, by seniority in buns on 2027-01-08",
-      "#  Worker              Days  If declined      Notes",
-      "1  Elena Rossi (105)  3,577  loses seniority  laid off, frozen, ends 2028-03-02",
-    ]
+    expect ask("recall bun-oven --days 30") == printed("""
+      Recall to bun-oven for 30 days, by seniority in buns on 2027-01-08
+      #  Worker              Days  If declined               Notes
+      1  Elena Rossi (105)  3,577  keeps rights (temporary)  laid off, frozen, ends 2028-03-02
+      """)
+    expect ask("recall bun-oven --days 31") == printed("""
+      Recall to bun-oven for 31 days, by seniority in buns on 2027-01-08
+      #  Worker              Days  If declined      Notes
+      1  Elena Rossi (105)  3,577  loses seniority  laid off, frozen, ends 2028-03-02
+      """)
     expect ask("recall bun-oven --days 0").exit_code == 2
   })
 }
@@ -121,33 +128,32 @@ test "shutting the example's bun line" with scenarios {
     expect ask("cut packer=3") == refusal("can't cut 3 from packer, which has 2 left")
     expect ask("cut packer=-1") == refusal("the agreement has no job named packer=-1")
     expect ask("cut").exit_code == 2
-    expect run_command("-a terms -H events --on 2026-06-20 cut packer=1").stdout
+    expect ask_on("2026-06-20", "cut packer=1").stdout
       .ends_with("Temporary recall ends for Ines Costa (109)\n")
   })
 }
 
 test "a junior's temporary recall ends when a senior is laid off" with scenarios {
   with_example(() => {
-    add_to_history("2026-01-05,102,qualify,packer,,,\n2027-01-04,109,accept,packer,10,,")
-    expect ask("cut bun-mixer").stdout.lines() == [
-      "Displacements on 2027-01-08",
-      "#  Worker            Loses            Outcome",
-      "1  Ben Okafor (102)  bun-mixer (cut)  "
-        + "displaces Grace Lin (107) as packer (plant seniority: 5,597 to 2,867)",
-      "2  Grace Lin (107)   packer (step 1)  laid off",
-      "",
-      "Laid off",
-      "Worker           Job",
-      "Grace Lin (107)  packer",
-      "",
-      "Temporary recall ends for Ines Costa (109)",
-    ]
+    set_extra_rows("2026-01-05,102,qualify,packer,,,\n2027-01-04,109,accept,packer,10,,")
+    expect ask("cut bun-mixer") == printed("""
+      Displacements on 2027-01-08
+      #  Worker            Loses            Outcome
+      1  Ben Okafor (102)  bun-mixer (cut)  displaces Grace Lin (107) as packer (plant seniority: 5,597 to 2,867)
+      2  Grace Lin (107)   packer (step 1)  laid off
+
+      Laid off
+      Worker           Job
+      Grace Lin (107)  packer
+
+      Temporary recall ends for Ines Costa (109)
+      """)
   })
 }
 
 test "a temporary recall goes on if only juniors and the unqualified are laid off" with scenarios {
   with_example(() => {
-    add_to_history("2027-01-04,105,accept,packer,10,,")
+    set_extra_rows("2027-01-04,105,accept,packer,10,,")
     expect ask("cut bun-mixer bun-oven") == CommandResult { stdout: expected_cut }
   })
 }
@@ -155,8 +161,7 @@ test "a temporary recall goes on if only juniors and the unqualified are laid of
 test "a job whose name looks like JOB=N is cut by its name" with scenarios {
   name = each("line=2", "packer=1")
   with_example(() => {
-    write_file("terms", example_agreement.replace("bun-mixer", name))
-    write_file("events", example_history.replace("bun-mixer", name))
+    rename_bun_mixer(name)
     expect ask("cut {name}").stdout.ends_with("Job\nBen Okafor (102)  {name}\n")
   })
 }
@@ -204,7 +209,7 @@ test "a vacancy at the bread oven saves Grace's job" with scenarios {
 
 test "vacancies add up, and those that are left are counted" with scenarios {
   with_example(() => {
-    add_to_history("2026-11-02,102,qualify,bread-oven,,,")
+    set_extra_rows("2026-11-02,102,qualify,bread-oven,,,")
     expect ask(
       "cut bun-mixer bun-oven --vacant bread-oven=2 --vacant bread-mixer --vacant bread-oven"
     )
@@ -223,7 +228,7 @@ test "vacancies add up, and those that are left are counted" with scenarios {
 
 test "a better-paid vacancy is left, if the agreement allows no move upward" with scenarios {
   with_example(() => {
-    add_to_history("2026-11-02,101,qualify,bread-mixer,,,")
+    set_extra_rows("2026-11-02,101,qualify,bread-mixer,,,")
     expect ask("cut bun-mixer bun-oven --vacant bread-mixer") == printed("""
       Displacements on 2027-01-08
       #  Worker              Loses                Outcome
@@ -245,8 +250,8 @@ test "a better-paid vacancy is left, if the agreement allows no move upward" wit
 test "a vacancy in a job that nobody holds goes to whoever moves first" with scenarios {
   with_example(() => {
     loader = `, { "name": "loader", "department": "shipping", "rate": 21.00, "seniority": "plant" }`
-    write_file("terms", example_agreement.replace(`"plant" }`, `"plant" }` + loader))
-    add_to_history("2026-11-02,106,qualify,loader,,,\n2026-11-02,107,qualify,loader,,,")
+    change_agreement(`"plant" }`, `"plant" }` + loader)
+    set_extra_rows("2026-11-02,106,qualify,loader,,,\n2026-11-02,107,qualify,loader,,,")
     expect ask("cut bun-oven --vacant loader") == printed("""
       Displacements on 2027-01-08
       #  Worker              Loses                Outcome
@@ -272,7 +277,7 @@ test "a vacancy in a job that nobody holds goes to whoever moves first" with sce
 
 test "what's still vacant comes after the temporary recalls that end" with scenarios {
   with_example(() => {
-    add_to_history("2027-01-04,109,accept,packer,10,,")
+    set_extra_rows("2027-01-04,109,accept,packer,10,,")
     expect ask("cut packer=1 --vacant bread-oven=0 --vacant bread-mixer=2") == printed("""
       Displacements on 2027-01-08
       #  Worker           Loses         Outcome
@@ -333,8 +338,7 @@ test "what's named as vacant is checked, and read as an argument of fill is" wit
       == refusal("the agreement has no job named packer=-1")
     expect ask("cut --vacant packer").exit_code == 2
 
-    write_file("terms", example_agreement.replace("bun-mixer", "packer=3"))
-    write_file("events", example_history.replace("bun-mixer", "packer=3"))
+    rename_bun_mixer("packer=3")
     expect ask("cut packer=0 --vacant packer=3 --vacant packer=3=1").stdout
       .ends_with("Still vacant: packer=3=2\n")
   })
@@ -342,11 +346,11 @@ test "what's named as vacant is checked, and read as an argument of fill is" wit
 
 test "a bad file is named, and nothing is printed" with scenarios {
   with_example(() => {
-    write_file("events", "{example_history}2026-10-01,104,transfer,bun-oven,,,\n")
+    set_extra_rows("2026-10-01,104,transfer,bun-oven,,,")
     expect ask("lists")
       == refusal("history: line 24: on 2026-10-01, worker 104 isn't qualified for bun-oven")
 
-    write_file("terms", example_agreement.replace("bun-oven", "packer"))
+    change_agreement("bun-oven", "packer")
     expect ask("lists") == refusal("agreement: two jobs have the same name")
     expect run_command("-a x -H events lists")
       == CommandResult { exit_code: 2, stderr: "seniority: \"x\": no such file or folder\n" }
@@ -357,8 +361,8 @@ test "a slip in a department's name is refused, and both jobs are named" with sc
   slip = each("Bread", "bread\u{A0}", "bread ")
   mixer = `"bread-mixer", "department": `
   with_example(() => {
-    write_file("terms", example_agreement.replace(mixer + `"bread"`, "{mixer}\"{slip}\""))
-    add_to_history("2026-10-01,103,qualify,bread-oven,,,")
+    change_agreement(mixer + `"bread"`, "{mixer}\"{slip}\"")
+    set_extra_rows("2026-10-01,103,qualify,bread-oven,,,")
     expect ask("cut bread-mixer") == refusal(
       "agreement: the departments of bread-mixer and bread-oven differ only in capitals or spaces"
     )
@@ -379,7 +383,7 @@ test "an impossible row is refused with its reason" with scenarios {
     ("108,accept,packer,,,", "worker 108 has had no seniority since 2026-09-09"),
   )
   with_example(() => {
-    write_file("events", "{example_history}2026-10-01,{row}\n")
+    set_extra_rows("2026-10-01,{row}")
     expect ask("lists") == refusal("history: line 24: on 2026-10-01, {reason}")
   })
 }
@@ -390,7 +394,7 @@ test "a row whose name or job doesn't fit its worker is refused" with scenarios 
     ("104,layoff,bun-oven,,,", "worker 104 is laid off from packer, not bun-oven"),
   )
   with_example(() => {
-    add_to_history("2027-01-04,{row}")
+    set_extra_rows("2027-01-04,{row}")
     expect ask("lists") == refusal("history: line 24: on 2027-01-04, {reason}")
   })
 }
@@ -399,10 +403,10 @@ test "the layoff that ends a temporary recall can name only the temporary job" w
   date = each("2027-01-06", "2027-01-07")  // The work ends early, or has just run out.
   recalled = "2027-01-04,105,accept,packer,3,,"
   with_example(() => {
-    add_to_history("{recalled}\n{date},105,layoff,packer,,Elena Rossi,")
+    set_extra_rows("{recalled}\n{date},105,layoff,packer,,Elena Rossi,")
     expect ask("lists").exit_code == 0
 
-    add_to_history("{recalled}\n{date},105,layoff,bun-oven,,Elena Rossi,")
+    set_extra_rows("{recalled}\n{date},105,layoff,bun-oven,,Elena Rossi,")
     expect ask("lists")
       == refusal("history: line 25: on {date}, worker 105 is laid off from packer, not bun-oven")
   })
@@ -418,7 +422,7 @@ test "a row with a missing or wrong cell is refused with its reason" with scenar
     ("104,layoff,,5,,", "only an accept or a decline can have days"),
   )
   with_example(() => {
-    write_file("events", "{example_history}2026-10-01,{row}\n")
+    set_extra_rows("2026-10-01,{row}")
     expect ask("lists") == refusal("history: line 24: {reason}")
   })
 }
@@ -426,7 +430,7 @@ test "a row with a missing or wrong cell is refused with its reason" with scenar
 test "days in the wrong column are refused, whatever the answer's date" with scenarios {
   row = "{each("2027-01-04", "2027-02-01")},109,{each("accept", "decline")},packer,,,10"
   with_example(() => {
-    add_to_history(row)
+    set_extra_rows(row)
     expect ask("recall packer")
       == refusal("history: line 24: an accept or a decline can't have a lot or a birth_date")
   })
@@ -434,7 +438,7 @@ test "days in the wrong column are refused, whatever the answer's date" with sce
 
 test "a note under lot doesn't get a qualification refused" with scenarios {
   with_example(() => {
-    add_to_history("2026-10-01,109,qualify,bun-oven,,,n/a")
+    set_extra_rows("2026-10-01,109,qualify,bun-oven,,,n/a")
     expect ask("recall bun-oven") == printed("""
       Recall to bun-oven, by seniority in buns on 2027-01-08
       #  Worker              Days  If declined      Notes
@@ -453,7 +457,7 @@ const bun_line_cut = """
 
 test "those who may return are in their home job's order of recall" with scenarios {
   with_example(() => {
-    add_to_history("""
+    set_extra_rows("""
       {bun_line_cut}
       2027-02-01,109,qualify,bread-oven,,,
       2027-03-01,105,accept,packer,,,
@@ -474,7 +478,7 @@ test "those who may return are in their home job's order of recall" with scenari
 
 test "nobody in a regular job is called to temporary work" with scenarios {
   with_example(() => {
-    add_to_history("{bun_line_cut}\n2027-02-01,109,qualify,bread-oven,,,")
+    set_extra_rows("{bun_line_cut}\n2027-02-01,109,qualify,bread-oven,,,")
     expect ask_on("2027-06-07", "recall bread-oven --days 10") == printed("""
       Recall to bread-oven for 10 days, by seniority in bread on 2027-06-07
       #  Worker            Days  If declined               Notes
@@ -485,7 +489,7 @@ test "nobody in a regular job is called to temporary work" with scenarios {
 
 test "nobody in a regular job can accept temporary work, even in their home job" with scenarios {
   with_example(() => {
-    add_to_history("{bun_line_cut}\n2027-06-01,106,accept,bread-oven,10,,")
+    set_extra_rows("{bun_line_cut}\n2027-06-01,106,accept,bread-oven,10,,")
     expect ask_on("2027-06-07", "lists")
       == refusal("history: line 28: on 2027-06-01, worker 106 isn't laid off")
   })
@@ -493,7 +497,7 @@ test "nobody in a regular job can accept temporary work, even in their home job"
 
 test "a right to return outlasts a layoff, but not a refusal to return" with scenarios {
   with_example(() => {
-    add_to_history("""
+    set_extra_rows("""
       {bun_line_cut}
       2027-03-01,106,layoff,,,,
       2027-04-05,106,decline,packer,,,
@@ -541,7 +545,7 @@ test "a right to return outlasts a layoff, but not a refusal to return" with sce
 
 test "Femi is told when he stops being free to decline packing" with scenarios {
   with_example(() => {
-    add_to_history("2025-01-10,106,bump,packer,,,\n2026-12-01,106,layoff,,,,")
+    set_extra_rows("2025-01-10,106,bump,packer,,,\n2026-12-01,106,layoff,,,,")
     expect ask("recall packer") == printed("""
       Recall to packer, by plant seniority on 2027-01-08
       #  Worker               Days  If declined                                 Notes
@@ -560,7 +564,7 @@ test "Femi is told when he stops being free to decline packing" with scenarios {
 
 test "a return or a transfer ends the right to return" with scenarios {
   with_example(() => {
-    add_to_history("""
+    set_extra_rows("""
       {bun_line_cut}
       2027-06-07,106,accept,bread-oven,,,
       2027-06-07,101,transfer,bread-oven,,,
@@ -605,7 +609,7 @@ test "a return or a transfer ends the right to return" with scenarios {
 
 test "reopening the example's bun line" with scenarios {
   with_example(() => {
-    add_to_history(bun_line_cut)
+    set_extra_rows(bun_line_cut)
     expect ask_on("2027-06-07", "fill bun-oven=2 bun-mixer") == printed("""
       Recalls on 2027-06-07
       #  Opening              Worker              From        If declined
@@ -620,7 +624,7 @@ test "reopening the example's bun line" with scenarios {
 
 test "at equal pay, Elena gets her own job back and Ines the other" with scenarios {
   with_example(() => {
-    add_to_history("2026-10-01,105,qualify,bread-oven,,,\n2026-10-01,109,qualify,bread-oven,,,")
+    set_extra_rows("2026-10-01,105,qualify,bread-oven,,,\n2026-10-01,109,qualify,bread-oven,,,")
     expect ask("fill bun-oven bread-oven") == printed("""
       Recalls on 2027-01-08
       #  Opening           Worker             From      If declined
@@ -632,7 +636,7 @@ test "at equal pay, Elena gets her own job back and Ines the other" with scenari
 
 test "openings that nobody can take are still open" with scenarios {
   with_example(() => {
-    add_to_history("{bun_line_cut}\n2027-06-01,109,accept,packer,20,,")
+    set_extra_rows("{bun_line_cut}\n2027-06-01,109,accept,packer,20,,")
     expect ask_on("2027-06-07", "fill packer=2 bread-oven bun-mixer=2 packer --without 105")
       == printed("""
         Recalls on 2027-06-07
@@ -649,7 +653,7 @@ test "openings that nobody can take are still open" with scenarios {
 
 test "nobody is recalled on the day that their right ends" with scenarios {
   with_example(() => {
-    add_to_history("{bun_line_cut}\n2027-03-01,105,accept,packer,,,")
+    set_extra_rows("{bun_line_cut}\n2027-03-01,105,accept,packer,,,")
     expect ask_on("2029-01-08", "fill bun-oven=2 bread-oven") == printed("""
       Recalls on 2029-01-08
       #  Opening         Worker             From    If declined
@@ -675,15 +679,14 @@ test "what fill is asked for is checked, and may come to nothing" with scenarios
 
 test "a job whose name looks like JOB=N is filled by its name" with scenarios {
   with_example(() => {
-    write_file("terms", example_agreement.replace("bun-mixer", "packer=3"))
-    write_file("events", example_history.replace("bun-mixer", "packer=3"))
+    rename_bun_mixer("packer=3")
     expect ask("fill packer=3 packer=3=1").stdout.ends_with("Still open: packer=3=2\n")
   })
 }
 
 test "Jo, who was hired on the same day as Grace, displaces her by lot" with scenarios {
   with_example(() => {
-    add_to_history("2019-03-04,110,hire,bun-mixer,,Jo Kim,0\n2020-01-06,110,qualify,packer,,,")
+    set_extra_rows("2019-03-04,110,hire,bun-mixer,,Jo Kim,0\n2020-01-06,110,qualify,packer,,,")
     expect ask("cut bun-mixer=1") == printed("""
       Displacements on 2027-01-08
       #  Worker           Loses            Outcome
@@ -700,7 +703,7 @@ test "Jo, who was hired on the same day as Grace, displaces her by lot" with sce
 test "Ana takes a better-paid job in another department, if the agreement allows" with scenarios {
   with_example(() => {
     change_agreement(`"department_first", "upward": false`, `"plant_wide", "upward": true`)
-    add_to_history("2026-10-01,101,qualify,bread-mixer,,,\n2026-10-01,103,qualify,packer,,,")
+    set_extra_rows("2026-10-01,101,qualify,bread-mixer,,,\n2026-10-01,103,qualify,packer,,,")
     expect ask("cut bun-oven") == printed("""
       Displacements on 2027-01-08
       #  Worker             Loses                 Outcome
@@ -717,7 +720,7 @@ test "Ana takes a better-paid job in another department, if the agreement allows
 
 test "Carla displaces Ben from a vacancy, rather than take the one kept for Femi" with scenarios {
   with_example(() => {
-    add_to_history("""
+    set_extra_rows("""
       2026-10-01,102,qualify,bread-oven,,,
       2026-10-01,103,qualify,bread-oven,,,
       2026-12-01,106,layoff,,,,
@@ -740,7 +743,7 @@ test "Carla displaces Ben from a vacancy, rather than take the one kept for Femi
 
 test "a vacancy is kept for Femi, who may return to it, while Ben is laid off" with scenarios {
   with_example(() => {
-    add_to_history("2026-12-01,106,bump,packer,,,\n2026-10-01,102,qualify,bread-oven,,,")
+    set_extra_rows("2026-12-01,106,bump,packer,,,\n2026-10-01,102,qualify,bread-oven,,,")
     expect ask("cut bun-mixer --vacant bread-oven") == printed("""
       Displacements on 2027-01-08
       #  Worker            Loses            Outcome
@@ -770,7 +773,7 @@ test "if one refusal is allowed, Hugo has used his and Ines hasn't" with scenari
 
 test "Ana is told that her seniority in bread lapses before her recall rights" with scenarios {
   with_example(() => {
-    add_to_history("2026-12-01,101,layoff,,,,")
+    set_extra_rows("2026-12-01,101,layoff,,,,")
     expect ask("recall bread-oven") == printed("""
       Recall to bread-oven, by seniority in bread on 2027-01-08
       #  Worker           Days  If declined      Notes
@@ -781,7 +784,7 @@ test "Ana is told that her seniority in bread lapses before her recall rights" w
 
 test "Dev, who left and was rehired, starts again at the foot of the lists" with scenarios {
   with_example(() => {
-    add_to_history("""
+    set_extra_rows("""
       2026-10-01,104,leave,,,,
       2026-10-01,107,leave,,,,
       2026-12-01,104,hire,bun-oven,,Dev Patel,1
@@ -824,7 +827,7 @@ test "Dev, who left and was rehired, starts again at the foot of the lists" with
 
 test "Elena is sent to the bread oven, since Ben is ahead of her for her own job" with scenarios {
   with_example(() => {
-    add_to_history("""
+    set_extra_rows("""
       2026-10-01,105,qualify,bread-oven,,,
       2026-10-01,102,qualify,bun-oven,,,
       2026-12-01,102,layoff,,,,
