@@ -1,8 +1,8 @@
 import random
-import ./fixtures { day, example_terms, names, roster_of }
-import ./model
+import ./fixtures { example_terms, names, roster_of }
+import ./random_histories { random_workforce }
 import ./recall
-import ./roster { Action, Event, replay }
+import ./roster { Action }
 import ./worker { ClockNumber }
 
 const bakery = """
@@ -172,38 +172,36 @@ test "a vacancy is kept for each senior who awaits recall, and for no junior" {
   expect chain(example_terms(), rows, [Cut { job: "bun-oven" }], [vacancy]) == expected
 }
 
+// Al was bumped from the bread oven to the bun oven. Bo, who mixes, is his junior for that place.
+const al_may_return = """
+  2001-01-01,1,hire,bread-oven,,Al,1,
+  2002-01-01,2,hire,bread-mixer,,Bo,1,
+  2002-01-01,2,qualify,bread-oven,,,,
+  2025-12-01,1,qualify,bun-oven,,,,
+  2025-12-01,1,bump,bun-oven,,,,
+  """
+
+const al_cut = Cut { job: "bun-oven" }
+const bo_cut = Cut { job: "bread-mixer" }
+
 test "a vacancy is kept for a senior who may return to it, and they can take it themselves" {
   var terms = example_terms()
-  rows = """
-    2001-01-01,1,hire,bread-oven,,Al,1,
-    2002-01-01,2,hire,bread-mixer,,Bo,1,
-    2002-01-01,2,qualify,bread-oven,,,,
-    2025-12-01,1,qualify,bun-oven,,,,
-    2025-12-01,1,bump,bun-oven,,,,
-    """
-  (al_cut, bo_cut) = (Cut { job: "bun-oven" }, Cut { job: "bread-mixer" })
   one = Vacancy { job: "bread-oven" }
-  expect chain(terms, rows, [bo_cut], [one]) == "Bo out"
-  expect chain(terms, rows, [al_cut, bo_cut], [one]) == "Al to bread-oven, Bo out"
-  expect chain(terms, rows, [al_cut, bo_cut], [one, one]) == "Al to bread-oven, Bo to bread-oven"
+  expect chain(terms, al_may_return, [bo_cut], [one]) == "Bo out"
+  expect chain(terms, al_may_return, [al_cut, bo_cut], [one]) == "Al to bread-oven, Bo out"
+  expect chain(terms, al_may_return, [al_cut, bo_cut], [one, one])
+    == "Al to bread-oven, Bo to bread-oven"
 
   // He's still first in the order of recall if the cut puts the job out of his reach.
   terms.displacement.reach = :department_only
-  expect chain(terms, rows, [al_cut, bo_cut], [one]) == "Al out, Bo out"
+  expect chain(terms, al_may_return, [al_cut, bo_cut], [one]) == "Al out, Bo out"
 }
 
 test "a worker who is left out has no vacancy kept, but takes one as anyone does" {
-  rows = """
-    2001-01-01,1,hire,bread-oven,,Al,1,
-    2002-01-01,2,hire,bread-mixer,,Bo,1,
-    2002-01-01,2,qualify,bread-oven,,,,
-    2025-12-01,1,qualify,bun-oven,,,,
-    2025-12-01,1,bump,bun-oven,,,,
-    """
-  (al_cut, bo_cut) = (Cut { job: "bun-oven" }, Cut { job: "bread-mixer" })
   one = Vacancy { job: "bread-oven" }
-  expect chain(example_terms(), rows, [bo_cut], [one], [1]) == "Bo to bread-oven"
-  expect chain(example_terms(), rows, [al_cut, bo_cut], [one], [1]) == "Al to bread-oven, Bo out"
+  expect chain(example_terms(), al_may_return, [bo_cut], [one], [1]) == "Bo to bread-oven"
+  expect chain(example_terms(), al_may_return, [al_cut, bo_cut], [one], [1])
+    == "Al to bread-oven, Bo out"
 }
 
 test "the vacancy of a worker who is left out is kept for the next senior" {
@@ -270,14 +268,9 @@ test "vacancies add up, however many there are" {
 test "a plan comes true once each worker's last step is added to the history" (seed: u64) {
   has_vacancies = each(false, true)
   var rng = random.new(seed)
-  terms = model.random_terms(edit rng)
-  date = day("2024-12-01")
-  var events = List<Event>()
-  for number in 0..30 {
-    events.append(model.random_career(edit rng, terms, number, date).events)
-  }
-
-  before = replay(terms, events, date)
+  var history = random_workforce(edit rng)
+  before = history.roster()
+  terms = before.terms
   shut = terms.jobs[rng.below(terms.jobs.size)]
   others = terms.jobs.filter(job => job != shut)
   vacancies = others.map(job => Vacancy { job: job.name, positions: rng.below(8) })
@@ -292,8 +285,8 @@ test "a plan comes true once each worker's last step is added to the history" (s
     }
   }
 
-  for number, action in last_steps { events.push(Event { date, worker: number, action }) }
-  after = replay(terms, events, date)
+  for number, action in last_steps { history.record(number, action) }
+  after = history.roster()
   for crew in result.crews {
     expect Set.of(Crew(after, crew.job).workers.map(worker => worker.number))
       == Set.of(crew.workers.map(worker => worker.number))

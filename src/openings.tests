@@ -1,8 +1,7 @@
 import random
 import ./agreement { Agreement }
-import ./fixtures { day, example_terms, roster_of }
-import ./model
-import ./roster { Event, replay }
+import ./fixtures { example_terms, roster_of }
+import ./random_histories { random_workforce }
 
 // Al and Bo were bumped from the two ovens to packing. Cy and Di were laid off from it, and Di is
 // back there for now. Ed has left.
@@ -117,21 +116,16 @@ test "requests add up exactly, however large they are" {
 
 test "a plan comes true once each step is added to the history as an accept" (seed: u64) {
   var rng = random.new(seed)
-  terms = model.random_terms(edit rng)
-  date = day("2024-12-01")
-  var events = List<Event>()
-  for number in 0..30 {
-    events.append(model.random_career(edit rng, terms, number, date).events)
-  }
-
-  before = replay(terms, events, date)
+  var history = random_workforce(edit rng)
+  before = history.roster()
+  terms = before.terms
   requests = terms.jobs.map(job => Request { job: job.name, positions: rng.below(3) })
   result = plan(before, requests)
   for step in result.steps {
-    events.push(Event { date, worker: step.worker.number, action: :accept(step.job.name, none) })
+    history.record(step.worker.number, :accept(step.job.name, none))
   }
 
-  after = replay(terms, events, date)
+  after = history.roster()
   for at, job in terms.jobs {
     open = result.still_open.first_where(each => each.job == job)?.positions else 0
     expect after.workers.count(worker => worker.is_regular_in(job)) + open

@@ -1,9 +1,10 @@
 import random
+import time { Date }
+import ./agreement
 import ./cuts { Cut }
 import ./fixtures { day, example_terms, roster_of }
 import ./model
-import ./roster { Event, replay }
-import ./agreement
+import ./random_histories { History, random_careers }
 
 test "a department's list gives the earlier of its own end and the plant's" {
   // Bread seniority is kept for 36 months from the transfer, and recall rights last for 24.
@@ -241,127 +242,6 @@ test "a worker who is displaced twice is laid off from the job that they had bef
   ]
 }
 
-test "what a worker is told that declining would cost is what it then costs" (seed: u64) {
-  var rng = random.new(seed)
-  terms = model.random_terms(edit rng)
-  date = day("2024-06-01")
-  for number in 0..10 {
-    events = model.random_career(edit rng, terms, number, date).events
-    roster = replay(terms, events, date)
-    for job in terms.jobs {
-      offer = Offer { job, days: model.some_days(edit rng) }
-      [before] = recall.order(roster, job, offer.days) else continue
-      refusal = Event { date, worker: number, action: :decline(job.name, offer.days) }
-      after = replay(terms, events + [refusal], date).workers[0]
-
-      notice = recall_order(roster, offer)
-      expect notice.contains("keeps rights") == (after == before)
-      expect notice.contains("uses an allowed refusal") == (after.refusals > before.refusals)
-      expect notice.contains("loses seniority") == not after.has_seniority()
-      expect notice.contains("loses right to return")
-        == (after.has_seniority() and after.return_right != before.return_right)
-    }
-  }
-}
-
-test "a refusal that's shown as free stays so until its date, or for good" (seed: u64) {
-  var rng = random.new(seed)
-  terms = model.random_terms(edit rng)
-  date = day("2024-09-01")
-  for number in 0..30 {
-    events = model.random_career(edit rng, terms, number, date).events
-    roster = replay(terms, events, date)
-    for job in terms.jobs {
-      offer = Offer { job, days: model.some_days(edit rng) }
-      notice = if offer.days is none and rng.below(2) == 0 {
-        recalls(roster, openings.plan(roster, [openings.Request { job: job.name }]))
-      } else {
-        recall_order(roster, offer)
-      }
-
-      (_, some(told)) = notice.cut_text("keeps rights (") else continue
-      var last_day = day("9999-12-31")
-      if told.strip_prefix("lower-paid) until ") is some(rest) {
-        end = day(rest.first_bytes("YYYY-MM-DD".size))
-        on_end = replay(terms, events, end).workers[0]
-        expect not on_end.has_seniority()
-          or on_end.effect_of_declining(terms, offer) is not :protected(_)
-        last_day = end.plus_days(-1) else panic("it's after the roster's date")
-      }
-
-      if roster.workers[0].rights_end_on() is some(end) and end <= last_day {
-        last_day = end.plus_days(-1) else panic("it's after the roster's date")
-      }
-
-      refusal = Event { date: last_day, worker: number, action: :decline(job.name, offer.days) }
-      expect replay(terms, events + [refusal], last_day).workers
-        == replay(terms, events, last_day).workers
-    }
-  }
-}
-
-test "a worker drops off a list on the day that it gave, and never if it gave none" (seed: u64) {
-  var rng = random.new(seed)
-  terms = model.random_terms(edit rng)
-  date = day("2024-09-01")
-  rankings = [Ranking.plant] + terms.departments().map(name => Ranking.of_department(terms, name))
-  for number in 0..10 {
-    events = model.random_career(edit rng, terms, number, date).events
-    for ranking in rankings {
-      [worker] = seniority_list(replay(terms, events, date), ranking) else continue
-      var last_day = day("9999-12-31")
-      if list_notes(worker, ranking).cut_text("ends ") is (_, some(rest)) {
-        end = day(rest.first_bytes("YYYY-MM-DD".size))
-        expect seniority_list(replay(terms, events, end), ranking).is_empty()
-        last_day = end.plus_days(-1) else panic("it's after the roster's date")
-      }
-
-      expect seniority_list(replay(terms, events, last_day), ranking).size == 1
-    }
-  }
-}
-
-test "a worker drops off an order of recall on the day that it gave, or never" (seed: u64) {
-  var rng = random.new(seed)
-  terms = model.random_terms(edit rng)
-  date = day("2024-09-01")
-  for number in 0..10 {
-    events = model.random_career(edit rng, terms, number, date).events
-    roster = replay(terms, events, date)
-    for job in terms.jobs {
-      if recall.order(roster, job).is_empty() { continue }
-
-      var last_day = day("9999-12-31")
-      if recall_order(roster, Offer { job }).cut_text("ends ") is (_, some(rest)) {
-        end = day(rest.first_bytes("YYYY-MM-DD".size))
-        expect recall.order(replay(terms, events, end), job).is_empty()
-        last_day = end.plus_days(-1) else panic("it's after the roster's date")
-      }
-
-      expect recall.order(replay(terms, events, last_day), job).size == 1
-    }
-  }
-}
-
-test "temporary work ends on the day that each notice gave" (seed: u64, on_list: Bool) {
-  var rng = random.new(seed)
-  terms = model.random_terms(edit rng)
-  date = day("2024-09-01")
-  for number in 0..10 {
-    events = model.random_career(edit rng, terms, number, date).events
-    roster = replay(terms, events, date)
-    job = terms.jobs.first_where(each => roster.workers[0].is_temporary_in(each)) else continue
-
-    notice = if on_list { lists(roster) } else { recall_order(roster, Offer { job }) }
-    told = "on temporary recall as {job.name} until "
-    expect notice.contains(told)
-    end = day((notice.cut_text(told).1 else "").first_bytes("YYYY-MM-DD".size))
-    last_day = end.plus_days(-1) else panic("it's after the roster's date")
-    expect replay(terms, events, last_day).workers[0].is_temporary_in(job)
-    expect lists(replay(terms, events, end)).contains("laid off")
-  }
-}
-
 test "only the plant's list gives a right to return, with its end if it has one" {
   var terms = example_terms()
   (months, note) = each(
@@ -411,4 +291,117 @@ test "a worker who may return is told if their count in the home department laps
   expect recall_notes(roster.workers[0], Ranking.of_department(terms, "bread"))
     == "working as packer, frozen, ends 2027-12-01, seniority in bread lapses 2026-12-01"
   expect recall_notes(roster.workers[0], :plant) == "working as packer, ends 2027-12-01"
+}
+
+// The rest of these tests check, on random careers, that what a notice says comes true.
+
+// The date that follows these words, if the notice has them.
+fn date_after(words: Str, notice: Str) -> Date? {
+  rest = try notice.cut_text(words).1
+  day(rest.first_bytes("YYYY-MM-DD".size))
+}
+
+// With no end, this is the last day of the calendar.
+fn last_day_before(end: Deadline) -> Date {
+  date = end else return day("9999-12-31")
+  date.plus_days(-1) else panic("an end is after the roster's date")
+}
+
+// The career's worker as they would be on that date, if nothing more is recorded.
+fn worker_on(career: History, date: Date) -> Worker { career.roster_on(date).workers[0] }
+
+// The same, if they declined the offer on that date.
+fn after_declining(career: History, offer: Offer, date: Date) -> Worker {
+  var declined = History { ..career, today: date }
+  declined.record(career.events[0].worker, :decline(offer.job.name, offer.days))
+  worker_on(declined, date)
+}
+
+test "what a worker is told that declining would cost is what it then costs" (seed: u64) {
+  var rng = random.new(seed)
+  for career in random_careers(edit rng, 10, day("2024-06-01")) {
+    roster = career.roster()
+    for job in career.terms.jobs {
+      offer = Offer { job, days: model.some_days(edit rng) }
+      [before] = recall.order(roster, job, offer.days) else continue
+      after = after_declining(career, offer, career.today)
+
+      notice = recall_order(roster, offer)
+      expect notice.contains("keeps rights") == (after == before)
+      expect notice.contains("uses an allowed refusal") == (after.refusals > before.refusals)
+      expect notice.contains("loses seniority") == not after.has_seniority()
+      expect notice.contains("loses right to return")
+        == (after.has_seniority() and after.return_right != before.return_right)
+    }
+  }
+}
+
+test "a refusal that's shown as free stays so until its date, or for good" (seed: u64) {
+  var rng = random.new(seed)
+  for career in random_careers(edit rng, 30, day("2024-09-01")) {
+    roster = career.roster()
+    for job in career.terms.jobs {
+      offer = Offer { job, days: model.some_days(edit rng) }
+      notice = if offer.days is none and rng.below(2) == 0 {
+        recalls(roster, openings.plan(roster, [openings.Request { job: job.name }]))
+      } else {
+        recall_order(roster, offer)
+      }
+
+      if not notice.contains("keeps rights (") { continue }
+
+      told = date_after("keeps rights (lower-paid) until ", notice)
+      if told is some(end) {
+        on_end = worker_on(career, end)
+        expect not on_end.has_seniority()
+          or on_end.effect_of_declining(career.terms, offer) is not :protected(_)
+      }
+
+      last_day = min(last_day_before(told), last_day_before(roster.workers[0].rights_end_on()))
+      expect after_declining(career, offer, last_day) == worker_on(career, last_day)
+    }
+  }
+}
+
+test "a worker drops off a list on the day that it gave, and never if it gave none" (seed: u64) {
+  var rng = random.new(seed)
+  for career in random_careers(edit rng, 10, day("2024-09-01")) {
+    departments = career.terms.departments().map(name => Ranking.of_department(career.terms, name))
+    for ranking in [Ranking.plant] + departments {
+      [worker] = seniority_list(career.roster(), ranking) else continue
+      told = date_after("ends ", list_notes(worker, ranking))
+      expect seniority_list(career.roster_on(last_day_before(told)), ranking).size == 1
+      if told is some(end) {
+        expect seniority_list(career.roster_on(end), ranking).is_empty()
+      }
+    }
+  }
+}
+
+test "a worker drops off an order of recall on the day that it gave, or never" (seed: u64) {
+  var rng = random.new(seed)
+  for career in random_careers(edit rng, 10, day("2024-09-01")) {
+    roster = career.roster()
+    for job in career.terms.jobs {
+      if recall.order(roster, job).is_empty() { continue }
+
+      told = date_after("ends ", recall_order(roster, Offer { job }))
+      expect recall.order(career.roster_on(last_day_before(told)), job).size == 1
+      if told is some(end) { expect recall.order(career.roster_on(end), job).is_empty() }
+    }
+  }
+}
+
+test "temporary work ends on the day that each notice gave" (seed: u64, on_list: Bool) {
+  var rng = random.new(seed)
+  for career in random_careers(edit rng, 10, day("2024-09-01")) {
+    roster = career.roster()
+    job = career.terms.jobs.first_where(each => roster.workers[0].is_temporary_in(each))
+      else continue
+
+    notice = if on_list { lists(roster) } else { recall_order(roster, Offer { job }) }
+    told = date_after("on temporary recall as {job.name} until ", notice)
+    expect told is some(end) and lists(career.roster_on(end)).contains("laid off")
+    expect worker_on(career, last_day_before(told)).is_temporary_in(job)
+  }
 }
