@@ -1,69 +1,210 @@
 # Seniority, layoff and recall
 
-A Stet library, with a small command, that replays a workforce's history under its union agreement.
-It gives the plant and department seniority lists, the chain of displacements from a proposed cut,
-the order of recall, and the chain of recalls that fills new openings.
+When a bakery shuts a production line, its union agreement says who loses a job, who may take
+someone else's, and who must be called back first. This program works that out. You give it the
+agreement and a history of what has happened to each worker, and it prints the answers as notices.
+It's a Stet library, with a small command that drives it, and it changes no file.
 
-## The command
+## The words of the trade
 
-    stet build
-    seniority() { tmp/main -a example/agreement.json -H example/history.csv --on 2027-01-08 "$@"; }
+- A *job* is a kind of work, such as packer, with a rate of pay and a department. A *position* is one
+  worker's place in a job. A worker can only do a job that they're *qualified* for.
+- *Seniority* is length of service, in days. A worker has *plant seniority* for the whole bakery, and
+  *department seniority* where they've worked. Seniority is *frozen* when it's kept but doesn't grow.
+- A *seniority list* puts workers in order, and a worker is *senior* to those below them, who are
+  their *juniors*. The agreement says which list governs each job. An *outsider* to a department has
+  no seniority in it, and ranks after everyone who has some.
+- A *cut* takes positions away. A worker who loses one may *displace* a junior, which means taking
+  that junior's position. The junior may then do the same. A move that a cut forces is a *bump*.
+- A worker who has nowhere to go is *laid off*. For a time they keep *recall rights*, which mean that
+  they must be offered work in their turn. Calling them back is a *recall*, and the *order of recall*
+  says whom to ask first. Declining an offer is a *refusal*, which can cost a worker their seniority
+  unless the agreement *protects* it.
+- Work is *temporary* if it's offered for a set number of days, and otherwise it's *regular*.
+- A worker who is forced out of a job may have a *right to return* to it, and it's then their *home
+  job*. A worker's *own job* is their home job while they have that right, and otherwise their last
+  regular job. An offer is *lower-paid* if it pays less than their own job.
+- An *opening* is a regular position that's to be filled by recall. A *vacancy* is one that's standing
+  empty during a cut, so that a worker can move into it without displacing anyone.
+- A *clock number* identifies a worker, as 101 does Ana Ruiz below.
 
-    seniority lists
-    seniority cut bun-mixer bun-oven    # shut the bun line
-    seniority cut packer=1              # cut one position
-    seniority cut bun-oven --vacant bread-oven    # a place is standing empty at the bread oven
-    seniority cut bun-oven --vacant packer --without 105    # keep none for Elena, who has said no
-    seniority fill bun-oven=2 packer    # fill two new positions at the bun oven, and one in packing
-    seniority fill packer --without 105 # leave out Elena, who has said no
-    seniority recall                    # for a regular opening in each job
-    seniority recall packer --days 10   # for temporary work
-    seniority recall packer
+## An example: shut the bun line, and reopen it
 
-The last one prints:
+The folder example/ has a small bakery's [agreement](example/agreement.json) and
+[history](example/history.csv). From the top of this project, build the program, copy the history so
+that you can add to it, and give the command a short name:
 
-    Recall to packer, by plant seniority on 2027-01-08
-    #  Worker              Days  If declined                Notes
-    1  Elena Rossi (105)  3,761  keeps rights (lower-paid)  laid off, frozen, ends 2028-03-02
-    2  Ines Costa (109)   1,699  loses seniority            laid off, frozen, ends 2028-03-12
+```sh
+stet build
+cp example/history.csv tmp/history.csv
+seniority() { tmp/main -a example/agreement.json -H tmp/history.csv "$@"; }
+```
 
-Without `--on`, the date is today. The command exits with 1 for a mistake in the agreement, the
-history, or the jobs or workers asked for, 2 for a bad option or an unreadable file, and 3 if output
-was lost. A closed pipe, as with `| head`, ends it quietly with 141.
+**Shut the line.** Ask what would happen if both of its jobs were cut on 8 January:
 
-It changes no file. Once a cut is made, add each worker's **last** step to the history, as a `bump`
-or a `layoff`, and a `layoff` for each temporary recall that ends. Taking a vacancy is a `bump` too,
-since a `transfer` would give no right to return. Don't add the earlier step of someone who is
-displaced again: they never held that job.
+```sh
+seniority --on 2027-01-08 cut bun-mixer bun-oven
+```
+```text
+Displacements on 2027-01-08
+#  Worker              Loses                Outcome
+1  Ana Ruiz (101)      bun-oven (cut)       displaces Femi Adeyemi (106) as bread-oven (seniority in bread: 5,754 to 2,412)
+2  Ben Okafor (102)    bun-mixer (cut)      laid off
+3  Femi Adeyemi (106)  bread-oven (step 1)  displaces Grace Lin (107) as packer (plant seniority: 3,063 to 2,867)
+4  Grace Lin (107)     packer (step 3)      laid off
 
-`--vacant JOB[=N]` tells `cut` that a job has N empty regular positions, or one. Repeats add up, and
-a job can't be both cut and vacant. A worker who loses a position can win a job by its vacancy, if
-their qualifications, `reach` and `upward` allow, whoever else holds it. In the job that they choose,
-they take the vacancy rather than displace anyone, which ends that chain. Those that are left are
-counted as "Still vacant".
+Laid off
+Worker            Job
+Ben Okafor (102)  bun-mixer
+Grace Lin (107)   packer
+```
 
-A vacancy is also an opening, so one is kept for each senior worker in the job's order of recall. In
-the example, `cut bun-oven --vacant packer` keeps it for Elena, so Femi still displaces Grace. With
-`--vacant packer=2`, Femi takes the second. A cut recalls nobody: use `fill` for what's still vacant.
+Ana has more days in the bread department than Femi, so she takes his place at the bread oven. Femi
+has more days in the plant than Grace, so he takes hers in packing, and she is laid off. So is Ben,
+who isn't qualified for any other job.
 
-`recall JOB` shows whom to ask. Add `--without N` for each who says no, and no vacancy in any job is
-kept for them: `cut bun-oven --vacant packer --without 105` gives it to Femi, and lays nobody off.
-Nothing else changes for them. They're cut, displace, take a vacancy and lose temporary work as anyone
-does.
+**Record the result.** That was only a plan. Once the cut is made, add a row to the history for each
+worker whom it moved or laid off:
 
-A cut's plan ends the temporary recalls in the jobs that are cut. It also ends any whose holder is
-junior, on that job's list, to a qualified worker whom it lays off from a regular job. Offer the
-rest of that work by the order of recall, once the cut is in the history.
+```sh
+cat >> tmp/history.csv <<END
+2027-01-08,101,bump,bread-oven,,,
+2027-01-08,102,layoff,,,,
+2027-01-08,106,bump,packer,,,
+2027-01-08,107,layoff,,,,
+END
+```
 
-`fill` takes the best-paid opening that anyone can fill. It goes to the first worker in that job's
-order of recall whom the plan hasn't placed. At equal pay, openings that would go to a worker whose
-*own job* it is come first, even if that places fewer workers. That's their home job while they may
-return, and otherwise their last regular job. Then comes the job that the agreement lists first, and
-within a job the oldest.
+**Reopen the line.** In June, the bakery needs one worker at the bun mixer and two at the bun oven:
 
-Someone who leaves a regular job opens it in turn, but leaving temporary work opens nothing.
-Openings that nobody can take are counted as "Still open". The plan supposes that everyone accepts,
-so add a `--without` for each worker who says no. Record each step as an `accept`.
+```sh
+seniority --on 2027-06-07 fill bun-mixer bun-oven=2
+```
+```text
+Recalls on 2027-06-07
+#  Opening              Worker              From        If declined
+1  bun-mixer (new)      Ben Okafor (102)    laid off    loses seniority
+2  bun-oven (new)       Elena Rossi (105)   laid off    loses seniority
+3  bun-oven (new)       Ana Ruiz (101)      bread-oven  loses right to return
+4  bread-oven (step 3)  Femi Adeyemi (106)  packer      loses right to return
+5  packer (step 4)      Grace Lin (107)     laid off    loses seniority
+```
+
+Ben is called back, and so is Elena, who was laid off from the bun oven the year before. Ana returns
+to her home job, which opens the bread oven for Femi, whose place in packing goes to Grace. The last
+column tells each of them what saying no would cost.
+
+## The commands
+
+Every command needs the agreement (`-a FILE`) and the history (`-H FILE`). It answers for today, or
+for the date given by `--on`. Events after that date have no effect, but a mistake in one is still
+refused.
+
+In `cut` and `fill`, `JOB=N` means N positions of a job, and N may be 0. An argument that's a job's
+whole name means that job, even if it looks like `JOB=N`. Their `--without` takes the clock number of
+anyone who has been hired by the date, and can be repeated. It changes nothing if that worker's
+seniority has ended, or they have no right to any opening.
+
+The command exits with 1 for a mistake in the agreement, the history, or the jobs or workers asked
+for, 2 for a bad option or an unreadable file, and 3 if output was lost. A closed pipe, as with
+`| head`, ends it quietly with 141.
+
+### `lists`
+
+This prints the plant's seniority list, each department's, and those whose seniority has ended. The
+plant's list also shows who has a right to return.
+
+In the notes, "ends" gives the day on which a worker drops off that list. During temporary work, it
+supposes that the work runs its length. A day after the year 9999 is never reached, and isn't printed.
+
+### `recall [JOB...] [--days N]`
+
+This prints the order of recall to each job that's named, or to every job. With `--days`, the work is
+temporary. After the cut above, this shows whom to ask to pack:
+
+```sh
+seniority --on 2027-06-07 recall packer
+```
+```text
+Recall to packer, by plant seniority on 2027-06-07
+#  Worker              Days  If declined                Notes
+1  Elena Rossi (105)  3,761  keeps rights (lower-paid)  laid off, frozen, ends 2028-03-02
+2  Grace Lin (107)    3,017  loses seniority            laid off, ends 2029-01-08
+3  Ines Costa (109)   1,699  loses seniority            laid off, frozen, ends 2028-03-12
+```
+
+The order has everyone who is qualified for the job and is laid off or on temporary recall, whatever
+the job's pay or department. For regular work, it also has the qualified workers in other regular jobs
+who have a right to return to this one. They're ranked by the job's list, and outsiders to a
+department by plant seniority.
+
+"If declined" says what a refusal would cost on that date. An offer that pays less than the home job,
+but no less than the worker's last regular job, is lower-paid only while the right to return lasts. So
+the day that the right ends is given, if it has an end, as in "keeps rights (lower-paid) until
+2027-01-10". Declining on that day is no longer protected.
+
+"Ends" is the day on which a worker drops off this order, just as on a list. If their seniority in the
+job's department lapses sooner, that day is given too.
+
+### `cut JOB[=N]... [--vacant JOB[=N]] [--without N]`
+
+This prints the chain of displacements from cutting each whole job, or N positions of it. A job loses
+its most junior holders. The plan supposes that nobody prefers a layoff, and it recalls nobody.
+
+**Who moves where.** Of those who have lost a position, the one with the most plant seniority moves
+first. They take the best-paid job that they can win, from its most junior holder, as far as their
+qualifications and the agreement's `reach` and `upward` allow. At equal pay they stay in their
+department, or else take the job that the agreement lists first. Someone who is displaced twice is
+still measured by the pay and department that they had before the cut.
+
+**Vacancies.** `--vacant JOB[=N]` says that a job has N vacancies, or one, and the plan knows of no
+others. Repeats add up. A job can't be both cut and vacant, even if either number is 0. A worker can
+win a job by its vacancy, whoever else holds that job. In the job that they choose, they take a
+vacancy rather than displace anyone, which ends that chain. They can then be displaced like any other
+holder. The vacancies that are left are counted as "Still vacant", and are for `fill`.
+
+**Vacancies that are kept.** A vacancy is also an opening, so one is kept for each senior in the job's
+order of recall, as that order stood before the cut. Each job keeps its own. So a worker may have one
+kept in several jobs, even if the plan moves them to another, and none is kept for someone just
+because the plan lays them off. A worker may take a vacancy that was kept for their junior, unless
+that junior would then go without while someone below them holds another. In that case the worker
+displaces the job's most junior holder instead.
+
+With the example's first history, `cut bun-oven --vacant packer` keeps the vacancy for Elena, so Femi
+still displaces Grace. With `--vacant packer=2`, Femi takes the second.
+
+**Those who say no.** `recall JOB` shows whom to ask about a vacancy. Add `--without` for each who
+says no, and none is kept for them. So `cut bun-oven --vacant packer --without 105` gives the vacancy
+to Femi, and lays nobody off. Nothing else changes for a worker who is left out. They're cut,
+displace, take a vacancy and lose temporary work as anyone does.
+
+**Temporary recalls.** A temporary recall isn't a position, so it doesn't count toward a cut, and
+nobody displaces into it. It ends if its job is cut. It also ends if the plan lays off from a regular
+job someone who is qualified for it and senior on its list, whatever `reach` and `upward` say. Ending
+one temporary recall ends no other. Offer the rest of that work by the order of recall, once the cut
+is in the history.
+
+**Recording a cut.** Add each worker's *last* step to the history, as a `bump` or a `layoff`, and a
+`layoff` for each temporary recall that ends. Taking a vacancy is a `bump` too, since a `transfer`
+would give no right to return. Don't add the earlier step of someone who is displaced again, since
+they never held that job.
+
+### `fill JOB[=N]... [--without N]`
+
+This prints the chain of recalls that fills one new position in each job, or N of them.
+
+**Who goes where.** Each step takes the best-paid opening that anyone can fill, and gives it to the
+first worker in that job's order of recall whom the plan hasn't placed. At equal pay, an opening that
+would go to a worker whose own job it is comes first, even if that places fewer workers. Then comes
+the job that the agreement lists first, and within a job the oldest opening. "If declined" means what
+it does in `recall`.
+
+**What that opens.** Someone who leaves a regular job opens it in turn, but leaving temporary work
+opens nothing. The plan ends no temporary recall but those of the workers whom it places. Openings
+that nobody can take are counted as "Still open".
+
+**Recording the answers.** The plan supposes that everyone accepts, so run it again with a `--without`
+for each worker who says no. Then add each step to the history as an `accept`.
 
 ## The agreement
 
@@ -74,11 +215,11 @@ be left out, and then has no limit.
 |-|-|
 | `jobs` | Each has a `name`, a `department`, a `rate` of up to three decimal places, and the `seniority` (`plant` or `department`) that governs its cuts, displacements and recalls. |
 | `ties.plant_seniority_first` | Whether a tie in a department goes to plant seniority first. |
-| `ties.by` | Any of `hire_date`, `birth_date` and `lot`, in order. The earlier or lower wins, and after those the lower clock number. |
+| `ties.by` | Any of `hire_date`, `birth_date` and `lot` (a number drawn at hiring), in order. The earlier or lower wins, and after those the lower clock number. |
 | `transfer.kept_months` † | How long seniority stays frozen in a department that a worker left. Then it ends. |
 | `layoff.plant_grows_months`, `layoff.department_grows_months` | How long each kind of seniority grows during a layoff. Then it freezes. |
 | `layoff.recall_months` † | How long recall rights last. Then all seniority ends. A right to return lasts as long. |
-| `displacement.reach` | Where a displaced worker looks: `department_only`, `department_first` or `plant_wide`. |
+| `displacement.reach` | Where a displaced worker looks: `department_only`, `department_first` (elsewhere only if they can win nothing there) or `plant_wide`. |
 | `displacement.upward` | Whether they may take a better-paid job. |
 | `refusals.may_decline_temporary`, `refusals.temporary_up_to_days` † | Whether temporary work may be declined at no cost, and up to what length. |
 | `refusals.may_decline_lower_paid` | The same for lower-paid work. |
@@ -120,31 +261,25 @@ from that date, which is how to extend it.
 ### The right to return
 
 A worker who has no such right gains one by a `bump` to a job that pays no more, or by accepting a
-regular recall to one that pays less. The regular job that they leave is their *home job*. The right
+regular recall to one that pays less. The regular job that they leave is their home job. The right
 lasts `recall_months` from that row, and later bumps, layoffs and temporary work don't change, pause
-or renew it. It ends sooner with:
-- any `transfer`, or the end of their seniority
-- a `bump` into the home job or a better-paid one
-- accepting a regular job that pays at least as much as the home job
-- declining the home job while in a regular job and qualified for it, which costs nothing else
+or renew it. It ends sooner in four cases:
+- They make any `transfer`, or their seniority ends.
+- They `bump` into the home job or a better-paid one.
+- They accept a regular job that pays at least as much as the home job.
+- They decline the home job while in a regular job and qualified for it, which costs nothing else.
 
-While it lasts, the plant's list shows it, and an offer is lower-paid if it pays less than the home
-job. Someone in a regular job is in their home job's order of recall if they're qualified, though not
-for temporary work. They answer by `accept`, which counts seniority as a transfer does, or `decline`.
-Any other answer by someone in a regular job is refused.
+While it lasts, someone in a regular job answers an offer of their home job by `accept`, which counts
+seniority as a transfer does, or by `decline`. Any other answer from them is refused.
 
-An offer that pays less than the home job, but no less than the worker's last regular job, is
-lower-paid only while the right lasts. So `recall` and `fill` give the day that it ends, if it has an
-end, as in "keeps rights (lower-paid) until 2027-01-10". Declining on that day is no longer protected.
-
-[NOTES.md](NOTES.md) has the finer rules.
+[NOTES.md](NOTES.md) has the finer rules on counting seniority and on reading a history.
 
 ## Known limits
 
 - `fill` can send a worker to another job while their own stays open. Say that Al's own job is the bun
   oven, and that Bo, a laid-off packer, is ahead of him for it. In `fill bread-oven bun-oven=2`,
   neither job would go first to its own worker, so the bread oven, which is listed first, goes to Al.
-  Bo takes one bun oven, and the other stays open.
+  Bo takes one place at the bun oven, and the other stays open.
 - A displacement between two outsiders of a department says "wins a tie", though plant seniority may
   have decided it.
 - A cut makes no returns, so a worker can be laid off beside a vacancy in their home job. Run `fill`
@@ -155,7 +290,7 @@ end, as in "keeps rights (lower-paid) until 2027-01-10". Declining on that day i
 
 ## The library
 
-Every module in src/ but main.stet is the library, which reads no files and no clock. To use it in
+Everything in src/ but main.stet is the library, which reads no files and no clock. To use it in
 another project, run `stet add DIR/src bakery/seniority` there, where DIR is this folder.
 
 ```stet
@@ -188,6 +323,9 @@ A cut's step has the outcome `:takes_vacancy(job)` when it ends in a vacancy. `c
 `without` as `openings.plan` does.
 
 ## What's proved, and what's tested
+
+A rule that's *proved* holds for every input, which `stet prove` checks. One that's only *tested* has
+held for the inputs that `stet test --scripts` tries.
 
 The rules are written out in src/*_rules.stet, apart from the code that is proved to follow them.
 The proofs cover the library, from an agreement and events that have been read, up to the answers
@@ -275,19 +413,26 @@ own terms, by `terms.job` or `Ranking.of_department`.
 
 ### Only tested
 
-- Against slow models, on random agreements and histories: that a possible history is accepted and an
-  impossible one refused (as is a CSV row of any date whose name or job doesn't fit), which
-  displaced worker moves first, which of the jobs open to them they pick, that they take a vacancy
-  there if they may, and that no second one is then kept for them in that job. The models also give a
-  second check of the days, the home jobs, the lists, both kinds of chain and whose temporary recall
-  ends. That `fill` always finishes is only tested.
-- Against the replay, on the same kind of histories: that the printed cost of declining and its
-  "until", and the "ends" dates and temporary work's "until" on a list or an order of recall, come
-  true, and so does either kind of plan once it's added to the history.
-- By examples: reading the files and the options, and the words of the reports and of the errors,
-  including the reasons given for a displacement and for why a refusal is protected, the "may return"
-  note, and the "From" and "If declined" columns of `fill`.
-- Each command is run on 20,000 workers, and the sample above is run from another project.
+**Against slow models.** Random agreements and histories are run through both the library and plain,
+slow models of its rules, in src/model.tests and src/plant_model.tests. The models give a second check
+of the days, the home jobs, the lists, both kinds of chain and whose temporary recall ends. These
+things have no proof, and rest on the tests:
+- A possible history is accepted, and an impossible one is refused. So is a CSV row of any date whose
+  name or job doesn't fit.
+- In a cut, workers move in the order that's described above, and choose their jobs as it says.
+- A worker takes a vacancy in that job if they may, and no second one is then kept for them there.
+- `fill` always finishes.
+
+**Against the replay.** On the same kind of histories, tests check that a notice comes true. That
+covers the printed cost of declining and its "until", and the "ends" dates and temporary work's
+"until" on a list or an order of recall. They also check that either kind of plan comes true once it's
+added to the history.
+
+**By examples.** Reading the files and the options is only tested by examples, and so are the words of
+the notices and the errors. That includes the reasons given for a displacement and for why a refusal
+is protected, the "may return" note, and the "From" and "If declined" columns of `fill`. Scripts run
+each command on 20,000 workers, this page's example as it's shown, and the library's sample from
+another project.
 
 ### Checked on every run
 
