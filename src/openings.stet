@@ -65,6 +65,8 @@ pub fn plan(roster: Roster, requests: [Request], without: [ClockNumber] = []) ->
   while best_queue(queues) is some(at) {
     invariant are_in_turn(roster, requests, without, steps)
     invariant are_unavailable(without, steps, unavailable)
+
+    // Each queue counts its job's openings, and has moved past those who are placed or left out.
     invariant are_queues_after(roster, requests, steps, unavailable, queues)
 
     step = queues[at].next_step()
@@ -72,7 +74,6 @@ pub fn plan(roster: Roster, requests: [Request], without: [ClockNumber] = []) ->
     proof next_worker_is_first_available(roster, without, steps, unavailable, queues[at])
     prove is_next_job(roster, requests, without, steps, step.job)
     prove fills_oldest_opening(requests, steps, step)
-    prove is_next_step(roster, requests, without, steps, step)
     spec before = queues
     spec was_unavailable = unavailable
     unavailable.add(step.worker.number)

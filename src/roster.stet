@@ -181,8 +181,10 @@ fn apply_all(edit records: Map<ClockNumber, Worker>, terms: Agreement, events: [
   }
 
   for at, event in events {
-    // The events so far make each record, and account for whatever it has lost.
+    // The events so far make each record.
     invariant if old records.size == 0 { are_records_of(terms, events[..at], records) }
+
+    // They also account for whatever it has lost.
     invariant if old records.size == 0 { are_explained_by(terms, events[..at], records) }
 
     spec before = records
